@@ -1,0 +1,41 @@
+// Finds stretches in which a feed's contents don't change.
+import ./readings { Reading, Span, is_same }
+
+// Every file from `start` to `end` was judged, and they're all the same.
+pub spec fn is_frozen(series: [Reading?], start: Int, end: Int) -> Bool {
+  0 <= start < end <= series.size
+    and series[start] is not none
+    and every at in start..end { series[at] == series[start] }
+}
+
+// Returns the end of the run of equal readings that begins at `start`.
+fn end_of_hold(series: [Reading?], start: Size) -> Size {
+  require start < series.size
+
+  var end = start + 1
+  while end < series.size and is_same(series[end], series[start]) { end += 1 }
+  end
+}
+
+// Returns each whole run of more than `limit` equal readings, in order.
+pub fn find(series: [Reading?], limit: Size) -> List<Span> {
+  claim every span in result {
+    is_frozen(series, span.start, span.end) and span.size() > limit
+  }
+
+  // No file of a long freeze is left out.
+  claim every start in 0..series.size {
+    if is_frozen(series, start, start + limit + 1) {
+      any span in result { span.start <= start and start + limit < span.end }
+    }
+  }
+
+  var found = List<Span>(), start = 0
+  while start < series.size {
+    end = end_of_hold(series, start)
+    if series[start] is not none and end - start > limit { found.push(Span { start, end }) }
+    start = end
+  }
+
+  found
+}
