@@ -1,4 +1,5 @@
 // Finds stretches in which a feed's contents don't change.
+import ./normal { Streaks }
 import ./readings { Reading, Span, is_same }
 
 // Every file from `start` to `end` was judged, and they're all the same.
@@ -38,4 +39,20 @@ pub fn find(series: [Reading?], limit: Size) -> List<Span> {
   }
 
   found
+}
+
+// Returns the most files in a row for which this sensor normally keeps one reading, or none if it
+// changed too seldom to tell. A hold only counts if it was seen to end in a change.
+pub fn normal_hold(series: [Reading?]) -> normal.Length? {
+  var holds = Streaks.new(), start = 0
+  while start < series.size {
+    end = end_of_hold(series, start)
+    if series[start] is not none and end < series.size and series[end] is not none {
+      holds.add(end - start)
+    }
+
+    start = end
+  }
+
+  holds.normal(try holds.typical())
 }

@@ -1,0 +1,77 @@
+// Learns how long a repetition lasts by chance.
+//
+// Every search compares files in pairs. A *streak* is a run of matches together with the mismatch
+// that ends it, so its length is 1 if nothing matched. Each streak counts once, however long it is,
+// which keeps a fault from teaching the survey that faults are normal.
+
+// The limit for a sensor that never repeats by chance, and what each normal repeat adds to it. With
+// a smaller margin, a healthy sensor is reported as its tank's temperature levels off at a peak.
+const lowest_limit = 3
+const margin = 5
+
+// However a sensor behaves, no longer streak is taken to be normal. Its limit is just under a day's
+// files, at one a minute.
+const ceiling = 288
+
+// The longest streaks are set aside as possible faults: one in this many, and at least a few.
+const one_outlier_in = 500
+const fewest_outliers = 3
+
+// With fewer streaks than this, there's no telling what's typical.
+const fewest_streaks = 10
+
+pub type Length = Int where 1 <= it <= ceiling
+
+// Returns the longest streak that isn't reported.
+pub fn limit(normal: Length) -> Size {
+  claim 3 <= result < 1_440
+
+  lowest_limit + margin * (normal - 1)
+}
+
+// Counts streaks by their length. The last count has all that are beyond every limit.
+pub type Streaks { counts: [Int; margin * ceiling] = [0; margin * ceiling] }
+
+pub fn Streaks.new() -> Streaks { Streaks {} }
+
+pub fn Streaks.add(edit self, length: Size) { @counts[min(length, @counts.size - 1)] += 1 }
+
+// Returns the length that three quarters of the streaks stay within, or none if there are too few.
+// The median won't do: half of a steady sensor's streaks can be flickers that last for one file.
+pub fn Streaks.typical(self) -> Length? {
+  total = @counts.sum()
+  if total < fewest_streaks { return none }
+  var seen = 0
+  for length in 1..ceiling {
+    seen += @counts[length]
+    if 4 * seen >= 3 * total { return length }
+  }
+
+  ceiling
+}
+
+// Returns the length that nearly all of the unreported streaks stay within, which is at least
+// `least`. Raising it leaves more streaks unreported, so it climbs until it settles. It can't climb
+// across a wide range of lengths that hardly occur, so faults that lie beyond one have no say.
+pub fn Streaks.normal(self, least: Length) -> Length {
+  claim result >= least
+
+  var normal = least
+  loop {
+    longest = @longest_ordinary(limit(normal))
+    if longest <= normal { return normal }
+    normal = longest
+  }
+}
+
+// Returns the longest streak up to `most`, once the outliers among those are set aside.
+fn Streaks.longest_ordinary(self, most: Size) -> Length {
+  outliers = max(@counts[..=most].sum() / one_outlier_in, fewest_outliers)
+  var seen = 0
+  for length in reverse 1..most + 1 {
+    seen += @counts[length]
+    if seen > outliers { return min(length, ceiling) }
+  }
+
+  1
+}
