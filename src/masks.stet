@@ -1,0 +1,161 @@
+// Takes the declared timestamp and counter fields out of a file's contents.
+//
+// A mask that hides too much makes a healthy feed look frozen, so each one stops at the first byte
+// that might belong to something else.
+import ./readings { Span }
+
+pub type Name = Text where not it.is_blank(), "can't be blank"
+
+pub type Mask =
+  | field(Name)  // the value in name=value, name: value, "name": value or <name>value</name>
+  | line(Name)   // the rest of each line that begins with this
+  | bytes(Span)
+
+// What's left of a file. `cuts` has the positions in `kept` where something was taken out, so that
+// two files are equal only if their fields were in the same places.
+pub data Contents { kept: List<u8>, cuts: List<Size> }
+
+// A declared field isn't in the file. Comparing such a file anyway would hide a freeze, if the
+// field's name was mistyped, or judge a file that was cut short.
+pub data Lacks { field: Text }
+
+const endings = ascii_set("\r\n")
+const padding = ascii_set(" \t")
+const name_bytes = ascii_set_where(c => c is 'a'..='z' | 'A'..='Z' | '0'..='9' | '_' | '-' | '.')
+const clock_bytes = ascii_set("0123456789:.")
+
+const value_bytes =
+  ascii_set_where(c => c is 'a'..='z' | 'A'..='Z' | '0'..='9' | '_' | '-' | '.' | ':' | '+' | '/')
+
+pub fn apply(masks: [Mask], file: [u8]) -> Contents {
+  var hidden = List<Span>()
+  for mask in masks {
+    count_before = hidden.size
+    match mask {
+      :field(name) => find_fields(file, name, edit hidden)
+      :line(prefix) => find_lines(file, prefix, edit hidden)
+      :bytes(span) => if span.end <= file.size { hidden.push(span) }
+    }
+
+    if hidden.size == count_before { fail Lacks { field: mask.description() } }
+  }
+
+  hidden.sort_by(span => span.start)
+  cut_out(file, hidden)
+}
+
+fn Mask.description(self) -> Text {
+  match self {
+    :field(name) => "field '{name}'"
+    :line(prefix) => "line that begins with '{prefix}'"
+    :bytes(span) => "byte {span.end - 1}"
+  }
+}
+
+// The spans are in order of their starts, and may overlap.
+fn cut_out(file: [u8], hidden: [Span]) -> Contents {
+  var kept = List<u8>(), cuts = List<Size>(), at = 0
+  for span in hidden {
+    if span.start > at { kept.extend(file[at..span.start]) }
+    if cuts.last() != kept.size { cuts.push(kept.size) }
+    at = max(at, span.end)
+  }
+
+  kept.extend(file[at..])
+  Contents { kept, cuts }
+}
+
+fn find_fields(file: [u8], name: Str, edit hidden: List<Span>) {
+  var at = 0
+  while file[at..].find_bytes(name) is some(offset) {
+    start = at + offset
+    at = start + name.size
+    if value_after(file, Span { start, end: at }) is some(value) {
+      hidden.push(value)
+      at = value.end
+    }
+  }
+}
+
+// Returns the value that follows a name, with its padding, or none if the name isn't a field's.
+fn value_after(file: [u8], name: Span) -> Span? {
+  before = file.get(name.start - 1) else '\n'
+  after = try file.get(name.end)
+  if name_bytes.has(before) { return none }
+  if before == '<' and after == '>' {
+    start = name.end + 1
+    return Span { start, end: start + try file[start..].find('<') }
+  }
+
+  sign =
+    file.skip(if is_quote(before) and after == before { name.end + 1 } else { name.end }, padding)
+  if file.get(sign) is not some('=' | ':') { return none }
+  end = try end_of_value(file, file.skip(sign + 1, padding))
+  Span { start: sign + 1, end: file.skip(end, padding) }
+}
+
+fn is_quote(byte: u8) -> Bool { byte is '"' | '\'' }
+
+// A value is a quoted text, or one word, or a word and a time of day, as in 2027-01-09 08:00:00.
+fn end_of_value(file: [u8], start: Size) -> Size? {
+  if is_quote(try file.get(start)) { return end_of_quoted(file, start) }
+  end = file.skip(start, value_bytes)
+  if end == start { return none }
+  if file.get(end) == ' ' and starts_with_time_of_day(file[end + 1..]) {
+    return file.skip(end + 1, clock_bytes)
+  }
+
+  end
+}
+
+// Returns the position after the closing quote, or none if the line has none.
+fn end_of_quoted(file: [u8], start: Size) -> Size? {
+  var at = start + 1
+  while file.get(at) is some(byte) and byte != '\n' {
+    if byte == file[start] { return at + 1 }
+    at += if byte == '\\' { 2 } else { 1 }
+  }
+
+  none
+}
+
+fn starts_with_time_of_day(text: [u8]) -> Bool {
+  match text {
+    ['0'..='9', ':', '0'..='5', '0'..='9', ..] => true
+    ['0'..='2', '0'..='9', ':', '0'..='5', '0'..='9', ..] => true
+    else => false
+  }
+}
+
+// Returns each line without its ending, which is LF, CR LF or CR, and without a byte-order mark.
+fn lines_of(file: [u8]) -> List<Span> {
+  var lines = List<Span>(), start = if file.starts_with([0xef, 0xbb, 0xbf]) { 3 } else { 0 }
+  while start < file.size {
+    end = start + (file[start..].find_in(endings) else file.size - start)
+    lines.push(Span { start, end })
+    start = file.skip(end, endings)
+  }
+
+  lines
+}
+
+fn find_lines(file: [u8], prefix: Str, edit hidden: List<Span>) {
+  for line in lines_of(file) {
+    if file[line.start..line.end].starts_with(prefix) {
+      hidden.push(Span { start: line.start + prefix.size, end: line.end })
+    }
+  }
+}
+
+// Returns the contents with a mark in place of each masked field.
+pub fn Contents.marked(self, mark: Str) -> List<u8> {
+  var marked = List<u8>(), at = 0
+  for cut in @cuts {
+    marked.extend(@kept[at..cut])
+    marked.extend(mark)
+    at = cut
+  }
+
+  marked.extend(@kept[at..])
+  marked
+}

@@ -1,0 +1,60 @@
+import ./helpers { span }
+
+fn show(masks: [Mask], file: Str) -> Text { apply(masks, file).marked("#").utf8_lossy() }
+
+fn without_time(file: Str) -> Text { show([:field("time")], file) }
+
+test without_time {
+  "time=2027-01-09T08:00:00Z\ntemp=565.1\n"  => "time=#\ntemp=565.1\n"
+  "time: 2027-01-09 08:00:00.25\r\ntemp: 5"  => "time:#\r\ntemp: 5"
+  "time =   9  ,temp=5"                      => "time =#,temp=5"
+  `{"time": "Sat \"9\" Jan", "temp": 565.1}` => `{"time":#, "temp": 565.1}`
+  `[{"time":1,"t":2},{"time":3,"t":4}]`      => `[{"time":#,"t":2},{"time":#,"t":4}]`
+  "<r time='8 am'><time>8:00</time>5</r>"    => "<r time=#><time>#</time>5</r>"
+}
+
+test "a field's mask never hides the reading beside it" {
+  expect without_time("time=08:00:00 565.1") == "time=#565.1"
+  expect without_time("time=08:00 temp=565.1") == "time=#temp=565.1"
+  expect without_time("time=8;565.1") == "time=#;565.1"
+  expect without_time("time= temp=565.1").contains("565.1")
+  expect without_time("uptime=1 time_2=3 time=4") == "uptime=1 time_2=3 time=#"
+}
+
+test "a file without a declared field is refused" {
+  file = each("", "time", "time=", "Time=1", "time=\ntemp=5", "time=\"8\ntemp=\"5\"", "<time>8")
+  expect without_time(file) fails Lacks { field: "field 'time'" }
+  expect show([:field("time"), :line("#")], "time=1") fails Lacks {
+    field: "line that begins with '#'",
+  }
+
+  expect show([:bytes(span(0, 4))], "abc") fails Lacks { field: "byte 3" }
+}
+
+test "a line's mask hides the rest of each line that begins with its text" {
+  expect show([:line("At")], "At Sat Jan 9\r\n5 At 6\rAt noon") == "At#\r\n5 At 6\rAt#"
+  expect show([:line("At")], "\u{feff}At noon\n5") == "\u{feff}At#\n5"
+}
+
+test "a counter may grow a digit" {
+  masks: List<Mask> = [:field("seq")]
+  expect apply(masks, "seq=  9 t=5") == apply(masks, "seq=1000 t=5")
+  expect apply(masks, "seq=9 t=5") != apply(masks, "seq=9 t=5.0")
+}
+
+type Position = Int where 0 <= it <= 8
+
+test "just the masked bytes are taken out" (ends: List<(Position, Position)>) {
+  spans = ends.map(((a, b)) => span(min(a, b), max(a, b) + 1))
+  var expected = ""
+  for at, byte in "0123456789".bytes {
+    is_hidden = spans.any(hidden => hidden.start <= at < hidden.end)
+    if not is_hidden {
+      expected.add("{Char(byte)}")
+    } else if not expected.ends_with("#") {
+      expected.add("#")
+    }
+  }
+
+  expect show(spans.map(hidden => Mask.bytes(hidden)), "0123456789") == expected
+}
