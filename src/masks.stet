@@ -6,10 +6,23 @@ import ./readings { Span }
 
 pub type Name = Text where not it.is_blank(), "can't be blank"
 
+// A heading, or a number that counts from 1.
+pub type Column = named(Name) | numbered(ColumnNumber)
+pub type ColumnNumber = Int where it >= 1
+
+pub table Separator | byte: u8 {
+  comma             | ','
+  semicolon         | ';'
+  tab               | '\t'
+  pipe              | '|'
+  space             | ' '
+}
+
 pub type Mask =
   | field(Name)  // the value in name=value, name: value, "name": value or <name>value</name>
   | line(Name)   // the rest of each line that begins with this
   | bytes(Span)
+  | column(Column, Separator)
 
 // What's left of a file. `cuts` has the positions in `kept` where something was taken out, so that
 // two files are equal only if their fields were in the same places.
@@ -20,6 +33,7 @@ pub data Contents { kept: List<u8>, cuts: List<Size> }
 pub data Lacks { field: Text }
 
 const endings = ascii_set("\r\n")
+const around_heading = ascii_set(" \t\"")
 const padding = ascii_set(" \t")
 const name_bytes = ascii_set_where(c => c is 'a'..='z' | 'A'..='Z' | '0'..='9' | '_' | '-' | '.')
 const clock_bytes = ascii_set("0123456789:.")
@@ -35,6 +49,7 @@ pub fn apply(masks: [Mask], file: [u8]) -> Contents {
       :field(name) => find_fields(file, name, edit hidden)
       :line(prefix) => find_lines(file, prefix, edit hidden)
       :bytes(span) => if span.end <= file.size { hidden.push(span) }
+      :column(column, separator) => find_column(file, column, separator, edit hidden)
     }
 
     if hidden.size == count_before { fail Lacks { field: mask.description() } }
@@ -49,6 +64,8 @@ fn Mask.description(self) -> Text {
     :field(name) => "field '{name}'"
     :line(prefix) => "line that begins with '{prefix}'"
     :bytes(span) => "byte {span.end - 1}"
+    :column(:named(heading), _) => "value in column '{heading}'"
+    :column(:numbered(number), _) => "value in column {number}"
   }
 }
 
@@ -145,6 +162,45 @@ fn find_lines(file: [u8], prefix: Str, edit hidden: List<Span>) {
       hidden.push(Span { start: line.start + prefix.size, end: line.end })
     }
   }
+}
+
+// A named column begins below the first line that has its heading. A line with just one cell isn't
+// a row, or naming the wrong separator would hide whole lines.
+fn find_column(file: [u8], column: Column, separator: Separator, edit hidden: List<Span>) {
+  var index = if column is :numbered(number) { some(number - 1) } else { none }
+  for line in lines_of(file) {
+    cells = cells_of(file[..line.end], line.start, separator)
+    if cells.size < 2 { continue }
+    if index is some(known) {
+      if cells.get(known) is some(cell) { hidden.push(cell) }
+    } else if column is :named(heading) {
+      index = cells.find_where(
+        cell => file[cell.start..cell.end].trim_chars(around_heading) == heading.bytes
+      )
+    }
+  }
+}
+
+// Splits the line that runs from `start` to the end of `text`. A quoted cell may hold the
+// separator, and a run of spaces is one separator.
+fn cells_of(text: [u8], start: Size, separator: Separator) -> List<Span> {
+  var cells = List<Span>(), at = start
+  loop {
+    content = text.skip(at, " ")
+    if separator is :space and content == text.size { return cells }
+    end = end_of_cell(text, content, separator)
+    cells.push(Span { start: at, end })
+    if end == text.size { return cells }
+    at = end + 1
+  }
+}
+
+fn end_of_cell(text: [u8], start: Size, separator: Separator) -> Size {
+  var at = start
+
+  // Inside a quoted cell, "" is a quote, which reads here as one quoted part after another.
+  while text.get(at) == '"' and text[at + 1..].find('"') is some(size) { at += size + 2 }
+  at + text[at..].find_or_end(separator.byte)
 }
 
 // Returns the contents with a mark in place of each masked field.

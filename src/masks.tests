@@ -36,6 +36,34 @@ test "a line's mask hides the rest of each line that begins with its text" {
   expect show([:line("At")], "\u{feff}At noon\n5") == "\u{feff}At#\n5"
 }
 
+fn without_column(column: Column, separator: Separator, file: Str) -> Text {
+  show([:column(column, separator)], file)
+}
+
+test without_column {
+  :named("time"), :comma, "time,t\n1,5\n22,6\n"          => "time,t\n#,5\n#,6\n"
+  :named("time"), :comma, "T1\r\nt, \"time\"\r\n5,1\r\n" => "T1\r\nt, \"time\"\r\n5,#\r\n"
+  :named("time"), :semicolon, "\u{feff}time;t\n1;5,1"    => "\u{feff}time;t\n#;5,1"
+  :named("n"), :space, "  t   n\n  5   9\n  6  10"       => "  t   n\n  5 #\n  6 #"
+  :numbered(2), :comma, `"a,""b"",c",1,5`                => `"a,""b"",c",#,5`
+  :numbered(2), :tab, "5\t\t6\nend"                      => "5\t#\t6\nend"
+  :numbered(1), :pipe, `"8|5`                            => "#|5"
+}
+
+test "a column needs its heading, a row and the right separator" {
+  file = each("time,t\n", "when,t\n1,5\n", "time;t\n1;5\n", "time,t\n1")
+  expect without_column(:named("time"), :comma, file) fails Lacks {
+    field: "value in column 'time'",
+  }
+
+  expect without_column(:numbered(each(1, 3)), :comma, "1;5") fails Lacks { .. }
+}
+
+test "masks may overlap, and none changes what another finds" {
+  masks: List<Mask> = [:bytes(span(0, 6)), :column(:named("n"), :comma), :field("at")]
+  expect show(masks, "at=1 \nn,t\n7,5") == "#n,t\n#,5"
+}
+
 test "a counter may grow a digit" {
   masks: List<Mask> = [:field("seq")]
   expect apply(masks, "seq=  9 t=5") == apply(masks, "seq=1000 t=5")
