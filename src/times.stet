@@ -1,0 +1,71 @@
+// Reads the time in a file's name. Names seldom give a zone, so a time is kept as it's written, in
+// a Moment whose UTC clock shows the same.
+import time
+import zone
+
+const digits = ascii_set("0123456789")
+
+// Returns the first date and time in the name, such as 20270109_0800 or 2027-01-09T08:00:00.
+// Failing that, it returns the first Unix time, which has 10 digits, or 13 with milliseconds.
+pub fn in_name(name: [u8]) -> Moment? {
+  starts = number_starts(name)
+  for start in starts {
+    if date_and_time(name[start..]) is some(moment) { return moment }
+  }
+
+  for start in starts {
+    if unix_time(name[start..name.skip(start, digits)]) is some(moment) { return moment }
+  }
+
+  none
+}
+
+pub fn format(moment: Moment) -> Text { zone.format("%Y-%m-%d %H:%M:%S", moment) }
+
+fn number_starts(name: [u8]) -> List<Size> {
+  var starts = List<Size>()
+  for at, byte in name {
+    if byte.is_digit() and (at == 0 or not name[at - 1].is_digit()) { starts.push(at) }
+  }
+
+  starts
+}
+
+fn unix_time(number: [u8]) -> Moment? {
+  if number.size is not 10 | 13 or number[0] == '0' { return none }
+  Moment.checked_from_seconds(try number[..10].to_int())
+}
+
+// The parts of the date have to be separated alike, and so do those of the time. That keeps a
+// sensor's number from being read as a year, and a counter from being read as the seconds.
+fn date_and_time(text: [u8]) -> Moment? {
+  var reader = Reader { rest: text }
+  year = try reader.number(4)
+  date_separator = reader.separator()
+  month = try reader.number(2)
+  if reader.separator() != date_separator { return none }
+  day = try reader.number(2)
+  _ = reader.separator()
+  hour = try reader.number(2)
+  time_separator = reader.separator()
+  minute = try reader.number(2)
+  second = if reader.separator() == time_separator { reader.number(2) else 0 } else { 0 }
+  if not 1970 <= year <= 2999 { return none }
+  (try time.Date.of(year, month, day)).at(try time.TimeOfDay.of(hour, minute, second))
+}
+
+type Reader { rest: [u8] }
+
+fn Reader.number(edit self, size: Size) -> Int? {
+  number = try (try @rest.slice(0, size)).parse_digits(10)
+  @rest = @rest[size..]
+  Int.of(number)
+}
+
+// Reads one byte, unless it's a digit.
+fn Reader.separator(edit self) -> u8? {
+  byte = try @rest.first()
+  if byte.is_digit() { return none }
+  @rest = @rest[1..]
+  byte
+}

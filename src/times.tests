@@ -1,0 +1,26 @@
+fn time_of(name: Str) -> Text { in_name(name).map(moment => format(moment)) else "none" }
+
+test time_of {
+  "T101_20270109_0801.csv"       => "2027-01-09 08:01:00"
+  "20270109080159123.dat"        => "2027-01-09 08:01:59"
+  "2027-01-09T08:01:02Z.json"    => "2027-01-09 08:01:02"
+  "salt 2027.01.09 08-01.txt"    => "2027-01-09 08:01:00"
+  "TT_2001_20270109_0801_17.csv" => "2027-01-09 08:01:00"
+  "1234567890_20270109_0801"     => "2027-01-09 08:01:00"
+  "t1-1799481660.bin"            => "2027-01-09 08:01:00"
+  "1799481660999"                => "2027-01-09 08:01:00"
+  "20270230_0801"                => "none"
+  "20270109_2400"                => "none"
+  "20270109.csv"                 => "none"
+  "reading_0000000123"           => "none"
+  "README"                       => "none"
+  ""                             => "none"
+}
+
+type Seconds = Int where 0 <= it < 32_000_000_000
+
+test "a time reads back from a name" (seconds: Seconds) {
+  moment = Moment.from_seconds(seconds)
+  pattern = each("T1_%Y%m%d_%H%M%S.csv", "%Y-%m-%dT%H:%M:%S", "%Y%m%d%H%M%S_7")
+  expect in_name(zone.format(pattern, moment)) == moment
+}
