@@ -1,0 +1,30 @@
+import ./helpers { series_of, span }
+
+test "the file that a freeze repeats is trusted if the freeze was seen to begin" {
+  expect untrusted(series_of("xaaaa"), span(1, 5), 1) == span(2, 5)
+  expect untrusted(series_of("xababab"), span(1, 7), 2) == span(3, 7)
+  expect untrusted(series_of("x.aaaa"), span(2, 6), 1) == span(2, 6)
+  expect untrusted(series_of("aaaa"), span(0, 4), 1) == span(0, 4)
+}
+
+fn fresh_before(letters: Str, periods: [Span]) -> List<Size?> {
+  last_fresh(series_of(letters), periods)
+}
+
+test "the last fresh file is the one whose contents are then repeated" {
+  expect fresh_before("xaaaaybbbb", [span(2, 5), span(7, 10)]) == [some(1), some(6)]
+}
+
+test "the last fresh file is looked for behind gaps and other periods" {
+  expect fresh_before("xaaaa.aaaa", [span(2, 5), span(6, 10)]) == [some(1), some(1)]
+}
+
+test "a scrap of a freeze or a loop between two gaps isn't fresh" {
+  expect fresh_before("xaaaa.aa.aaaa", [span(2, 5), span(9, 13)]) == [some(1), some(1)]
+  expect fresh_before("xababa.ba.ababa", [span(3, 6), span(10, 15)]) == [some(2), some(2)]
+}
+
+test "a feed that's frozen from its first file has no fresh one" {
+  expect fresh_before("aaaa", [span(0, 4)]) == [none]
+  expect fresh_before("a.aaaa", [span(2, 6)]) == [none]
+}
