@@ -1,0 +1,47 @@
+// Reads a file only if its writer has finished with it.
+import file_details
+import io
+
+pub data Finished {
+  bytes: List<u8>,
+  // Linux only says whether a file has a writer to its owner or to root, and only on a local disk.
+  was_writer_ruled_out: Bool,
+}
+
+pub data BeingWritten {}
+
+// Returns whether a name is of a kind that writers use until they rename a file into place.
+pub fn is_temporary(name: Str) -> Bool {
+  lower = name.lower_ascii()
+  name.starts_with(".")
+    or ["~", ".tmp", ".temp", ".part", ".partial", ".filepart"].any(
+      ending => lower.ends_with(ending)
+    )
+}
+
+// A file that was modified after `settled_by` counts as being written, since a writer may close it
+// between two writes. That's asked first, because asking Linux about writers takes a lease on the
+// file for an instant, which a live writer could run into.
+pub fn read(folder: io.Folder, name: Str, settled_by: Moment?) -> Finished {
+  claim if succeeds {
+    last io.Folder.is_open_for_writing(path: name) returned answer and answer != true
+  }
+
+  claim if succeeds and settled_by is some(limit) {
+    last file_details.metadata_of returned metadata and metadata.modified.moment() <= limit
+  }
+
+  file = folder.open(name)
+  before = file_details.metadata_of(file)
+  if settled_by is some(limit) and before.modified.moment() > limit { fail BeingWritten {} }
+  has_writer = folder.is_open_for_writing(name)
+  if has_writer == true { fail BeingWritten {} }
+
+  bytes = file.read_all() catch io.Error { reason: :changed, .. } { fail BeingWritten {} }
+  after = file_details.metadata_of(file)
+  if (after.size, after.modified, after.changed) != (before.size, before.modified, before.changed) {
+    fail BeingWritten {}
+  }
+
+  Finished { bytes, was_writer_ruled_out: has_writer is not none }
+}
