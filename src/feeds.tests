@@ -1,0 +1,72 @@
+import file_details
+import system { FakeDisk, FileTime }
+import ./helpers { span }
+
+with Fs, Disk, FileInfo, FileControl = FakeDisk.new()
+
+fn save(name: Str, text: Str) { Fs.files["feed/{name}"] = copy text.bytes }
+
+fn read_feed(plan: Plan) -> Feed {
+  var catalog = Catalog.new()
+  read(io.Folder.open_to_read("feed"), "feed", plan, edit catalog)
+}
+
+fn outcomes(feed: Feed) -> List<Outcome> { feed.slots.map(slot => slot.outcome) }
+
+test "files are compared without their masked fields, in order of time" {
+  save("z_20270109_0800", "n=1 t=5")
+  save("y_20270109_0801", "n=2 t=6")
+  save("x_20270109_0802", "n=3 t=5")
+  feed = read_feed(Plan { masks: [:field("n")] })
+  expect feed.series() == [some(Reading(0)), some(Reading(1)), some(Reading(0))]
+  expect feed.slots[0].name == "z_20270109_0800"
+}
+
+test "each file that can't be judged has its reason" {
+  save("20270109_0800", "")
+  save("20270109_0801", "t=5")
+  save("20270109_0802", "n=1 t=5")
+  save("20270109_0803/inner", "n=1 t=5")
+  save("20270109_0806", "n=1 t=5")
+  writer = io.open_to_write("feed/20270109_0806")
+  file_details.chmod("feed/20270109_0802", 0)
+  expect outcomes(read_feed(Plan { masks: [:field("n")] })) == [
+    :left_out(:empty),
+    :left_out(:lacks("field 'n'")),
+    :left_out(:unreadable(:denied)),
+    :left_out(:unreadable(:is_folder)),
+    :left_out(:missing(2)),
+    :left_out(:being_written),
+  ]
+
+  writer.close()
+}
+
+test "a file that's all masked isn't judged" {
+  save("20270109_0800", "565.1\n")
+  plan = Plan { masks: [:bytes(span(0, 5))] }
+  expect outcomes(read_feed(plan)) == [:left_out(:empty)]
+}
+
+test "temporary, untimed and unmatched names have no place in the timeline" {
+  for name in ["20270109_0800.csv", ".20270109_0800.csv", "notes.csv", "20270109_0800.log"] {
+    save(name, "5")
+  }
+
+  feed = read_feed(Plan { pattern: "*.csv" })
+  expect outcomes(feed) == [:judged(Reading(0))]
+  expect feed.temporary == [".20270109_0800.csv"] and feed.untimed == ["notes.csv"]
+}
+
+test "files can be ordered by when they were modified" {
+  for (name, seconds) in [("9", 0), ("10", 60), ("11", 180)] {
+    save(name, "5")
+    modified = FileTime.from_seconds(seconds)
+    file_details.set_times("feed/{name}", modified, modified)
+  }
+
+  save("old/8", "5")
+  feed = read_feed(Plan { time_source: :modified })
+  expect feed.slots.map(slot => slot.name) == ["9", "10", "", "11"]
+  expect feed.untimed == ["old"]
+}
