@@ -1,11 +1,24 @@
 // Short ways to write a series in a test, and simulated sensors.
 import math { tau }
 import random
+import ./feeds { Feed }
 import ./readings { Reading, Span }
+import ./timeline { Slot }
 
 // Each letter is a reading, and a dot is a file that wasn't judged.
 pub fn series_of(letters: Str) -> List<Reading?> {
   letters.bytes.map(letter => if letter == '.' { none } else { some(Reading(Int(letter))) })
+}
+
+// Each file is named after its position, and is saved that many minutes after `start`.
+pub fn feed_of(series: [Reading?], start: Moment = Moment.epoch()) -> Feed {
+  slots = List.filled_by(series.size, at => Slot {
+    time: start + at * 1m,
+    name: "{at}",
+    outcome: if series[at] is some(reading) { :judged(reading) } else { :left_out(:empty) },
+  })
+
+  Feed { folder: "feed", slots }
 }
 
 // With so few, a generated series often repeats itself.

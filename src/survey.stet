@@ -1,0 +1,109 @@
+// Runs the searches over the feeds, and gives a verdict on each.
+import ./feeds { Feed }
+import ./normal
+import ./periods
+import ./readings { Reading, Span }
+import ./stuck
+import ./timeline { Reason, Slot }
+
+pub data Rules {
+  // Replaces the limit that's learned for each sensor.
+  hold_limit: Size? = none,
+}
+
+pub type Cause = stuck
+
+pub type Ending =
+  | changed  // The next file breaks the pattern.
+  | gap      // The next file wasn't judged, so the pattern may or may not have gone on.
+  | ongoing  // No later file was judged.
+
+pub data File { name: Text, time: Moment }
+
+// Files that shouldn't be trusted.
+pub data Period {
+  cause: Cause,
+  first: File,
+  last: File,
+  count: Size,
+  last_fresh: File?,
+  ending: Ending,
+}
+
+// Files in a row that weren't judged, all for one reason.
+pub data Unjudged { reason: Reason, first: File, count: Int }
+
+pub data Verdict {
+  judged: Size,
+  normal_hold: normal.Length?,
+  hold_limit: Size,
+  periods: List<Period>,  // in order of their first files
+  unjudged: List<Unjudged>,
+}
+
+data Finding { cause: Cause, untrusted: Span }
+
+// Returns a verdict for each feed.
+pub fn judge(feeds: [Feed], rules: Rules) -> List<Verdict> {
+  feeds.map(feed => judge_feed(feed, rules))
+}
+
+fn judge_feed(feed: Feed, rules: Rules) -> Verdict {
+  series = feed.series()
+  normal_hold = stuck.normal_hold(series)
+  hold_limit = rules.hold_limit else normal.limit(normal_hold else 1)
+  findings = stuck.find(series, hold_limit).map(stretch => {
+    Finding { cause: :stuck, untrusted: periods.untrusted(series, stretch, 1) }
+  })
+
+  Verdict {
+    judged: series.count(reading => reading is not none),
+    normal_hold,
+    hold_limit,
+    periods: describe(feed.slots, series, findings),
+    unjudged: unjudged_runs(feed.slots),
+  }
+}
+
+fn describe(slots: [Slot], series: [Reading?], take findings: List<Finding>) -> List<Period> {
+  findings.sort_by(finding => finding.untrusted.start)
+  last_fresh = periods.last_fresh(series, findings.map(finding => finding.untrusted))
+  var described = List<Period>()
+  for index, finding in findings {
+    span = finding.untrusted
+    described.push(Period {
+      cause: finding.cause,
+      first: file_in(slots[span.start]),
+      last: file_in(slots[span.end - 1]),
+      count: span.size(),
+      last_fresh: last_fresh[index].map(at => file_in(slots[at])),
+      ending: ending_before(series[span.end..]),
+    })
+  }
+
+  described
+}
+
+fn file_in(slot: Slot) -> File { File { name: slot.name, time: slot.time } }
+
+fn ending_before(rest: [Reading?]) -> Ending {
+  match rest.find_where(reading => reading is not none) {
+    none => :ongoing
+    some(0) => :changed
+    some(_) => :gap
+  }
+}
+
+fn unjudged_runs(slots: [Slot]) -> List<Unjudged> {
+  var runs = List<Unjudged>()
+  for at, slot in slots {
+    :left_out(reason) = slot.outcome else continue
+    if at > 0 and slots[at - 1].outcome == slot.outcome {
+      runs[runs.size - 1].count += slot.count()
+    } else {
+      runs.push(Unjudged { reason, first: file_in(slot), count: slot.count() })
+    }
+  }
+
+  runs
+}
