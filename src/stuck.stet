@@ -19,7 +19,7 @@ fn end_of_hold(series: [Reading?], start: Size) -> Size {
 }
 
 // Returns each whole run of more than `limit` equal readings, in order.
-pub fn find(series: [Reading?], limit: Size) -> List<Span> {
+pub fn find(series: [Reading?], limit: Int) -> List<Span> {
   claim every span in result {
     is_frozen(series, span.start, span.end) and span.size() > limit
   }

@@ -8,7 +8,7 @@ import ./timeline { Reason, Slot }
 
 pub data Rules {
   // Replaces the limit that's learned for each sensor.
-  hold_limit: Size? = none,
+  hold_limit: Int? = none,
 }
 
 pub type Cause = stuck
@@ -36,7 +36,7 @@ pub data Unjudged { reason: Reason, first: File, count: Int }
 pub data Verdict {
   judged: Size,
   normal_hold: normal.Length?,
-  hold_limit: Size,
+  hold_limit: Int,
   periods: List<Period>,  // in order of their first files
   unjudged: List<Unjudged>,
 }

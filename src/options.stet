@@ -1,0 +1,78 @@
+// The command line.
+import cli
+import ./feeds { Plan, TimeSource }
+import ./masks { Column, ColumnNumber, Mask, Name, Separator }
+import ./readings { Span }
+import ./survey { Rules }
+import ./timeline { Interval }
+
+// Finds sensor feeds that repeat old contents under new names. Each FOLDER is one sensor's.
+pub data Options {
+  folders: Folders,
+  fields: List<Name>,  // mask the value in NAME=value, NAME: value, JSON or XML
+  columns: List<Name>,  // mask the column with this heading, or this number from 1
+  separator: Separator = :comma,  // what separates the columns
+  lines: List<Name>,  // mask the rest of each line that begins with this
+  bytes: List<ByteRange>,  // mask these bytes, counted from 0, both ends included
+  pattern: Text = "*",  // survey only the names that match, with * and ?
+  time_source: TimeSource = :name,  // where a file's time comes from
+  interval: Interval = 1m,  // how often a sensor saves a file
+  settle: Wait?,  // leave out files modified this recently (default: one interval, 0s for none)
+  hold_limit: Count?,  // report more than N files alike, in place of each sensor's own limit
+}
+
+pub Options is cli.Cli {
+  folders as "FOLDER"
+  fields as "--field NAME"
+  columns as "--column NAME"
+  separator as "--separator"
+  lines as "--line TEXT"
+  bytes as "--bytes FIRST-LAST"
+  pattern as "--match PATTERN"
+  time_source as "--time"
+  interval as "--every"
+}
+
+type Folders = List<cli.File> where it.size > 0
+type Wait = Duration where it >= 0s, "can't be negative"
+type Count = Int where it >= 1
+
+pub type ByteRange { span: Span }
+
+pub ByteRange is Shown, FromText {
+  misfit = "must be a range such as 0-7"
+
+  fn text(self) -> Text { "{@span.start}-{@span.end - 1}" }
+
+  fn read(text: Str) -> ByteRange? {
+    (before, after) = text.cut('-')
+    first = try Size.of(try before.parse_digits(10))
+    last = try Size.of(try (try after).parse_digits(10))
+    if first > last { return none }
+    ByteRange { span: Span { start: first, end: try Size.of(last + 1) } }
+  }
+}
+
+pub fn Options.settling_time(self) -> Duration { @settle else @interval }
+
+pub fn Options.plan(self, now: Moment) -> Plan {
+  masks = @fields.map(name => Mask.field(name))
+    + @columns.map(name => Mask.column(column_called(name), @separator))
+    + @lines.map(prefix => Mask.line(prefix))
+    + @bytes.map(range => Mask.bytes(range.span))
+
+  Plan {
+    masks,
+    pattern: @pattern,
+    time_source: @time_source,
+    interval: @interval,
+    settled_by: if @settling_time() > 0s { some(now - @settling_time()) } else { none },
+  }
+}
+
+pub fn Options.rules(self) -> Rules { Rules { hold_limit: @hold_limit } }
+
+fn column_called(name: Name) -> Column {
+  number = name.to_int() else return :named(name)
+  :numbered(ColumnNumber.of(number) else return :named(name))
+}

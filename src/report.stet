@@ -1,0 +1,106 @@
+// Words a survey's verdicts for an engineer.
+import printf
+import ./feeds { Feed }
+import ./survey { Cause, Ending, Period, Unjudged, Verdict }
+import ./timeline { Reason }
+import ./times
+
+pub fn text(feed: Feed, verdict: Verdict) -> Text {
+  var lines: List<Text> = ["{feed.folder}: {headline(verdict)}"]
+  if verdict.judged > 0 {
+    first = times.format(feed.slots[0].time)
+    last = times.format(feed.slots[feed.slots.size - 1].time)
+    lines.push("  Judged {files(verdict.judged)} between {first} and {last}.")
+    lines.push("  {variation(verdict)}")
+  }
+
+  for note in notes(feed) { lines.push("  {note}") }
+  for period in verdict.periods { lines.append(period_lines(period)) }
+  for run in verdict.unjudged { lines.push("  {unjudged_line(run)}") }
+
+  // Names come from other people's machines, and mustn't be able to add a line or move the cursor.
+  lines.map(line => "{printf.replace_control_chars(line)}\n").join("")
+}
+
+fn files(count: Int) -> Text {
+  "{count.with_commas()} {if count == 1 { "file" } else { "files" }}"
+}
+
+fn headline(verdict: Verdict) -> Text {
+  if verdict.judged == 0 { return "no file could be judged" }
+  if verdict.periods.is_empty() { return "no repetition in the files that were judged" }
+  "{verdict.periods.size.with_noun("period", "periods")} not to trust"
+}
+
+fn variation(verdict: Verdict) -> Text {
+  normal = if verdict.normal_hold is some(hold) {
+    "A reading normally lasts for up to {files(hold)}."
+  } else {
+    "It changed too seldom to learn what's normal."
+  }
+
+  "{normal} More than {verdict.hold_limit.with_commas()} alike count as stuck."
+}
+
+fn notes(feed: Feed) -> List<Text> {
+  var notes = List<Text>()
+  if feed.untimed.first() is some(name) {
+    notes.push("Ignored {names(feed.untimed.size)} with no time, such as {name}.")
+  }
+
+  if feed.temporary.first() is some(name) {
+    notes.push("Ignored {names(feed.temporary.size)} of hidden or temporary files, such as {name}.")
+  }
+
+  if feed.writer_unknown > 0 {
+    notes.push("The system couldn't say whether a writer had {files(feed.writer_unknown)} open.")
+  }
+
+  notes
+}
+
+fn names(count: Int) -> Text { count.with_noun("name", "names") }
+
+fn period_lines(period: Period) -> List<Text> {
+  last_fresh = if period.last_fresh is some(file) {
+    "{file.name} at {times.format(file.time)}"
+  } else {
+    "none among the files surveyed"
+  }
+
+  [
+    "  DON'T TRUST {times.format(period.first.time)} to {times.format(period.last.time)}",
+    "    why:        {explanation(period.cause)}",
+    "    files:      {period.first.name} to {period.last.name} ({files(period.count)})",
+    "    last fresh: {last_fresh}",
+    "    ends:       {ending_text(period.ending)}",
+  ]
+}
+
+fn explanation(cause: Cause) -> Text {
+  match cause {
+    :stuck => "stuck on one reading"
+  }
+}
+
+table ending_text(ending: Ending) -> Str {
+  :changed => "when the next file breaks the pattern"
+  :gap     => "at a file that wasn't judged"
+  :ongoing => "not yet, as of the last file that was judged"
+}
+
+fn unjudged_line(run: Unjudged) -> Text {
+  name = if run.first.name.is_empty() { "" } else { " ({run.first.name})" }
+  "NOT JUDGED {files(run.count)} from {times.format(run.first.time)}{name}: {reason_text(run.reason)}"
+}
+
+fn reason_text(reason: Reason) -> Text {
+  match reason {
+    :missing(_) => "missing"
+    :being_written => "still being written"
+    :crowded => "less than half an interval from another file (see --every and --match)"
+    :empty => "empty, apart from any masked fields"
+    :lacks(field) => "has no {field}"
+    :unreadable(error) => "can't be read: {error}"
+  }
+}
