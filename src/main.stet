@@ -31,5 +31,5 @@ fn main() -> u8 {
     return io.report(4, "frozen: the report is incomplete: {e}")
   }
 
-  if verdicts.any(verdict => not verdict.periods.is_empty()) { 1 } else { 0 }
+  survey.status(verdicts, options.unsettled_files()).exit_code
 }

@@ -1,5 +1,5 @@
 // These tests run the real main on a simulated machine, whose clock starts on 2027-03-01 at 09:00.
-import server/scenarios { CommandResult, run_command, write_file }
+import server/scenarios { CommandResult, run_command, wait, write_file }
 
 fn with_tool(scene: fn()) { scenarios.run(main, autostart: false, scene) }
 
@@ -63,6 +63,44 @@ test "each kind of mask can be declared" with scenarios {
     masks = "--bytes 0-0 --line At --separator semicolon --column n"
     expect run_command("feed --settle 0s {masks}").exit_code == 0
     expect run_command("feed --settle 0s {masks} --column 3").exit_code == 1
+  })
+}
+
+test "a survey that found nothing, but couldn't judge everything, exits with 3" with scenarios {
+  with_tool(() => {
+    write_feed("whole", "abcd")
+    write_feed("holed", "AB.D")
+    write_file("bare/README", "")
+    expect run_survey("whole").exit_code == 0
+    expect run_survey("whole holed").exit_code == 3
+    expect run_survey("whole bare").exit_code == 3
+
+    mistyped = run_survey("whole --field sqe")
+    expect mistyped == CommandResult {
+      exit_code: 3,
+      stdout: """
+        whole: no file could be judged
+          NOT JUDGED 4 files from 2027-01-09 08:00:00 (20270109_0800.txt): has no field 'sqe'
+
+        """,
+    }
+  })
+}
+
+test "only the newest files of a healthy feed are still being written" with scenarios {
+  with_tool(() => {
+    write_feed("live", "abcd")
+    write_feed("rewritten", "abcd")
+    write_feed("flooded", "abcd")
+    wait(2m)
+    write_feed("live", "....dd")
+    write_feed("rewritten", ".b")
+    write_feed("flooded", "....efg")
+    expect run_command("live").exit_code == 0
+    expect run_command("live").stdout.contains("2 files from 2027-01-09 08:04:00")
+    expect run_command("rewritten").exit_code == 3
+    expect run_command("flooded").exit_code == 3
+    expect run_command("flooded --settle 100s --every 45s").exit_code == 0
   })
 }
 

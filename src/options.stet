@@ -53,7 +53,10 @@ pub ByteRange is Shown, FromText {
   }
 }
 
-pub fn Options.settling_time(self) -> Duration { @settle else @interval }
+fn Options.settling_time(self) -> Duration { @settle else @interval }
+
+// Returns the most files that a healthy feed has being written at once.
+pub fn Options.unsettled_files(self) -> Int { @settling_time() / @interval + 1 }
 
 pub fn Options.plan(self, now: Moment) -> Plan {
   masks = @fields.map(name => Mask.field(name))

@@ -31,7 +31,7 @@ pub data Period {
 }
 
 // Files in a row that weren't judged, all for one reason.
-pub data Unjudged { reason: Reason, first: File, count: Int }
+pub data Unjudged { reason: Reason, first: File, count: Int, is_at_end: Bool = false }
 
 pub data Verdict {
   judged: Size,
@@ -39,6 +39,32 @@ pub data Verdict {
   hold_limit: Int,
   periods: List<Period>,  // in order of their first files
   unjudged: List<Unjudged>,
+}
+
+pub table Status | exit_code: u8 {
+  healthy        | 0
+  repeating      | 1
+  incomplete     | 3
+}
+
+// A live feed always has some files being written, so up to `unsettled` of them at its end don't
+// make a survey incomplete. More than that suggests a wrong clock, or a writer that closes nothing.
+pub fn status(verdicts: [Verdict], unsettled: Int) -> Status {
+  claim (result is :repeating) == any verdict in verdicts { not verdict.periods.is_empty() }
+  claim if result is :healthy {
+    every verdict in verdicts {
+      verdict.judged > 0 and every run in verdict.unjudged { run.reason is :being_written }
+    }
+  }
+
+  if verdicts.any(verdict => not verdict.periods.is_empty()) { return :repeating }
+  if verdicts.all(verdict => verdict.is_complete(unsettled)) { :healthy } else { :incomplete }
+}
+
+fn Verdict.is_complete(self, unsettled: Int) -> Bool {
+  @judged > 0 and @unjudged.all(run => {
+    run.reason is :being_written and run.is_at_end and run.count <= unsettled
+  })
 }
 
 data Finding { cause: Cause, untrusted: Span }
@@ -103,6 +129,8 @@ fn unjudged_runs(slots: [Slot]) -> List<Unjudged> {
     } else {
       runs.push(Unjudged { reason, first: file_in(slot), count: slot.count() })
     }
+
+    if at == slots.size - 1 { runs[runs.size - 1].is_at_end = true }
   }
 
   runs
