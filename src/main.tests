@@ -51,6 +51,14 @@ test "a stuck feed is reported beside a healthy one" with scenarios {
   })
 }
 
+test "a cycle is reported with its length" with scenarios {
+  with_tool(() => {
+    write_feed("feed", "xabcabcabc")
+    expect run_survey("feed").stdout.contains("why:        going round a cycle of 3 files\n")
+    expect run_survey("feed --longest-cycle 2").exit_code == 0
+  })
+}
+
 test "each kind of mask can be declared" with scenarios {
   with_tool(() => {
     for minute in 0..4 {

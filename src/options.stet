@@ -19,6 +19,7 @@ pub data Options {
   interval: Interval = 1m,  // how often a sensor saves a file
   settle: Wait?,  // leave out files modified this recently (default: one interval, 0s for none)
   hold_limit: Count?,  // report more than N files alike, in place of each sensor's own limit
+  longest_cycle: Count = 1_440,  // the most files in one turn of a cycle
 }
 
 pub Options is cli.Cli {
@@ -73,7 +74,9 @@ pub fn Options.plan(self, now: Moment) -> Plan {
   }
 }
 
-pub fn Options.rules(self) -> Rules { Rules { hold_limit: @hold_limit } }
+pub fn Options.rules(self) -> Rules {
+  Rules { hold_limit: @hold_limit, longest_cycle: @longest_cycle }
+}
 
 fn column_called(name: Name) -> Column {
   number = name.to_int() else return :named(name)

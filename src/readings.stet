@@ -11,3 +11,14 @@ pub fn Span.size(self) -> Size { @end - @start }
 
 // Unlike `==`, this never takes two files that weren't judged to be the same.
 pub fn is_same(first: Reading?, second: Reading?) -> Bool { first is not none and first == second }
+
+// Returns how many of the readings differ from the one before. A match only counts as evidence of
+// copying where the reading changed, since a steady reading matches anything that's steady too.
+pub fn count_changes(series: [Reading?]) -> Size {
+  var changes: Size = 0
+  for at in 1..series.size {
+    if series[at] != series[at - 1] { changes += 1 }
+  }
+
+  changes
+}

@@ -80,6 +80,7 @@ fn period_lines(period: Period) -> List<Text> {
 fn explanation(cause: Cause) -> Text {
   match cause {
     :stuck => "stuck on one reading"
+    :cycle(length) => "going round a cycle of {files(length)}"
   }
 }
 

@@ -1,4 +1,5 @@
 // Runs the searches over the feeds, and gives a verdict on each.
+import ./cycles
 import ./feeds { Feed }
 import ./normal
 import ./periods
@@ -9,9 +10,10 @@ import ./timeline { Reason, Slot }
 pub data Rules {
   // Replaces the limit that's learned for each sensor.
   hold_limit: Int? = none,
+  longest_cycle: Int = 1_440,
 }
 
-pub type Cause = stuck
+pub type Cause = stuck | cycle(length: Size)
 
 pub type Ending =
   | changed  // The next file breaks the pattern.
@@ -78,9 +80,14 @@ fn judge_feed(feed: Feed, rules: Rules) -> Verdict {
   series = feed.series()
   normal_hold = stuck.normal_hold(series)
   hold_limit = rules.hold_limit else normal.limit(normal_hold else 1)
-  findings = stuck.find(series, hold_limit).map(stretch => {
+  var findings = stuck.find(series, hold_limit).map(stretch => {
     Finding { cause: :stuck, untrusted: periods.untrusted(series, stretch, 1) }
   })
+
+  for cycle in cycles.find(series, rules.longest_cycle, least_coincidence(normal_hold)) {
+    untrusted = periods.untrusted(series, cycle.span, cycle.length)
+    findings.push(Finding { cause: :cycle(cycle.length), untrusted })
+  }
 
   Verdict {
     judged: series.count(reading => reading is not none),
@@ -90,6 +97,10 @@ fn judge_feed(feed: Feed, rules: Rules) -> Verdict {
     unjudged: unjudged_runs(feed.slots),
   }
 }
+
+// A sensor that repeats a reading by chance has few readings to choose from, so it also matches a
+// few changes by chance, even where that's too rare to be learned.
+fn least_coincidence(normal_hold: normal.Length?) -> normal.Length { min(normal_hold else 1, 4) }
 
 fn describe(slots: [Slot], series: [Reading?], take findings: List<Finding>) -> List<Period> {
   findings.sort_by(finding => finding.untrusted.start)
