@@ -1,0 +1,63 @@
+import ./helpers { Letter, series_of, spell }
+
+fn track_of(letters: Str, start: Duration = 0s) -> Track {
+  times = List.filled_by(letters.size, at => Moment.epoch() + start + at * 1m)
+  Track { series: series_of(letters), times }
+}
+
+fn twins_of(first: Track, second: Track) -> List<(Size, Size, Size)> {
+  find(first, second, 1m, 2m, 1).map(twin => (twin.first, twin.second, twin.size))
+}
+
+fn twins_in(first: Str, second: Str) -> List<(Size, Size, Size)> {
+  twins_of(track_of(first), track_of(second))
+}
+
+test twins_in {
+  "", "abcde"                          => []
+  "xabcdey", "XabcdeY"                 => [(1, 1, 5)]
+  "xabcdy", "XabcdY"                   => []
+  "abcdexx", "XXabcde"                 => [(0, 2, 5)]
+  "XXabcde", "abcdexx"                 => [(2, 0, 5)]
+  "abcdexxx", "XXXabcde"               => []
+  "aaaaaaaabbbbbbb", "aaaaaaaabbbbbbb" => []
+  "abcde.ghijk", "abcdefghijk"         => [(0, 0, 5), (6, 6, 5)]
+  "abc.efg", "abc.efg"                 => []
+  "abababababab", "abababababab"       => [(0, 0, 12)]
+}
+
+test "the feeds needn't save at the same second, or begin at the same time" {
+  second = track_of("cdefgh", 2m + each(-31s, -30s, 0s, 29s, 30s))
+  expect twins_of(track_of("abcdefgh"), second) == [(2, 0, 6)]
+}
+
+test "a copy with a flaw in every hundred files isn't taken for normal agreement" {
+  original = "abcdefghijklmnopqrst".repeat(5)
+  flawed = original[..99] + "X"
+  expect twins_in(original.repeat(20), flawed.repeat(20)).size == 20
+}
+
+test "the window finds what trying every pair does" (left: List<Letter>, right: List<Letter>) {
+  shared = spell(left).first_bytes(8).replace(".", "x") + "abcab"
+  first = spell(left).last_bytes(3) + shared.repeat(2)
+  second = spell(right).first_bytes(5) + shared + spell(right).last_bytes(4) + shared
+  var expected = List<Twin>()
+  for at in 0..first.size {
+    for other in max(at - 2, 0)..min(at + 3, second.size) {
+      var run = ""
+      while first.get(at + run.size) is some(letter)
+          and letter != '.'
+          and second.get(other + run.size) == letter {
+        run.add("{Char(letter)}")
+      }
+
+      is_inside =
+        expected.any(twin => twin.first - twin.second == at - other and twin.first + twin.size > at)
+      if run.bytes.chunks_by(letter => letter).size >= 5 and not is_inside {
+        expected.push(Twin { first: at, second: other, size: run.size })
+      }
+    }
+  }
+
+  expect candidates(track_of(first), track_of(second), 150s) == expected
+}
