@@ -34,18 +34,18 @@ pub fn spell(letters: [Letter]) -> Text { letters.map(letter => letter.text).joi
 pub fn span(start: Size, end: Size) -> Span { Span { start, end } }
 
 // Healthy sensors on a tank whose temperature swings each day. All figures are in degrees.
-pub table Sensor | step: F64 | noise: F64 | swing: F64 {
-  precise        | 0.000_01  | 0.5        | 10.0
-  fine           | 0.01      | 0.3        | 10.0
-  noisy          | 0.1       | 0.3        | 10.0
-  quiet          | 0.1       | 0.02       | 10.0
-  coarse         | 1.0       | 0.2        | 20.0
-  dithering      | 0.5       | 0.2        | 0.0
-  steady         | 0.5       | 0.12       | 0.0
+pub table Instrument | step: F64 | noise: F64 | swing: F64 {
+  precise            | 0.000_01  | 0.5        | 10.0
+  fine               | 0.01      | 0.3        | 10.0
+  noisy              | 0.1       | 0.3        | 10.0
+  quiet              | 0.1       | 0.02       | 10.0
+  coarse             | 1.0       | 0.2        | 20.0
+  dithering          | 0.5       | 0.2        | 0.0
+  steady             | 0.5       | 0.12       | 0.0
 }
 
 // Returns a reading for each minute. Two seeds give two sensors side by side on the same tank.
-pub fn Sensor.run(self, minutes: Size, seed: u64) -> List<Reading?> {
+pub fn Instrument.run(self, minutes: Size, seed: u64) -> List<Reading?> {
   var rng = random.new(seed), series = List<Reading?>()
   for minute in 0..minutes {
     error = 2.0 * @noise * (rng.float() + rng.float() + rng.float() - 1.5)

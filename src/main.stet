@@ -1,5 +1,6 @@
 // frozen [OPTIONS] FOLDER...
 import cli
+import file_details
 import io
 import ./catalog { Catalog }
 import ./feeds { Feed }
@@ -7,12 +8,32 @@ import ./options { Options }
 import ./report
 import ./survey
 
+data SameFolder { first: Text, second: Text }
+
+SameFolder is Shown {
+  fn text(self) -> LogLine { "{@first} and {@second} are the same folder" }
+}
+
+// A folder that's named twice would be reported as a copy of itself.
+fn check_distinct(folders: [io.Folder]) {
+  var names = Map<(Int, Int), Text>()
+  for folder in folders {
+    metadata = file_details.metadata_of(folder)
+    if names.get((metadata.device, metadata.inode)) is some(earlier) {
+      fail SameFolder { first: earlier, second: folder.name }
+    }
+
+    names[(metadata.device, metadata.inode)] = folder.name
+  }
+}
+
 fn read_feeds(options: Options) -> List<Feed> {
+  folders = options.folders.map(named => io.Folder.open_to_read(named.path()))
+  check_distinct(folders)
   plan = options.plan(Clock.now())
   var catalog = Catalog.new(), read = List<Feed>()
-  for named in options.folders {
-    folder = io.Folder.open_to_read(named.path())
-    read.push(feeds.read(folder, named.text(), plan, edit catalog))
+  for index, folder in folders {
+    read.push(feeds.read(folder, options.folders[index].text(), plan, edit catalog))
   }
 
   read

@@ -59,6 +59,19 @@ test "a cycle is reported with its length" with scenarios {
   })
 }
 
+test "a folder that receives another's data is reported, and so is the other" with scenarios {
+  with_tool(() => {
+    write_feed("hot", "xabcdefgh")
+    write_feed("cold", "XYZabcdef")
+    report = run_survey("hot cold").stdout
+    expect report.contains("same data as cold, 120s earlier than there, from its 20270109_0803.txt")
+    expect report.contains("same data as hot, 120s later than there, from its 20270109_0801.txt")
+    expect run_survey("hot cold --max-delay 1m").exit_code == 0
+    expect run_survey("hot cold ./hot")
+      == CommandResult { exit_code: 2, stderr: "frozen: \"hot\" and ./hot are the same folder\n" }
+  })
+}
+
 test "each kind of mask can be declared" with scenarios {
   with_tool(() => {
     for minute in 0..4 {

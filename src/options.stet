@@ -20,6 +20,7 @@ pub data Options {
   settle: Wait?,  // leave out files modified this recently (default: one interval, 0s for none)
   hold_limit: Count?,  // report more than N files alike, in place of each sensor's own limit
   longest_cycle: Count = 1_440,  // the most files in one turn of a cycle
+  max_delay: Wait = 10m,  // how far one folder's copy of another may lag
 }
 
 pub Options is cli.Cli {
@@ -75,7 +76,12 @@ pub fn Options.plan(self, now: Moment) -> Plan {
 }
 
 pub fn Options.rules(self) -> Rules {
-  Rules { hold_limit: @hold_limit, longest_cycle: @longest_cycle }
+  Rules {
+    hold_limit: @hold_limit,
+    longest_cycle: @longest_cycle,
+    interval: @interval,
+    max_delay: @max_delay,
+  }
 }
 
 fn column_called(name: Name) -> Column {

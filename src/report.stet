@@ -1,7 +1,7 @@
 // Words a survey's verdicts for an engineer.
 import printf
 import ./feeds { Feed }
-import ./survey { Cause, Ending, Period, Unjudged, Verdict }
+import ./survey { Ending, Period, Unjudged, Verdict }
 import ./timeline { Reason }
 import ./times
 
@@ -70,18 +70,25 @@ fn period_lines(period: Period) -> List<Text> {
 
   [
     "  DON'T TRUST {times.format(period.first.time)} to {times.format(period.last.time)}",
-    "    why:        {explanation(period.cause)}",
+    "    why:        {explanation(period)}",
     "    files:      {period.first.name} to {period.last.name} ({files(period.count)})",
     "    last fresh: {last_fresh}",
     "    ends:       {ending_text(period.ending)}",
   ]
 }
 
-fn explanation(cause: Cause) -> Text {
-  match cause {
+fn explanation(period: Period) -> Text {
+  match period.cause {
     :stuck => "stuck on one reading"
     :cycle(length) => "going round a cycle of {files(length)}"
+    :twin(folder, first) =>
+      "the same data as {folder}, {timing(period.first.time - first.time)}, from its {first.name}"
   }
+}
+
+fn timing(delay: Duration) -> Text {
+  if delay == 0s { return "at the same time" }
+  "{delay.abs()} {if delay > 0s { "later" } else { "earlier" }} than there"
 }
 
 table ending_text(ending: Ending) -> Str {

@@ -1,4 +1,4 @@
-import ./helpers { Letter, Sensor, series_of, span, spell }
+import ./helpers { Letter, Instrument, series_of, span, spell }
 
 test "a stretch has to be longer than the limit" {
   expect find(series_of("abbbcddddefffff"), 3) == [span(5, 9), span(10, 15)]
@@ -32,18 +32,18 @@ fn find_abnormal(series: [Reading?]) -> List<Span> {
 }
 
 test "a healthy sensor isn't stuck" {
-  expect find_abnormal(each(Sensor.all).run(each(1_440, 20_000), 1)).is_empty()
+  expect find_abnormal(each(Instrument.all).run(each(1_440, 20_000), 1)).is_empty()
 }
 
 test "ten minutes is a freeze for a precise sensor, and normal for a quiet one" {
-  sensor = each(Sensor.precise, :quiet)
+  sensor = each(Instrument.precise, :quiet)
   var series = sensor.run(1_440, 1)
   series[700..710].fill(Reading(-1))
   expect find_abnormal(series).size == if sensor is :precise { 1 } else { 0 }
 }
 
 test "a freeze that takes up most of the survey doesn't become normal" {
-  var series = each(Sensor.all).run(5_000, 1)
+  var series = each(Instrument.all).run(5_000, 1)
   series[1_000..].fill(Reading(-1))
   expect find_abnormal(series) == [span(1_000, 5_000)]
 }

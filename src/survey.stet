@@ -1,19 +1,27 @@
 // Runs the searches over the feeds, and gives a verdict on each.
+import parallel
 import ./cycles
 import ./feeds { Feed }
 import ./normal
 import ./periods
 import ./readings { Reading, Span }
 import ./stuck
-import ./timeline { Reason, Slot }
+import ./timeline { Interval, Reason, Slot }
+import ./twins { Track, Twin }
 
 pub data Rules {
   // Replaces the limit that's learned for each sensor.
   hold_limit: Int? = none,
   longest_cycle: Int = 1_440,
+  interval: Interval = 1m,
+  // How far one feed's copy may lag behind the other.
+  max_delay: Duration = 10m,
 }
 
-pub type Cause = stuck | cycle(length: Size)
+pub type Cause =
+  | stuck
+  | cycle(length: Size)
+  | twin(folder: Text, first: File)  // the other feed, and where the same data begins in it
 
 pub type Ending =
   | changed  // The next file breaks the pattern.
@@ -71,36 +79,81 @@ fn Verdict.is_complete(self, unsettled: Int) -> Bool {
 
 data Finding { cause: Cause, untrusted: Span }
 
+// A feed as the searches see it.
+data Sensor { track: Track, normal_hold: normal.Length? }
+
 // Returns a verdict for each feed.
 pub fn judge(feeds: [Feed], rules: Rules) -> List<Verdict> {
-  feeds.map(feed => judge_feed(feed, rules))
+  sensors = parallel.map(feeds, feed => sensor_of(feed))
+  var findings = parallel.map(sensors, sensor => own_findings(sensor, rules))
+  add_twins(edit findings, feeds, sensors, rules)
+  parallel.filled_by(feeds.size, index => {
+    series = sensors[index].track.series
+    Verdict {
+      judged: series.count(reading => reading is not none),
+      normal_hold: sensors[index].normal_hold,
+      hold_limit: sensors[index].hold_limit(rules),
+      periods: describe(feeds[index].slots, series, findings[index]),
+      unjudged: unjudged_runs(feeds[index].slots),
+    }
+  })
 }
 
-fn judge_feed(feed: Feed, rules: Rules) -> Verdict {
-  series = feed.series()
-  normal_hold = stuck.normal_hold(series)
-  hold_limit = rules.hold_limit else normal.limit(normal_hold else 1)
-  var findings = stuck.find(series, hold_limit).map(stretch => {
-    Finding { cause: :stuck, untrusted: periods.untrusted(series, stretch, 1) }
-  })
+fn sensor_of(feed: Feed) -> Sensor {
+  track = Track { series: feed.series(), times: feed.slots.map(slot => slot.time) }
+  Sensor { normal_hold: stuck.normal_hold(track.series), track }
+}
 
-  for cycle in cycles.find(series, rules.longest_cycle, least_coincidence(normal_hold)) {
-    untrusted = periods.untrusted(series, cycle.span, cycle.length)
-    findings.push(Finding { cause: :cycle(cycle.length), untrusted })
-  }
-
-  Verdict {
-    judged: series.count(reading => reading is not none),
-    normal_hold,
-    hold_limit,
-    periods: describe(feed.slots, series, findings),
-    unjudged: unjudged_runs(feed.slots),
-  }
+fn Sensor.hold_limit(self, rules: Rules) -> Int {
+  rules.hold_limit else normal.limit(@normal_hold else 1)
 }
 
 // A sensor that repeats a reading by chance has few readings to choose from, so it also matches a
 // few changes by chance, even where that's too rare to be learned.
-fn least_coincidence(normal_hold: normal.Length?) -> normal.Length { min(normal_hold else 1, 4) }
+fn Sensor.least_coincidence(self) -> normal.Length { min(@normal_hold else 1, 4) }
+
+// Returns the places where a feed repeats itself.
+fn own_findings(sensor: Sensor, rules: Rules) -> List<Finding> {
+  series = sensor.track.series
+  var findings = stuck.find(series, sensor.hold_limit(rules)).map(stretch => {
+    Finding { cause: :stuck, untrusted: periods.untrusted(series, stretch, 1) }
+  })
+
+  for cycle in cycles.find(series, rules.longest_cycle, sensor.least_coincidence()) {
+    untrusted = periods.untrusted(series, cycle.span, cycle.length)
+    findings.push(Finding { cause: :cycle(cycle.length), untrusted })
+  }
+
+  findings
+}
+
+// The files can't say which feed is the copy, so each twin is a finding for both.
+fn add_twins(edit findings: [List<Finding>], feeds: [Feed], sensors: [Sensor], rules: Rules) {
+  var pairs = List<(Size, Size)>()
+  for second in 0..feeds.size {
+    for first in 0..second { pairs.push((first, second)) }
+  }
+
+  found = parallel.map(pairs, ((first, second)) => twins_of(sensors[first], sensors[second], rules))
+  for index, (first, second) in pairs {
+    for twin in found[index] {
+      findings[first].push(twin_finding(twin.first, twin.size, feeds[second], twin.second))
+      findings[second].push(twin_finding(twin.second, twin.size, feeds[first], twin.first))
+    }
+  }
+}
+
+fn twins_of(first: Sensor, second: Sensor, rules: Rules) -> List<Twin> {
+  least = min(first.least_coincidence(), second.least_coincidence())
+  twins.find(first.track, second.track, rules.interval, rules.max_delay, least)
+}
+
+fn twin_finding(start: Size, size: Size, other: Feed, other_start: Size) -> Finding {
+  Finding {
+    cause: :twin(other.folder, file_in(other.slots[other_start])),
+    untrusted: Span { start, end: start + size },
+  }
+}
 
 fn describe(slots: [Slot], series: [Reading?], take findings: List<Finding>) -> List<Period> {
   findings.sort_by(finding => finding.untrusted.start)

@@ -1,4 +1,4 @@
-import ./helpers { Sensor, feed_of, series_of }
+import ./helpers { Instrument, feed_of, series_of }
 
 fn verdicts_on(feeds: [Str], rules: Rules = Rules {}) -> List<Verdict> {
   judge(feeds.map(letters => feed_of(series_of(letters))), rules)
@@ -7,7 +7,8 @@ fn verdicts_on(feeds: [Str], rules: Rules = Rules {}) -> List<Verdict> {
 fn Verdict.summary(self) -> Text {
   lines = @periods.map(period => {
     fresh = period.last_fresh?.name else "none"
-    "{period.cause} {period.first.name}-{period.last.name} after {fresh}, {period.ending}"
+    cause = if period.cause is :twin(_, file) { "twin({file.name})" } else { "{period.cause}" }
+    "{cause} {period.first.name}-{period.last.name} after {fresh}, {period.ending}"
   })
 
   lines.join("; ")
@@ -38,14 +39,40 @@ test "files that weren't judged are listed in runs" {
 }
 
 test "a healthy sensor has no periods" {
-  series = each(Sensor.all).run(each(1_440, 20_000), 1)
+  series = each(Instrument.all).run(each(1_440, 20_000), 1)
   expect judge([feed_of(series)], Rules {})[0].summary() == ""
 }
 
 test "any sensor that falls into a loop for two hours is reported" {
-  var series = each(Sensor.all).run(1_440, 1)
+  var series = each(Instrument.all).run(1_440, 1)
   length = each(2, 7, 60)
   for at in 600..720 + length { series[at] = Reading(-1 - at % length) }
   expect judge([feed_of(series)], Rules {})[0].summary()
     == "cycle({length}) {600 + length}-{719 + length} after {599 + length}, changed"
+}
+
+test "both feeds of a twin are distrusted, and neither's last fresh file is in it" {
+  expect verdicts_on(["xyabcdezzzz", "0123456789", "XYZabcdeW"]).map(verdict => verdict.summary())
+    == [
+      "twin(3) 2-6 after 1, changed; stuck 8-10 after 7, ongoing",
+      "",
+      "twin(2) 3-7 after 2, changed",
+    ]
+}
+
+test "two healthy sensors on one tank aren't twins" {
+  (instrument, minutes) = (each(Instrument.all), each(1_440, 10_000))
+  verdicts = judge([1, 2].map(seed => feed_of(instrument.run(minutes, u64(seed)))), Rules {})
+  expect verdicts.map(verdict => verdict.summary()) == ["", ""]
+}
+
+test "any sensor that's copied to another folder for a day is reported" {
+  instrument = each(Instrument.all)
+  (original, delay) = (instrument.run(6_000, 1), each(0, 3))
+  var copied = instrument.run(6_000, 2)
+  copied[2_000..][..1_440].copy_from(original[2_000 - delay..][..1_440])
+  [period] = judge([feed_of(original), feed_of(copied)], Rules {})[1].periods
+    else panic("expected one period")
+  expect period.first.time <= Moment.epoch() + 2_000 * 1m
+  expect period.last.time >= Moment.epoch() + 3_439 * 1m
 }
