@@ -59,6 +59,14 @@ test "a cycle is reported with its length" with scenarios {
   })
 }
 
+test "a replay is reported with its source" with scenarios {
+  with_tool(() => {
+    write_feed("feed", "abcdefghijkbcdl")
+    expect run_survey("feed").stdout
+      .contains("again, from 20270109_0801.txt at 2027-01-09 08:01:00\n")
+  })
+}
+
 test "a folder that receives another's data is reported, and so is the other" with scenarios {
   with_tool(() => {
     write_feed("hot", "xabcdefgh")

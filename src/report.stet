@@ -81,6 +81,7 @@ fn explanation(period: Period) -> Text {
   match period.cause {
     :stuck => "stuck on one reading"
     :cycle(length) => "going round a cycle of {files(length)}"
+    :replay(source) => "old contents again, from {source.name} at {times.format(source.time)}"
     :twin(folder, first) =>
       "the same data as {folder}, {timing(period.first.time - first.time)}, from its {first.name}"
   }

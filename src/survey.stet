@@ -5,6 +5,7 @@ import ./feeds { Feed }
 import ./normal
 import ./periods
 import ./readings { Reading, Span }
+import ./replays
 import ./stuck
 import ./timeline { Interval, Reason, Slot }
 import ./twins { Track, Twin }
@@ -21,6 +22,7 @@ pub data Rules {
 pub type Cause =
   | stuck
   | cycle(length: Size)
+  | replay(source: File)             // the earlier file that the first one repeats
   | twin(folder: Text, first: File)  // the other feed, and where the same data begins in it
 
 pub type Ending =
@@ -85,7 +87,8 @@ data Sensor { track: Track, normal_hold: normal.Length? }
 // Returns a verdict for each feed.
 pub fn judge(feeds: [Feed], rules: Rules) -> List<Verdict> {
   sensors = parallel.map(feeds, feed => sensor_of(feed))
-  var findings = parallel.map(sensors, sensor => own_findings(sensor, rules))
+  var findings =
+    parallel.filled_by(feeds.size, index => own_findings(feeds[index], sensors[index], rules))
   add_twins(edit findings, feeds, sensors, rules)
   parallel.filled_by(feeds.size, index => {
     series = sensors[index].track.series
@@ -113,7 +116,7 @@ fn Sensor.hold_limit(self, rules: Rules) -> Int {
 fn Sensor.least_coincidence(self) -> normal.Length { min(@normal_hold else 1, 4) }
 
 // Returns the places where a feed repeats itself.
-fn own_findings(sensor: Sensor, rules: Rules) -> List<Finding> {
+fn own_findings(feed: Feed, sensor: Sensor, rules: Rules) -> List<Finding> {
   series = sensor.track.series
   var findings = stuck.find(series, sensor.hold_limit(rules)).map(stretch => {
     Finding { cause: :stuck, untrusted: periods.untrusted(series, stretch, 1) }
@@ -122,6 +125,16 @@ fn own_findings(sensor: Sensor, rules: Rules) -> List<Finding> {
   for cycle in cycles.find(series, rules.longest_cycle, sensor.least_coincidence()) {
     untrusted = periods.untrusted(series, cycle.span, cycle.length)
     findings.push(Finding { cause: :cycle(cycle.length), untrusted })
+  }
+
+  if sensor.normal_hold == 1 {
+    is_explained = periods.coverage(series.size, findings.map(finding => finding.untrusted))
+    for replay in replays.find(series, is_explained) {
+      findings.push(Finding {
+        cause: :replay(file_in(feed.slots[replay.source])),
+        untrusted: replay.span,
+      })
+    }
   }
 
   findings

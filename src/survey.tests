@@ -7,7 +7,12 @@ fn verdicts_on(feeds: [Str], rules: Rules = Rules {}) -> List<Verdict> {
 fn Verdict.summary(self) -> Text {
   lines = @periods.map(period => {
     fresh = period.last_fresh?.name else "none"
-    cause = if period.cause is :twin(_, file) { "twin({file.name})" } else { "{period.cause}" }
+    cause = match period.cause {
+      :stuck | :cycle(_) => "{period.cause}"
+      :replay(source) => "replay({source.name})"
+      :twin(_, first) => "twin({first.name})"
+    }
+
     "{cause} {period.first.name}-{period.last.name} after {fresh}, {period.ending}"
   })
 
@@ -25,6 +30,18 @@ test periods_in {
   "xabcabcay"    => "cycle(3) 4-7 after 3, changed"
   "xababa.babab" => "cycle(2) 3-5 after 2, gap; cycle(2) 7-11 after 2, ongoing"
   "xaaaa.aaaay"  => "stuck 2-4 after 1, gap; stuck 6-9 after 1, changed"
+}
+
+test "a feed that freezes on old contents was last fresh before it went back to them" {
+  expect periods_in("abcdefghijklccccc")
+    == "replay(2) 12-12 after 11, changed; stuck 13-16 after 11, ongoing"
+}
+
+test "an hour that a precise sensor sends twice is reported" {
+  var series = Instrument.precise.run(1_440, 1)
+  hour = copy series[100..160]
+  series[900..960].copy_from(hour)
+  expect judge([feed_of(series)], Rules {})[0].summary() == "replay(100) 900-959 after 899, changed"
 }
 
 test "a declared limit replaces the learned one" {
