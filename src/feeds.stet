@@ -19,6 +19,12 @@ pub data Plan {
   time_source: TimeSource = :name,
   interval: Interval = 1m,
   settled_by: Moment? = none,
+  since: Moment? = none,
+  until: Moment? = none,
+}
+
+fn Plan.covers(self, time: Moment) -> Bool {
+  not (@since is some(start) and time < start) and not (@until is some(end) and time >= end)
 }
 
 pub data Feed {
@@ -75,7 +81,7 @@ fn list(folder: io.Folder, plan: Plan, edit feed: Feed) -> List<Listed> {
     if finished.is_temporary(name) {
       feed.temporary.push(name)
     } else if time is some(known) {
-      listed.push(Listed { time: known, name })
+      if plan.covers(known) { listed.push(Listed { time: known, name }) }
     } else {
       feed.untimed.push(name)
     }

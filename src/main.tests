@@ -80,6 +80,17 @@ test "a folder that receives another's data is reported, and so is the other" wi
   })
 }
 
+test "a survey can be kept to a range of times" with scenarios {
+  with_tool(() => {
+    write_feed("feed", "aaaabcdeeee")
+    result = run_survey("feed --since 2027-01-09T08:01 --until '2027-01-09 08:10:00'")
+    expect result.exit_code == 0
+    expect result.stdout.contains("9 files between 2027-01-09 08:01:00 and 2027-01-09 08:09:00")
+    expect run_survey("feed --since 2027-01-10").exit_code == 3
+    expect run_survey("feed --since today").exit_code == 2
+  })
+}
+
 test "each kind of mask can be declared" with scenarios {
   with_tool(() => {
     for minute in 0..4 {

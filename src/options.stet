@@ -5,6 +5,7 @@ import ./masks { Column, ColumnNumber, Mask, Name, Separator }
 import ./readings { Span }
 import ./survey { Rules }
 import ./timeline { Interval }
+import ./times
 
 // Finds sensor feeds that repeat old contents under new names. Each FOLDER is one sensor's.
 pub data Options {
@@ -16,6 +17,8 @@ pub data Options {
   bytes: List<ByteRange>,  // mask these bytes, counted from 0, both ends included
   pattern: Text = "*",  // survey only the names that match, with * and ?
   time_source: TimeSource = :name,  // where a file's time comes from
+  since: Time?,  // survey only the files from this time on
+  until: Time?,  // survey only the files before this time
   interval: Interval = 1m,  // how often a sensor saves a file
   settle: Wait?,  // leave out files modified this recently (default: one interval, 0s for none)
   hold_limit: Count?,  // report more than N files alike, in place of each sensor's own limit
@@ -32,6 +35,8 @@ pub Options is cli.Cli {
   bytes as "--bytes FIRST-LAST"
   pattern as "--match PATTERN"
   time_source as "--time"
+  since as "--since DATE[THH:MM]"
+  until as "--until DATE[THH:MM]"
   interval as "--every"
 }
 
@@ -55,6 +60,15 @@ pub ByteRange is Shown, FromText {
   }
 }
 
+pub type Time { moment: Moment }
+
+pub Time is Shown, FromText {
+  misfit = "must be a time such as 2027-01-09 or 2027-01-09T08:00"
+
+  fn text(self) -> Text { times.format(@moment) }
+  fn read(text: Str) -> Time? { Time { moment: try times.parse(text) } }
+}
+
 fn Options.settling_time(self) -> Duration { @settle else @interval }
 
 // Returns the most files that a healthy feed has being written at once.
@@ -70,6 +84,8 @@ pub fn Options.plan(self, now: Moment) -> Plan {
     masks,
     pattern: @pattern,
     time_source: @time_source,
+    since: @since?.moment,
+    until: @until?.moment,
     interval: @interval,
     settled_by: if @settling_time() > 0s { some(now - @settling_time()) } else { none },
   }

@@ -20,6 +20,12 @@ pub fn in_name(name: [u8]) -> Moment? {
   none
 }
 
+// Reads a time as the report writes it. The seconds, or the whole time of day, may be left out.
+pub fn parse(text: Str) -> Moment? {
+  (date, time_of_day) = text.replace("T", " ").cut(' ')
+  (try time.Date.parse(date)).at(try time.TimeOfDay.parse(time_of_day else "00:00"))
+}
+
 pub fn format(moment: Moment) -> Text { zone.format("%Y-%m-%d %H:%M:%S", moment) }
 
 fn number_starts(name: [u8]) -> List<Size> {

@@ -17,6 +17,16 @@ test time_of {
   ""                             => "none"
 }
 
+fn parsed(text: Str) -> Text { parse(text).map(moment => format(moment)) else "none" }
+
+test parsed {
+  "2027-01-09"                => "2027-01-09 00:00:00"
+  "2027-01-09T08:01"          => "2027-01-09 08:01:00"
+  "2027-01-09 08:01:02"       => "2027-01-09 08:01:02"
+  "2027-01-09T08:01:02+01:00" => "none"
+  "yesterday"                 => "none"
+}
+
 type Seconds = Int where 0 <= it < 32_000_000_000
 
 test "a time reads back from a name" (seconds: Seconds) {
