@@ -35,6 +35,8 @@ pub data Feed {
   untimed: List<Text> = [],
   // The number of files that were read though the system couldn't say whether they had a writer.
   writer_unknown: Int = 0,
+  // What was compared of the first two files that were read, to check the masks by.
+  samples: List<Contents> = [],
 }
 
 pub fn Feed.series(self) -> List<Reading?> { @slots.map(slot => slot.reading()) }
@@ -60,6 +62,7 @@ pub fn read(folder: io.Folder, label: Str, plan: Plan, edit catalog: Catalog) ->
       outcome: Outcome = match take result {
         :contents(contents, was_writer_ruled_out) => {
           if not was_writer_ruled_out { feed.writer_unknown += 1 }
+          if feed.samples.size < 2 { feed.samples.push(contents) }
           :judged(catalog.reading_of(contents))
         }
         :left_out(reason) => :left_out(reason)

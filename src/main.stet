@@ -46,7 +46,7 @@ fn main() -> u8 {
   io.with_stdout(
     add => for index, feed in surveyed {
       if index > 0 { add("\n") }
-      add(report.text(feed, verdicts[index]))
+      add(report.text(feed, verdicts[index], options.sample))
     }
   ) catch e {
     return io.report(4, "frozen: the report is incomplete: {e}")

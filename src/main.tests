@@ -144,6 +144,18 @@ test "only the newest files of a healthy feed are still being written" with scen
   })
 }
 
+test "a timestamp that wasn't declared draws a warning, and a sample shows it" with scenarios {
+  with_tool(() => {
+    write_feed("feed", "aaaa")
+    expect run_command("feed --settle 0s --field seq --sample").stdout.ends_with("""
+        WARNING: 08:00:00 isn't masked. If it's a timestamp, a freeze would go unseen.
+        What's compared of its first file:
+          | time=08:00:00 seq=<masked>temp=a
+
+      """)
+  })
+}
+
 test "a name can't add a line to the report" with scenarios {
   with_tool(() => {
     write_file("feed/a\nb\u{1b}", "")

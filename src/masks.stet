@@ -215,3 +215,21 @@ pub fn Contents.marked(self, mark: Str) -> List<u8> {
   marked.extend(@kept[at..])
   marked
 }
+
+// Returns a time of day that's left in these contents and isn't in the others. It's probably a
+// timestamp that nobody declared, which would make a frozen feed look fresh.
+pub fn Contents.unmasked_time(self, other: Contents) -> Text? {
+  var at = 0
+  while at < @kept.size {
+    if not starts_with_time_of_day(@kept[at..]) {
+      at += 1
+      continue
+    }
+
+    time = @kept[at..@kept.skip(at, clock_bytes)]
+    if not other.kept.contains(time) { return time.utf8_lossy() }
+    at += time.size
+  }
+
+  none
+}

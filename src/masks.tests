@@ -86,3 +86,9 @@ test "just the masked bytes are taken out" (ends: List<(Position, Position)>) {
 
   expect show(spans.map(hidden => Mask.bytes(hidden)), "0123456789") == expected
 }
+
+test "a time of day that changes from file to file is noticed" {
+  first = apply([], "calibrated=06:30 at=2027-01-09T08:00:00Z")
+  expect first.unmasked_time(apply([], "calibrated=06:30 at=2027-01-09T08:01:00Z")) == "08:00:00"
+  expect first.unmasked_time(first) is none
+}

@@ -24,6 +24,7 @@ pub data Options {
   hold_limit: Count?,  // report more than N files alike, in place of each sensor's own limit
   longest_cycle: Count = 1_440,  // the most files in one turn of a cycle
   max_delay: Wait = 10m,  // how far one folder's copy of another may lag
+  sample: Bool,  // show what's compared of each folder's first file, to check the masks
 }
 
 pub Options is cli.Cli {

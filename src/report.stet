@@ -5,7 +5,7 @@ import ./survey { Ending, Period, Unjudged, Verdict }
 import ./timeline { Reason }
 import ./times
 
-pub fn text(feed: Feed, verdict: Verdict) -> Text {
+pub fn text(feed: Feed, verdict: Verdict, shows_sample: Bool) -> Text {
   var lines: List<Text> = ["{feed.folder}: {headline(verdict)}"]
   if verdict.judged > 0 {
     first = times.format(feed.slots[0].time)
@@ -15,6 +15,13 @@ pub fn text(feed: Feed, verdict: Verdict) -> Text {
   }
 
   for note in notes(feed) { lines.push("  {note}") }
+  if shows_sample and feed.samples.first() is some(sample) {
+    lines.push("  What's compared of its first file:")
+    for line in sample.marked("<masked>").utf8_lossy().lines() {
+      lines.push("    | {line.replace("\t", " ")}")
+    }
+  }
+
   for period in verdict.periods { lines.append(period_lines(period)) }
   for run in verdict.unjudged { lines.push("  {unjudged_line(run)}") }
 
@@ -44,6 +51,10 @@ fn variation(verdict: Verdict) -> Text {
 
 fn notes(feed: Feed) -> List<Text> {
   var notes = List<Text>()
+  if feed.samples is [first, second] and first.unmasked_time(second) is some(time) {
+    notes.push("WARNING: {time} isn't masked. If it's a timestamp, a freeze would go unseen.")
+  }
+
   if feed.untimed.first() is some(name) {
     notes.push("Ignored {names(feed.untimed.size)} with no time, such as {name}.")
   }
