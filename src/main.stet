@@ -4,9 +4,10 @@ import file_details
 import io
 import ./catalog { Catalog }
 import ./feeds { Feed }
+import ./json_report
 import ./options { Options }
 import ./report
-import ./survey
+import ./survey { Verdict }
 
 data SameFolder { first: Text, second: Text }
 
@@ -39,16 +40,25 @@ fn read_feeds(options: Options) -> List<Feed> {
   read
 }
 
+fn render(surveyed: [Feed], verdicts: [Verdict], options: Options) -> Text {
+  var output = ""
+  for index, feed in surveyed {
+    if options.json {
+      output.add(json_report.text(feed, verdicts[index]))
+    } else {
+      if index > 0 { output.add("\n") }
+      output.add(report.text(feed, verdicts[index], options.sample))
+    }
+  }
+
+  output
+}
+
 fn main() -> u8 {
   options = cli.read<Options>("frozen") catch e { return cli.report(e) }
   surveyed = read_feeds(options) catch e { return io.report(2, "frozen: {e}") }
   verdicts = survey.judge(surveyed, options.rules())
-  io.with_stdout(
-    add => for index, feed in surveyed {
-      if index > 0 { add("\n") }
-      add(report.text(feed, verdicts[index], options.sample))
-    }
-  ) catch e {
+  io.write_stdout(render(surveyed, verdicts, options)) catch e {
     return io.report(4, "frozen: the report is incomplete: {e}")
   }
 

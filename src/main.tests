@@ -80,6 +80,29 @@ test "a folder that receives another's data is reported, and so is the other" wi
   })
 }
 
+test "the report can be JSON" with scenarios {
+  with_tool(() => {
+    write_feed("hot", "xababay.z")
+    write_feed("cold", "Xababa")
+    result = run_survey("hot cold --json")
+    expect result.exit_code == 1 and result.stdout.lines().size == 2
+    expect result.stdout.lines()[0]
+      == `{"folder":"hot","judged":8,"hold_limit":3,"notes":[],`
+        + `"periods":[{"cause":"twin","other_folder":"cold",`
+        + `"same_as":{"name":"20270109_0801.txt","time":"2027-01-09 08:01:00"},`
+        + `"first":{"name":"20270109_0801.txt","time":"2027-01-09 08:01:00"},`
+        + `"last":{"name":"20270109_0805.txt","time":"2027-01-09 08:05:00"},`
+        + `"files":5,"ending":"changed"},{"cause":"cycle","cycle_length":2,`
+        + `"first":{"name":"20270109_0803.txt","time":"2027-01-09 08:03:00"},`
+        + `"last":{"name":"20270109_0805.txt","time":"2027-01-09 08:05:00"},`
+        + `"files":3,"ending":"changed"}],`
+        + `"not_judged":[{"first":{"time":"2027-01-09 08:07:00"},"files":1,"reason":"missing"}]}`
+
+    write_feed("stuck", "xaaaa")
+    expect run_survey("stuck --json").stdout.contains(`"last_fresh":{"name":"20270109_0801.txt",`)
+  })
+}
+
 test "a survey can be kept to a range of times" with scenarios {
   with_tool(() => {
     write_feed("feed", "aaaabcdeeee")

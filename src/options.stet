@@ -25,7 +25,8 @@ pub data Options {
   longest_cycle: Count = 1_440,  // the most files in one turn of a cycle
   max_delay: Wait = 10m,  // how far one folder's copy of another may lag
   sample: Bool,  // show what's compared of each folder's first file, to check the masks
-}
+  json: Bool,  // print a line of JSON for each folder
+} where not (sample and json), "--sample can't be used with --json"
 
 pub Options is cli.Cli {
   folders as "FOLDER"

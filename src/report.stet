@@ -49,7 +49,7 @@ fn variation(verdict: Verdict) -> Text {
   "{normal} More than {verdict.hold_limit.with_commas()} alike count as stuck."
 }
 
-fn notes(feed: Feed) -> List<Text> {
+pub fn notes(feed: Feed) -> List<Text> {
   var notes = List<Text>()
   if feed.samples is [first, second] and first.unmasked_time(second) is some(time) {
     notes.push("WARNING: {time} isn't masked. If it's a timestamp, a freeze would go unseen.")
@@ -114,7 +114,7 @@ fn unjudged_line(run: Unjudged) -> Text {
   "NOT JUDGED {files(run.count)} from {times.format(run.first.time)}{name}: {reason_text(run.reason)}"
 }
 
-fn reason_text(reason: Reason) -> Text {
+pub fn reason_text(reason: Reason) -> Text {
   match reason {
     :missing(_) => "missing"
     :being_written => "still being written"
