@@ -1,5 +1,8 @@
 // These tests run the real main on a simulated machine, whose clock starts on 2027-03-01 at 09:00.
-import server/scenarios { CommandResult, run_command, wait, write_file }
+import json
+import sim
+import unix { FileControl, FileInfo }
+import server/scenarios { CommandResult, main_host, run_command, wait, write_file }
 
 fn with_tool(scene: fn()) { scenarios.run(main, autostart: false, scene) }
 
@@ -199,6 +202,75 @@ test "a wrong command line or folder exits with 2" with scenarios {
       "feed --hold-limit 0",
     ] {
       expect run_survey(wrong) is CommandResult { exit_code: 2, stdout: "", .. }
+    }
+  })
+}
+
+// Returns the number of files in each of the first feed's periods.
+fn period_sizes(result: CommandResult) -> List<Int> {
+  report = json.parse(result.stdout)
+  var sizes = List<Int>()
+  for period in report.at("periods").items() { sizes.push(period.at("files").int()) }
+  sizes
+}
+
+// Unlike the scenario's `remove_file`, this leaves the bytes to whoever has the file open.
+fn unlink_in_feed(name: Str) {
+  main_host().edit_disk(disk => {
+    with Disk, FileInfo, FileControl = edit disk {
+      :ok(folder) = FileInfo.open_parent("feed/{name}", :manage) else panic("the folder exists")
+      expect FileControl.remove_in(folder, name) is :done
+    }
+  })
+}
+
+table Meddling | reasons: List<Text> {
+  rewrite      | ["still being written"]
+  remove       | ["missing", "can't be read: no such file or folder", "still being written"]
+}
+
+test "a file that changes during the survey is judged as it was, or ends the stretch"
+    with scenarios {
+  with_tool(() => {
+    write_feed("feed", "aaaaaaaaa")
+    wait(5m)
+    (meddling, operation) = (each(Meddling.all), each(1..=130))
+    (result, meddled) = sim.pause_at_file_operation(
+      operation,
+      1m,
+      () => run_command("feed --field time --field seq --json"),
+      _ => match meddling {
+        :rewrite => write_file("feed/{name_at(4)}", "time=08:04:00 seq=9 temp=")
+        :remove => unlink_in_feed(name_at(4))
+      },
+    )
+
+    if operation == 130 { expect meddled is none }  // So no operation was left out.
+    if period_sizes(result) == [9] {
+      expect result.stdout.contains(`"not_judged":[]`)
+    } else {
+      expect period_sizes(result) == [4, 4]
+      expect meddling.reasons.any(
+        reason => result.stdout.contains("\"files\":1,\"reason\":\"{reason}\"")
+      )
+    }
+  })
+}
+
+test "a failing disk never makes a frozen feed look healthy" with scenarios {
+  with_tool(() => {
+    write_feed("feed", "aaaa")
+    call = each(0..=50)
+    main_host().edit_disk(disk => { disk.failing_calls = [call] })
+    result = run_survey("feed")
+    match result.exit_code {
+      1 => expect result.stdout.contains("(4 files)") and not result.stdout.contains("NOT JUDGED")
+      2 => expect result.stdout.is_empty() and result.stderr.contains("feed")
+      else => expect result.exit_code == 3 and result.stdout.contains("can't be read")
+    }
+
+    if call == 50 {
+      expect main_host().edit_disk(disk => disk.failing_calls.size) == 1
     }
   })
 }

@@ -28,3 +28,27 @@ survey 1 feed
 expect_text '20270109_0800 to 20270109_0803 (4 files)'
 expect_text '(20270109_0804): still being written'
 exec 3>&-
+
+# A file that was just written is left out too, though nobody has it open.
+touch feed/20270109_0804
+survey 1 feed
+expect_text '(20270109_0804): still being written'
+
+# A named pipe mustn't hang the survey, and a link isn't followed.
+rm feed/20270109_0801 feed/20270109_0803
+mkfifo feed/20270109_0801
+ln -s 20270109_0800 feed/20270109_0803
+survey 3 feed --settle 0s
+expect_text "(20270109_0801): can't be read"
+expect_text "(20270109_0803): can't be read"
+
+# A name needn't be UTF-8.
+mkdir latin
+for minute in 0 1 2 3; do echo "seq=$minute 5" > "latin/$(printf '\260')C_20270109_080$minute"; done
+survey 1 latin --settle 0s
+expect_text '(4 files)'
+
+# A report that was lost isn't a verdict.
+code=0
+"$PROGRAM" latin > /dev/full 2> out || code=$?
+[ "$code" = 4 ] || { echo "a lost report gave exit code $code"; exit 1; }
