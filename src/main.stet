@@ -9,6 +9,9 @@ import ./options { Options }
 import ./report
 import ./survey { Verdict }
 
+// The survey never changes a file or a folder.
+claim never uses files except [files.read]
+
 data SameFolder { first: Text, second: Text }
 
 SameFolder is Shown {
