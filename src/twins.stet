@@ -38,8 +38,7 @@ pub fn find(
 
   var found = List<Twin>(), limits = Map<Duration, Size>()
   for twin in candidates(first, second, max_delay + interval / 2) {
-    delay =
-      (second.times[twin.second] - first.times[twin.first] + interval / 2).round_down(interval)
+    delay = (delay_of(twin, first, second) + interval / 2).round_down(interval)
     limit = limits.get_or_insert_by(delay, () => {
       learned = streaks_at(first, second, delay, interval).normal(least_normal)
       normal.limit(min(learned, highest_normal))
@@ -48,7 +47,13 @@ pub fn find(
     if shared_readings(first, twin) + 1 > limit { found.push(twin) }
   }
 
+  // The likeliest explanation of a shared stretch is the longest, and then the promptest.
+  found.sort_by(twin => (-twin.size, delay_of(twin, first, second).abs()))
   without_echoes(found, first.series.size, second.series.size)
+}
+
+fn delay_of(twin: Twin, first: Track, second: Track) -> Duration {
+  second.times[twin.second] - first.times[twin.first]
 }
 
 // A reading that's held counts once.
@@ -116,19 +121,20 @@ fn streaks_at(first: Track, second: Track, delay: Duration, interval: Interval) 
   streaks
 }
 
-// Two feeds that share a cycle also match a turn apart. This drops each twin whose files are all in
-// longer ones.
+// Two feeds that share a cycle also match a turn apart. This drops each twin that overlaps earlier
+// ones in both feeds, and adds no file to one of them.
 fn without_echoes(take twins: List<Twin>, first_size: Size, second_size: Size) -> List<Twin> {
   claim every twin in result { (old twins).has(twin) }
 
   if twins.size < 2 { return twins }
-  twins.sort_by(twin => -twin.size)
   var kept = List<Twin>()
   var in_first = List.filled(first_size, false), in_second = List.filled(second_size, false)
   for twin in twins {
     edit first = in_first[twin.first..][..twin.size]
     edit second = in_second[twin.second..][..twin.size]
-    if first.has(false) or second.has(false) { kept.push(twin) }
+    overlaps = first.has(true) and second.has(true)
+    if overlaps and not (first.has(false) and second.has(false)) { continue }
+    kept.push(twin)
     first.fill(true)
     second.fill(true)
   }

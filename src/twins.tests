@@ -26,6 +26,11 @@ test twins_in {
   "abababababab", "abababababab"       => [(0, 0, 12)]
 }
 
+test "a shared cycle with gaps in one feed is reported once between each two gaps" {
+  expect twins_in("abababababababababab", "ababab.bababa.ababab")
+    == [(0, 0, 6), (7, 7, 6), (14, 14, 6)]
+}
+
 test "the feeds needn't save at the same second, or begin at the same time" {
   second = track_of("cdefgh", 2m + each(-31s, -30s, 0s, 29s, 30s))
   expect twins_of(track_of("abcdefgh"), second) == [(2, 0, 6)]
