@@ -3,7 +3,7 @@ import system
 import ./readings { Reading }
 
 // How often a sensor saves a file.
-pub type Interval = Duration where 1s <= it <= 24h, "must be from 1s to 24h"
+pub type Interval = Duration where it > 0s, "must be more than 0s"
 
 // Why a file isn't judged.
 pub type Reason =
