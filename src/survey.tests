@@ -1,4 +1,4 @@
-import ./helpers { Instrument, feed_of, series_of }
+import ./helpers { Instrument, Letter, feed_of, series_of, spell }
 
 fn verdicts_on(feeds: [Str], rules: Rules = Rules {}) -> List<Verdict> {
   judge(feeds.map(letters => feed_of(series_of(letters))), rules)
@@ -92,4 +92,38 @@ test "any sensor that's copied to another folder for a day is reported" {
     else panic("expected one period")
   expect period.first.time <= Moment.epoch() + 2_000 * 1m
   expect period.last.time >= Moment.epoch() + 3_439 * 1m
+}
+
+fn File.position(self) -> Int { @name.to_int() else panic("files are named by position") }
+
+fn Period.covers(self, at: Int) -> Bool { @first.position() <= at <= @last.position() }
+
+test "no period has a gap, and no last fresh file is distrusted" (
+  start: List<Letter>,
+  shared: List<Letter>,
+) {
+  feeds = ["0123456789" + spell(start) + spell(shared).repeat(2), "0123456789" + spell(shared)]
+  for index, verdict in verdicts_on(feeds.map(letters => letters[..])) {
+    for period in verdict.periods {
+      expect not feeds[index][period.first.position()..=period.last.position()].has('.')
+      fresh = period.last_fresh?.position() else continue
+      expect fresh < period.first.position() and feeds[index][fresh] != '.'
+      expect not verdict.periods.any(other => other.covers(fresh))
+    }
+  }
+}
+
+type Hold = Size where it <= 2_000
+type Holds = List<Hold> where it.size <= 16
+
+test "a day's freeze is reported, whatever the feed did before" (holds: Holds) {
+  var letters = ""
+  for index, hold in holds {
+    letters.add((if index % 2 == 0 { "a" } else { "b" }).repeat(hold))
+  }
+
+  verdict = verdicts_on([letters + "z".repeat(1_440)], Rules { longest_cycle: 2 })[0]
+  expect verdict.periods.any(
+    period => period.covers(letters.size + 1) and period.covers(letters.size + 1_439)
+  )
 }
