@@ -6,8 +6,10 @@
   what lasts much longer.
 - **Is a short stretch stale if it follows a gap in a long one?** The spec says that a stretch is never
   assumed to continue across a gap, so each side is judged by its own length, and a short side isn't
-  reported. A frozen feed that also loses every third file shows up only as missing files.
+  reported as stuck. A frozen feed that also loses every third file shows up only as missing files.
 - **Which of two folders is the copy?** The files can't say, so both are distrusted.
+- **Is a feed that has stopped a fault to report?** The spec is about folders that look healthy, so
+  files count as missing only between two that exist. The report gives each feed's first and last time.
 
 ## Rules that must always hold
 1. Files that I'm told are repeats really are the same, byte for byte, outside the fields that I masked.
@@ -18,3 +20,28 @@
 5. The "last fresh file" comes before its period, and is never a file that I was told not to trust.
 6. A file that couldn't be judged is never passed off as healthy.
 7. The survey never changes my folders.
+
+## Other rules that a user would notice
+- A sensor's normal hold is the length that all but 1 in 500 of its unreported holds stay within, and
+  at least all but 3. It's never below the upper quartile of its holds, unless that's over 288 files,
+  the most that's ever normal. It takes 10 changes to learn, and with fewer it's taken to be 1.
+- The limit for a normal hold of n files is 3 + 5 × (n − 1). Cycles and twins use the same formula, on
+  the changes that match by chance at that length or delay. A twin of 58 readings is always reported.
+- A freeze that makes up over a quarter of a feed's holds, time after time, becomes its normal. The
+  report's line on how long a reading normally lasts shows that.
+- The file that a freeze repeats, or a cycle's first turn, is trusted only if the file before it was
+  judged. After a gap, or at the start of the survey, it's part of the period.
+- A fresh file differs from the last fresh one and from all since. The first file surveyed is never
+  called fresh, since there's nothing to compare it with.
+- Periods may overlap, as when two folders share one cycle. A twin that only echoes a longer one at
+  another delay isn't listed.
+- A file is missing if its neighbors are one and a half intervals apart or more. Files less than half an
+  interval apart aren't judged, as when two sensors share a folder.
+- Times in names are taken and printed as written, with no zone, so a change to summer time looks like
+  an hour of missing files. With `--time modified`, times are in UTC.
+- A file whose modification time is in the future counts as being written, unless `--settle` is 0s.
+- Linux only tells root or a file's owner whether it has a writer, and only on a local disk. Elsewhere
+  the file's age and a change during the read decide, and the report says so.
+- Hidden names, and those ending in ~, .tmp, .temp, .part, .partial or .filepart, are ignored and
+  counted. Subfolders aren't entered, and links inside a folder aren't followed.
+- Naming one folder twice, even through a link, is an error and not a twin.
