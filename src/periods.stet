@@ -7,7 +7,13 @@ import ./readings { Reading, Span }
 pub fn untrusted(series: [Reading?], repetition: Span, originals: Size) -> Span {
   require originals < repetition.size(), repetition.end <= series.size
   claim result.end == repetition.end
-  claim repetition.start <= result.start <= repetition.start + originals
+  claim result.start
+    == repetition.start
+      + if repetition.start > 0 and series[repetition.start - 1] is not none {
+        originals
+      } else {
+        0
+      }
 
   was_seen_to_begin = repetition.start > 0 and series[repetition.start - 1] is not none
   if was_seen_to_begin {
@@ -30,6 +36,23 @@ pub fn coverage(size: Size, periods: [Span]) -> List<Bool> {
   is_covered
 }
 
+// The file was judged, and so was an earlier one, and the nearest of those is different.
+pub spec fn is_change(series: [Reading?], at: Int) -> Bool {
+  0 <= at < series.size and series[at] is not none and any previous in 0..at {
+    series[previous] is not none
+      and series[previous] != series[at]
+      and every between in previous + 1..at { series[between] is none }
+  }
+}
+
+// The file can be compared with an earlier one, and differs from all from `since` on.
+pub spec fn is_new_since(series: [Reading?], since: Int, at: Int) -> Bool {
+  0 <= since <= at < series.size
+    and series[at] is not none
+    and (any earlier in since..at { series[earlier] is not none })
+    and every earlier in since..at { series[earlier] != series[at] }
+}
+
 // Returns the position of the last fresh file before each period, if there is one.
 pub fn last_fresh(series: [Reading?], periods: [Span]) -> List<Size?> {
   require periods.all(period => period.end <= series.size)
@@ -37,8 +60,17 @@ pub fn last_fresh(series: [Reading?], periods: [Span]) -> List<Size?> {
   claim every index, period in periods {
     if result[index] is some(at) {
       at < period.start
-        and series[at] is not none
+        and is_change(series, at)
         and every other in periods { not other.start <= at < other.end }
+    }
+  }
+
+  // No trusted file with new contents is passed over.
+  claim every index, period in periods {
+    every at in 0..period.start {
+      if is_new_since(series, result[index] else 0, at) {
+        any other in periods { other.start <= at < other.end }
+      }
     }
   }
 
@@ -55,11 +87,40 @@ fn latest_fresh(series: [Reading?], is_untrusted: [Bool]) -> List<Size?> {
   require is_untrusted.size == series.size
   claim result.size == series.size + 1
   claim every end, fresh in result {
-    if fresh is some(at) { at < end and series[at] is not none and not is_untrusted[at] }
+    if fresh is some(at) { at < end and is_change(series, at) and not is_untrusted[at] }
+  }
+
+  claim every end, fresh in result {
+    every at in 0..end {
+      is_untrusted[at] or not is_new_since(series, fresh else 0, at)
+    }
   }
 
   var latest: List<Size?> = [none], fresh: Size? = none, stale = Set<Reading>()
+  spec var previous = 0
   for at, file in series {
+    invariant every earlier in (fresh else 0)..at {
+      if series[earlier] is some(reading) { stale.has(reading) }
+    }
+
+    invariant every reading in stale {
+      any earlier in (fresh else 0)..at { series[earlier] == reading }
+    }
+
+    invariant if fresh is some(known) {
+      known < at and is_change(series, known) and not is_untrusted[known]
+    }
+
+    invariant if not stale.is_empty() {
+      (fresh else 0) <= previous < at
+        and series[previous] is not none
+        and every between in previous + 1..at { series[between] is none }
+    }
+
+    invariant every earlier in 0..at {
+      is_untrusted[earlier] or not is_new_since(series, fresh else 0, earlier)
+    }
+
     if file is some(reading) {
       if not is_untrusted[at] and not stale.is_empty() and not stale.has(reading) {
         fresh = at
@@ -67,6 +128,7 @@ fn latest_fresh(series: [Reading?], is_untrusted: [Bool]) -> List<Size?> {
       }
 
       stale.add(reading)
+      spec previous = at
     }
 
     latest.push(fresh)

@@ -1,4 +1,4 @@
-import ./helpers { series_of, span }
+import ./helpers { Letter, series_of, span, spell }
 
 test "the file that a freeze repeats is trusted if the freeze was seen to begin" {
   expect untrusted(series_of("xaaaa"), span(1, 5), 1) == span(2, 5)
@@ -27,4 +27,27 @@ test "a scrap of a freeze or a loop between two gaps isn't fresh" {
 test "a feed that's frozen from its first file has no fresh one" {
   expect fresh_before("aaaa", [span(0, 4)]) == [none]
   expect fresh_before("a.aaaa", [span(2, 6)]) == [none]
+}
+
+// NOTES.md's rule, tried on each file in turn.
+fn slow_fresh_before(letters: Str, periods: [Span], end: Size) -> Size? {
+  var fresh: Size? = none
+  for at in 0..end {
+    since = letters[(fresh else 0)..at].replace(".", "")
+    is_trusted = letters[at] != '.' and not periods.any(period => period.start <= at < period.end)
+    if is_trusted and not since.is_empty() and not since.has(letters[at]) { fresh = at }
+  }
+
+  fresh
+}
+
+type Position = Size where it <= 12
+
+test "the last fresh file is the one that the rule gives" (
+  letters: [Letter; 12],
+  ends: [(Position, Position); 2],
+) {
+  periods = ends.map(((a, b)) => span(min(a, b), max(a, b)))
+  expect fresh_before(spell(letters), periods)
+    == periods.map(period => slow_fresh_before(spell(letters), periods, period.start))
 }

@@ -9,9 +9,19 @@ pub spec fn is_frozen(series: [Reading?], start: Int, end: Int) -> Bool {
     and every at in start..end { series[at] == series[start] }
 }
 
+// The freeze can't be made longer at either end.
+pub spec fn is_whole_freeze(series: [Reading?], start: Int, end: Int) -> Bool {
+  is_frozen(series, start, end)
+    and (start == 0 or series[start - 1] != series[start])
+    and (end == series.size or series[end] != series[start])
+}
+
 // Returns the end of the run of equal readings that begins at `start`.
 fn end_of_hold(series: [Reading?], start: Size) -> Size {
   require start < series.size
+  claim start < result <= series.size
+  claim if series[start] is none { result == start + 1 } else { is_frozen(series, start, result) }
+  claim result == series.size or not is_same(series[result], series[start])
 
   var end = start + 1
   while end < series.size and is_same(series[end], series[start]) { end += 1 }
@@ -21,18 +31,22 @@ fn end_of_hold(series: [Reading?], start: Size) -> Size {
 // Returns each whole run of more than `limit` equal readings, in order.
 pub fn find(series: [Reading?], limit: Int) -> List<Span> {
   claim every span in result {
-    is_frozen(series, span.start, span.end) and span.size() > limit
+    is_whole_freeze(series, span.start, span.end) and span.size() > limit
   }
 
   // No file of a long freeze is left out.
   claim every start in 0..series.size {
-    if is_frozen(series, start, start + limit + 1) {
-      any span in result { span.start <= start and start + limit < span.end }
+    every end in start + 1..=series.size {
+      if is_frozen(series, start, end) and end - start > limit {
+        any span in result { span.start <= start and end <= span.end }
+      }
     }
   }
 
   var found = List<Span>(), start = 0
   while start < series.size {
+    invariant start == 0 or start == series.size or not is_same(series[start - 1], series[start])
+
     end = end_of_hold(series, start)
     if series[start] is not none and end - start > limit { found.push(Span { start, end }) }
     start = end
