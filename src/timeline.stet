@@ -23,14 +23,73 @@ pub fn Slot.reading(self) -> Reading? {
   if @outcome is :judged(reading) { reading } else { none }
 }
 
+pub fn Slot.is_gap(self) -> Bool { @outcome is :left_out(:missing(_)) }
+
 // Returns the number of files that the slot stands for.
 pub fn Slot.count(self) -> Int {
   if @outcome is :left_out(:missing(count)) { count } else { 1 }
 }
 
+pub spec fn are_far_apart(earlier: Moment, later: Moment, interval: Interval) -> Bool {
+  2 * (later.micros() - earlier.micros()) >= 3 * interval.micros()
+}
+
+// With `count` files between them, the two would be on time to within half an interval.
+spec fn are_due_between(count: Int, earlier: Moment, later: Moment, interval: Interval) -> Bool {
+  lateness = later.micros() - earlier.micros() - (count + 1) * interval.micros()
+  -interval.micros() <= 2 * lateness < interval.micros()
+}
+
+spec fn are_close(earlier: Moment, later: Moment, interval: Interval) -> Bool {
+  2 * (later.micros() - earlier.micros()) < interval.micros()
+}
+
+spec fn has_close_neighbor(files: [Slot], at: Int, interval: Interval) -> Bool {
+  (0 < at < files.size and are_close(files[at - 1].time, files[at].time, interval))
+    or (0 <= at < files.size - 1 and are_close(files[at].time, files[at + 1].time, interval))
+}
+
+// These are the same files, and only a crowded one has lost its reading.
+spec fn are_kept(files: [Slot], kept: [Slot], interval: Interval) -> Bool {
+  kept.size == files.size and every at, file in files {
+    kept[at].name == file.name
+      and kept[at].time == file.time
+      and if file.outcome is :judged(_) and has_close_neighbor(files, at, interval) {
+        kept[at].outcome is :left_out(:crowded)
+      } else {
+        kept[at].outcome == file.outcome
+      }
+  }
+}
+
+// No file was due between two that are side by side.
+pub spec fn marks_every_gap(slots: [Slot], interval: Interval) -> Bool {
+  every at in 1..slots.size {
+    slots[at - 1].is_gap()
+      or slots[at].is_gap()
+      or not are_far_apart(slots[at - 1].time, slots[at].time, interval)
+  }
+}
+
+// Each gap lies between two slots, and has the number of files that were due between them.
+spec fn has_only_real_gaps(slots: [Slot], interval: Interval) -> Bool {
+  every at, slot in slots {
+    if slot.outcome is :left_out(:missing(count)) {
+      0 < at < slots.size - 1
+        and count > 0
+        and are_due_between(count, slots[at - 1].time, slots[at + 1].time, interval)
+    }
+  }
+}
+
+pub spec fn is_in_order(slots: [Slot]) -> Bool {
+  every at in 1..slots.size { slots[at - 1].time <= slots[at].time }
+}
+
 // Returns how many files were due between two, if each may be up to half an interval off.
 fn missing_between(earlier: Moment, later: Moment, interval: Interval) -> Int {
-  claim (result > 0) == (2 * (later.micros() - earlier.micros()) >= 3 * interval.micros())
+  claim (result > 0) == are_far_apart(earlier, later, interval)
+  claim if result > 0 { are_due_between(result, earlier, later, interval) }
 
   steps = (2 * (later - earlier).micros() + interval.micros()) / (2 * interval.micros())
   max(steps - 1, 0)
@@ -42,15 +101,19 @@ fn are_crowded(earlier: Moment, later: Moment, interval: Interval) -> Bool {
 
 // Takes the files in order of time. Returns them with a slot for each run of missing files.
 pub fn lay_out(take files: List<Slot>, interval: Interval) -> List<Slot> {
-  // No file was due between two judged files that end up side by side.
-  claim every at in 1..result.size {
-    if result[at - 1].outcome is :judged(_) and result[at].outcome is :judged(_) {
-      2 * (result[at].time.micros() - result[at - 1].time.micros()) < 3 * interval.micros()
-    }
-  }
+  require not files.any(file => file.is_gap())
+  claim are_kept(old files, result.filter(slot => not slot.is_gap()), interval)
+  claim marks_every_gap(result, interval)
+  claim has_only_real_gaps(result, interval)
+  claim if is_in_order(old files) { is_in_order(result) }
 
   var slots = List<Slot>()
-  for file in take files {
+  for index, file in take files {
+    invariant are_kept((old files)[..index], slots.filter(slot => not slot.is_gap()), interval)
+    invariant if slots.last() is some(last) {
+      not last.is_gap() and last.time == (old files)[index - 1].time
+    }
+
     var is_crowded = false
     if edit slots.last() is some(previous) {
       is_crowded = are_crowded(previous.time, file.time, interval)
