@@ -49,25 +49,24 @@ const chunk_size = 64
 const batch_size = 64 * chunk_size
 
 pub fn read(folder: io.Folder, label: Str, plan: Plan, edit catalog: Catalog) -> Feed {
+  claim if succeeds { timeline.marks_every_gap(result.slots, plan.interval) }
+  claim if succeeds { timeline.is_in_order(result.slots) }
+
+  // Each file that's listed gets a slot.
+  claim if succeeds {
+    last list(_, _, _) returned listed
+      and result.slots.count(slot => not slot.is_gap()) == listed.size
+  }
+
   var feed = Feed { folder: label, slots: [] }, files = List<Slot>()
   listed = list(folder, plan, edit feed)
-  for batch in listed.chunks(batch_size) {
-    loaded = cores
-      .map(batch.chunks(chunk_size).list(), chunk => {
-        chunk.map(file => load(folder, file.name, plan))
-      })
-      .flatten()
+  for start in 0..listed.size by batch_size {
+    invariant files.size == min(start, listed.size)
+    invariant every index, file in files { file.time == listed[index].time }
 
-    for at, result in take loaded {
-      outcome: Outcome = match take result {
-        :contents(contents, was_writer_ruled_out) => {
-          if not was_writer_ruled_out { feed.writer_unknown += 1 }
-          if feed.samples.size < 2 { feed.samples.push(contents) }
-          :judged(catalog.reading_of(contents))
-        }
-        :left_out(reason) => :left_out(reason)
-      }
-
+    batch = listed[start..].first_items(batch_size)
+    for at, result in take load_all(folder, batch, plan) {
+      outcome = feed.admit(result, edit catalog)
       files.push(Slot { time: batch[at].time, name: batch[at].name, outcome })
     }
   }
@@ -76,8 +75,40 @@ pub fn read(folder: io.Folder, label: Str, plan: Plan, edit catalog: Catalog) ->
   feed
 }
 
+fn load_all(folder: io.Folder, batch: [Listed], plan: Plan) -> List<Loaded> {
+  claim if succeeds { result.size == batch.size }
+
+  chunks = batch.chunks(chunk_size).list()
+  loaded = cores.map(chunks, chunk => chunk.map(file => load(folder, file.name, plan)))
+  prove chunks.sum(chunk => chunk.size) == batch.size
+  prove every at in 0..chunks.size { loaded[at].size == chunks[at].size }
+  loaded.flatten()
+}
+
+// Numbers a file's contents, and notes what the report should say about it.
+fn Feed.admit(edit self, take loaded: Loaded, edit catalog: Catalog) -> Outcome {
+  claim match old loaded {
+    :contents(contents, _) =>
+      result is :judged(reading) and catalog.readings.get(contents) == reading
+    :left_out(reason) => result == :left_out(reason)
+  }
+
+  match take loaded {
+    :contents(contents, was_writer_ruled_out) => {
+      if not was_writer_ruled_out { @writer_unknown += 1 }
+      if @samples.size < 2 { @samples.push(contents) }
+      :judged(catalog.reading_of(contents))
+    }
+    :left_out(reason) => :left_out(reason)
+  }
+}
+
 // Returns the sensor's files in order of time, and notes the other names in `feed`.
 fn list(folder: io.Folder, plan: Plan, edit feed: Feed) -> List<Listed> {
+  claim if succeeds {
+    every at in 1..result.size { result[at - 1].time <= result[at].time }
+  }
+
   var listed = List<Listed>()
   for (name, time) in take names_and_times(folder, plan.time_source) {
     if not glob.matches_wildcard(plan.pattern, name) { continue }
@@ -108,6 +139,15 @@ fn names_and_times(folder: io.Folder, source: TimeSource) -> List<(Text, Moment?
 }
 
 fn load(folder: io.Folder, name: Str, plan: Plan) -> Loaded {
+  // What's compared is the masked bytes of a file that was finished.
+  claim before finished.read(_, path, settled_by) { path == name and settled_by == plan.settled_by }
+  claim if result is :contents(contents, _) {
+    any finished.read(_, _, _) returned file { masks.apply(plan.masks, file.bytes) == contents }
+  }
+
+  claim if finished.read failed BeingWritten(_) { result is :left_out(:being_written) }
+  claim result is not :left_out(:missing(_))
+
   {
     file = finished.read(folder, name, plan.settled_by)
     if file.bytes.is_empty() { return :left_out(:empty) }

@@ -70,3 +70,21 @@ test "files can be ordered by when they were modified" {
   expect feed.slots.map(slot => slot.name) == ["9", "10", "", "11"]
   expect feed.untimed == ["old"]
 }
+
+test "each file keeps its own contents, across chunks and batches" {
+  count = batch_size + chunk_size + 1
+  for minute in 0..count { save("{1_800_000_000 + 60 * minute}", "{minute % 101}") }
+  feed = read_feed(Plan {})
+  expect feed.slots.map(slot => (slot.name, slot.reading())) == List.filled_by(count, minute => {
+    ("{1_800_000_000 + 60 * minute}", some(Reading(minute % 101)))
+  })
+}
+
+test "files that the system couldn't say had no writer are judged, and counted" {
+  save("20270109_0800", "5")
+  save("20270109_0801", "6")
+  FileInfo.has_writer_in.answer_next(:unknown)
+  feed = read_feed(Plan {})
+  expect outcomes(feed) == [:judged(Reading(0)), :judged(Reading(1))]
+  expect feed.writer_unknown == 1
+}

@@ -1,6 +1,8 @@
 // Reads a file only if its writer has finished with it.
 import file_details
 import io
+import system
+import unix { Metadata }
 
 pub data Finished {
   bytes: List<u8>,
@@ -19,6 +21,12 @@ pub fn is_temporary(name: Str) -> Bool {
     )
 }
 
+spec fn is_unchanged(first: Metadata, second: Metadata) -> Bool {
+  first.size == second.size
+    and first.modified == second.modified
+    and first.changed == second.changed
+}
+
 // A file that was modified after `settled_by` counts as being written, since a writer may close it
 // between two writes. That's asked first, because asking Linux about writers takes a lease on the
 // file for an instant, which a live writer could run into.
@@ -29,6 +37,36 @@ pub fn read(folder: io.Folder, name: Str, settled_by: Moment?) -> Finished {
 
   claim if succeeds and settled_by is some(limit) {
     last file_details.metadata_of returned metadata and metadata.modified.moment() <= limit
+  }
+
+  // The bytes are all of the named file's.
+  claim before io.Folder.open(_, path) { path == name }
+  claim if succeeds {
+    last io.File.read_all(_, most) returned bytes
+      and most == system.no_limit
+      and bytes == result.bytes
+  }
+
+  // The file was looked at before it was read and afterward, and hadn't changed.
+  claim before io.File.read_all(_, _) { file_details.metadata_of<io.File> returned _ }
+  claim if succeeds {
+    after io.File.read_all(_, _) returned _ { file_details.metadata_of<io.File> returned _ }
+  }
+
+  claim if succeeds {
+    every file_details.metadata_of(_) returned first {
+      every file_details.metadata_of(_) returned second { is_unchanged(first, second) }
+    }
+  }
+
+  // No file is left out as being written without a sign of that.
+  claim if fails BeingWritten(_) {
+    io.Folder.is_open_for_writing(path: name) returned true
+      or io.File.read_all failed _
+      or any file_details.metadata_of(_) returned first {
+        (settled_by is some(limit) and first.modified.moment() > limit)
+          or any file_details.metadata_of(_) returned second { not is_unchanged(first, second) }
+      }
   }
 
   file = folder.open(name)

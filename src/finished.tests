@@ -27,6 +27,24 @@ test "a file is left out until it has settled" {
   expect read_a(modified) succeeds
 }
 
+type Change = size | modified | changed
+
+test "a file is left out if its size or either time changes as it's read" {
+  now = file_details.metadata_of(io.open("feed/a"))
+  earlier = FileTime.of(now.changed.moment() - 1us)
+  before = match each(Change.all) {
+    :size => Metadata { ..now, size: now.size - 1 }
+    :modified => Metadata { ..now, modified: earlier }
+    :changed => Metadata { ..now, changed: earlier }
+  }
+
+  folder = io.Folder.open_to_read("feed")
+  FileInfo.stat_of.answer_next(:ok(now))  // Opening a file takes the first answer.
+  FileInfo.stat_of.answer_next(:ok(before))
+  expect read(folder, "a", none) fails BeingWritten {}
+  expect read(folder, "a", none) succeeds
+}
+
 test "it says when the system can't tell whether there's a writer" {
   FileInfo.has_writer_in.answer_next(:unknown)
   expect not read_a().was_writer_ruled_out
