@@ -101,7 +101,9 @@ fn value_after(file: [u8], name: Span) -> Span? {
   if name_bytes.has(before) { return none }
   if before == '<' and after == '>' {
     start = name.end + 1
-    return Span { start, end: start + try file[start..].find('<') }
+    end = start + try file[start..].find('<')
+    if not starts_with_end_tag(file[end..], file[name.start..name.end]) { return none }
+    return Span { start, end }
   }
 
   sign =
@@ -109,6 +111,11 @@ fn value_after(file: [u8], name: Span) -> Span? {
   if file.get(sign) is not some('=' | ':') { return none }
   end = try end_of_value(file, file.skip(sign + 1, padding))
   Span { start: sign + 1, end: file.skip(end, padding) }
+}
+
+fn starts_with_end_tag(text: [u8], name: [u8]) -> Bool {
+  rest = text.strip_prefix("</")?.strip_prefix(name) else return false
+  rest.trim_start().starts_with(">")
 }
 
 fn is_quote(byte: u8) -> Bool { byte is '"' | '\'' }
@@ -127,10 +134,11 @@ fn end_of_value(file: [u8], start: Size) -> Size? {
 
 // Returns the position after the closing quote, or none if the line has none.
 fn end_of_quoted(file: [u8], start: Size) -> Size? {
-  var at = start + 1
-  while file.get(at) is some(byte) and byte != '\n' {
-    if byte == file[start] { return at + 1 }
-    at += if byte == '\\' { 2 } else { 1 }
+  var at = start + 1, is_escaped = false
+  while file.get(at) is some(byte) and not endings.has(byte) {
+    if byte == file[start] and not is_escaped { return at + 1 }
+    is_escaped = byte == '\\' and not is_escaped
+    at += 1
   }
 
   none

@@ -10,6 +10,7 @@ test without_time {
   "time =   9  ,temp=5"                      => "time =#,temp=5"
   `{"time": "Sat \"9\" Jan", "temp": 565.1}` => `{"time":#, "temp": 565.1}`
   `[{"time":1,"t":2},{"time":3,"t":4}]`      => `[{"time":#,"t":2},{"time":#,"t":4}]`
+  `time="C:\\" t="5"`                        => `time=#t="5"`
   "<r time='8 am'><time>8:00</time>5</r>"    => "<r time=#><time>#</time>5</r>"
 }
 
@@ -29,6 +30,22 @@ test "a file without a declared field is refused" {
   }
 
   expect show([:bytes(span(0, 4))], "abc") fails Lacks { field: "byte 3" }
+}
+
+test "a quoted value never runs on into the next line" {
+  ending = each("\n", "\r", "\r\n", "\\\n", "\\\r")
+  expect without_time("time=\"8{ending}temp=565.1 unit=\"C\"") fails Lacks { .. }
+}
+
+test "an element is only a field if its own end tag follows its value" {
+  file = each(
+    "# <temp> <time>\n565.1 08:00\n<end>",
+    "<time>08:00 565.1<br>",
+    "<time><![CDATA[08:00]]></time>",
+    "<time>8</timer>",
+  )
+  expect without_time(file) fails Lacks { .. }
+  expect without_time("<r><time>\n  8\n</time >5</r>") == "<r><time>#</time >5</r>"
 }
 
 test "a line's mask hides the rest of each line that begins with its text" {
