@@ -2,6 +2,8 @@
 //
 // A mask that hides too much makes a healthy feed look frozen, so each one stops at the first byte
 // that might belong to something else.
+part mask_terms
+
 import ./readings { Span }
 
 pub type Name = Text where not it.is_blank(), "can't be blank"
@@ -42,6 +44,46 @@ const value_bytes =
   ascii_set_where(c => c is 'a'..='z' | 'A'..='Z' | '0'..='9' | '_' | '-' | '.' | ':' | '+' | '/')
 
 pub fn apply(masks: [Mask], file: [u8]) -> Contents {
+  // Each byte is kept unless it's in a declared field, and each mask found its field.
+  spec fields = locate(masks, file)
+  claim if succeeds { is_cut_from(result, file, fields) }
+  claim if succeeds {
+    every span in fields {
+      any mask in masks { is_field_of(mask, file, span) }
+    }
+  }
+
+  claim if succeeds {
+    every mask in masks {
+      any span in fields { is_field_of(mask, file, span) }
+    }
+  }
+
+  claim if masks.is_empty() { succeeds and result.kept == file }
+
+  cut_out(file, locate(masks, file))
+}
+
+// Returns where the declared fields are, in order of their starts.
+fn locate(masks: [Mask], file: [u8]) -> List<Span> {
+  claim if succeeds {
+    every mask in masks {
+      any span in result { is_field_of(mask, file, span) }
+    }
+  }
+
+  claim if succeeds {
+    every span in result {
+      any mask in masks { is_field_of(mask, file, span) }
+    }
+  }
+
+  claim if succeeds {
+    every later in 0..result.size {
+      every at in 0..later { result[at].start <= result[later].start }
+    }
+  }
+
   var hidden = List<Span>()
   for mask in masks {
     count_before = hidden.size
@@ -56,7 +98,7 @@ pub fn apply(masks: [Mask], file: [u8]) -> Contents {
   }
 
   hidden.sort_by(span => span.start)
-  cut_out(file, hidden)
+  hidden
 }
 
 fn Mask.description(self) -> Text {
@@ -71,18 +113,47 @@ fn Mask.description(self) -> Text {
 
 // The spans are in order of their starts, and may overlap.
 fn cut_out(file: [u8], hidden: [Span]) -> Contents {
+  proved require every span in hidden { span.end <= file.size }
+  proved require every later in 0..hidden.size {
+    every at in 0..later { hidden[at].start <= hidden[later].start }
+  }
+
+  claim is_cut_from(result, file, hidden)
+
   var kept = List<u8>(), cuts = List<Size>(), at = 0
-  for span in hidden {
+  for index, span in hidden {
+    invariant if cuts.last() is some(last) { last <= kept.size }
+    invariant at <= file.size and kept == bytes_outside(file, hidden, at)
+    invariant every done in 0..index { hidden[done].end <= at }
+    invariant if index == 0 {
+      at == 0
+    } else {
+      every byte in hidden[index - 1].start..at { is_hidden(hidden, byte) }
+    }
+
+    proof if span.start > at {
+      keeps_run(file, hidden, at, span.start)
+    } else {
+      drops_run(file, hidden, span.start, at)
+    }
+
+    proof drops_run(file, hidden, span.start, max(at, span.end))
     if span.start > at { kept.extend(file[at..span.start]) }
     if cuts.last() != kept.size { cuts.push(kept.size) }
     at = max(at, span.end)
   }
 
+  proof keeps_run(file, hidden, at, file.size)
   kept.extend(file[at..])
   Contents { kept, cuts }
 }
 
 fn find_fields(file: [u8], name: Str, edit hidden: List<Span>) {
+  claim (old hidden).is_prefix_of(hidden)
+  claim every span in hidden[(old hidden).size..] {
+    span.end <= file.size and is_value_of(name, file, span)
+  }
+
   var at = 0
   while file[at..].find_bytes(name) is some(offset) {
     start = at + offset
@@ -96,6 +167,10 @@ fn find_fields(file: [u8], name: Str, edit hidden: List<Span>) {
 
 // Returns the value that follows a name, with its padding, or none if the name isn't a field's.
 fn value_after(file: [u8], name: Span) -> Span? {
+  claim if result is some(value) {
+    value.end <= file.size and is_value_of(file[name.start..name.end], file, value)
+  }
+
   before = file.get(name.start - 1) else '\n'
   after = try file.get(name.end)
   if name_bytes.has(before) { return none }
@@ -114,6 +189,8 @@ fn value_after(file: [u8], name: Span) -> Span? {
 }
 
 fn starts_with_end_tag(text: [u8], name: [u8]) -> Bool {
+  claim if result { appears_at(text, "</", 0) and appears_at(text, name, 2) }
+
   rest = text.strip_prefix("</")?.strip_prefix(name) else return false
   rest.trim_start().starts_with(">")
 }
@@ -122,6 +199,8 @@ fn is_quote(byte: u8) -> Bool { byte is '"' | '\'' }
 
 // A value is a quoted text, or one word, or a word and a time of day, as in 2027-01-09 08:00:00.
 fn end_of_value(file: [u8], start: Size) -> Size? {
+  claim if result is some(end) { start < end <= file.size and is_value(file, start, end) }
+
   if is_quote(try file.get(start)) { return end_of_quoted(file, start) }
   end = file.skip(start, value_bytes)
   if end == start { return none }
@@ -134,6 +213,9 @@ fn end_of_value(file: [u8], start: Size) -> Size? {
 
 // Returns the position after the closing quote, or none if the line has none.
 fn end_of_quoted(file: [u8], start: Size) -> Size? {
+  require start < file.size and is_quote(file[start])
+  claim if result is some(end) { end <= file.size and is_quoted(file, start, end) }
+
   var at = start + 1, is_escaped = false
   while file.get(at) is some(byte) and not endings.has(byte) {
     if byte == file[start] and not is_escaped { return at + 1 }
@@ -154,8 +236,12 @@ fn starts_with_time_of_day(text: [u8]) -> Bool {
 
 // Returns each line without its ending, which is LF, CR LF or CR, and without a byte-order mark.
 fn lines_of(file: [u8]) -> List<Span> {
+  claim every line in result { is_line(file, line.start, line.end) }
+
   var lines = List<Span>(), start = if file.starts_with([0xef, 0xbb, 0xbf]) { 3 } else { 0 }
   while start < file.size {
+    invariant start >= file.size or starts_line(file, start)
+
     end = start + (file[start..].find_in(endings) else file.size - start)
     lines.push(Span { start, end })
     start = file.skip(end, endings)
@@ -165,6 +251,11 @@ fn lines_of(file: [u8]) -> List<Span> {
 }
 
 fn find_lines(file: [u8], prefix: Str, edit hidden: List<Span>) {
+  claim (old hidden).is_prefix_of(hidden)
+  claim every span in hidden[(old hidden).size..] {
+    span.end <= file.size and is_rest_of_line(prefix, file, span)
+  }
+
   for line in lines_of(file) {
     if file[line.start..line.end].starts_with(prefix) {
       hidden.push(Span { start: line.start + prefix.size, end: line.end })
@@ -175,6 +266,11 @@ fn find_lines(file: [u8], prefix: Str, edit hidden: List<Span>) {
 // A named column begins below the first line that has its heading. A line with just one cell isn't
 // a row, or naming the wrong separator would hide whole lines.
 fn find_column(file: [u8], column: Column, separator: Separator, edit hidden: List<Span>) {
+  claim (old hidden).is_prefix_of(hidden)
+  claim every span in hidden[(old hidden).size..] {
+    span.end <= file.size and is_cell(separator, file, span)
+  }
+
   var index = if column is :numbered(number) { some(number - 1) } else { none }
   for line in lines_of(file) {
     cells = cells_of(file[..line.end], line.start, separator)
@@ -192,11 +288,28 @@ fn find_column(file: [u8], column: Column, separator: Separator, edit hidden: Li
 // Splits the line that runs from `start` to the end of `text`. A quoted cell may hold the
 // separator, and a run of spaces is one separator.
 fn cells_of(text: [u8], start: Size, separator: Separator) -> List<Span> {
+  claim every index, cell in result {
+    start <= cell.start
+      and cell.end <= text.size
+      and (if index == 0 {
+        cell.start == start
+      } else {
+        text.get(cell.start - 1) == separator.byte
+      })
+      and (text.get(cell.end) == separator.byte
+        or (cell.end == text.size and index == result.size - 1))
+      and has_one_cell(separator, text, cell.start, cell.end)
+  }
+
   var cells = List<Span>(), at = start
   loop {
+    invariant start <= at
+      and if cells.is_empty() { at == start } else { text.get(at - 1) == separator.byte }
+
     content = text.skip(at, " ")
     if separator is :space and content == text.size { return cells }
     end = end_of_cell(text, content, separator)
+    prove has_one_cell(separator, text, at, end)
     cells.push(Span { start: at, end })
     if end == text.size { return cells }
     at = end + 1
@@ -204,10 +317,24 @@ fn cells_of(text: [u8], start: Size, separator: Separator) -> List<Span> {
 }
 
 fn end_of_cell(text: [u8], start: Size, separator: Separator) -> Size {
+  claim start <= result <= text.size
+  claim result == text.size or text[result] == separator.byte
+  claim every at in start..result {
+    if text[at] == separator.byte {
+      text[start] == '"' and any closing in at + 1..result { text[closing] == '"' }
+    }
+  }
+
   var at = start
 
   // Inside a quoted cell, "" is a quote, which reads here as one quoted part after another.
-  while text.get(at) == '"' and text[at + 1..].find('"') is some(size) { at += size + 2 }
+  while text.get(at) == '"' and text[at + 1..].find('"') is some(size) {
+    invariant at == start
+      or (start < at <= text.size and text[start] == '"' and text[at - 1] == '"')
+
+    at += size + 2
+  }
+
   at + text[at..].find_or_end(separator.byte)
 }
 

@@ -17,6 +17,7 @@ test without_time {
 test "a field's mask never hides the reading beside it" {
   expect without_time("time=08:00:00 565.1") == "time=#565.1"
   expect without_time("time=08:00 temp=565.1") == "time=#temp=565.1"
+  expect without_time("time=9/1/27 8:00 565.1") == "time=#565.1"
   expect without_time("time=8;565.1") == "time=#;565.1"
   expect without_time("time= temp=565.1").contains("565.1")
   expect without_time("uptime=1 time_2=3 time=4") == "uptime=1 time_2=3 time=#"
@@ -108,4 +109,42 @@ test "a time of day that changes from file to file is noticed" {
   first = apply([], "calibrated=06:30 at=2027-01-09T08:00:00Z")
   expect first.unmasked_time(apply([], "calibrated=06:30 at=2027-01-09T08:01:00Z")) == "08:00:00"
   expect first.unmasked_time(first) is none
+}
+
+// A file with one field of each kind, and a reading on each side of it.
+table Layout  | mask: Mask                            | before: Str | after: Str {
+  pair        | Mask.field("n")                       | " n = "     | ","
+  quoted      | Mask.field("n")                       | ` "n":"`    | `"`
+  element     | Mask.field("n")                       | "<n>"       | "</n>"
+  line        | Mask.line("n")                        | "\rn"       | "\r\n"
+  cell        | Mask.column(:numbered(2), :comma)     | ","         | ","
+  quoted_cell | Mask.column(:numbered(2), :semicolon) | `;";`       | `";`
+  spaced_cell | Mask.column(:numbered(2), :space)     | "   "       | " "
+  named_cell  | Mask.column(:named("n"), :tab)        | "\t"        | "\t"
+}
+
+data Row { left: u8, counter: u16, right: u8 }
+
+fn Layout.contents(self, rows: [Row]) -> Contents {
+  lines = rows.map(row => "{row.left}{@before}{row.counter}{@after}{row.right} \n")
+  apply([@mask], (if self is :named_cell { "t\tn\tu\n" } else { "" }) + lines.join(""))
+}
+
+test "every counter in a file is masked, and every reading is compared" (
+  layout: Layout,
+  rows: [Row; 3],
+  counters: [u16; 3],
+) {
+  recounted = List.filled_by(3, at => Row { ..rows[at], counter: counters[at] })
+  expect layout.contents(recounted) == layout.contents(rows)
+  for at in 0..3 {
+    for row in [
+      Row { ..rows[at], left: rows[at].left +% 1 },
+      Row { ..rows[at], right: rows[at].right +% 1 },
+    ] {
+      var changed = copy recounted
+      changed[at] = row
+      expect layout.contents(changed) != layout.contents(rows)
+    }
+  }
 }
