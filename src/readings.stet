@@ -12,9 +12,15 @@ pub fn Span.size(self) -> Size { @end - @start }
 // Unlike `==`, this never takes two files that weren't judged to be the same.
 pub fn is_same(first: Reading?, second: Reading?) -> Bool { first is not none and first == second }
 
+pub spec fn changes_in(series: [Reading?]) -> Int {
+  range_list(1, series.size).count(at => series[at] != series[at - 1])
+}
+
 // Returns how many of the readings differ from the one before. A match only counts as evidence of
 // copying where the reading changed, since a steady reading matches anything that's steady too.
 pub fn count_changes(series: [Reading?]) -> Size {
+  claim result == changes_in(series)
+
   var changes: Size = 0
   for at in 1..series.size {
     if series[at] != series[at - 1] { changes += 1 }
