@@ -35,6 +35,8 @@
   called fresh, since there's nothing to compare it with.
 - Periods may overlap, as when two folders share one cycle. A twin that only echoes a longer one at
   another delay isn't listed.
+- A twin is found if any two of its matching files are at most `--max-delay` apart, to the nearest
+  interval. It's then reported whole, however the delay drifts.
 - A file is missing if its neighbors are one and a half intervals apart or more. Files less than half an
   interval apart aren't judged, as when two sensors share a folder.
 - Times in names are taken and printed as written, with no zone, so a change to summer time looks like

@@ -84,13 +84,32 @@ fn candidates(first: Track, second: Track, reach: Duration) -> List<Twin> {
   var found = List<Twin>()
   each_pair(first, second, -reach, reach, (at, other) => {
     if not is_same(first.series[at], second.series[other]) { return }
-    if at > 0 and other > 0 and is_same(first.series[at - 1], second.series[other - 1]) { return }
-    size = common_length(first.series[at..], second.series[other..])
-    twin = Twin { first: at, second: other, size }
-    if size >= fewest_shared and shared_readings(first, twin) >= fewest_shared { found.push(twin) }
+    twin = twin_through(first, second, at, other, reach) else return
+    if twin.size >= fewest_shared and shared_readings(first, twin) >= fewest_shared {
+      found.push(twin)
+    }
   })
 
   found
+}
+
+// Returns the whole twin that two matching files are in, or none if an earlier pair of its files is
+// within reach, and so has found it already. It may begin out of reach, as when one file was late.
+fn twin_through(first: Track, second: Track, at: Size, other: Size, reach: Duration) -> Twin? {
+  require at < first.series.size, other < second.series.size
+  claim if result is some(twin) { is_twin(first.series, second.series, twin) }
+
+  var start = at, other_start = other
+  while start > 0
+      and other_start > 0
+      and is_same(first.series[start - 1], second.series[other_start - 1]) {
+    start -= 1
+    other_start -= 1
+    if -reach <= second.times[other_start] - first.times[start] < reach { return none }
+  }
+
+  size = common_length(first.series[start..], second.series[other_start..])
+  Twin { first: start, second: other_start, size }
 }
 
 fn common_length(first: [Reading?], second: [Reading?]) -> Size {

@@ -36,6 +36,19 @@ test "the feeds needn't save at the same second, or begin at the same time" {
   expect twins_of(track_of("abcdefgh"), second) == [(2, 0, 6)]
 }
 
+test "a copy is found though its first file is later than the longest delay" {
+  var second = track_of("abcdefgh", 2m + 5s)
+  second = Track { ..second, times: [second.times[0] + 25s] + second.times[1..] }
+  expect twins_of(track_of("abcdefgh"), second) == [(0, 0, 8)]
+  expect twins_of(second, track_of("abcdefgh")) == [(0, 0, 8)]
+}
+
+test "a copy that catches up is found once" {
+  letters = "abcdefghijklmnopqrstuvwxyz"
+  times = List.filled_by(26, at => Moment.epoch() + 3m + at * 55s + at % 2 * 12s)
+  expect twins_of(track_of(letters), Track { series: series_of(letters), times }) == [(0, 0, 26)]
+}
+
 test "a copy with a flaw in every hundred files isn't taken for normal agreement" {
   original = "abcdefghijklmnopqrst".repeat(5)
   flawed = original[..99] + "X"
