@@ -1,6 +1,6 @@
 // Finds stretches in which two feeds receive the same data, at once or one behind the other.
 import ./normal { Streaks }
-import ./readings { Reading, count_changes, is_same }
+import ./readings { Reading, changes_in, count_changes, is_same }
 import ./timeline { Interval }
 
 // A feed's series, and the time of each of its slots, in order.
@@ -16,6 +16,59 @@ pub spec fn is_twin(first: [Reading?], second: [Reading?], twin: Twin) -> Bool {
     and every at in 0..twin.size {
       first[twin.first + at] is not none and first[twin.first + at] == second[twin.second + at]
     }
+}
+
+// It can't be made longer at either end.
+pub spec fn is_whole_twin(first: [Reading?], second: [Reading?], twin: Twin) -> Bool {
+  is_twin(first, second, twin)
+    and twin.size > 0
+    and not are_alike(first, twin.first - 1, second, twin.second - 1)
+    and not are_alike(first, twin.first + twin.size, second, twin.second + twin.size)
+}
+
+spec fn are_alike(first: [Reading?], at: Int, second: [Reading?], other: Int) -> Bool {
+  0 <= at < first.size
+    and 0 <= other < second.size
+    and first[at] is not none
+    and first[at] == second[other]
+}
+
+// It has at least this many readings, where one that's held counts once.
+pub spec fn shares_readings(first: [Reading?], twin: Twin, least: Int) -> Bool {
+  twin.first + twin.size <= first.size and changes_in(first[twin.first..][..twin.size]) + 1 >= least
+}
+
+spec fn are_in_reach(
+  first: [Moment],
+  at: Int,
+  second: [Moment],
+  other: Int,
+  reach: Duration,
+) -> Bool {
+  0 <= at < first.size and 0 <= other < second.size and -reach <= second[other] - first[at] < reach
+}
+
+// Some two of its matching files are within `reach` of each other.
+pub spec fn comes_in_reach(first: [Moment], second: [Moment], twin: Twin, reach: Duration) -> Bool {
+  any at in twin.first..twin.first + twin.size {
+    are_in_reach(first, at, second, at - twin.first + twin.second, reach)
+  }
+}
+
+pub spec fn covers_first(twins: [Twin], at: Int) -> Bool {
+  any twin in twins { twin.first <= at < twin.first + twin.size }
+}
+
+pub spec fn covers_second(twins: [Twin], at: Int) -> Bool {
+  any twin in twins { twin.second <= at < twin.second + twin.size }
+}
+
+// The listed twins have all of its files in one feed, and at least one of those in the other.
+pub spec fn is_covered(twin: Twin, listed: [Twin]) -> Bool {
+  (any at in twin.first..twin.first + twin.size { covers_first(listed, at) })
+    and (any at in twin.second..twin.second + twin.size { covers_second(listed, at) })
+    and ((every at in twin.first..twin.first + twin.size { covers_first(listed, at) })
+      or every at in twin.second..twin.second + twin.size { covers_second(listed, at) })
 }
 
 // Every pair of feeds is tried at many delays, so chance gets far more tries than in one feed.
@@ -34,22 +87,62 @@ pub fn find(
   max_delay: Duration,
   least_normal: normal.Length,
 ) -> List<Twin> {
-  claim every twin in result { is_twin(first.series, second.series, twin) }
+  claim every twin in result {
+    is_whole_twin(first.series, second.series, twin) and shares_readings(first.series, twin, 5)
+  }
+
+  // A twin that reaches its limit is only left out as an echo, and no limit is over 58.
+  claim every twin: Twin {
+    if first.times.is_sorted()
+        and second.times.is_sorted()
+        and is_whole_twin(first.series, second.series, twin)
+        and comes_in_reach(first.times, second.times, twin, max_delay + interval / 2) {
+      delay = rounded_delay(twin, first, second, interval)
+      limit = max(limit_at(first, second, delay, interval, least_normal), 5)
+      if shares_readings(first.series, twin, min(limit, 58)) { is_covered(twin, result) }
+    }
+  }
 
   var found = List<Twin>(), limits = Map<Duration, Size>()
-  for twin in candidates(first, second, max_delay + interval / 2) {
-    delay = (delay_of(twin, first, second) + interval / 2).round_down(interval)
-    limit = limits.get_or_insert_by(delay, () => {
-      learned = streaks_at(first, second, delay, interval).normal(least_normal)
-      normal.limit(min(learned, highest_normal))
-    })
+  all = candidates(first, second, max_delay + interval / 2)
+  for index, twin in all {
+    invariant every delay, limit in limits {
+      limit == limit_at(first, second, delay, interval, least_normal)
+    }
 
+    invariant every done in all[..index] {
+      delay = rounded_delay(done, first, second, interval)
+      limit = limit_at(first, second, delay, interval, least_normal)
+      if shares_readings(first.series, done, limit) { found.has(done) }
+    }
+
+    delay = rounded_delay(twin, first, second, interval)
+    limit =
+      limits.get_or_insert_by(delay, () => limit_at(first, second, delay, interval, least_normal))
     if shared_readings(first, twin) + 1 > limit { found.push(twin) }
   }
 
   // The likeliest explanation of a shared stretch is the longest, and then the promptest.
   found.sort_by(twin => (-twin.size, delay_of(twin, first, second).abs()))
   without_echoes(found, first.series.size, second.series.size)
+}
+
+// Returns how many readings a twin with this delay has to share to be reported.
+fn limit_at(
+  first: Track,
+  second: Track,
+  delay: Duration,
+  interval: Interval,
+  least_normal: normal.Length,
+) -> Size {
+  claim result <= 58
+
+  learned = streaks_at(first, second, delay, interval).normal(least_normal)
+  normal.limit(min(learned, highest_normal))
+}
+
+fn rounded_delay(twin: Twin, first: Track, second: Track, interval: Interval) -> Duration {
+  (delay_of(twin, first, second) + interval / 2).round_down(interval)
 }
 
 fn delay_of(twin: Twin, first: Track, second: Track) -> Duration {
@@ -61,48 +154,102 @@ fn shared_readings(first: Track, twin: Twin) -> Int {
   count_changes(first.series[twin.first..][..twin.size]) + 1
 }
 
-// Calls `visit` with each pair of slots in which the second is from `low` to just under `high`
-// later.
-inline fn each_pair(
-  first: Track,
-  second: Track,
-  low: Duration,
-  high: Duration,
-  visit: fn(Size, Size),
-) {
-  var start = 0, end = 0
-  for at, time in first.times {
-    while start < second.times.size and second.times[start] - time < low { start += 1 }
-    while end < second.times.size and second.times[end] - time < high { end += 1 }
-    for other in start..end { visit(at, other) }
-  }
+// The slots of one feed that are from `low` to just under `high` later than a time in the other.
+type Window { low: Duration, high: Duration, start: Size = 0, end: Size = 0 }
+
+// Moves on to `time`, which is no earlier than the last.
+inline fn Window.slide(edit self, times: [Moment], time: Moment) {
+  while @start < times.size and times[@start] - time < @low { @start += 1 }
+  while @end < times.size and times[@end] - time < @high { @end += 1 }
 }
 
 fn candidates(first: Track, second: Track, reach: Duration) -> List<Twin> {
-  claim every twin in result { is_twin(first.series, second.series, twin) }
+  claim every twin in result {
+    is_whole_twin(first.series, second.series, twin) and shares_readings(first.series, twin, 5)
+  }
 
-  var found = List<Twin>()
-  each_pair(first, second, -reach, reach, (at, other) => {
-    if not is_same(first.series[at], second.series[other]) { return }
-    twin = twin_through(first, second, at, other, reach) else return
-    if twin.size >= fewest_shared and shared_readings(first, twin) >= fewest_shared {
-      found.push(twin)
+  spec is_in_order = first.times.is_sorted() and second.times.is_sorted()
+  claim if is_in_order {
+    every twin: Twin {
+      if is_whole_twin(first.series, second.series, twin)
+          and shares_readings(first.series, twin, 5)
+          and comes_in_reach(first.times, second.times, twin, reach) {
+        result.has(twin)
+      }
     }
-  })
+  }
+
+  var found = List<Twin>(), window = Window { low: -reach, high: reach }
+  for at, time in first.times {
+    invariant if is_in_order and at < first.times.size {
+      every other in 0..window.start { second.times[other] - first.times[at] < -reach }
+    }
+
+    invariant if is_in_order { has_all_before(found, first, second, reach, at, 0) }
+
+    window.slide(second.times, time)
+
+    for other in window.start..window.end {
+      invariant if is_in_order { has_all_before(found, first, second, reach, at, other) }
+
+      if not is_same(first.series[at], second.series[other]) { continue }
+      twin = twin_through(first, second, at, other, reach) else continue
+      if twin.size >= fewest_shared and shared_readings(first, twin) >= fewest_shared {
+        found.push(twin)
+      }
+    }
+  }
 
   found
+}
+
+// `found` has each candidate with a pair of files in reach that comes before this pair.
+spec fn has_all_before(
+  found: [Twin],
+  first: Track,
+  second: Track,
+  reach: Duration,
+  at: Int,
+  other: Int,
+) -> Bool {
+  every twin: Twin {
+    every earlier in twin.first..twin.first + twin.size {
+      partner = earlier - twin.first + twin.second
+      if is_whole_twin(first.series, second.series, twin)
+          and shares_readings(first.series, twin, 5)
+          and are_in_reach(first.times, earlier, second.times, partner, reach)
+          and (earlier < at or (earlier == at and partner < other)) {
+        found.has(twin)
+      }
+    }
+  }
 }
 
 // Returns the whole twin that two matching files are in, or none if an earlier pair of its files is
 // within reach, and so has found it already. It may begin out of reach, as when one file was late.
 fn twin_through(first: Track, second: Track, at: Size, other: Size, reach: Duration) -> Twin? {
   require at < first.series.size, other < second.series.size
-  claim if result is some(twin) { is_twin(first.series, second.series, twin) }
+  require is_same(first.series[at], second.series[other])
+  claim if result is some(twin) { is_whole_twin(first.series, second.series, twin) }
+  claim every twin: Twin {
+    if is_whole_twin(first.series, second.series, twin)
+        and twin.first <= at < twin.first + twin.size
+        and at - twin.first == other - twin.second {
+      result == twin or any earlier in twin.first..at {
+        are_in_reach(first.times, earlier, second.times, earlier - twin.first + twin.second, reach)
+      }
+    }
+  }
 
   var start = at, other_start = other
   while start > 0
       and other_start > 0
       and is_same(first.series[start - 1], second.series[other_start - 1]) {
+    invariant start <= at and at - start == other - other_start
+    invariant every later in start..at + 1 {
+      are_alike(first.series, later, second.series, later - at + other)
+    }
+
     start -= 1
     other_start -= 1
     if -reach <= second.times[other_start] - first.times[start] < reach { return none }
@@ -115,6 +262,7 @@ fn twin_through(first: Track, second: Track, at: Size, other: Size, reach: Durat
 fn common_length(first: [Reading?], second: [Reading?]) -> Size {
   claim result <= min(first.size, second.size)
   claim every at in 0..result { is_same(first[at], second[at]) }
+  claim result == min(first.size, second.size) or not is_same(first[result], second[result])
 
   var size = 0
   while size < min(first.size, second.size) and is_same(first[size], second[size]) { size += 1 }
@@ -124,18 +272,22 @@ fn common_length(first: [Reading?], second: [Reading?]) -> Size {
 // Compares each file with the other feed's file `delay` later. A streak's length is in readings.
 fn streaks_at(first: Track, second: Track, delay: Duration, interval: Interval) -> Streaks {
   var streaks = Streaks.new(), shared = 0, held: Reading? = none
-  each_pair(first, second, delay - interval / 2, delay + interval / 2, (at, other) => {
-    if is_same(first.series[at], second.series[other]) {
-      if shared == 0 or first.series[at] != held { shared += 1 }
-      held = first.series[at]
-    } else {
-      if first.series[at] is not none and second.series[other] is not none {
-        streaks.add(shared + 1)
-      }
+  var window = Window { low: delay - interval / 2, high: delay + interval / 2 }
+  for at, time in first.times {
+    window.slide(second.times, time)
+    for other in window.start..window.end {
+      if is_same(first.series[at], second.series[other]) {
+        if shared == 0 or first.series[at] != held { shared += 1 }
+        held = first.series[at]
+      } else {
+        if first.series[at] is not none and second.series[other] is not none {
+          streaks.add(shared + 1)
+        }
 
-      shared = 0
+        shared = 0
+      }
     }
-  })
+  }
 
   streaks
 }
@@ -144,11 +296,22 @@ fn streaks_at(first: Track, second: Track, delay: Duration, interval: Interval) 
 // ones in both feeds, and adds no file to one of them.
 fn without_echoes(take twins: List<Twin>, first_size: Size, second_size: Size) -> List<Twin> {
   claim every twin in result { (old twins).has(twin) }
+  claim every twin in old twins { twin.size == 0 or is_covered(twin, result) }
 
   if twins.size < 2 { return twins }
   var kept = List<Twin>()
   var in_first = List.filled(first_size, false), in_second = List.filled(second_size, false)
-  for twin in twins {
+  for index, twin in twins {
+    invariant every at in 0..first_size {
+      if in_first[at] { covers_first(kept, at) }
+    }
+
+    invariant every at in 0..second_size {
+      if in_second[at] { covers_second(kept, at) }
+    }
+
+    invariant every done in twins[..index] { done.size == 0 or is_covered(done, kept) }
+
     edit first = in_first[twin.first..][..twin.size]
     edit second = in_second[twin.second..][..twin.size]
     overlaps = first.has(true) and second.has(true)
