@@ -20,16 +20,98 @@ pub spec fn is_old(series: [Reading?], at: Int) -> Bool {
     and any earlier in 0..at { series[earlier] == series[at] }
 }
 
+// `source` is the latest earlier file that's the same.
+spec fn is_source(series: [Reading?], source: Int, at: Int) -> Bool {
+  0 <= source < at < series.size
+    and series[at] is not none
+    and series[source] == series[at]
+    and every later in source + 1..at { series[later] != series[at] }
+}
+
+// This file and the one before are both old, and it's held or comes in its old order.
+spec fn carries_on(series: [Reading?], at: Int) -> Bool {
+  is_old(series, at) and any source in 0..at - 1 {
+    is_source(series, source, at - 1)
+      and (series[at] == series[at - 1]
+        or series[source + 1] is none
+        or series[source + 1] == series[at])
+  }
+}
+
+// Three old files in a row begin here, and aren't just the one before them held.
+pub spec fn starts_replay(series: [Reading?], at: Int) -> Bool {
+  0 < at < series.size - 2
+    and carries_on(series, at + 1)
+    and carries_on(series, at + 2)
+    and any other in at..at + 3 { series[other] != series[at - 1] }
+}
+
+// The feed goes back to old contents here, for fewer than three files.
+spec fn is_chance(series: [Reading?], at: Int) -> Bool {
+  is_old(series, at)
+    and series[at - 1] is not none
+    and not carries_on(series, at)
+    and not (carries_on(series, at + 1) and carries_on(series, at + 2))
+}
+
+spec fn chances_before(series: [Reading?], end: Int) -> Int {
+  range_list(0, end).count(at => is_chance(series, at))
+}
+
+spec fn new_files_before(series: [Reading?], end: Int) -> Int {
+  range_list(0, end).count(at => series.get(at) is some(some(_)) and not is_old(series, at))
+}
+
+pub spec fn seldom_recurs(series: [Reading?]) -> Bool {
+  chances_before(series, series.size) <= 1 + new_files_before(series, series.size) / 500
+}
+
+// It has files, they're all old, and the first is the same as its source.
+pub spec fn is_replay(series: [Reading?], replay: Replay) -> Bool {
+  replay.source < replay.span.start < replay.span.end <= series.size
+    and series[replay.source] == series[replay.span.start]
+    and every at in replay.span.start..replay.span.end { is_old(series, at) }
+}
+
+pub spec fn is_reported(replays: [Replay], is_explained: [Bool], at: Int) -> Bool {
+  is_explained.get(at) == true
+    or any replay in replays { replay.span.start <= at < replay.span.end }
+}
+
+pub spec fn reports_all_before(
+  series: [Reading?],
+  replays: [Replay],
+  is_explained: [Bool],
+  end: Int,
+) -> Bool {
+  every start in 0..end {
+    if starts_replay(series, start) {
+      every at in start..start + 3 { is_reported(replays, is_explained, at) }
+    }
+  }
+}
+
 // Returns the replayed files that no other finding explains.
 pub fn find(series: [Reading?], is_explained: [Bool]) -> List<Replay> {
   require is_explained.size == series.size
-  claim every replay in result {
-    every at in replay.span.start..replay.span.end { is_old(series, at) }
+  claim every replay in result { is_replay(series, replay) }
+
+  // No replayed file is left out, unless the sensor returns to old contents by chance.
+  claim if seldom_recurs(series) {
+    reports_all_before(series, result, is_explained, series.size)
+  } else {
+    result.is_empty()
   }
 
   sources = latest_sources(series)
   var found = List<Replay>(), new_files = 0, chances = 0, start = 0
   while start < series.size {
+    invariant start <= series.size and not carries_on(series, start)
+    invariant every replay in found { is_replay(series, replay) }
+    invariant chances == chances_before(series, start)
+    invariant new_files == new_files_before(series, start)
+    invariant reports_all_before(series, found, is_explained, start)
+
     if sources[start] is none {
       if series[start] is not none { new_files += 1 }
       start += 1
@@ -37,6 +119,11 @@ pub fn find(series: [Reading?], is_explained: [Bool]) -> List<Replay> {
     }
 
     end = end_of_run(series, sources, start)
+    prove every at in start..end { is_old(series, at) }
+    prove every at in start + 1..end { not is_chance(series, at) }
+    prove chances_before(series, end)
+      == chances_before(series, start) + if is_chance(series, start) { 1 } else { 0 }
+    prove new_files_before(series, end) == new_files_before(series, start)
     if end - start < fewest_files {
       // A short run after a gap may be the rest of a long one, so it isn't evidence of chance.
       if series.get(start - 1) is some(some(_)) { chances += 1 }
@@ -50,16 +137,27 @@ pub fn find(series: [Reading?], is_explained: [Bool]) -> List<Replay> {
   if chances <= 1 + new_files / one_chance_in { found } else { [] }
 }
 
+// `sources` has the source of each file before `end`, or none if it isn't old.
+spec fn are_sources(series: [Reading?], sources: [Size?], end: Int) -> Bool {
+  sources.size == end and every at, source in sources {
+    if source is some(earlier) { is_source(series, earlier, at) } else { not is_old(series, at) }
+  }
+}
+
 // Returns, for each file, the latest earlier one that's the same.
 fn latest_sources(series: [Reading?]) -> List<Size?> {
-  claim result.size == series.size
-  claim every at, source in result {
-    if source is some(earlier) { earlier < at and is_same(series[earlier], series[at]) }
-  }
+  claim are_sources(series, result, series.size)
 
   var sources = List<Size?>(), latest = Map<Reading, Size>()
   for at, file in series {
     invariant every reading, earlier in latest { earlier < at and series[earlier] == reading }
+    invariant every earlier in 0..at {
+      if series[earlier] is some(reading) {
+        latest.get(reading) is some(known) and earlier <= known
+      }
+    }
+
+    invariant are_sources(series, sources, at)
 
     if file is some(reading) {
       sources.push(latest.get(reading))
@@ -76,8 +174,10 @@ fn latest_sources(series: [Reading?]) -> List<Size?> {
 // tells a replay from a tank that cools through the readings that it warmed through.
 fn end_of_run(series: [Reading?], sources: [Size?], start: Size) -> Size {
   require start < series.size, sources.size == series.size
+  proved require are_sources(series, sources, series.size)
   claim start < result <= series.size
-  claim every at in start + 1..result { sources[at] is not none }
+  claim every at in start + 1..result { carries_on(series, at) }
+  claim not carries_on(series, result)
 
   var end = start + 1
   while end < series.size and sources[end] is not none and sources[end - 1] is some(source) {
@@ -95,7 +195,12 @@ fn is_hold(series: [Reading?], start: Size, end: Size) -> Bool {
 }
 
 fn unexplained_parts(run: Span, sources: [Size?], is_explained: [Bool]) -> List<Replay> {
-  claim every part in result { run.start <= part.span.start and part.span.end <= run.end }
+  claim every part in result {
+    run.start <= part.span.start < part.span.end <= run.end
+      and sources.get(part.span.start) == some(some(part.source))
+  }
+
+  claim every at in run.start..run.end { is_reported(result, is_explained, at) }
 
   var parts = List<Replay>(), start = run.start
   while start < run.end {
@@ -110,4 +215,16 @@ fn unexplained_parts(run: Span, sources: [Size?], is_explained: [Bool]) -> List<
   }
 
   parts
+}
+
+// If a feed never repeats itself, apart from sending three or more of its files again, then it
+// meets the conditions on which `find` reports all of those.
+pub proof fn one_resend_is_a_replay(series: [Reading?], source: Int, start: Int, end: Int) {
+  require 0 <= source, source + end - start <= start, start + 3 <= end <= series.size
+  require every at in start..end { series[at] == series[at - start + source] }
+  require every at in 0..series.size { is_old(series, at) == (start <= at < end) }
+  claim seldom_recurs(series)
+  claim every at in start..end - 2 { starts_replay(series, at) }
+
+  prove every at in start + 1..end { carries_on(series, at) }
 }
