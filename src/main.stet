@@ -58,6 +58,25 @@ fn render(surveyed: [Feed], verdicts: [Verdict], options: Options) -> Text {
 }
 
 fn main() -> u8 {
+  // Once the folders are read, the exit code is the one in README.md's table.
+  claim every read_feeds(options) returned surveyed {
+    verdicts = survey.judge(surveyed, options.rules())
+    result
+      == if io.write_stdout failed _ {
+        4
+      } else if any verdict in verdicts { not verdict.periods.is_empty() } {
+        1
+      } else if every feed in surveyed {
+        survey.is_all_judged(feed.slots, options.unsettled_files())
+      } {
+        0
+      } else {
+        3
+      }
+  }
+
+  claim if read_feeds failed _ { result == 2 }
+
   options = cli.read<Options>("frozen") catch e { return cli.report(e) }
   surveyed = read_feeds(options) catch e { return io.report(2, "frozen: {e}") }
   verdicts = survey.judge(surveyed, options.rules())

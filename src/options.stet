@@ -74,7 +74,13 @@ pub Time is Shown, FromText {
 fn Options.settling_time(self) -> Duration { @settle else @interval }
 
 // Returns the most files that a healthy feed has being written at once.
-pub fn Options.unsettled_files(self) -> Int { @settling_time() / @interval + 1 }
+pub fn Options.unsettled_files(self) -> Int {
+  claim (result - 1) * @interval.micros()
+    <= (@settle else @interval).micros()
+    < result * @interval.micros()
+
+  @settling_time() / @interval + 1
+}
 
 pub fn Options.plan(self, now: Moment) -> Plan {
   masks = @fields.map(name => Mask.field(name))

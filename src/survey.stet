@@ -1,4 +1,6 @@
 // Runs the searches over the feeds, and gives a verdict on each.
+part verdict_terms
+
 import parallel
 import ./cycles
 import ./feeds { Feed }
@@ -30,7 +32,8 @@ pub type Ending =
   | gap      // The next file wasn't judged, so the pattern may or may not have gone on.
   | ongoing  // No later file was judged.
 
-pub data File { name: Text, time: Moment }
+// `position` is among its feed's slots.
+pub data File { position: Size, name: Text, time: Moment }
 
 // Files that shouldn't be trusted.
 pub data Period {
@@ -63,10 +66,8 @@ pub table Status | exit_code: u8 {
 // make a survey incomplete. More than that suggests a wrong clock, or a writer that closes nothing.
 pub fn status(verdicts: [Verdict], unsettled: Int) -> Status {
   claim (result is :repeating) == any verdict in verdicts { not verdict.periods.is_empty() }
-  claim if result is :healthy {
-    every verdict in verdicts {
-      verdict.judged > 0 and every run in verdict.unjudged { run.reason is :being_written }
-    }
+  claim (result is :healthy) == every verdict in verdicts {
+    verdict.periods.is_empty() and says_all_judged(verdict, unsettled)
   }
 
   if verdicts.any(verdict => not verdict.periods.is_empty()) { return :repeating }
@@ -86,6 +87,20 @@ data Sensor { track: Track, normal_hold: normal.Length? }
 
 // Returns a verdict for each feed.
 pub fn judge(feeds: [Feed], rules: Rules) -> List<Verdict> {
+  claim result.size == feeds.size
+
+  // Each file is either counted as judged, or listed with the reason why it wasn't.
+  claim every index, feed in feeds {
+    result[index].judged == feed.slots.count(slot => slot.outcome is :judged(_))
+      and lists_unjudged(feed.slots, result[index].unjudged)
+  }
+
+  claim every index, feed in feeds {
+    every unsettled: Int {
+      says_all_judged(result[index], unsettled) == is_all_judged(feed.slots, unsettled)
+    }
+  }
+
   sensors = parallel.map(feeds, feed => sensor_of(feed))
   var findings =
     parallel.filled_by(feeds.size, index => own_findings(feeds[index], sensors[index], rules))
@@ -131,7 +146,7 @@ fn own_findings(feed: Feed, sensor: Sensor, rules: Rules) -> List<Finding> {
     is_explained = periods.coverage(series.size, findings.map(finding => finding.untrusted))
     for replay in replays.find(series, is_explained) {
       findings.push(Finding {
-        cause: :replay(file_in(feed.slots[replay.source])),
+        cause: :replay(file_at(feed.slots, replay.source)),
         untrusted: replay.span,
       })
     }
@@ -163,7 +178,7 @@ fn twins_of(first: Sensor, second: Sensor, rules: Rules) -> List<Twin> {
 
 fn twin_finding(start: Size, size: Size, other: Feed, other_start: Size) -> Finding {
   Finding {
-    cause: :twin(other.folder, file_in(other.slots[other_start])),
+    cause: :twin(other.folder, file_at(other.slots, other_start)),
     untrusted: Span { start, end: start + size },
   }
 }
@@ -176,10 +191,10 @@ fn describe(slots: [Slot], series: [Reading?], take findings: List<Finding>) -> 
     span = finding.untrusted
     described.push(Period {
       cause: finding.cause,
-      first: file_in(slots[span.start]),
-      last: file_in(slots[span.end - 1]),
+      first: file_at(slots, span.start),
+      last: file_at(slots, span.end - 1),
       count: span.size(),
-      last_fresh: last_fresh[index].map(at => file_in(slots[at])),
+      last_fresh: last_fresh[index].map(at => file_at(slots, at)),
       ending: ending_before(series[span.end..]),
     })
   }
@@ -187,7 +202,9 @@ fn describe(slots: [Slot], series: [Reading?], take findings: List<Finding>) -> 
   described
 }
 
-fn file_in(slot: Slot) -> File { File { name: slot.name, time: slot.time } }
+fn file_at(slots: [Slot], position: Size) -> File {
+  File { position, name: slots[position].name, time: slots[position].time }
+}
 
 fn ending_before(rest: [Reading?]) -> Ending {
   match rest.find_where(reading => reading is not none) {
@@ -198,13 +215,32 @@ fn ending_before(rest: [Reading?]) -> Ending {
 }
 
 fn unjudged_runs(slots: [Slot]) -> List<Unjudged> {
+  claim lists_unjudged(slots, result)
+
   var runs = List<Unjudged>()
+  spec var ends = List<Int>()
   for at, slot in slots {
+    invariant ends.size == runs.size
+    invariant every index, run in runs {
+      is_run_until(slots, run, ends[index])
+        and ends[index] <= at
+        and ((ends[index] == at and index == runs.size - 1)
+          or not is_left_out_for(slots, ends[index], run.reason))
+    }
+
+    invariant at == 0 or slots[at - 1].outcome is :judged(_) or ends.last() == at
+    invariant every done in 0..at {
+      slots[done].outcome is :judged(_)
+        or any index in 0..runs.size { runs[index].first.position <= done < ends[index] }
+    }
+
     :left_out(reason) = slot.outcome else continue
     if at > 0 and slots[at - 1].outcome == slot.outcome {
       runs[runs.size - 1].count += slot.count()
+      spec ends = ends.with_item_at(ends.size - 1, at + 1)
     } else {
-      runs.push(Unjudged { reason, first: file_in(slot), count: slot.count() })
+      runs.push(Unjudged { reason, first: file_at(slots, at), count: slot.count() })
+      spec ends = ends + [at + 1]
     }
 
     if at == slots.size - 1 { runs[runs.size - 1].is_at_end = true }

@@ -55,6 +55,14 @@ test "files that weren't judged are listed in runs" {
   expect verdict.unjudged.map(run => (run.first.name, run.count)) == [("0", 2), ("3", 3)]
 }
 
+test "a run of unjudged files has one reason, and counts each missing file" {
+  var feed = feed_of(series_of("a....."))
+  feed.slots[2].outcome = :left_out(:missing(7))
+  for edit slot in feed.slots[3..] { slot.outcome = :left_out(:being_written) }
+  expect judge([feed], Rules {})[0].unjudged.map(run => (run.reason, run.count, run.is_at_end))
+    == [(Reason.empty, 1, false), (:missing(7), 7, false), (:being_written, 3, true)]
+}
+
 test "a healthy sensor has no periods" {
   series = each(Instrument.all).run(each(1_440, 20_000), 1)
   expect judge([feed_of(series)], Rules {})[0].summary() == ""
@@ -94,9 +102,7 @@ test "any sensor that's copied to another folder for a day is reported" {
   expect period.last.time >= Moment.epoch() + 3_439 * 1m
 }
 
-fn File.position(self) -> Int { @name.to_int() else panic("files are named by position") }
-
-fn Period.covers(self, at: Int) -> Bool { @first.position() <= at <= @last.position() }
+fn Period.covers(self, at: Int) -> Bool { @first.position <= at <= @last.position }
 
 test "no period has a gap, and no last fresh file is distrusted" (
   start: List<Letter>,
@@ -105,9 +111,9 @@ test "no period has a gap, and no last fresh file is distrusted" (
   feeds = ["0123456789" + spell(start) + spell(shared).repeat(2), "0123456789" + spell(shared)]
   for index, verdict in verdicts_on(feeds.map(letters => letters[..])) {
     for period in verdict.periods {
-      expect not feeds[index][period.first.position()..=period.last.position()].has('.')
-      fresh = period.last_fresh?.position() else continue
-      expect fresh < period.first.position() and feeds[index][fresh] != '.'
+      expect not feeds[index][period.first.position..=period.last.position].has('.')
+      fresh = period.last_fresh?.position else continue
+      expect fresh < period.first.position and feeds[index][fresh] != '.'
       expect not verdict.periods.any(other => other.covers(fresh))
     }
   }
