@@ -50,7 +50,7 @@ const batch_size = 64 * chunk_size
 
 pub fn read(folder: io.Folder, label: Str, plan: Plan, edit catalog: Catalog) -> Feed {
   claim if succeeds { timeline.marks_every_gap(result.slots, plan.interval) }
-  claim if succeeds { timeline.is_in_order(result.slots) }
+  claim if succeeds { result.slots.map(slot => slot.time).is_sorted() }
 
   // Each file that's listed gets a slot.
   claim if succeeds {

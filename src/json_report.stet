@@ -62,7 +62,7 @@ fn period_of(period: survey.Period) -> Period {
     cause: "stuck",
     first: file_of(period.first),
     last: file_of(period.last),
-    files: period.count,
+    files: period.span.size(),
     last_fresh: period.last_fresh.map(file => file_of(file)),
     ending: period.ending,
   }

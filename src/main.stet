@@ -8,6 +8,7 @@ import ./json_report
 import ./options { Options }
 import ./report
 import ./survey { Verdict }
+import ./timeline
 
 // The survey never changes a file or a folder.
 claim never uses files except [files.read]
@@ -32,6 +33,13 @@ fn check_distinct(folders: [io.Folder]) {
 }
 
 fn read_feeds(options: Options) -> List<Feed> {
+  claim if succeeds {
+    result.size == options.folders.size and every feed in result {
+      timeline.marks_every_gap(feed.slots, options.interval)
+        and feed.slots.map(slot => slot.time).is_sorted()
+    }
+  }
+
   folders = options.folders.map(named => io.Folder.open_to_read(named.path()))
   check_distinct(folders)
   plan = options.plan(Clock.now())

@@ -82,7 +82,7 @@ fn period_lines(period: Period) -> List<Text> {
   [
     "  DON'T TRUST {times.format(period.first.time)} to {times.format(period.last.time)}",
     "    why:        {explanation(period)}",
-    "    files:      {period.first.name} to {period.last.name} ({files(period.count)})",
+    "    files:      {period.first.name} to {period.last.name} ({files(period.span.size())})",
     "    last fresh: {last_fresh}",
     "    ends:       {ending_text(period.ending)}",
   ]

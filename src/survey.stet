@@ -1,13 +1,13 @@
 // Runs the searches over the feeds, and gives a verdict on each.
-part verdict_terms
+part verdict_lemmas, verdict_terms
 
 import parallel
-import ./cycles
+import ./cycles { Cycle }
 import ./feeds { Feed }
 import ./normal
 import ./periods
 import ./readings { Reading, Span }
-import ./replays
+import ./replays { Replay }
 import ./stuck
 import ./timeline { Interval, Reason, Slot }
 import ./twins { Track, Twin }
@@ -38,9 +38,9 @@ pub data File { position: Size, name: Text, time: Moment }
 // Files that shouldn't be trusted.
 pub data Period {
   cause: Cause,
+  span: Span,
   first: File,
   last: File,
-  count: Size,
   last_fresh: File?,
   ending: Ending,
 }
@@ -89,6 +89,62 @@ data Sensor { track: Track, normal_hold: normal.Length? }
 pub fn judge(feeds: [Feed], rules: Rules) -> List<Verdict> {
   claim result.size == feeds.size
 
+  // The files of each period really repeat, and none of them is unjudged.
+  claim every index, verdict in result {
+    every finding in findings_in(verdict.periods) { is_real(feeds, index, finding) }
+  }
+
+  claim every index, verdict in result {
+    every period in verdict.periods {
+      is_described(feeds[index].slots, period)
+        and has_last_fresh(feeds[index].slots, findings_in(verdict.periods), period)
+    }
+  }
+
+  // Each freeze that's over the limit is reported, and a limit that's learned is under a day's
+  // files.
+  claim every index, verdict in result {
+    reports_freezes(
+      readings_in(feeds[index].slots),
+      findings_in(verdict.periods),
+      verdict.hold_limit,
+    )
+      and verdict.hold_limit == (rules.hold_limit else (3 + 5 * ((verdict.normal_hold else 1) - 1)))
+      and (rules.hold_limit is not none or verdict.hold_limit < 1_440)
+  }
+
+  // Nor is a cycle, a replay or a twin that reaches its limit lost on the way to the verdict.
+  claim every index, verdict in result {
+    series = readings_in(feeds[index].slots)
+    every cycle: Cycle {
+      if cycles.is_whole_cycle(series, cycle) and cycle.length <= rules.longest_cycle {
+        limit = cycles.limit_at(series, cycle.length, min(verdict.normal_hold else 1, 4))
+        if cycles.repeats_changes(series, cycle, limit) {
+          reports_cycle(series, findings_in(verdict.periods), cycle)
+        }
+      }
+    }
+  }
+
+  claim every index, verdict in result {
+    series = readings_in(feeds[index].slots)
+    if verdict.normal_hold == 1 and replays.seldom_recurs(series) {
+      reports_replays(series, findings_in(verdict.periods))
+    }
+  }
+
+  claim every second in 0..feeds.size {
+    every first in 0..second {
+      reports_twins(
+        feeds[first].slots,
+        findings_in(result[first].periods),
+        feeds[second].slots,
+        findings_in(result[second].periods),
+        rules,
+      )
+    }
+  }
+
   // Each file is either counted as judged, or listed with the reason why it wasn't.
   claim every index, feed in feeds {
     result[index].judged == feed.slots.count(slot => slot.outcome is :judged(_))
@@ -104,8 +160,15 @@ pub fn judge(feeds: [Feed], rules: Rules) -> List<Verdict> {
   sensors = parallel.map(feeds, feed => sensor_of(feed))
   var findings =
     parallel.filled_by(feeds.size, index => own_findings(feeds[index], sensors[index], rules))
+  spec own = findings
+  prove every index in 0..feeds.size {
+    every finding in own[index] { is_real(feeds, index, finding) }
+  } by {
+    own_repeat_is_real(feeds, index, finding)
+  }
+
   add_twins(edit findings, feeds, sensors, rules)
-  parallel.filled_by(feeds.size, index => {
+  verdicts = parallel.filled_by(feeds.size, index => {
     series = sensors[index].track.series
     Verdict {
       judged: series.count(reading => reading is not none),
@@ -115,9 +178,20 @@ pub fn judge(feeds: [Feed], rules: Rules) -> List<Verdict> {
       unjudged: unjudged_runs(feeds[index].slots),
     }
   })
+
+  prove every index, verdict in verdicts {
+    distrusts_all_of(findings_in(verdict.periods), findings[index])
+      and distrusts_all_of(findings_in(verdict.periods), own[index])
+  } by {
+    order_is_ignored(findings_in(verdict.periods), findings[index])
+  }
+
+  verdicts
 }
 
 fn sensor_of(feed: Feed) -> Sensor {
+  claim is_sensor_of(feed, result)
+
   track = Track { series: feed.series(), times: feed.slots.map(slot => slot.time) }
   Sensor { normal_hold: stuck.normal_hold(track.series), track }
 }
@@ -132,24 +206,67 @@ fn Sensor.least_coincidence(self) -> normal.Length { min(@normal_hold else 1, 4)
 
 // Returns the places where a feed repeats itself.
 fn own_findings(feed: Feed, sensor: Sensor, rules: Rules) -> List<Finding> {
-  series = sensor.track.series
-  var findings = stuck.find(series, sensor.hold_limit(rules)).map(stretch => {
-    Finding { cause: :stuck, untrusted: periods.untrusted(series, stretch, 1) }
-  })
-
-  for cycle in cycles.find(series, rules.longest_cycle, sensor.least_coincidence()) {
-    untrusted = periods.untrusted(series, cycle.span, cycle.length)
-    findings.push(Finding { cause: :cycle(cycle.length), untrusted })
+  spec own = sensor.track.series
+  claim every finding in result {
+    is_own_repeat(own, finding) and names_its_source(feed.slots, finding)
   }
 
-  if sensor.normal_hold == 1 {
-    is_explained = periods.coverage(series.size, findings.map(finding => finding.untrusted))
-    for replay in replays.find(series, is_explained) {
-      findings.push(Finding {
-        cause: :replay(file_at(feed.slots, replay.source)),
-        untrusted: replay.span,
-      })
+  claim reports_freezes(own, result, sensor.hold_limit(rules))
+  claim every cycle in cycles.find(own, rules.longest_cycle, sensor.least_coincidence()) {
+    reports_cycle(own, result, cycle)
+  }
+
+  claim if sensor.normal_hold == 1 and replays.seldom_recurs(own) { reports_replays(own, result) }
+
+  series = sensor.track.series
+  var findings = freezes_in(series, sensor.hold_limit(rules))
+  findings.append(cycles_in(series, rules.longest_cycle, sensor.least_coincidence()))
+  if sensor.normal_hold == 1 { findings.append(replays_in(feed.slots, series, findings)) }
+  findings
+}
+
+fn freezes_in(series: [Reading?], limit: Int) -> List<Finding> {
+  claim every finding in result { finding.cause is :stuck and is_own_repeat(series, finding) }
+  claim reports_freezes(series, result, limit)
+
+  stuck.find(series, limit).map(stretch => {
+    Finding { cause: :stuck, untrusted: periods.untrusted(series, stretch, 1) }
+  })
+}
+
+fn cycles_in(series: [Reading?], longest: Int, least: normal.Length) -> List<Finding> {
+  claim every finding in result {
+    finding.cause is :cycle(_) and is_own_repeat(series, finding)
+  }
+
+  claim every cycle in cycles.find(series, longest, least) { reports_cycle(series, result, cycle) }
+
+  cycles.find(series, longest, least).map(cycle => {
+    Finding {
+      cause: :cycle(cycle.length),
+      untrusted: periods.untrusted(series, cycle.span, cycle.length),
     }
+  })
+}
+
+// Returns the replayed files that aren't in the other findings.
+fn replays_in(slots: [Slot], series: [Reading?], others: [Finding]) -> List<Finding> {
+  claim every finding in result {
+    finding.cause is :replay(source)
+      and is_file_of(slots, source)
+      and is_own_repeat(series, finding)
+  }
+
+  claim if replays.seldom_recurs(series) { reports_replays(series, others + result) }
+
+  is_explained = periods.coverage(series.size, others.map(finding => finding.untrusted))
+  found = replays.find(series, is_explained)
+  findings = found.map(replay => {
+    Finding { cause: :replay(file_at(slots, replay.source)), untrusted: replay.span }
+  })
+
+  prove every at in 0..series.size {
+    if is_explained[at] { is_distrusted(others, at) }
   }
 
   findings
@@ -157,21 +274,86 @@ fn own_findings(feed: Feed, sensor: Sensor, rules: Rules) -> List<Finding> {
 
 // The files can't say which feed is the copy, so each twin is a finding for both.
 fn add_twins(edit findings: [List<Finding>], feeds: [Feed], sensors: [Sensor], rules: Rules) {
-  var pairs = List<(Size, Size)>()
-  for second in 0..feeds.size {
-    for first in 0..second { pairs.push((first, second)) }
+  proved require findings.size == feeds.size and sensors.size == feeds.size
+  proved require every index, feed in feeds { is_sensor_of(feed, sensors[index]) }
+  proved require every index, list in findings {
+    every finding in list { is_real(feeds, index, finding) }
   }
 
+  claim every index, list in findings {
+    every finding in list { is_real(feeds, index, finding) }
+  }
+
+  // It only adds twins, and it adds each long one.
+  claim every index, list in findings { has_only_added_twins((old findings)[index], list) }
+  claim every second in 0..feeds.size {
+    every first in 0..second {
+      reports_twins(
+        feeds[first].slots,
+        findings[first],
+        feeds[second].slots,
+        findings[second],
+        rules,
+      )
+    }
+  }
+
+  pairs = pairs_among(feeds.size)
   found = parallel.map(pairs, ((first, second)) => twins_of(sensors[first], sensors[second], rules))
   for index, (first, second) in pairs {
-    for twin in found[index] {
-      findings[first].push(twin_finding(twin.first, twin.size, feeds[second], twin.second))
-      findings[second].push(twin_finding(twin.second, twin.size, feeds[first], twin.first))
+    invariant every feed, list in findings {
+      has_only_added_twins((old findings)[feed], list)
+        and every finding in list { is_real(feeds, feed, finding) }
     }
+
+    invariant every done in 0..index {
+      has_twins(findings[pairs[done].0], findings[pairs[done].1], found[done])
+    }
+
+    findings[first].append(
+      found[index].map(twin => twin_finding(twin.first, twin.size, feeds[second], twin.second))
+    )
+    findings[second].append(
+      found[index].map(twin => twin_finding(twin.second, twin.size, feeds[first], twin.first))
+    )
+  }
+
+  prove every index, (first, second) in pairs {
+    reports_twins(feeds[first].slots, findings[first], feeds[second].slots, findings[second], rules)
+  } by {
+    covered_is_reported(findings[first], findings[second], found[index])
   }
 }
 
+fn pairs_among(count: Size) -> List<(Size, Size)> {
+  claim every (first, second) in result { first < second < count }
+  claim every second in 0..count {
+    every first in 0..second {
+      any pair in result { pair.0 == first and pair.1 == second }
+    }
+  }
+
+  var pairs = List<(Size, Size)>()
+  for second in 0..count {
+    for first in 0..second { pairs.push((first, second)) }
+  }
+
+  pairs
+}
+
 fn twins_of(first: Sensor, second: Sensor, rules: Rules) -> List<Twin> {
+  claim every twin in result {
+    twins.is_whole_twin(first.track.series, second.track.series, twin)
+  }
+
+  claim every twin: Twin {
+    if is_long_twin(
+      first.track.series, first.track.times, second.track.series, second.track.times, twin, rules,
+    ) {
+      twins.is_covered(twin, result)
+    }
+  }
+
   least = min(first.least_coincidence(), second.least_coincidence())
   twins.find(first.track, second.track, rules.interval, rules.max_delay, least)
 }
@@ -184,16 +366,31 @@ fn twin_finding(start: Size, size: Size, other: Feed, other_start: Size) -> Find
 }
 
 fn describe(slots: [Slot], series: [Reading?], take findings: List<Finding>) -> List<Period> {
+  claim is_permutation(findings_in(result), old findings)
+  claim every at in 1..result.size { result[at - 1].span.start <= result[at].span.start }
+  claim if series == readings_in(slots) {
+    every period in result {
+      is_described(slots, period) and has_last_fresh(slots, findings_in(result), period)
+    }
+  }
+
   findings.sort_by(finding => finding.untrusted.start)
   last_fresh = periods.last_fresh(series, findings.map(finding => finding.untrusted))
   var described = List<Period>()
   for index, finding in findings {
+    invariant findings_in(described) == findings[..index]
+    invariant if series == readings_in(slots) {
+      every period in described {
+        is_described(slots, period) and has_last_fresh(slots, findings, period)
+      }
+    }
+
     span = finding.untrusted
     described.push(Period {
       cause: finding.cause,
+      span,
       first: file_at(slots, span.start),
       last: file_at(slots, span.end - 1),
-      count: span.size(),
       last_fresh: last_fresh[index].map(at => file_at(slots, at)),
       ending: ending_before(series[span.end..]),
     })

@@ -82,7 +82,7 @@ spec fn has_only_real_gaps(slots: [Slot], interval: Interval) -> Bool {
   }
 }
 
-pub spec fn is_in_order(slots: [Slot]) -> Bool {
+spec fn is_in_order(slots: [Slot]) -> Bool {
   every at in 1..slots.size { slots[at - 1].time <= slots[at].time }
 }
 

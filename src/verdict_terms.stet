@@ -5,6 +5,185 @@ spec fn is_file_of(slots: [Slot], file: File) -> Bool {
   slots.get(file.position) is some(slot) and slot.name == file.name and slot.time == file.time
 }
 
+spec fn readings_in(slots: [Slot]) -> [Reading?] {
+  slots.map(slot => if slot.outcome is :judged(reading) { some(reading) } else { none })
+}
+
+spec fn times_in(slots: [Slot]) -> [Moment] { slots.map(slot => slot.time) }
+
+spec fn findings_in(described: [Period]) -> [Finding] {
+  described.map(period => Finding { cause: period.cause, untrusted: period.span })
+}
+
+spec fn is_distrusted(findings: [Finding], at: Int) -> Bool {
+  any finding in findings { finding.untrusted.start <= at < finding.untrusted.end }
+}
+
+// The finding has files, all of them were judged, and they repeat as its cause says.
+spec fn is_real(feeds: [Feed], index: Int, finding: Finding) -> Bool {
+  if not 0 <= index < feeds.size { return false }
+  feed = feeds[index]
+  are_judged(feed.slots, finding.untrusted)
+    and names_its_source(feed.slots, finding)
+    and (is_own_repeat(readings_in(feed.slots), finding)
+      or any other in 0..feeds.size { other != index and is_copy(feed, feeds[other], finding) })
+}
+
+spec fn are_judged(slots: [Slot], span: Span) -> Bool {
+  span.start < span.end <= slots.size
+    and every at in span.start..span.end { slots[at].outcome is :judged(_) }
+}
+
+spec fn names_its_source(slots: [Slot], finding: Finding) -> Bool {
+  if finding.cause is :replay(source) { is_file_of(slots, source) } else { true }
+}
+
+spec fn is_own_repeat(series: [Reading?], finding: Finding) -> Bool {
+  finding.untrusted.size() > 0 and match finding.cause {
+    :stuck => any freeze: Span {
+      stuck.is_whole_freeze(series, freeze.start, freeze.end)
+        and freeze.size() > 1
+        and is_untrusted_part(series, freeze, 1, finding.untrusted)
+    }
+    :cycle(length) => any cycle: Cycle {
+      cycles.is_whole_cycle(series, cycle)
+        and cycle.length == length
+        and is_untrusted_part(series, cycle.span, length, finding.untrusted)
+    }
+    :replay(source) => any replay: Replay {
+      replays.is_replay(series, replay)
+        and replay.span == finding.untrusted
+        and replay.source == source.position
+    }
+    :twin(_, _) => false
+  }
+}
+
+// The part is all of the repetition, but for its originals if the file before those was judged.
+spec fn is_untrusted_part(series: [Reading?], whole: Span, originals: Int, part: Span) -> Bool {
+  part.end == whole.end
+    and part.start
+      == whole.start + if series.get(whole.start - 1) is some(some(_)) { originals } else { 0 }
+}
+
+// The files are the same, one for one, as the other feed's from the file that the cause names.
+spec fn is_copy(feed: Feed, other: Feed, finding: Finding) -> Bool {
+  finding.cause is :twin(folder, first)
+    and folder == other.folder
+    and is_file_of(other.slots, first)
+    and every at in 0..finding.untrusted.size() {
+      feed.slots.get(finding.untrusted.start + at) is some(own)
+        and other.slots.get(first.position + at) is some(copied)
+        and own.outcome == copied.outcome
+    }
+}
+
+// The period names its own first and last files, and says what follows it.
+spec fn is_described(slots: [Slot], period: Period) -> Bool {
+  end = period.span.end
+  is_file_of(slots, period.first)
+    and period.first.position == period.span.start
+    and is_file_of(slots, period.last)
+    and period.last.position == end - 1
+    and (period.ending is :changed) == (slots.get(end) is some(next) and next.outcome is :judged(_))
+    and (period.ending is :ongoing)
+      == every at in end..slots.size { slots[at].outcome is :left_out(_) }
+}
+
+// The last fresh file is a trusted change before the period, and no trusted file between is new.
+spec fn has_last_fresh(slots: [Slot], findings: [Finding], period: Period) -> Bool {
+  series = readings_in(slots)
+  (if period.last_fresh is some(file) {
+    is_file_of(slots, file)
+      and file.position < period.span.start
+      and periods.is_change(series, file.position)
+      and not is_distrusted(findings, file.position)
+  })
+    and every at in 0..period.span.start {
+      is_distrusted(findings, at)
+        or not periods.is_new_since(series, period.last_fresh?.position else 0, at)
+    }
+}
+
+// Each whole freeze of more than `limit` files is a finding, and no shorter one is.
+spec fn reports_freezes(series: [Reading?], findings: [Finding], limit: Int) -> Bool {
+  (every freeze: Span {
+    if stuck.is_frozen(series, freeze.start, freeze.end) and freeze.size() > limit {
+      any finding in findings {
+        finding.cause is :stuck
+          and finding.untrusted.start <= freeze.start + 1
+          and freeze.end <= finding.untrusted.end
+      }
+    }
+  })
+    and every finding in findings {
+      if finding.cause is :stuck {
+        stuck.is_frozen(series, finding.untrusted.end - max(limit, 1) - 1, finding.untrusted.end)
+      }
+    }
+}
+
+spec fn reports_cycle(series: [Reading?], findings: [Finding], cycle: Cycle) -> Bool {
+  any finding in findings {
+    finding.cause is :cycle(length)
+      and length == cycle.length
+      and is_untrusted_part(series, cycle.span, length, finding.untrusted)
+  }
+}
+
+spec fn reports_replays(series: [Reading?], findings: [Finding]) -> Bool {
+  every start in 0..series.size {
+    if replays.starts_replay(series, start) {
+      every at in start..start + 3 { is_distrusted(findings, at) }
+    }
+  }
+}
+
+// The two feeds share at least 58 readings, and come within the longest delay of each other.
+spec fn is_long_twin(
+  first: [Reading?],
+  first_times: [Moment],
+  second: [Reading?],
+  second_times: [Moment],
+  twin: Twin,
+  rules: Rules,
+) -> Bool {
+  first_times.is_sorted()
+    and second_times.is_sorted()
+    and twins.is_whole_twin(first, second, twin)
+    and twins.shares_readings(first, twin, 58)
+    and twins.comes_in_reach(first_times, second_times, twin, rules.max_delay + rules.interval / 2)
+}
+
+// All of its files are distrusted in one feed, and at least one of them in the other.
+spec fn reports_twin(first: [Finding], second: [Finding], twin: Twin) -> Bool {
+  (any at in twin.first..twin.first + twin.size { is_distrusted(first, at) })
+    and (any at in twin.second..twin.second + twin.size { is_distrusted(second, at) })
+    and ((every at in twin.first..twin.first + twin.size { is_distrusted(first, at) })
+      or every at in twin.second..twin.second + twin.size { is_distrusted(second, at) })
+}
+
+spec fn reports_twins(
+  first: [Slot],
+  in_first: [Finding],
+  second: [Slot],
+  in_second: [Finding],
+  rules: Rules,
+) -> Bool {
+  every twin: Twin {
+    if is_long_twin(
+      readings_in(first),
+      times_in(first),
+      readings_in(second),
+      times_in(second),
+      twin,
+      rules,
+    ) {
+      reports_twin(in_first, in_second, twin)
+    }
+  }
+}
+
 spec fn is_left_out_for(slots: [Slot], at: Int, reason: Reason) -> Bool {
   slots.get(at) is some(slot) and slot.outcome == :left_out(reason)
 }
@@ -53,20 +232,5 @@ pub spec fn is_all_judged(slots: [Slot], unsettled: Int) -> Bool {
 pub spec fn says_all_judged(verdict: Verdict, unsettled: Int) -> Bool {
   verdict.judged > 0 and every run in verdict.unjudged {
     run.reason is :being_written and run.is_at_end and run.count <= unsettled
-  }
-}
-
-proof fn runs_tell_if_all_judged(slots: [Slot], verdict: Verdict, unsettled: Int) {
-  about says_all_judged(verdict, unsettled), is_all_judged(slots, unsettled)
-
-  require lists_unjudged(slots, verdict.unjudged)
-  require verdict.judged == slots.count(slot => slot.outcome is :judged(_))
-
-  claim says_all_judged(verdict, unsettled) == is_all_judged(slots, unsettled)
-
-  prove every run in verdict.unjudged {
-    if run.reason is :being_written and run.is_at_end {
-      run.count == slots.size - run.first.position
-    }
   }
 }

@@ -1,0 +1,63 @@
+// What only the proofs about verdicts need.
+part of survey
+
+spec fn distrusts_all_of(findings: [Finding], others: [Finding]) -> Bool {
+  every at: Size {
+    if is_distrusted(others, at) { is_distrusted(findings, at) }
+  }
+}
+
+// Each file of each twin is distrusted, in both feeds.
+spec fn has_twins(in_first: [Finding], in_second: [Finding], found: [Twin]) -> Bool {
+  every twin in found {
+    (any finding in in_first {
+      finding.untrusted.start == twin.first and finding.untrusted.size() == twin.size
+    })
+      and any finding in in_second {
+        finding.untrusted.start == twin.second and finding.untrusted.size() == twin.size
+      }
+  }
+}
+
+proof fn order_is_ignored(findings: [Finding], others: [Finding]) {
+  require is_permutation(findings, others)
+  claim distrusts_all_of(findings, others)
+}
+
+proof fn own_repeat_is_real(feeds: [Feed], index: Int, finding: Finding) {
+  require 0 <= index < feeds.size
+  require is_own_repeat(readings_in(feeds[index].slots), finding),
+    names_its_source(feeds[index].slots, finding)
+  claim is_real(feeds, index, finding)
+}
+
+proof fn covered_is_reported(in_first: [Finding], in_second: [Finding], found: [Twin]) {
+  require has_twins(in_first, in_second, found)
+  claim every twin: Twin {
+    if twins.is_covered(twin, found) { reports_twin(in_first, in_second, twin) }
+  }
+}
+
+spec fn has_only_added_twins(before: [Finding], after: [Finding]) -> Bool {
+  before.is_prefix_of(after)
+    and every at in before.size..after.size { after[at].cause is :twin(_, _) }
+}
+
+spec fn is_sensor_of(feed: Feed, sensor: Sensor) -> Bool {
+  sensor.track.series == readings_in(feed.slots) and sensor.track.times == times_in(feed.slots)
+}
+
+proof fn runs_tell_if_all_judged(slots: [Slot], verdict: Verdict, unsettled: Int) {
+  about says_all_judged(verdict, unsettled), is_all_judged(slots, unsettled)
+
+  require lists_unjudged(slots, verdict.unjudged)
+  require verdict.judged == slots.count(slot => slot.outcome is :judged(_))
+
+  claim says_all_judged(verdict, unsettled) == is_all_judged(slots, unsettled)
+
+  prove every run in verdict.unjudged {
+    if run.reason is :being_written and run.is_at_end {
+      run.count == slots.size - run.first.position
+    }
+  }
+}
