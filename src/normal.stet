@@ -31,18 +31,36 @@ pub fn limit(normal: Length) -> Size {
 
 // Counts streaks by their length. The last count has all that are beyond every limit.
 pub type Streaks { counts: [Int; margin * ceiling] = [0; margin * ceiling] }
+  claim @counts[0] == 0 and every count in @counts { count >= 0 }
 
-pub fn Streaks.new() -> Streaks { Streaks {} }
+pub spec fn Streaks.at_least(self, length: Length) -> Int { @counts[length..].sum() }
 
-pub fn Streaks.add(edit self, length: Size) { @counts[min(length, @counts.size - 1)] += 1 }
+pub fn Streaks.new() -> Streaks {
+  claim every length: Length { result.at_least(length) == 0 }
+
+  Streaks {}
+}
+
+pub fn Streaks.add(edit self, length: Size) {
+  require length > 0
+  claim every least: Length {
+    @at_least(least) == (old self).at_least(least) + if length >= least { 1 } else { 0 }
+  }
+
+  @counts[min(length, @counts.size - 1)] += 1
+}
 
 // Returns the length that three quarters of the streaks stay within, or none if there are too few.
 // The median won't do: half of a steady sensor's streaks can be flickers that last for one file.
 pub fn Streaks.typical(self) -> Length? {
+  claim if result is some(length) { @at_least(length) >= 3 }
+
   total = @counts.sum()
   if total < fewest_streaks { return none }
   var seen = 0
   for length in 1..ceiling {
+    invariant seen == @counts[1..length].sum() and 4 * seen < 3 * total
+
     seen += @counts[length]
     if 4 * seen >= 3 * total { return length }
   }
@@ -55,6 +73,7 @@ pub fn Streaks.typical(self) -> Length? {
 // across a wide range of lengths that hardly occur, so faults that lie beyond one have no say.
 pub fn Streaks.normal(self, least: Length) -> Length {
   claim result >= least
+  claim result == least or @at_least(result) > 3
 
   var normal = least
   loop {
@@ -66,9 +85,13 @@ pub fn Streaks.normal(self, least: Length) -> Length {
 
 // Returns the longest streak up to `most`, once the outliers among those are set aside.
 fn Streaks.longest_ordinary(self, most: Size) -> Length {
+  claim result == 1 or @at_least(result) > 3
+
   outliers = max(@counts[..=most].sum() / one_outlier_in, fewest_outliers)
   var seen = 0
   for length in reverse 1..most + 1 {
+    invariant seen == @counts[length..most + 1].sum()
+
     seen += @counts[length]
     if seen > outliers { return min(length, ceiling) }
   }

@@ -55,11 +55,29 @@ pub fn find(series: [Reading?], limit: Int) -> List<Span> {
   found
 }
 
+// How many separate holds of at least `length` files begin before `end`.
+pub spec fn holds_before(series: [Reading?], length: Int, end: Int) -> Int {
+  range_list(0, end).count(
+    start => is_frozen(series, start, start + length)
+      and (start == 0 or series[start - 1] != series[start])
+  )
+}
+
 // Returns the most files in a row for which this sensor normally keeps one reading, or none if it
 // changed too seldom to tell. A hold only counts if it was seen to end in a change.
 pub fn normal_hold(series: [Reading?]) -> normal.Length? {
+  // One or two freezes, however long, never teach the survey that they're normal.
+  claim if result is some(length) {
+    length == 1 or holds_before(series, length, series.size) >= 3
+  }
+
   var holds = Streaks.new(), start = 0
   while start < series.size {
+    invariant start == 0 or start == series.size or not is_same(series[start - 1], series[start])
+    invariant every length: normal.Length {
+      holds.at_least(length) <= holds_before(series, length, start)
+    }
+
     end = end_of_hold(series, start)
     if series[start] is not none and end < series.size and series[end] is not none {
       holds.add(end - start)

@@ -113,7 +113,15 @@ pub fn judge(feeds: [Feed], rules: Rules) -> List<Verdict> {
       and (rules.hold_limit is not none or verdict.hold_limit < 1_440)
   }
 
-  // Nor is a cycle, a replay or a twin that reaches its limit lost on the way to the verdict.
+  // A length is only taken to be normal if three separate holds were that long.
+  claim every index, verdict in result {
+    slots = feeds[index].slots
+    if verdict.normal_hold is some(length) and length > 1 {
+      stuck.holds_before(readings_in(slots), length, slots.size) >= 3
+    }
+  }
+
+  // No cycle, replay or twin that reaches its limit is lost on the way to the verdict.
   claim every index, verdict in result {
     series = readings_in(feeds[index].slots)
     every cycle: Cycle {
@@ -191,6 +199,7 @@ pub fn judge(feeds: [Feed], rules: Rules) -> List<Verdict> {
 
 fn sensor_of(feed: Feed) -> Sensor {
   claim is_sensor_of(feed, result)
+  claim result.normal_hold == stuck.normal_hold(result.track.series)
 
   track = Track { series: feed.series(), times: feed.slots.map(slot => slot.time) }
   Sensor { normal_hold: stuck.normal_hold(track.series), track }
