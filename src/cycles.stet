@@ -74,6 +74,7 @@ pub fn find(series: [Reading?], longest: Int, least_normal: normal.Length) -> Li
 
 // Returns how many changes a cycle of this length has to repeat to be reported.
 pub fn limit_at(series: [Reading?], length: Size, least_normal: normal.Length) -> Size {
+  require length >= 2
   claim 3 <= result < 1_440
 
   normal.limit(streaks_at(series, length).normal(least_normal))

@@ -274,3 +274,176 @@ test "a failing disk never makes a frozen feed look healthy" with scenarios {
     }
   })
 }
+
+// What a generated feed has at one minute. Only a letter can be judged.
+table Arrival | mark: Str {
+  a           | "a"
+  b           | "b"
+  c           | "c"
+  missing     | "."
+  empty       | "0"
+  unstamped   | "?"
+  folder      | "/"
+  unfinished  | "+"
+}
+
+type Repeats = Size where 1 <= it <= 5
+type Stretches = List<(Arrival, Arrival, Repeats)> where it.size <= 4
+
+fn marks_of(stretches: Stretches) -> Text {
+  stretches.map(((first, second, repeats)) => "{first.mark}{second.mark}".repeat(repeats)).join("")
+}
+
+fn write_marks(folder: Str, marks: Str) {
+  write_feed(
+    folder,
+    marks.bytes.map(mark => if mark.is_letter() { mark } else { '.' }).utf8_lossy(),
+  )
+  for minute, mark in marks.bytes {
+    path = "{folder}/{name_at(minute)}"
+    match mark {
+      '0' => write_file(path, "")
+      '?' => write_file(path, "seq=1 temp=a\n")
+      '/' => write_file("{path}/inner", "")
+      else => {}
+    }
+  }
+}
+
+fn minute_of(file: json.Node) -> Int {
+  file.at("time").text()[14..16].to_int() else panic("it's a time")
+}
+
+// Checks rules 1, 2, 4, 5 and 6 on one line of a report, against the marks that were written.
+fn check_report(line: Str, marks: Str, other_marks: Str) {
+  report = json.parse(line)
+  var is_distrusted = List.filled(marks.size, false), fresh = List<Int>()
+  for period in report.at("periods").items() {
+    (start, end) = (minute_of(period.at("first")), minute_of(period.at("last")) + 1)
+    expect period.at("first").at("name").text() == name_at(start)
+    expect period.at("files").int() == end - start
+    expect marks.bytes[start..end].all(mark => mark.is_letter())
+    is_distrusted[start..end].fill(true)
+    match period.at("cause").text() {
+      "stuck" => expect marks.bytes[start..end].all(mark => mark == marks[start])
+      "cycle" => {
+        length = period.at("cycle_length").int()
+        expect marks[start + length..end] == marks[start..end - length]
+      }
+      "replay" => expect marks[minute_of(period.at("same_as"))] == marks[start]
+      else => expect other_marks[minute_of(period.at("same_as"))..].starts_with(marks[start..end])
+    }
+
+    if period.at("last_fresh").has_value() {
+      fresh.push(minute_of(period.at("last_fresh")))
+      expect fresh[fresh.size - 1] < start
+    }
+  }
+
+  expect fresh.all(minute => marks[minute].is_letter() and not is_distrusted[minute])
+
+  limit = report.at("hold_limit").int()
+  for start in 0..marks.size - limit {
+    if marks[start].is_letter()
+        and marks.bytes[start..=start + limit].all(mark => mark == marks[start]) {
+      expect not is_distrusted[start + 1..=start + limit].has(false)
+    }
+  }
+
+  var is_listed = List.filled(marks.size, false)
+  for run in report.at("not_judged").items() {
+    is_listed[minute_of(run.at("first"))..][..run.at("files").int()].fill(true)
+  }
+
+  expect is_listed == marks.bytes.map(mark => not mark.is_letter())
+}
+
+test "the report on generated folders is true of their files" (shared: Stretches, own: Stretches)
+    with scenarios {
+  with_tool(() => {
+    feeds = [
+      ("hot", "x{marks_of(shared)}{marks_of(own).first_bytes(16)}y"),
+      ("cold", "XY{marks_of(shared)}Z"),
+    ]
+    for (folder, marks) in feeds { write_marks(folder, marks) }
+    wait(5m)
+    for (folder, marks) in feeds {
+      write_feed(
+        folder,
+        marks.bytes.map(mark => if mark == '+' { u8('a') } else { '.' }).utf8_lossy(),
+      )
+    }
+
+    result = run_command("--field time --field seq --json hot cold")
+    [hot, cold] = result.stdout.lines() else panic("there's a line for each folder")
+    check_report(hot, feeds[0].1, feeds[1].1)
+    check_report(cold, feeds[1].1, feeds[0].1)
+    is_whole = feeds[0].1.bytes.all(mark => mark.is_letter())
+      and feeds[1].1.bytes.all(mark => mark.is_letter())
+    expect result.exit_code
+      == if result.stdout.contains(`"cause"`) { 1 } else if is_whole { 0 } else { 3 }
+  })
+}
+
+test "the report gives each reason for leaving a file out" with scenarios {
+  with_tool(() => {
+    write_marks("feed", "a0?/bc")
+    write_file("feed/20270109_080510.txt", "time=1 seq=1 temp=d")
+    write_file("feed/{name_at(6)}.part", "time=1 seq=1 temp=d")
+    expect run_survey("feed") == CommandResult {
+      exit_code: 3,
+      stdout: """
+        feed: no repetition in the files that were judged
+          Judged 2 files between 2027-01-09 08:00:00 and 2027-01-09 08:05:10.
+          It changed too seldom to learn what's normal. More than 3 alike count as stuck.
+          Ignored 1 name of hidden or temporary files, such as 20270109_0806.txt.part.
+          NOT JUDGED 1 file from 2027-01-09 08:01:00 (20270109_0801.txt): empty, apart from any masked fields
+          NOT JUDGED 1 file from 2027-01-09 08:02:00 (20270109_0802.txt): has no field 'time'
+          NOT JUDGED 1 file from 2027-01-09 08:03:00 (20270109_0803.txt): can't be read: it's a folder
+          NOT JUDGED 2 files from 2027-01-09 08:05:00 (20270109_0805.txt): less than half an interval from another file (see --every and --match)
+
+        """,
+    }
+  })
+}
+
+test "each option reaches the survey" with scenarios {
+  with_tool(() => {
+    write_feed("short", "xaay")
+    expect run_survey("short").exit_code == 0
+    expect run_survey("short --hold-limit 1").exit_code == 1
+    expect run_survey("short --hold-limit 1 --match '*.csv'").exit_code == 3
+
+    // At this interval, 11 minutes is nearest to the longest delay.
+    write_feed("hot", "a....b....c....d....e")
+    write_feed("cold", "...........a....b....c....d....e")
+    expect run_survey("hot cold --every 5m").exit_code == 1
+    expect run_survey("hot cold --every 5m --max-delay 5m").exit_code == 0
+  })
+}
+
+test "a freeze is reported under the most extreme options" with scenarios {
+  with_tool(() => {
+    write_feed("hot", "xabcdefffff")
+    write_feed("cold", "Xabcdeg")
+    wait(5m)
+    option = each(
+      "--max-delay 200000000h",
+      "--max-delay 0s",
+      "--longest-cycle {Int.max_value()}",
+      "--since 0001-01-01",
+      "--until 9999-12-31",
+    )
+    result = run_survey("hot cold {option}")
+    expect result.exit_code == 1 and result.stdout.contains("stuck on one reading")
+    expect result.stdout.contains("the same data as cold, at the same time")
+    for unjudgeable in [
+      "--every 1us",
+      "--every 200000000h",
+      "--settle 200000000h",
+      "--bytes 0-999999999999",
+    ] {
+      expect run_command("hot cold {unjudgeable}").exit_code == 3
+    }
+  })
+}

@@ -133,3 +133,11 @@ test "a day's freeze is reported, whatever the feed did before" (holds: Holds) {
     period => period.covers(letters.size + 1) and period.covers(letters.size + 1_439)
   )
 }
+
+test "a loop of a day's files is the longest cycle, and a longer one is a replay" {
+  length = each(1_440, 1_441)
+  series = Instrument.precise.run(length, 1)
+  causes = judge([feed_of(series + series)], Rules {})[0].periods.map(period => period.cause)
+  expect causes.any(cause => cause == :cycle(length)) == (length == 1_440)
+  expect not causes.is_empty()
+}
