@@ -42,3 +42,11 @@ test "probing finds what trying every span does" (before: List<Letter>, turn: Li
     expect all_of_length(series_of(text), length) == expected
   }
 }
+
+test "a sensor that often flickers has a higher limit, at that length alone" {
+  series = series_of("abaxcdcy".repeat(4) + "efefefe")
+  expect limit_at(series, 2, 1) == 8
+  expect limit_at(series, 3, 1) == 3
+  expect find(series, 2, 1).is_empty()
+  expect find(series[32..], 2, 1).size == 1
+}

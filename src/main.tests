@@ -54,6 +54,27 @@ test "a stuck feed is reported beside a healthy one" with scenarios {
   })
 }
 
+test "every period is reported, with how it ends" with scenarios {
+  with_tool(() => {
+    write_feed("feed", "xaaaabbbb.cccc")
+    expect run_survey("feed").stdout.count("DON'T TRUST") == 3
+    periods = json.parse(run_survey("feed --json").stdout)
+    var endings = List<Text>()
+    for period in periods.at("periods").items() { endings.push(period.at("ending").text()) }
+    expect endings == ["changed", "gap", "ongoing"]
+  })
+}
+
+test "a file has to be a whole interval old" with scenarios {
+  with_tool(() => {
+    write_feed("feed", "a")
+    wait(59s)
+    expect run_command("feed").stdout.contains("still being written")
+    wait(2s)
+    expect run_command("feed").exit_code == 0
+  })
+}
+
 test "a cycle is reported with its length" with scenarios {
   with_tool(() => {
     write_feed("feed", "xabcabcabc")
@@ -67,6 +88,9 @@ test "a replay is reported with its source" with scenarios {
     write_feed("feed", "abcdefghijkbcdl")
     expect run_survey("feed").stdout
       .contains("again, from 20270109_0801.txt at 2027-01-09 08:01:00\n")
+    report = run_survey("feed --json").stdout
+    expect report.contains(`"normal_hold":1,`)
+    expect report.contains(`"cause":"replay","same_as":{"name":"20270109_0801.txt",`)
   })
 }
 
@@ -378,6 +402,9 @@ test "the report on generated folders is true of their files" (shared: Stretches
     [hot, cold] = result.stdout.lines() else panic("there's a line for each folder")
     check_report(hot, feeds[0].1, feeds[1].1)
     check_report(cold, feeds[1].1, feeds[0].1)
+    text = run_command("--field time --field seq hot cold").stdout
+    expect text.count("DON'T TRUST") == result.stdout.count(`"cause"`)
+    expect text.count("NOT JUDGED") == result.stdout.count(`"reason"`)
     is_whole = feeds[0].1.bytes.all(mark => mark.is_letter())
       and feeds[1].1.bytes.all(mark => mark.is_letter())
     expect result.exit_code

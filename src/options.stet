@@ -83,6 +83,9 @@ pub fn Options.unsettled_files(self) -> Int {
 }
 
 pub fn Options.plan(self, now: Moment) -> Plan {
+  spec wait = @settle else @interval
+  claim if wait == 0s { result.settled_by is none } else { result.settled_by == now - wait }
+
   masks = @fields.map(name => Mask.field(name))
     + @columns.map(name => Mask.column(column_called(name), @separator))
     + @lines.map(prefix => Mask.line(prefix))

@@ -85,6 +85,15 @@ test "both feeds of a twin are distrusted, and neither's last fresh file is in i
     ]
 }
 
+test "five readings from a precise sensor are a twin, even in a coarse one's folder" {
+  precise = Instrument.precise.run(1_440, 1)
+  var coarse = Instrument.coarse.run(1_440, 2)
+  coarse[700..705].copy_from(precise[700..705])
+  expect judge([feed_of(precise), feed_of(coarse)], Rules {})[1]
+    .summary()
+    .starts_with("twin(700) 700-704 ")
+}
+
 test "two healthy sensors on one tank aren't twins" {
   (instrument, minutes) = (each(Instrument.all), each(1_440, 10_000))
   verdicts = judge([1, 2].map(seed => feed_of(instrument.run(minutes, u64(seed)))), Rules {})

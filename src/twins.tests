@@ -79,3 +79,9 @@ test "the window finds what trying every pair does" (left: List<Letter>, right: 
 
   expect candidates(track_of(first), track_of(second), 150s) == expected
 }
+
+test "what two feeds share by chance is learned for each delay, and a held reading counts once" {
+  (first, second) = (track_of("aaa1bbb2".repeat(3)), track_of("aaa3bbb4".repeat(3), 2m))
+  expect limit_at(first, second, 2m, 1m, 1) == 8
+  expect limit_at(first, second, 30m, 1m, 1) == 3
+}
