@@ -10,6 +10,8 @@
 - **Which of two folders is the copy?** The files can't say, so both are distrusted.
 - **Is a feed that has stopped a fault to report?** The spec is about folders that look healthy, so
   files count as missing only between two that exist. The report gives each feed's first and last time.
+- **Can a masked field be blank?** Spaces may pad a value, so in `seq= 565.1` the next word is taken
+  for the value and masked, even if it's the reading. Only a blank field with no word after it is noticed.
 
 ## Rules that must always hold
 1. Files that I'm told are repeats really are the same, byte for byte, outside the fields that I masked.
@@ -39,6 +41,8 @@
   interval. It's then reported whole, however the delay drifts.
 - A file is missing if its neighbors are one and a half intervals apart or more. Files less than half an
   interval apart aren't judged, as when two sensors share a folder.
+- A quoted value has to close on its own line, and `<name>` has to be followed by its value and
+  `</name>`, with no other tag between. Otherwise it isn't that field.
 - Times in names are taken and printed as written, with no zone, so a change to summer time looks like
   an hour of missing files. With `--time modified`, times are in UTC.
 - A file whose modification time is in the future counts as being written, unless `--settle` is 0s.
