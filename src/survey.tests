@@ -1,3 +1,4 @@
+import random
 import ./helpers { Instrument, Letter, feed_of, series_of, spell }
 
 fn verdicts_on(feeds: [Str], rules: Rules = Rules {}) -> List<Verdict> {
@@ -109,6 +110,20 @@ test "any sensor that's copied to another folder for a day is reported" {
     else panic("expected one period")
   expect period.first.time <= Moment.epoch() + 2_000 * 1m
   expect period.last.time >= Moment.epoch() + 3_439 * 1m
+}
+
+// Every so often, a file of the loop or the copy is the sensor's own.
+test "a precise sensor's loop or copy is reported though it's often interrupted" {
+  (original, own) = (Instrument.precise.run(1_440, 1), Instrument.precise.run(1_440, 2))
+  is_loop = each(true, false)
+  var faulty = copy own, rng = random.new(3)
+  for at in 600..1_440 {
+    if rng.below(10) > 0 {
+      faulty[at] = if is_loop { own[596 + at % 4] } else { original[at] }
+    }
+  }
+
+  expect not judge([feed_of(original), feed_of(faulty)], Rules {})[1].periods.is_empty()
 }
 
 fn Period.covers(self, at: Int) -> Bool { @first.position <= at <= @last.position }
