@@ -109,7 +109,7 @@ pub fn judge(feeds: [Feed], rules: Rules) -> List<Verdict> {
       findings_in(verdict.periods),
       verdict.hold_limit,
     )
-      and verdict.hold_limit == (rules.hold_limit else (3 + 5 * ((verdict.normal_hold else 1) - 1)))
+      and verdict.hold_limit == (rules.hold_limit else limit_for(verdict.normal_hold))
       and (rules.hold_limit is not none or verdict.hold_limit < 1_440)
   }
 
@@ -121,13 +121,14 @@ pub fn judge(feeds: [Feed], rules: Rules) -> List<Verdict> {
     }
   }
 
-  // No cycle, replay or twin that reaches its limit is lost on the way to the verdict.
+  // No cycle, replay or twin is missed if it's beyond what the sensor's normal hold explains,
+  // whatever other faults the feed has.
   claim every index, verdict in result {
     series = readings_in(feeds[index].slots)
     every cycle: Cycle {
       if cycles.is_whole_cycle(series, cycle) and cycle.length <= rules.longest_cycle {
-        limit = cycles.limit_at(series, cycle.length, min(verdict.normal_hold else 1, 4))
-        if cycles.repeats_changes(series, cycle, limit) {
+        learned = cycles.limit_at(series, cycle.length, min(verdict.normal_hold else 1, 4))
+        if cycles.repeats_changes(series, cycle, min(learned, limit_for(verdict.normal_hold))) {
           reports_cycle(series, findings_in(verdict.periods), cycle)
         }
       }
@@ -149,6 +150,7 @@ pub fn judge(feeds: [Feed], rules: Rules) -> List<Verdict> {
         feeds[second].slots,
         findings_in(result[second].periods),
         rules,
+        twin_limit_for(result[first].normal_hold, result[second].normal_hold),
       )
     }
   }
@@ -303,6 +305,7 @@ fn add_twins(edit findings: [List<Finding>], feeds: [Feed], sensors: [Sensor], r
         feeds[second].slots,
         findings[second],
         rules,
+        twin_limit_for(sensors[first].normal_hold, sensors[second].normal_hold),
       )
     }
   }
@@ -328,7 +331,15 @@ fn add_twins(edit findings: [List<Finding>], feeds: [Feed], sensors: [Sensor], r
   }
 
   prove every index, (first, second) in pairs {
-    reports_twins(feeds[first].slots, findings[first], feeds[second].slots, findings[second], rules)
+    least = twin_limit_for(sensors[first].normal_hold, sensors[second].normal_hold)
+    reports_twins(
+      feeds[first].slots,
+      findings[first],
+      feeds[second].slots,
+      findings[second],
+      rules,
+      least,
+    )
   } by {
     covered_is_reported(findings[first], findings[second], found[index])
   }
@@ -357,7 +368,13 @@ fn twins_of(first: Sensor, second: Sensor, rules: Rules) -> List<Twin> {
 
   claim every twin: Twin {
     if is_long_twin(
-      first.track.series, first.track.times, second.track.series, second.track.times, twin, rules,
+      first.track.series,
+      first.track.times,
+      second.track.series,
+      second.track.times,
+      twin,
+      rules,
+      twin_limit_for(first.normal_hold, second.normal_hold),
     ) {
       twins.is_covered(twin, result)
     }

@@ -139,7 +139,15 @@ spec fn reports_replays(series: [Reading?], findings: [Finding]) -> Bool {
   }
 }
 
-// The two feeds share at least 58 readings, and come within the longest delay of each other.
+// The limit for a sensor with this normal hold, as NOTES.md gives it.
+spec fn limit_for(normal_hold: normal.Length?) -> Int { 3 + 5 * ((normal_hold else 1) - 1) }
+
+// The livelier sensor sets it, between 5 and 58 readings.
+spec fn twin_limit_for(first: normal.Length?, second: normal.Length?) -> Int {
+  min(limit_for(first), limit_for(second)).clamp(5, 58)
+}
+
+// The two feeds share at least this many readings, and come within the longest delay of each other.
 spec fn is_long_twin(
   first: [Reading?],
   first_times: [Moment],
@@ -147,11 +155,12 @@ spec fn is_long_twin(
   second_times: [Moment],
   twin: Twin,
   rules: Rules,
+  least: Int,
 ) -> Bool {
   first_times.is_sorted()
     and second_times.is_sorted()
     and twins.is_whole_twin(first, second, twin)
-    and twins.shares_readings(first, twin, 58)
+    and twins.shares_readings(first, twin, least)
     and twins.comes_in_reach(first_times, second_times, twin, rules.max_delay + rules.interval / 2)
 }
 
@@ -169,6 +178,7 @@ spec fn reports_twins(
   second: [Slot],
   in_second: [Finding],
   rules: Rules,
+  least: Int,
 ) -> Bool {
   every twin: Twin {
     if is_long_twin(
@@ -178,6 +188,7 @@ spec fn reports_twins(
       times_in(second),
       twin,
       rules,
+      least,
     ) {
       reports_twin(in_first, in_second, twin)
     }
