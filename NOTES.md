@@ -28,7 +28,8 @@
   at least all but 3. It's never below the upper quartile of its holds, unless that's over 288 files,
   the most that's ever normal. It takes 10 changes to learn, and with fewer it's taken to be 1.
 - The limit for a normal hold of n files is 3 + 5 × (n − 1). Cycles and twins use the same formula, on
-  the changes that match by chance at that length or delay. A twin of 58 readings is always reported.
+  the changes that match by chance at that length or delay, but n is never over the sensor's normal
+  hold, or for a twin the shorter of the two. A twin's limit is between 5 and 58 readings.
 - A freeze that makes up over a quarter of a feed's holds, time after time, becomes its normal. The
   report's line on how long a reading normally lasts shows that.
 - The file that a freeze repeats, or a cycle's first turn, is trusted only if the file before it was

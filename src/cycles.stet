@@ -38,8 +38,8 @@ pub spec fn repeats_changes(series: [Reading?], cycle: Cycle, least: Int) -> Boo
 }
 
 // Returns the cycles of up to `longest` files that repeat more changes than this sensor does by
-// chance, as when its last digit flickers. That's learned for each length, from `least_normal` up.
-pub fn find(series: [Reading?], longest: Int, least_normal: normal.Length) -> List<Cycle> {
+// chance, as when its last digit flickers. That's learned for each length, given its normal hold.
+pub fn find(series: [Reading?], longest: Int, hold: normal.Length) -> List<Cycle> {
   claim every cycle in result {
     is_whole_cycle(series, cycle) and cycle.length <= longest and repeats_changes(series, cycle, 3)
   }
@@ -48,7 +48,7 @@ pub fn find(series: [Reading?], longest: Int, least_normal: normal.Length) -> Li
   claim every cycle: Cycle {
     if is_whole_cycle(series, cycle)
         and cycle.length <= longest
-        and repeats_changes(series, cycle, limit_at(series, cycle.length, least_normal)) {
+        and repeats_changes(series, cycle, limit_at(series, cycle.length, hold)) {
       result.has(cycle)
     }
   }
@@ -58,14 +58,14 @@ pub fn find(series: [Reading?], longest: Int, least_normal: normal.Length) -> Li
     invariant every cycle: Cycle {
       if is_whole_cycle(series, cycle)
           and cycle.length < length
-          and repeats_changes(series, cycle, limit_at(series, cycle.length, least_normal)) {
+          and repeats_changes(series, cycle, limit_at(series, cycle.length, hold)) {
         found.has(cycle)
       }
     }
 
     candidates = all_of_length(series, length)
     if candidates.is_empty() { continue }
-    limit = limit_at(series, length, least_normal)
+    limit = limit_at(series, length, hold)
     found.append(candidates.filter(cycle => repeated_changes(series, cycle) + 1 > limit))
   }
 
@@ -73,11 +73,11 @@ pub fn find(series: [Reading?], longest: Int, least_normal: normal.Length) -> Li
 }
 
 // Returns how many changes a cycle of this length has to repeat to be reported.
-pub fn limit_at(series: [Reading?], length: Size, least_normal: normal.Length) -> Size {
+pub fn limit_at(series: [Reading?], length: Size, hold: normal.Length) -> Size {
   require length >= 2
-  claim 3 <= result < 1_440
+  claim 3 <= result <= normal.limit(hold)
 
-  normal.limit(streaks_at(series, length).normal(least_normal))
+  normal.limit(streaks_at(series, length).coincidence(hold))
 }
 
 fn repeated_changes(series: [Reading?], cycle: Cycle) -> Size {

@@ -44,9 +44,13 @@ test "probing finds what trying every span does" (before: List<Letter>, turn: Li
 }
 
 test "a sensor that often flickers has a higher limit, at that length alone" {
-  series = series_of("abaxcdcy".repeat(4) + "efefefe")
-  expect limit_at(series, 2, 1) == 8
-  expect limit_at(series, 3, 1) == 3
-  expect find(series, 2, 1).is_empty()
-  expect find(series[32..], 2, 1).size == 1
+  series = series_of("abababxcdcdcdy".repeat(4) + "ef".repeat(11))
+  expect limit_at(series, 2, 9) == 23
+  expect limit_at(series, 3, 9) == 18
+  expect find(series, 2, 9).is_empty()
+  expect find(series[56..], 2, 9).size == 1
+}
+
+test "a sensor that never holds a reading doesn't flicker by chance" {
+  expect limit_at(series_of("abababxcdcdcdy".repeat(4)), 2, 1) == 3
 }

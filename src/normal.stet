@@ -83,6 +83,17 @@ pub fn Streaks.normal(self, least: Length) -> Length {
   }
 }
 
+// Returns how many changes in a row may match by chance, for a sensor with this normal hold.
+//
+// One that repeats a reading by chance has few readings to choose from, so it also matches a few
+// changes, even where that's too rare to be learned. But it's no likelier to match a distant file
+// than the one before, so longer streaks than its holds are a fault that's often interrupted.
+pub fn Streaks.coincidence(self, hold: Length) -> Length {
+  claim result <= hold
+
+  min(@normal(min(hold, 4)), hold)
+}
+
 // Returns the longest streak up to `most`, once the outliers among those are set aside.
 fn Streaks.longest_ordinary(self, most: Size) -> Length {
   claim result == 1 or @at_least(result) > 3

@@ -127,7 +127,7 @@ pub fn judge(feeds: [Feed], rules: Rules) -> List<Verdict> {
     series = readings_in(feeds[index].slots)
     every cycle: Cycle {
       if cycles.is_whole_cycle(series, cycle) and cycle.length <= rules.longest_cycle {
-        learned = cycles.limit_at(series, cycle.length, min(verdict.normal_hold else 1, 4))
+        learned = cycles.limit_at(series, cycle.length, verdict.normal_hold else 1)
         if cycles.repeats_changes(series, cycle, min(learned, limit_for(verdict.normal_hold))) {
           reports_cycle(series, findings_in(verdict.periods), cycle)
         }
@@ -207,13 +207,9 @@ fn sensor_of(feed: Feed) -> Sensor {
   Sensor { normal_hold: stuck.normal_hold(track.series), track }
 }
 
-fn Sensor.hold_limit(self, rules: Rules) -> Int {
-  rules.hold_limit else normal.limit(@normal_hold else 1)
-}
+fn Sensor.hold(self) -> normal.Length { @normal_hold else 1 }
 
-// A sensor that repeats a reading by chance has few readings to choose from, so it also matches a
-// few changes by chance, even where that's too rare to be learned.
-fn Sensor.least_coincidence(self) -> normal.Length { min(@normal_hold else 1, 4) }
+fn Sensor.hold_limit(self, rules: Rules) -> Int { rules.hold_limit else normal.limit(@hold()) }
 
 // Returns the places where a feed repeats itself.
 fn own_findings(feed: Feed, sensor: Sensor, rules: Rules) -> List<Finding> {
@@ -223,7 +219,7 @@ fn own_findings(feed: Feed, sensor: Sensor, rules: Rules) -> List<Finding> {
   }
 
   claim reports_freezes(own, result, sensor.hold_limit(rules))
-  claim every cycle in cycles.find(own, rules.longest_cycle, sensor.least_coincidence()) {
+  claim every cycle in cycles.find(own, rules.longest_cycle, sensor.hold()) {
     reports_cycle(own, result, cycle)
   }
 
@@ -231,7 +227,7 @@ fn own_findings(feed: Feed, sensor: Sensor, rules: Rules) -> List<Finding> {
 
   series = sensor.track.series
   var findings = freezes_in(series, sensor.hold_limit(rules))
-  findings.append(cycles_in(series, rules.longest_cycle, sensor.least_coincidence()))
+  findings.append(cycles_in(series, rules.longest_cycle, sensor.hold()))
   if sensor.normal_hold == 1 { findings.append(replays_in(feed.slots, series, findings)) }
   findings
 }
@@ -245,14 +241,14 @@ fn freezes_in(series: [Reading?], limit: Int) -> List<Finding> {
   })
 }
 
-fn cycles_in(series: [Reading?], longest: Int, least: normal.Length) -> List<Finding> {
+fn cycles_in(series: [Reading?], longest: Int, hold: normal.Length) -> List<Finding> {
   claim every finding in result {
     finding.cause is :cycle(_) and is_own_repeat(series, finding)
   }
 
-  claim every cycle in cycles.find(series, longest, least) { reports_cycle(series, result, cycle) }
+  claim every cycle in cycles.find(series, longest, hold) { reports_cycle(series, result, cycle) }
 
-  cycles.find(series, longest, least).map(cycle => {
+  cycles.find(series, longest, hold).map(cycle => {
     Finding {
       cause: :cycle(cycle.length),
       untrusted: periods.untrusted(series, cycle.span, cycle.length),
@@ -380,8 +376,8 @@ fn twins_of(first: Sensor, second: Sensor, rules: Rules) -> List<Twin> {
     }
   }
 
-  least = min(first.least_coincidence(), second.least_coincidence())
-  twins.find(first.track, second.track, rules.interval, rules.max_delay, least)
+  hold = min(first.hold(), second.hold())
+  twins.find(first.track, second.track, rules.interval, rules.max_delay, hold)
 }
 
 fn twin_finding(start: Size, size: Size, other: Feed, other_start: Size) -> Finding {

@@ -79,27 +79,29 @@ const fewest_shared = 5
 const highest_normal = 12
 
 // Returns the twins that share more changes than these two feeds do by chance, as two sensors on
-// one tank may. That's learned for each delay, from `least_normal` up.
+// one tank may. That's learned for each delay, given the shorter of their normal holds.
 pub fn find(
   first: Track,
   second: Track,
   interval: Interval,
   max_delay: Duration,
-  least_normal: normal.Length,
+  hold: normal.Length,
 ) -> List<Twin> {
   claim every twin in result {
     is_whole_twin(first.series, second.series, twin) and shares_readings(first.series, twin, 5)
   }
 
-  // A twin that reaches its limit is only left out as an echo, and no limit is over 58.
+  // A twin that reaches its limit is only left out as an echo.
   claim every twin: Twin {
     if first.times.is_sorted()
         and second.times.is_sorted()
         and is_whole_twin(first.series, second.series, twin)
         and comes_in_reach(first.times, second.times, twin, max_delay + interval / 2) {
       delay = rounded_delay(twin, first, second, interval)
-      limit = max(limit_at(first, second, delay, interval, least_normal), 5)
-      if shares_readings(first.series, twin, min(limit, 58)) { is_covered(twin, result) }
+      limit = max(limit_at(first, second, delay, interval, hold), 5)
+      if shares_readings(first.series, twin, min(limit, normal.limit(hold).clamp(5, 58))) {
+        is_covered(twin, result)
+      }
     }
   }
 
@@ -107,18 +109,17 @@ pub fn find(
   all = candidates(first, second, max_delay + interval / 2)
   for index, twin in all {
     invariant every delay, limit in limits {
-      limit == limit_at(first, second, delay, interval, least_normal)
+      limit == limit_at(first, second, delay, interval, hold)
     }
 
     invariant every done in all[..index] {
       delay = rounded_delay(done, first, second, interval)
-      limit = limit_at(first, second, delay, interval, least_normal)
+      limit = limit_at(first, second, delay, interval, hold)
       if shares_readings(first.series, done, limit) { found.has(done) }
     }
 
     delay = rounded_delay(twin, first, second, interval)
-    limit =
-      limits.get_or_insert_by(delay, () => limit_at(first, second, delay, interval, least_normal))
+    limit = limits.get_or_insert_by(delay, () => limit_at(first, second, delay, interval, hold))
     if shared_readings(first, twin) + 1 > limit { found.push(twin) }
   }
 
@@ -133,11 +134,11 @@ fn limit_at(
   second: Track,
   delay: Duration,
   interval: Interval,
-  least_normal: normal.Length,
+  hold: normal.Length,
 ) -> Size {
-  claim result <= 58
+  claim result <= min(normal.limit(hold), 58)
 
-  learned = streaks_at(first, second, delay, interval).normal(least_normal)
+  learned = streaks_at(first, second, delay, interval).coincidence(hold)
   normal.limit(min(learned, highest_normal))
 }
 

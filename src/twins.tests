@@ -52,7 +52,8 @@ test "a copy that catches up is found once" {
 test "a copy with a flaw in every hundred files isn't taken for normal agreement" {
   original = "abcdefghijklmnopqrst".repeat(5)
   flawed = original[..99] + "X"
-  expect twins_in(original.repeat(20), flawed.repeat(20)).size == 20
+  (first, second) = (track_of(original.repeat(20)), track_of(flawed.repeat(20)))
+  expect find(first, second, 1m, 2m, each(1, 288)).size == 20
 }
 
 test "the window finds what trying every pair does" (left: List<Letter>, right: List<Letter>) {
@@ -81,7 +82,8 @@ test "the window finds what trying every pair does" (left: List<Letter>, right: 
 }
 
 test "what two feeds share by chance is learned for each delay, and a held reading counts once" {
-  (first, second) = (track_of("aaa1bbb2".repeat(3)), track_of("aaa3bbb4".repeat(3), 2m))
-  expect limit_at(first, second, 2m, 1m, 1) == 8
-  expect limit_at(first, second, 30m, 1m, 1) == 3
+  (first, second) = (track_of("aaabcd1".repeat(4)), track_of("aaabcd2".repeat(4), 2m))
+  expect limit_at(first, second, 2m, 1m, 9) == 23
+  expect limit_at(first, second, 30m, 1m, 9) == 18
+  expect limit_at(first, second, 2m, 1m, 2) == 8
 }
