@@ -77,6 +77,19 @@ test "a column needs its heading, a row and the right separator" {
   expect without_column(:numbered(each(1, 3)), :comma, "1;5") fails Lacks { .. }
 }
 
+test "a file is refused if its heading doesn't show which column to mask" {
+  (separator, file) = each(
+    (Separator.space, "# time temp\n1799481660 565.1"),
+    (Separator.comma, "time,1799481660\ntemp,time\n565.1,1799481660"),
+  )
+  expect without_column(:named("time"), separator, file) fails Lacks { .. }
+}
+
+test "every column with the heading is masked" {
+  expect without_column(:named("time"), :comma, "time,T1,time,T2\n1,5,2,6")
+    == "time,T1,time,T2\n#,5,#,6"
+}
+
 test "masks may overlap, and none changes what another finds" {
   masks: List<Mask> = [:bytes(span(0, 6)), :column(:named("n"), :comma), :field("at")]
   expect show(masks, "at=1 \nn,t\n7,5") == "#n,t\n#,5"
