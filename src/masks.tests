@@ -161,3 +161,50 @@ test "every counter in a file is masked, and every reading is compared" (
     }
   }
 }
+
+// A line that a logger may put above its table.
+table Preamble | cells: List<Text> {
+  title        | ["Tank", "one"]
+  leading_time | ["time", "noon"]
+  later_time   | ["started", "time", "noon"]
+}
+
+type Cell = time | reading
+
+// Where spaces separate the cells, "# " adds one to the headings, and a unit adds one to a reading.
+type Extra = comment_mark | unit
+
+data Table { separator: Separator, preamble: Preamble?, extra: Extra?, columns: [Cell; 3] }
+
+fn Table.masked(self, time: u16, readings: [u8; 3]) -> Contents {
+  separator = "{Char(@separator.byte)}"
+  var file = ""
+  if @preamble is some(line) { file.add("{line.cells.join(separator)}\n") }
+  if @extra is some(:comment_mark) { file.add("# ") }
+  file.add("n{separator}{@columns.map(cell => cell.name).join(separator)}\n1")
+  for at, cell in @columns {
+    file.add(if cell is :time { "{separator}{time}" } else { "{separator}{readings[at]}" })
+    if cell is :reading and @extra is some(:unit) { file.add(" C") }
+  }
+
+  apply([:column(:named("time"), @separator)], file)
+}
+
+test "a table is refused, or its times are masked and its readings compared" (
+  logged: Table,
+  readings: [u8; 3],
+) {
+  if not logged.columns.has(:time) { return }
+  contents = logged.masked(1, readings) catch Lacks(_) {
+    expect logged.preamble is some(:leading_time | :later_time)
+      or (logged.separator is :space and logged.extra is not none)
+    return
+  }
+
+  expect logged.masked(22, readings) == contents
+  for at, cell in logged.columns {
+    var changed = readings
+    changed[at] = readings[at] +% 1
+    expect (logged.masked(1, changed) != contents) == (cell is :reading)
+  }
+}
