@@ -44,6 +44,9 @@
   interval apart aren't judged, as when two sensors share a folder.
 - A quoted value has to close on its own line, and `<name>` has to be followed by its value and
   `</name>`, with no other tag between. Otherwise it isn't that field.
+- `--column NAME` masks each column with that heading, from the first line that has it to the end of the
+  file. A file isn't judged if a later line has the heading in another column or, with spaces as the
+  separator, another number of cells. Give such a column by its number.
 - Times in names are taken and printed as written, with no zone, so a change to summer time looks like
   an hour of missing files. With `--time modified`, times are in UTC.
 - A file whose modification time is in the future counts as being written, unless `--settle` is 0s.

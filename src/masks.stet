@@ -271,18 +271,43 @@ fn find_column(file: [u8], column: Column, separator: Separator, edit hidden: Li
     span.end <= file.size and is_cell(separator, file, span)
   }
 
-  var index = if column is :numbered(number) { some(number - 1) } else { none }
+  var indexes: List<Int> = if column is :numbered(number) { [number - 1] } else { [] }
+  var width: Size? = none
   for line in lines_of(file) {
     cells = cells_of(file[..line.end], line.start, separator)
     if cells.size < 2 { continue }
-    if index is some(known) {
-      if cells.get(known) is some(cell) { hidden.push(cell) }
-    } else if column is :named(heading) {
-      index = cells.find_where(
-        cell => file[cell.start..cell.end].trim_chars(around_heading) == heading.bytes
-      )
+    if column is :named(heading) {
+      headed = cells_with(heading, file, cells)
+      if indexes.is_empty() {
+        (indexes, width) = (headed, cells.size)
+        continue
+      }
+
+      // The heading may have been a word above the real table. And with spaces, a blank cell or one
+      // of two words shifts the rest. Either way, the reading could be masked in place of the
+      // field.
+      is_shifted = separator is :space and cells.size != width
+      if is_shifted or headed.any(index => not indexes.has(index)) {
+        fail Lacks { field: "column that lines up with the heading '{heading}'" }
+      }
+    }
+
+    for index in indexes {
+      if cells.get(index) is some(cell) { hidden.push(cell) }
     }
   }
+}
+
+// Returns the positions of the cells that hold this heading.
+fn cells_with(heading: Str, file: [u8], cells: [Span]) -> List<Int> {
+  var indexes = List<Int>()
+  for index, cell in cells {
+    if file[cell.start..cell.end].trim_chars(around_heading) == heading.bytes {
+      indexes.push(index)
+    }
+  }
+
+  indexes
 }
 
 // Splits the line that runs from `start` to the end of `text`. A quoted cell may hold the
