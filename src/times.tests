@@ -6,9 +6,11 @@ test time_of {
   "2027-01-09T08:01:02Z.json"    => "2027-01-09 08:01:02"
   "salt 2027.01.09 08-01.txt"    => "2027-01-09 08:01:00"
   "TT_2001_20270109_0801_17.csv" => "2027-01-09 08:01:00"
+  "2027-01-09_08_01_6000.csv"    => "2027-01-09 08:01:00"
   "1234567890_20270109_0801"     => "2027-01-09 08:01:00"
   "t1-1799481660.bin"            => "2027-01-09 08:01:00"
   "1799481660999"                => "2027-01-09 08:01:00"
+  "2001010120000"                => "2033-05-29 20:08:40"
   "20270230_0801"                => "none"
   "20270109_2400"                => "none"
   "20270109.csv"                 => "none"
