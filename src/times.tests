@@ -36,3 +36,21 @@ test "a time reads back from a name" (seconds: Seconds) {
   pattern = each("T1_%Y%m%d_%H%M%S.csv", "%Y-%m-%dT%H:%M:%S", "%Y%m%d%H%M%S_7")
   expect in_name(zone.format(pattern, moment)) == moment
 }
+
+// Two digits below 60 can't be told from the seconds.
+test "a counter after the minutes doesn't change a name's time" (seconds: Seconds, counter: u16) {
+  if 10 <= counter < 60 { return }
+  moment = Moment.from_seconds(seconds).round_down(1m)
+  pattern = each("%Y-%m-%d_%H_%M_", "T1-%Y-%m-%d-%H-%M-", "%Y.%m.%d.%H.%M.", "%Y%m%d_%H%M_")
+  expect in_name("{zone.format(pattern, moment)}{counter}.csv") == moment
+}
+
+type UnixSeconds = Int where 1_000_000_000 <= it < 4_000_000_000
+
+// The steps cover a million seconds, in which the middle digits look like every month and day.
+test "a Unix time is never taken for a date" (start: UnixSeconds) {
+  milliseconds = each("", "000", "999")
+  for seconds in start..start + 1_000_000 by 9_973 {
+    expect in_name("T1_{seconds}{milliseconds}.csv") == Moment.from_seconds(seconds)
+  }
+}
