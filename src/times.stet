@@ -10,6 +10,8 @@ const digits = ascii_set("0123456789")
 pub fn in_name(name: [u8]) -> Moment? {
   starts = number_starts(name)
   for start in starts {
+    // Some times in milliseconds look like a date, a time and one more digit.
+    if name.skip(start, digits) - start == 13 { continue }
     if date_and_time(name[start..]) is some(moment) { return moment }
   }
 
@@ -55,7 +57,7 @@ fn date_and_time(text: [u8]) -> Moment? {
   hour = try reader.number(2)
   time_separator = reader.separator()
   minute = try reader.number(2)
-  second = if reader.separator() == time_separator { reader.number(2) else 0 } else { 0 }
+  second = reader.seconds(time_separator) else 0
   if not 1970 <= year <= 2999 { return none }
   (try time.Date.of(year, month, day)).at(try time.TimeOfDay.of(hour, minute, second))
 }
@@ -66,6 +68,15 @@ fn Reader.number(edit self, size: Size) -> Int? {
   number = try (try @rest.slice(0, size)).parse_digits(10)
   @rest = @rest[size..]
   Int.of(number)
+}
+
+// Returns none if what follows the minutes is something else, such as a counter. Without
+// separators, as in 080159123, more digits may follow.
+fn Reader.seconds(edit self, separator: u8?) -> Int? {
+  if @separator() != separator { return none }
+  if separator is not none and @rest.skip(0, digits) != 2 { return none }
+  second = try @number(2)
+  if second < 60 { second } else { none }
 }
 
 // Reads one byte, unless it's a digit.
