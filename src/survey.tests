@@ -38,6 +38,11 @@ test "a feed that freezes on old contents was last fresh before it went back to 
     == "replay(2) 12-12 after 11, changed; stuck 13-16 after 11, ongoing"
 }
 
+test "a feed that has left a loop is fresh again, though it has only the loop's readings" {
+  expect periods_in("xabcabcabcbbacacbbbbb")
+    == "cycle(3) 4-9 after 3, changed; stuck 17-20 after 16, ongoing"
+}
+
 test "an hour that a precise sensor sends twice is reported" {
   var series = Instrument.precise.run(1_440, 1)
   hour = copy series[100..160]
