@@ -131,6 +131,28 @@ test "a precise sensor's loop or copy is reported though it's often interrupted"
   expect not judge([feed_of(original), feed_of(faulty)], Rules {})[1].periods.is_empty()
 }
 
+type Fault = freeze | cycle(length: Size) | copied
+
+test "a fault that ended days ago has no say in a freeze's last fresh file" {
+  instrument = each(Instrument.all)
+  var series = instrument.run(9_000, 1)
+  other = instrument.run(9_000, 2)
+  fault = each(Fault.freeze, :cycle(7), :cycle(200), :cycle(1_440), :copied)
+  for at in 1_500..3_500 {
+    series[at] = match fault {
+      :freeze => series[at - 1]
+      :cycle(length) => series[at - length]
+      :copied => other[at]
+    }
+  }
+
+  for at in 7_500..9_000 { series[at] = series[at - 1] }
+  [.., freeze] = judge([feed_of(series), feed_of(other)], Rules {})[0].periods
+    else panic("the freeze is reported")
+  expect freeze.cause is :stuck and freeze.last.position == 8_999
+  expect freeze.last_fresh?.position == freeze.first.position - 1
+}
+
 fn Period.covers(self, at: Int) -> Bool { @first.position <= at <= @last.position }
 
 test "no period has a gap, and no last fresh file is distrusted" (
