@@ -34,8 +34,9 @@
   report's line on how long a reading normally lasts shows that.
 - The file that a freeze repeats, or a cycle's first turn, is trusted only if the file before it was
   judged. After a gap, or at the start of the survey, it's part of the period.
-- A fresh file differs from the last fresh one and from all since. The first file surveyed is never
-  called fresh, since there's nothing to compare it with.
+- A trusted file is fresh if it differs from the last fresh one and from all since. It's also fresh if it
+  differs from the two before it, and from the one a turn before for each of its feed's cycles, with only
+  trusted files between. The first file surveyed is never fresh, as there's nothing to compare it with.
 - Periods may overlap, as when two folders share one cycle. A twin that only echoes a longer one at
   another delay isn't listed.
 - A twin is found if any two of its matching files are at most `--max-delay` apart, to the nearest

@@ -53,8 +53,18 @@ pub spec fn is_new_since(series: [Reading?], since: Int, at: Int) -> Bool {
     and every earlier in since..at { series[earlier] != series[at] }
 }
 
-// Returns the position of the last fresh file before each period, if there is one.
-pub fn last_fresh(series: [Reading?], periods: [Span]) -> List<Size?> {
+// The file differs from the one `turn` before, and those two and all between are trusted.
+pub spec fn breaks_turn(series: [Reading?], periods: [Span], turn: Int, at: Int) -> Bool {
+  0 <= at - turn <= at < series.size
+    and series[at] != series[at - turn]
+    and every file in at - turn..at + 1 {
+      series[file] is not none and every period in periods { not period.start <= file < period.end }
+    }
+}
+
+// Returns the position of the last fresh file before each period, if there is one. `turns` has the
+// lengths of the feed's cycles.
+pub fn last_fresh(series: [Reading?], periods: [Span], turns: [Size]) -> List<Size?> {
   require periods.all(period => period.end <= series.size)
   claim result.size == periods.size
   claim every index, period in periods {
@@ -74,17 +84,74 @@ pub fn last_fresh(series: [Reading?], periods: [Span]) -> List<Size?> {
     }
   }
 
-  latest = latest_fresh(series, coverage(series.size, periods))
+  // Nor is one that shows the feed to be out of every loop.
+  claim every index, period in periods {
+    every at in (result[index] else 0) + 1..period.start {
+      not (breaks_turn(series, periods, 1, at)
+        and breaks_turn(series, periods, 2, at)
+        and every turn in turns { breaks_turn(series, periods, turn, at) })
+    }
+  }
+
+  is_untrusted = coverage(series.size, periods)
+  latest = latest_fresh(series, is_untrusted, moves(series, is_untrusted, turns))
   periods.map(period => latest[period.start])
+}
+
+// Returns whether each file shows that the feed has moved on. It has to differ from the two before
+// it, and from the one a turn before for each cycle, with no gap or untrusted file between. That's
+// never so in what's left of a freeze, a cycle or a replay between two gaps.
+fn moves(series: [Reading?], is_untrusted: [Bool], turns: [Size]) -> List<Bool> {
+  require is_untrusted.size == series.size
+  claim result.size == series.size
+  claim every at, has_moved in result {
+    has_moved
+      == (moves_by(series, is_untrusted, 1, at)
+        and moves_by(series, is_untrusted, 2, at)
+        and every turn in turns { moves_by(series, is_untrusted, turn, at) })
+  }
+
+  var found = List<Bool>(), start = 0
+  for at, file in series {
+    invariant start <= at
+    invariant every trusted in start..at {
+      series[trusted] is not none and not is_untrusted[trusted]
+    }
+
+    invariant start == 0 or series[start - 1] is none or is_untrusted[start - 1]
+
+    if file is none or is_untrusted[at] { start = at + 1 }
+    found.push(
+      at - start >= 2
+        and file != series[at - 1]
+        and file != series[at - 2]
+        and turns.all(turn => at - start >= turn and file != series[at - turn])
+    )
+  }
+
+  found
+}
+
+spec fn moves_by(series: [Reading?], is_untrusted: [Bool], turn: Int, at: Int) -> Bool {
+  0 <= at - turn <= at < series.size
+    and series[at] != series[at - turn]
+    and every file in at - turn..at + 1 {
+      series[file] is not none and is_untrusted.get(file) == false
+    }
 }
 
 // Returns the last fresh file before each position, and before the end.
 //
 // A file is fresh if it's trusted, and differs from the last fresh one and from all since. So a few
 // files between two gaps in a freeze aren't fresh. Nor is the first file that's judged, as there's
-// nothing to compare it with.
-fn latest_fresh(series: [Reading?], is_untrusted: [Bool]) -> List<Size?> {
-  require is_untrusted.size == series.size
+// nothing to compare it with. A coarse sensor may have no readings left that are new, so a file is
+// also fresh if the feed has moved on there.
+fn latest_fresh(series: [Reading?], is_untrusted: [Bool], has_moved: [Bool]) -> List<Size?> {
+  require is_untrusted.size == series.size, has_moved.size == series.size
+  proved require every at in 0..series.size {
+    if has_moved[at] { is_change(series, at) and not is_untrusted[at] }
+  }
+
   claim result.size == series.size + 1
   claim every end, fresh in result {
     if fresh is some(at) { at < end and is_change(series, at) and not is_untrusted[at] }
@@ -94,6 +161,10 @@ fn latest_fresh(series: [Reading?], is_untrusted: [Bool]) -> List<Size?> {
     every at in 0..end {
       is_untrusted[at] or not is_new_since(series, fresh else 0, at)
     }
+  }
+
+  claim every end, fresh in result {
+    every at in (fresh else 0) + 1..end { not has_moved[at] }
   }
 
   var latest: List<Size?> = [none], fresh: Size? = none, stale = Set<Reading>()
@@ -121,8 +192,11 @@ fn latest_fresh(series: [Reading?], is_untrusted: [Bool]) -> List<Size?> {
       is_untrusted[earlier] or not is_new_since(series, fresh else 0, earlier)
     }
 
+    invariant every earlier in (fresh else 0) + 1..at { not has_moved[earlier] }
+
     if file is some(reading) {
-      if not is_untrusted[at] and not stale.is_empty() and not stale.has(reading) {
+      is_new = not is_untrusted[at] and not stale.is_empty() and not stale.has(reading)
+      if is_new or has_moved[at] {
         fresh = at
         stale = Set()
       }

@@ -397,7 +397,8 @@ fn describe(slots: [Slot], series: [Reading?], take findings: List<Finding>) -> 
   }
 
   findings.sort_by(finding => finding.untrusted.start)
-  last_fresh = periods.last_fresh(series, findings.map(finding => finding.untrusted))
+  spans = findings.map(finding => finding.untrusted)
+  last_fresh = periods.last_fresh(series, spans, turns_of(findings))
   var described = List<Period>()
   for index, finding in findings {
     invariant findings_in(described) == findings[..index]
@@ -419,6 +420,16 @@ fn describe(slots: [Slot], series: [Reading?], take findings: List<Finding>) -> 
   }
 
   described
+}
+
+// Returns the lengths of the cycles, each once.
+fn turns_of(findings: [Finding]) -> List<Size> {
+  var turns = List<Size>()
+  for finding in findings {
+    if finding.cause is :cycle(length) { turns.push_unique(length) }
+  }
+
+  turns
 }
 
 fn file_at(slots: [Slot], position: Size) -> File {

@@ -43,6 +43,12 @@ test "a feed that has left a loop is fresh again, though it has only the loop's 
     == "cycle(3) 4-9 after 3, changed; stuck 17-20 after 16, ongoing"
 }
 
+// This sensor returns to old contents by chance, so the scrap between the gaps isn't a replay.
+test "a scrap of a loop that's too short to report isn't fresh" {
+  expect periods_in("xyxzxabcabc.cabca.abcabc")
+    == "cycle(3) 8-10 after 7, gap; cycle(3) 18-23 after 7, ongoing"
+}
+
 test "an hour that a precise sensor sends twice is reported" {
   var series = Instrument.precise.run(1_440, 1)
   hour = copy series[100..160]
