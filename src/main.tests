@@ -156,6 +156,17 @@ test "each kind of mask can be declared" with scenarios {
   })
 }
 
+// In tenths of a degree, 259.2 is a newline and a space.
+test "a binary feed's freeze is reported though its reading looks blank" with scenarios {
+  with_tool(() => {
+    for minute in 0..4 {
+      write_file("feed/{name_at(minute)}", [u8(minute), 0x0a, 0x20])
+    }
+
+    expect run_command("feed --settle 0s --bytes 0-0").exit_code == 1
+  })
+}
+
 test "a survey that found nothing, but couldn't judge everything, exits with 3" with scenarios {
   with_tool(() => {
     write_feed("whole", "abcd")
