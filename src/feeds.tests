@@ -48,6 +48,15 @@ test "a file that's all masked isn't judged" {
   expect outcomes(read_feed(plan)) == [:left_out(:empty)]
 }
 
+test "every value of a binary file's reading is judged, and differs from the others" {
+  for value in 0..256 {
+    Fs.files["feed/{1_800_000_000 + 60 * value}"] = [7, u8(value)]
+  }
+
+  feed = read_feed(Plan { masks: [:bytes(span(0, 1))] })
+  expect outcomes(feed) == List.filled_by(256, value => Outcome.judged(Reading(value)))
+}
+
 test "temporary, untimed and unmatched names have no place in the timeline" {
   for name in ["20270109_0800.csv", ".20270109_0800.csv", "notes.csv", "20270109_0800.log"] {
     save(name, "5")
