@@ -48,6 +48,7 @@
 - `--column NAME` masks each column with that heading, from the first line that has it to the end of the
   file. A file isn't judged if a later line has the heading in another column or, with spaces as the
   separator, another number of cells. Give such a column by its number.
+- A file with only whitespace outside its masks counts as empty, unless `--bytes` says that it's binary.
 - Times in names are taken and printed as written, with no zone, so a change to summer time looks like
   an hour of missing files. With `--time modified`, times are in UTC.
 - A number after a name's minutes is its seconds only if it's under 60, and is separated as they are from

@@ -152,7 +152,7 @@ fn load(folder: io.Folder, name: Str, plan: Plan) -> Loaded {
     file = finished.read(folder, name, plan.settled_by)
     if file.bytes.is_empty() { return :left_out(:empty) }
     contents = masks.apply(plan.masks, file.bytes)
-    if contents.kept.trim().is_empty() { return :left_out(:empty) }
+    if is_blank(contents, plan.masks) { return :left_out(:empty) }
     Loaded.contents(contents, file.was_writer_ruled_out)
   } catch failure {
     :left_out(match failure {
@@ -161,4 +161,10 @@ fn load(folder: io.Folder, name: Str, plan: Plan) -> Loaded {
       io.Error(error) => :unreadable(error.reason)
     })
   }
+}
+
+// A mask of bytes is for a binary file, in which a space or a newline is a reading like any other.
+fn is_blank(contents: Contents, declared: [Mask]) -> Bool {
+  is_binary = declared.any(mask => mask is :bytes(_))
+  if is_binary { contents.kept.is_empty() } else { contents.kept.trim().is_empty() }
 }

@@ -44,8 +44,13 @@ test "each file that can't be judged has its reason" {
 
 test "a file that's all masked isn't judged" {
   save("20270109_0800", "565.1\n")
-  plan = Plan { masks: [:bytes(span(0, 5))] }
+  plan = Plan { masks: [:bytes(span(0, 6))] }
   expect outcomes(read_feed(plan)) == [:left_out(:empty)]
+}
+
+test "a blank text file isn't judged" {
+  save("20270109_0800", " \r\n")
+  expect outcomes(read_feed(Plan {})) == [:left_out(:empty)]
 }
 
 test "every value of a binary file's reading is judged, and differs from the others" {
