@@ -205,6 +205,37 @@ test "only the newest files of a healthy feed are still being written" with scen
   })
 }
 
+fn write_second(folder: Str, second: Int) {
+  write_file("{folder}/{1_800_000_000 + second}", "{folder} {second}")
+}
+
+// Surveys a finished folder and then a live one, which gets a file a second. The survey is held up
+// for five of those at this file operation. Returns none if it ends before that operation.
+fn held_up_survey(operation: Int) -> CommandResult? {
+  for folder in ["finished", "live"] { write_second(folder, 0) }
+  wait(2s)
+  (result, held_up) = sim.pause_at_file_operation(
+    operation,
+    1m,
+    () => run_command("--every 1s finished live"),
+    _ => {
+      for second in 1..=5 {
+        wait(1s)
+        write_second("live", second)
+      }
+    },
+  )
+
+  if held_up is none { none } else { result }
+}
+
+test "files that arrive while an earlier folder is read are judged" with scenarios {
+  with_tool(() => {
+    result = held_up_survey(15) else panic("the survey has that many operations")
+    expect result.exit_code == 0 and result.stdout.contains("Judged 5 files")
+  })
+}
+
 test "a timestamp that wasn't declared draws a warning, and a sample shows it" with scenarios {
   with_tool(() => {
     write_feed("feed", "aaaa")
