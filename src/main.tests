@@ -236,6 +236,15 @@ test "files that arrive while an earlier folder is read are judged" with scenari
   })
 }
 
+test "a healthy live feed is healthy wherever the survey is held up" with scenarios {
+  with_tool(() => {
+    operation = each(1..=45)
+    result = held_up_survey(operation)
+    if operation == 45 { expect result is none }  // So no operation was left out.
+    if result is some(held_up) { expect held_up.exit_code == 0 }
+  })
+}
+
 test "a timestamp that wasn't declared draws a warning, and a sample shows it" with scenarios {
   with_tool(() => {
     write_feed("feed", "aaaa")
