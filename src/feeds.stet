@@ -18,13 +18,19 @@ pub data Plan {
   pattern: Text = "*",
   time_source: TimeSource = :name,
   interval: Interval = 1m,
-  settled_by: Moment? = none,
+  // A file that was modified less than this long ago counts as being written.
+  settling_time: Duration = 0s,
   since: Moment? = none,
   until: Moment? = none,
 }
 
 fn Plan.covers(self, time: Moment) -> Bool {
   not (@since is some(start) and time < start) and not (@until is some(end) and time >= end)
+}
+
+// Returns the latest that a finished file may have been modified, or none if any time will do.
+fn Plan.settled_by(self, now: Moment) -> Moment? {
+  if @settling_time > 0s { now - @settling_time } else { none }
 }
 
 pub data Feed {
@@ -58,14 +64,22 @@ pub fn read(folder: io.Folder, label: Str, plan: Plan, edit catalog: Catalog) ->
       and result.slots.count(slot => not slot.is_gap()) == listed.size
   }
 
+  // A file's age is taken once it has been listed, however long the survey took to get here.
+  claim before Clock.now() { list returned _ }
+  claim before load_all(_, _, _, limit) {
+    last Clock.now() returned now
+      and if plan.settling_time > 0s { limit == now - plan.settling_time } else { limit is none }
+  }
+
   var feed = Feed { folder: label, slots: [] }, files = List<Slot>()
   listed = list(folder, plan, edit feed)
+  settled_by = plan.settled_by(Clock.now())
   for start in 0..listed.size by batch_size {
     invariant files.size == min(start, listed.size)
     invariant every index, file in files { file.time == listed[index].time }
 
     batch = listed[start..].first_items(batch_size)
-    for at, result in take load_all(folder, batch, plan) {
+    for at, result in take load_all(folder, batch, plan, settled_by) {
       outcome = feed.admit(result, edit catalog)
       files.push(Slot { time: batch[at].time, name: batch[at].name, outcome })
     }
@@ -75,11 +89,11 @@ pub fn read(folder: io.Folder, label: Str, plan: Plan, edit catalog: Catalog) ->
   feed
 }
 
-fn load_all(folder: io.Folder, batch: [Listed], plan: Plan) -> List<Loaded> {
+fn load_all(folder: io.Folder, batch: [Listed], plan: Plan, settled_by: Moment?) -> List<Loaded> {
   claim if succeeds { result.size == batch.size }
 
   chunks = batch.chunks(chunk_size).list()
-  loaded = cores.map(chunks, chunk => chunk.map(file => load(folder, file.name, plan)))
+  loaded = cores.map(chunks, chunk => chunk.map(file => load(folder, file.name, plan, settled_by)))
   prove chunks.sum(chunk => chunk.size) == batch.size
   prove every at in 0..chunks.size { loaded[at].size == chunks[at].size }
   loaded.flatten()
@@ -138,9 +152,9 @@ fn names_and_times(folder: io.Folder, source: TimeSource) -> List<(Text, Moment?
   }
 }
 
-fn load(folder: io.Folder, name: Str, plan: Plan) -> Loaded {
+fn load(folder: io.Folder, name: Str, plan: Plan, settled_by: Moment?) -> Loaded {
   // What's compared is the masked bytes of a file that was finished.
-  claim before finished.read(_, path, settled_by) { path == name and settled_by == plan.settled_by }
+  claim before finished.read(_, path, limit) { path == name and limit == settled_by }
   claim if result is :contents(contents, _) {
     any finished.read(_, _, _) returned file { masks.apply(plan.masks, file.bytes) == contents }
   }
@@ -149,7 +163,7 @@ fn load(folder: io.Folder, name: Str, plan: Plan) -> Loaded {
   claim result is not :left_out(:missing(_))
 
   {
-    file = finished.read(folder, name, plan.settled_by)
+    file = finished.read(folder, name, settled_by)
     if file.bytes.is_empty() { return :left_out(:empty) }
     contents = masks.apply(plan.masks, file.bytes)
     if is_blank(contents, plan.masks) { return :left_out(:empty) }

@@ -42,7 +42,7 @@ fn read_feeds(options: Options) -> List<Feed> {
 
   folders = options.folders.map(named => io.Folder.open_to_read(named.path()))
   check_distinct(folders)
-  plan = options.plan(Clock.now())
+  plan = options.plan()
   var catalog = Catalog.new(), read = List<Feed>()
   for index, folder in folders {
     read.push(feeds.read(folder, options.folders[index].text(), plan, edit catalog))

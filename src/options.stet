@@ -82,9 +82,8 @@ pub fn Options.unsettled_files(self) -> Int {
   @settling_time() / @interval + 1
 }
 
-pub fn Options.plan(self, now: Moment) -> Plan {
-  spec wait = @settle else @interval
-  claim if wait == 0s { result.settled_by is none } else { result.settled_by == now - wait }
+pub fn Options.plan(self) -> Plan {
+  claim result.settling_time == (@settle else @interval)
 
   masks = @fields.map(name => Mask.field(name))
     + @columns.map(name => Mask.column(column_called(name), @separator))
@@ -98,7 +97,7 @@ pub fn Options.plan(self, now: Moment) -> Plan {
     since: @since?.moment,
     until: @until?.moment,
     interval: @interval,
-    settled_by: if @settling_time() > 0s { some(now - @settling_time()) } else { none },
+    settling_time: @settling_time(),
   }
 }
 
