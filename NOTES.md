@@ -3,15 +3,31 @@
 ## Open questions about the spec
 - **What is a sensor's "normal variation"?** The spec gives no measure and no file format. The survey
   never parses a temperature. It learns how long each sensor's contents usually repeat, and reports
-  what lasts much longer.
+  what lasts much longer. That errs both ways. A feed that refreshes only every four hours, for two
+  days, has that as its normal and gets exit code 0. A healthy whole-degree sensor on a slow tank, which
+  flickers between long plateaus, can be called stuck ten times a day. Should each sensor's limit be
+  declared instead? `--hold-limit` sets one for all the folders.
+- **Should replays be sought in every sensor?** They're only sought in one that hardly ever repeats by
+  chance, and the report doesn't say when they weren't. Four doubled files in a day are enough to hide an
+  hour that's sent twice, and a sensor that saves one reading to a tenth of a degree is never searched.
+  The alternative is a learned limit, as for cycles.
+- **Should an ignored name, or a warning, change the exit code?** Neither does, so that a README in a
+  folder isn't a fault. But a feed whose names change to a form that isn't understood, or whose timestamp
+  is only partly masked, can then freeze and get exit code 0. The alternative is exit code 3.
 - **Is a short stretch stale if it follows a gap in a long one?** The spec says that a stretch is never
   assumed to continue across a gap, so each side is judged by its own length, and a short side isn't
-  reported as stuck. A frozen feed that also loses every third file shows up only as missing files.
+  reported as stuck. A frozen feed that also loses every fourth file shows up only as missing files. But
+  where replays are sought, three files after the gap count as one, whatever `--hold-limit` says.
 - **Which of two folders is the copy?** The files can't say, so both are distrusted.
 - **Is a feed that has stopped a fault to report?** The spec is about folders that look healthy, so
   files count as missing only between two that exist. The report gives each feed's first and last time.
 - **Can a masked field be blank?** Spaces may pad a value, so in `seq= 565.1` the next word is taken
   for the value and masked, even if it's the reading. Only a blank field with no word after it is noticed.
+- **Where does a timestamp end?** In `time: 08:00:00,123` the digits after the comma may be milliseconds
+  or the reading, so they're compared. If they're milliseconds, a freeze goes unseen, with no warning.
+  `--line` masks all of it.
+- **Can a finished file's name end in `.temp` or `.tmp`?** It's taken to be temporary, even if `--match`
+  names it, so such a feed can't be surveyed.
 
 ## Rules that must always hold
 1. Files that I'm told are repeats really are the same, byte for byte, outside the fields that I masked.
@@ -38,7 +54,7 @@
   differs from the two before it, and from the one a turn before for each of its feed's cycles, with only
   trusted files between. The first file surveyed is never fresh, as there's nothing to compare it with.
 - Periods may overlap, as when two folders share one cycle. A twin that only echoes a longer one at
-  another delay isn't listed.
+  another delay isn't listed, though it may have a few more files in one of the two folders.
 - A twin is found if any two of its matching files are at most `--max-delay` apart, to the nearest
   interval. It's then reported whole, however the delay drifts.
 - A file is missing if its neighbors are one and a half intervals apart or more. Files less than half an
