@@ -54,12 +54,18 @@ pub spec fn is_new_since(series: [Reading?], since: Int, at: Int) -> Bool {
 }
 
 // The file differs from the one `turn` before, and those two and all between are trusted.
-pub spec fn breaks_turn(series: [Reading?], periods: [Span], turn: Int, at: Int) -> Bool {
+spec fn breaks_turn(series: [Reading?], periods: [Span], turn: Int, at: Int) -> Bool {
   0 <= at - turn <= at < series.size
     and series[at] != series[at - turn]
     and every file in at - turn..at + 1 {
       series[file] is not none and every period in periods { not period.start <= file < period.end }
     }
+}
+
+spec fn moves_on(series: [Reading?], periods: [Span], turns: [Size], at: Int) -> Bool {
+  breaks_turn(series, periods, 1, at)
+    and breaks_turn(series, periods, 2, at)
+    and every turn in turns { breaks_turn(series, periods, turn, at) }
 }
 
 // Returns the position of the last fresh file before each period, if there is one. `turns` has the
@@ -87,30 +93,22 @@ pub fn last_fresh(series: [Reading?], periods: [Span], turns: [Size]) -> List<Si
   // Nor is one that shows the feed to be out of every loop.
   claim every index, period in periods {
     every at in (result[index] else 0) + 1..period.start {
-      not (breaks_turn(series, periods, 1, at)
-        and breaks_turn(series, periods, 2, at)
-        and every turn in turns { breaks_turn(series, periods, turn, at) })
+      not moves_on(series, periods, turns, at)
     }
   }
 
-  is_untrusted = coverage(series.size, periods)
-  latest = latest_fresh(series, is_untrusted, moves(series, is_untrusted, turns))
+  latest = latest_fresh(series, coverage(series.size, periods), moves(series, periods, turns))
   periods.map(period => latest[period.start])
 }
 
 // Returns whether each file shows that the feed has moved on. It has to differ from the two before
 // it, and from the one a turn before for each cycle, with no gap or untrusted file between. That's
 // never so in what's left of a freeze, a cycle or a replay between two gaps.
-fn moves(series: [Reading?], is_untrusted: [Bool], turns: [Size]) -> List<Bool> {
-  require is_untrusted.size == series.size
+fn moves(series: [Reading?], periods: [Span], turns: [Size]) -> List<Bool> {
   claim result.size == series.size
-  claim every at, has_moved in result {
-    has_moved
-      == (moves_by(series, is_untrusted, 1, at)
-        and moves_by(series, is_untrusted, 2, at)
-        and every turn in turns { moves_by(series, is_untrusted, turn, at) })
-  }
+  claim every at, has_moved in result { has_moved == moves_on(series, periods, turns, at) }
 
+  is_untrusted = coverage(series.size, periods)
   var found = List<Bool>(), start = 0
   for at, file in series {
     invariant start <= at
@@ -130,14 +128,6 @@ fn moves(series: [Reading?], is_untrusted: [Bool], turns: [Size]) -> List<Bool> 
   }
 
   found
-}
-
-spec fn moves_by(series: [Reading?], is_untrusted: [Bool], turn: Int, at: Int) -> Bool {
-  0 <= at - turn <= at < series.size
-    and series[at] != series[at - turn]
-    and every file in at - turn..at + 1 {
-      series[file] is not none and is_untrusted.get(file) == false
-    }
 }
 
 // Returns the last fresh file before each position, and before the end.
