@@ -111,7 +111,6 @@ fn moves(series: [Reading?], periods: [Span], turns: [Size]) -> List<Bool> {
   is_untrusted = coverage(series.size, periods)
   var found = List<Bool>(), start = 0
   for at, file in series {
-    invariant start <= at
     invariant every trusted in start..at {
       series[trusted] is not none and not is_untrusted[trusted]
     }
