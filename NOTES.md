@@ -1,33 +1,7 @@
 # Notes
 
 ## Open questions about the spec
-- **What is a sensor's "normal variation"?** The spec gives no measure and no file format. The survey
-  never parses a temperature. It learns how long each sensor's contents usually repeat, and reports
-  what lasts much longer. That errs both ways. A feed that refreshes only every four hours, for two
-  days, has that as its normal and gets exit code 0. A healthy whole-degree sensor on a slow tank, which
-  flickers between long plateaus, can be called stuck ten times a day. Should each sensor's limit be
-  declared instead? `--hold-limit` sets one for all the folders.
-- **Should replays be sought in every sensor?** They're only sought in one that hardly ever repeats by
-  chance, and the report doesn't say when they weren't. Four doubled files in a day are enough to hide an
-  hour that's sent twice, and a sensor that saves one reading to a tenth of a degree is never searched.
-  The alternative is a learned limit, as for cycles.
-- **Should an ignored name, or a warning, change the exit code?** Neither does, so that a README in a
-  folder isn't a fault. But a feed whose names change to a form that isn't understood, or whose timestamp
-  is only partly masked, can then freeze and get exit code 0. The alternative is exit code 3.
-- **Is a short stretch stale if it follows a gap in a long one?** The spec says that a stretch is never
-  assumed to continue across a gap, so each side is judged by its own length, and a short side isn't
-  reported as stuck. A frozen feed that also loses every fourth file shows up only as missing files. But
-  where replays are sought, three files after the gap count as one, whatever `--hold-limit` says.
-- **Which of two folders is the copy?** The files can't say, so both are distrusted.
-- **Is a feed that has stopped a fault to report?** The spec is about folders that look healthy, so
-  files count as missing only between two that exist. The report gives each feed's first and last time.
-- **Can a masked field be blank?** Spaces may pad a value, so in `seq= 565.1` the next word is taken
-  for the value and masked, even if it's the reading. Only a blank field with no word after it is noticed.
-- **Where does a timestamp end?** In `time: 08:00:00,123` the digits after the comma may be milliseconds
-  or the reading, so they're compared. If they're milliseconds, a freeze goes unseen, with no warning.
-  `--line` masks all of it.
-- **Can a finished file's name end in `.temp` or `.tmp`?** It's taken to be temporary, even if `--match`
-  names it, so such a feed can't be surveyed.
+None.
 
 ## Rules that must always hold
 1. Files that I'm told are repeats really are the same, byte for byte, outside the fields that I masked.
@@ -38,8 +12,12 @@
 5. The "last fresh file" comes before its period, and is never a file that I was told not to trust.
 6. A file that couldn't be judged is never passed off as healthy.
 7. The survey never changes my folders.
+8. Forty readings that come back file for file are never trusted, however coarse the sensor.
+9. Every file of a twin that reaches its limit is in a period, in both folders.
+10. Exit code 0 never comes with a warning.
 
 ## Other rules that a user would notice
+- Normal variation is learned from how long each sensor's contents usually repeat. No temperature is parsed.
 - A sensor's normal hold is the length that all but 1 in 500 of its unreported holds stay within, and
   at least all but 3. It's never below the upper quartile of its holds, unless that's over 288 files,
   the most that's ever normal. It takes 10 changes to learn, and with fewer it's taken to be 1.
@@ -48,6 +26,15 @@
   hold, or for a twin the shorter of the two. A twin's limit is between 5 and 58 readings.
 - A freeze that makes up over a quarter of a feed's holds, time after time, becomes its normal. The
   report's line on how long a reading normally lasts shows that.
+- Each side of a gap is judged by its own length, so a frozen feed that loses every fourth file shows up
+  only as missing files. But where short replays are sought, three files after the gap count as one,
+  whatever `--hold-limit` says.
+- In any sensor, a run of judged files is a replay if it equals, file for file, a run that began earlier,
+  and has at least 40 readings, where a held one counts once. Neither run may cross a gap. Its files that
+  aren't in a stuck or cycle period are reported, with the file that the first of them repeats in the
+  earlier run, or in the latest if there are several.
+- The files can't say which folder of a twin is the copy, so both are distrusted.
+- A feed that has stopped is no fault: files count as missing only between two that exist.
 - The file that a freeze repeats, or a cycle's first turn, is trusted only if the file before it was
   judged. After a gap, or at the start of the survey, it's part of the period.
 - A trusted file is fresh if it differs from the last fresh one and from all since. It's also fresh if it
@@ -59,6 +46,13 @@
   interval. It's then reported whole, however the delay drifts.
 - A file is missing if its neighbors are one and a half intervals apart or more. Files less than half an
   interval apart aren't judged, as when two sensors share a folder.
+- Spaces may pad a value, so in `seq= 565.1` the next word is masked, even if it's the reading. Only a blank
+  field with no word after it is noticed.
+- In `time=08:00:00,123` the digits after the comma may be the reading, so they're compared. They draw a
+  WARNING if, in the first file that's read, a time of day that `--field` masks is directly followed by a
+  comma and three or more digits with no point after them.
+- A WARNING, or an ignored name with no time, turns exit code 0 into 3. Hidden and temporary names, and those
+  that `--match` excludes, don't.
 - A quoted value has to close on its own line, and `<name>` has to be followed by its value and
   `</name>`, with no other tag between. Otherwise it isn't that field.
 - `--column NAME` masks each column with that heading, from the first line that has it to the end of the
@@ -73,5 +67,6 @@
 - Linux only tells root or a file's owner whether it has a writer, and only on a local disk. Elsewhere
   the file's age and a change during the read decide, and the report says so.
 - Hidden names, and those ending in ~, .tmp, .temp, .part, .partial or .filepart, are ignored and
-  counted. Subfolders aren't entered, and links inside a folder aren't followed.
+  counted. But if the `--match` pattern ends in .temp, such names are surveyed, unless they're hidden.
+- Subfolders aren't entered, and links inside a folder aren't followed.
 - Naming one folder twice, even through a link, is an error and not a twin.
