@@ -156,6 +156,24 @@ test "each kind of mask can be declared" with scenarios {
   })
 }
 
+test "a table with a mark before its headings and a unit after its reading isn't judged"
+    with scenarios {
+  with_tool(() => {
+    for minute in 0..8 {
+      write_file("a/{name_at(minute)}", "# time temp\n{1_799_481_600 + 60 * minute} 565.1 C\n")
+    }
+
+    expect run_command("--settle 0s --column time --separator space a") == CommandResult {
+      exit_code: 3,
+      stdout: """
+        a: no file could be judged
+          NOT JUDGED 8 files from 2027-01-09 08:00:00 (20270109_0800.txt): has no column that lines up with the heading 'time'
+
+        """,
+    }
+  })
+}
+
 // In tenths of a degree, 259.2 is a newline and a space.
 test "a binary feed's freeze is reported though its reading looks blank" with scenarios {
   with_tool(() => {
