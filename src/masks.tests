@@ -171,20 +171,32 @@ table Preamble | cells: List<Text> {
 
 type Cell = time | reading
 
-// Where spaces separate the cells, "# " adds one to the headings, and a unit adds one to a reading.
-type Extra = comment_mark | unit
+// What a logger may put before its headings.
+table Mark | text: Str {
+  hash     | "#"
+  slashes  | "//"
+  percent  | "%"
+  arrow    | "→"
+}
 
-data Table { separator: Separator, preamble: Preamble?, extra: Extra?, columns: [Cell; 3] }
+// Where spaces separate the cells, a mark adds one to the headings, and a unit one to a reading.
+data Table {
+  separator: Separator,
+  preamble: Preamble?,
+  mark: Mark?,
+  has_units: Bool,
+  columns: [Cell; 3],
+}
 
 fn Table.masked(self, time: u16, readings: [u8; 3]) -> Contents {
   separator = "{Char(@separator.byte)}"
   var file = ""
   if @preamble is some(line) { file.add("{line.cells.join(separator)}\n") }
-  if @extra is some(:comment_mark) { file.add("# ") }
+  if @mark is some(mark) { file.add("{mark.text} ") }
   file.add("n{separator}{@columns.map(cell => cell.name).join(separator)}\n1")
   for at, cell in @columns {
     file.add(if cell is :time { "{separator}{time}" } else { "{separator}{readings[at]}" })
-    if cell is :reading and @extra is some(:unit) { file.add(" C") }
+    if cell is :reading and @has_units { file.add(" C") }
   }
 
   apply([:column(:named("time"), @separator)], file)
@@ -197,7 +209,7 @@ test "a table is refused, or its times are masked and its readings compared" (
   if not logged.columns.has(:time) { return }
   contents = logged.masked(1, readings) catch Lacks(_) {
     expect logged.preamble is some(:leading_time | :later_time)
-      or (logged.separator is :space and logged.extra is not none)
+      or (logged.separator is :space and (logged.mark is not none or logged.has_units))
     return
   }
 
