@@ -57,7 +57,8 @@ None.
   `</name>`, with no other tag between. Otherwise it isn't that field.
 - `--column NAME` masks each column with that heading, from the first line that has it to the end of the
   file. A file isn't judged if a later line has the heading in another column or, with spaces as the
-  separator, another number of cells. Give such a column by its number.
+  separator, another number of cells. With spaces, it isn't judged either if a line that has the heading
+  begins with a cell that has no letter or digit, of any script. Give such a column by its number.
 - A file with only whitespace outside its masks counts as empty, unless `--bytes` says that it's binary.
 - Times in names are taken and printed as written, with no zone, so a change to summer time looks like
   an hour of missing files. With `--time modified`, times are in UTC.

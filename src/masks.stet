@@ -4,6 +4,7 @@
 // that might belong to something else.
 part mask_terms
 
+import unicode
 import ./readings { Span }
 
 pub type Name = Text where not it.is_blank(), "can't be blank"
@@ -278,24 +279,31 @@ fn find_column(file: [u8], column: Column, separator: Separator, edit hidden: Li
     if cells.size < 2 { continue }
     if column is :named(heading) {
       headed = cells_with(heading, file, cells)
-      if indexes.is_empty() {
-        (indexes, width) = (headed, cells.size)
-        continue
-      }
+      is_above_rows = indexes.is_empty()
+      if is_above_rows { (indexes, width) = (headed, cells.size) }
 
-      // The heading may have been a word above the real table. And with spaces, a blank cell or one
-      // of two words shifts the rest. Either way, the reading could be masked in place of the
-      // field.
-      is_shifted = separator is :space and cells.size != width
+      // The heading may have been a word above the real table. And with spaces, a blank cell, one
+      // of two words or a mark before the headings shifts the rest. Either way, the reading could
+      // be masked in place of the field.
+      is_shifted = separator is :space
+        and (cells.size != width
+          or (not headed.is_empty() and is_mark(file[cells[0].start..cells[0].end])))
       if is_shifted or headed.any(index => not indexes.has(index)) {
         fail Lacks { field: "column that lines up with the heading '{heading}'" }
       }
+
+      if is_above_rows { continue }
     }
 
     for index in indexes {
       if cells.get(index) is some(cell) { hidden.push(cell) }
     }
   }
+}
+
+// Returns whether a cell has no letter or digit, like the # that begins a comment.
+fn is_mark(cell: [u8]) -> Bool {
+  not cell.utf8_lossy().chars.any(char => unicode.is_letter(char) or unicode.is_digit(char))
 }
 
 // Returns the positions of the cells that hold this heading.

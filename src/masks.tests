@@ -80,9 +80,22 @@ test "a column needs its heading, a row and the right separator" {
 test "a file is refused if its heading doesn't show which column to mask" {
   (separator, file) = each(
     (Separator.space, "# time temp\n1799481660 565.1"),
+    (Separator.space, "  ;; time temp\n1799481660 565.1 C"),
+    (Separator.space, "saved time today\n# time temp\n1799481660 565.1 C"),
     (Separator.comma, "time,1799481660\ntemp,time\n565.1,1799481660"),
   )
   expect without_column(:named("time"), separator, file) fails Lacks { .. }
+}
+
+test "only a mark before headings that spaces separate keeps a table from being judged" {
+  (separator, above) = each(
+    (Separator.space, "#n time\n1 "),
+    (Separator.space, "7 time\n1 "),
+    (Separator.space, "Номер time\n1 "),
+    (Separator.space, "# Tank one\nn time\n- "),
+    (Separator.comma, "#,time\n1,"),
+  )
+  expect without_column(:named("time"), separator, "{above}22") == "{above}#"
 }
 
 test "every column with the heading is masked" {
