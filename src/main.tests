@@ -6,7 +6,9 @@ import server/scenarios { CommandResult, main_host, run_command, wait, write_fil
 
 fn with_tool(scene: fn()) { scenarios.run(main, autostart: false, scene) }
 
-fn name_at(minute: Int) -> Text { "20270109_08{minute.zero_pad(2)}.txt" }
+fn name_at(minute: Int) -> Text {
+  "20270109_{(8 + minute / 60).zero_pad(2)}{(minute % 60).zero_pad(2)}.txt"
+}
 
 // Writes a file for each minute from 08:00. Each letter is a reading, and a dot is a missing file.
 fn write_feed(folder: Str, letters: Str) {
@@ -19,6 +21,13 @@ fn write_feed(folder: Str, letters: Str) {
 
 fn run_survey(arguments: Str) -> CommandResult {
   run_command("--field time --field seq --settle 0s {arguments}")
+}
+
+// Writes a file for each minute from 08:00, with a counter and the next of these words.
+fn write_temperatures(folder: Str, temperatures: Str) {
+  for minute, degrees in temperatures.words().list() {
+    write_file("{folder}/{name_at(minute)}", "seq={minute}\ntemp={degrees}\n")
+  }
 }
 
 test "a stuck feed is reported beside a healthy one" with scenarios {
@@ -80,6 +89,58 @@ test "a cycle is reported with its length" with scenarios {
     write_feed("feed", "xabcabcabc")
     expect run_survey("feed").stdout.contains("why:        going round a cycle of 3 files\n")
     expect run_survey("feed --longest-cycle 2").exit_code == 0
+  })
+}
+
+test "a file that's cut short in a freeze doesn't make the next one fresh" with scenarios {
+  with_tool(() => {
+    write_temperatures("a", "564.8 564.9 " + "565.1 ".repeat(13))
+    write_file("a/{name_at(8)}", "seq=8\ntemp=56")
+    expect run_command("--settle 0s --field seq a") == CommandResult {
+      exit_code: 1,
+      stdout: """
+        a: 2 periods not to trust
+          Judged 15 files between 2027-01-09 08:00:00 and 2027-01-09 08:14:00.
+          It changed too seldom to learn what's normal. More than 3 alike count as stuck.
+          DON'T TRUST 2027-01-09 08:03:00 to 2027-01-09 08:07:00
+            why:        stuck on one reading
+            files:      20270109_0803.txt to 20270109_0807.txt (5 files)
+            last fresh: 20270109_0802.txt at 2027-01-09 08:02:00
+            ends:       when the next file breaks the pattern
+          DON'T TRUST 2027-01-09 08:09:00 to 2027-01-09 08:14:00
+            why:        stuck on one reading
+            files:      20270109_0809.txt to 20270109_0814.txt (6 files)
+            last fresh: 20270109_0802.txt at 2027-01-09 08:02:00
+            ends:       not yet, as of the last file that was judged
+
+        """,
+    }
+  })
+}
+
+test "a stray file in a cycle doesn't make the next turn trusted" with scenarios {
+  with_tool(() => {
+    turns = "565.1 565.2 565.3 ".repeat(3)
+    write_temperatures("a", "564.8 564.9 {turns} 0.0 565.2 565.3 {turns}")
+    expect run_command("--settle 0s --field seq a") == CommandResult {
+      exit_code: 1,
+      stdout: """
+        a: 2 periods not to trust
+          Judged 23 files between 2027-01-09 08:00:00 and 2027-01-09 08:22:00.
+          A reading normally lasts for up to 1 file. More than 3 alike count as stuck.
+          DON'T TRUST 2027-01-09 08:05:00 to 2027-01-09 08:10:00
+            why:        going round a cycle of 3 files
+            files:      20270109_0805.txt to 20270109_0810.txt (6 files)
+            last fresh: 20270109_0804.txt at 2027-01-09 08:04:00
+            ends:       when the next file breaks the pattern
+          DON'T TRUST 2027-01-09 08:12:00 to 2027-01-09 08:22:00
+            why:        going round a cycle of 3 files
+            files:      20270109_0812.txt to 20270109_0822.txt (11 files)
+            last fresh: 20270109_0804.txt at 2027-01-09 08:04:00
+            ends:       not yet, as of the last file that was judged
+
+        """,
+    }
   })
 }
 
