@@ -176,6 +176,35 @@ test "no period has a gap, and no last fresh file is distrusted" (
   }
 }
 
+// What interrupts a fault for one file: new contents, old ones, or nothing that can be judged.
+table Stray | text: Str {
+  garbled   | "?"
+  old_file  | "x"
+  lost      | "."
+}
+
+type Turn = Size where 1 <= it <= 5
+type Offset = Size where it <= 5
+data Interruption { stray: Stray, skipped: Offset, extra_files: Offset }
+type Interruptions = List<Interruption> where it.size <= 4
+
+test "however single files interrupt a freeze or a loop, the rest of it is stale" (
+  turn: Turn,
+  interruptions: Interruptions,
+) {
+  loop_files = "abcde"[..turn].repeat(25)
+  var letters = "xy{loop_files[..15]}"
+  for next in interruptions {
+    letters.add("{next.stray.text}{loop_files[next.skipped..][..15 + next.extra_files]}")
+  }
+
+  found = verdicts_on([letters])[0].periods
+  expect found.all(period => period.last_fresh?.position == turn + 1)
+  for at in turn + 2..letters.size {
+    if letters[at] is 'a'..='e' { expect found.any(period => period.covers(at)) }
+  }
+}
+
 type Hold = Size where it <= 2_000
 type Holds = List<Hold> where it.size <= 16
 
