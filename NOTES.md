@@ -37,6 +37,9 @@ None.
 - A feed that has stopped is no fault: files count as missing only between two that exist.
 - The file that a freeze repeats, or a cycle's first turn, is trusted only if the file before it was
   judged. After a gap, or at the start of the survey, it's part of the period.
+- A file is odd if it directly follows a stuck or cycle period, and the very next file has the contents of
+  one in that period. It's judged, but counts as a gap in deciding which files are fresh, and whether the
+  first file or turn after it is trusted.
 - A trusted file is fresh if it differs from the last fresh one and from all since. It's also fresh if it
   differs from the two before it, and from the one a turn before for each of its feed's cycles, with only
   trusted files between. The first file surveyed is never fresh, as there's nothing to compare it with.

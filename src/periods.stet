@@ -1,6 +1,31 @@
 // Turns repetitions into what an engineer needs: which files to distrust, and the last fresh one.
 import ./readings { Reading, Span }
 
+// The file directly follows one of the loops, and the next has the contents of a file in that loop.
+pub spec fn is_odd(series: [Reading?], loops: [Span], at: Int) -> Bool {
+  series.get(at + 1) is some(some(_)) and any span in loops {
+    span.end == at and any file in span.start..span.end { series.get(file) == series.get(at + 1) }
+  }
+}
+
+// Returns the series with a gap in place of each odd file. `loops` has its freezes and its cycles.
+// One stray file among those, such as one that was cut short, doesn't show that the feed is alive.
+pub fn without_odd(series: [Reading?], loops: [Span]) -> List<Reading?> {
+  claim result.size == series.size
+  claim every at, file in result {
+    file == if is_odd(series, loops, at) { none } else { series[at] }
+  }
+
+  var evidence = copy series
+  for span in loops {
+    if series.get(span.end + 1) is some(some(next)) and series[span.start..span.end].has(next) {
+      evidence[span.end] = none
+    }
+  }
+
+  evidence
+}
+
 // Returns the files of a repetition that can't be trusted. Its first `originals` files are the ones
 // that the rest repeat. They're trusted only if the repetition was seen to begin, since after a gap
 // they may be repeats themselves.

@@ -82,6 +82,8 @@ fn Verdict.is_complete(self, unsettled: Int) -> Bool {
 
 data Finding { cause: Cause, untrusted: Span }
 
+fn Finding.is_loop(self) -> Bool { @cause is :stuck | :cycle(_) }
+
 // A feed as the searches see it.
 data Sensor { track: Track, normal_hold: normal.Length? }
 
@@ -92,6 +94,12 @@ pub fn judge(feeds: [Feed], rules: Rules) -> List<Verdict> {
   // The files of each period really repeat, and none of them is unjudged.
   claim every index, verdict in result {
     every finding in findings_in(verdict.periods) { is_real(feeds, index, finding) }
+  }
+
+  claim every index, verdict in result {
+    every finding in findings_in(verdict.periods) {
+      starts_rightly(readings_in(feeds[index].slots), findings_in(verdict.periods), finding)
+    }
   }
 
   claim every index, verdict in result {
@@ -129,7 +137,7 @@ pub fn judge(feeds: [Feed], rules: Rules) -> List<Verdict> {
       if cycles.is_whole_cycle(series, cycle) and cycle.length <= rules.longest_cycle {
         learned = cycles.limit_at(series, cycle.length, verdict.normal_hold else 1)
         if cycles.repeats_changes(series, cycle, min(learned, limit_for(verdict.normal_hold))) {
-          reports_cycle(series, findings_in(verdict.periods), cycle)
+          reports_cycle(findings_in(verdict.periods), cycle)
         }
       }
     }
@@ -215,45 +223,46 @@ fn Sensor.hold_limit(self, rules: Rules) -> Int { rules.hold_limit else normal.l
 fn own_findings(feed: Feed, sensor: Sensor, rules: Rules) -> List<Finding> {
   spec own = sensor.track.series
   claim every finding in result {
-    is_own_repeat(own, finding) and names_its_source(feed.slots, finding)
+    is_own_repeat(own, finding)
+      and names_its_source(feed.slots, finding)
+      and starts_rightly(own, result, finding)
   }
 
   claim reports_freezes(own, result, sensor.hold_limit(rules))
   claim every cycle in cycles.find(own, rules.longest_cycle, sensor.hold()) {
-    reports_cycle(own, result, cycle)
+    reports_cycle(result, cycle)
   }
 
   claim if sensor.normal_hold == 1 and replays.seldom_recurs(own) { reports_replays(own, result) }
 
   series = sensor.track.series
-  var findings = freezes_in(series, sensor.hold_limit(rules))
-  findings.append(cycles_in(series, rules.longest_cycle, sensor.hold()))
+  var findings = loops_in(series, sensor.hold_limit(rules), rules.longest_cycle, sensor.hold())
   if sensor.normal_hold == 1 { findings.append(replays_in(feed.slots, series, findings)) }
   findings
 }
 
-fn freezes_in(series: [Reading?], limit: Int) -> List<Finding> {
-  claim every finding in result { finding.cause is :stuck and is_own_repeat(series, finding) }
-  claim reports_freezes(series, result, limit)
-
-  stuck.find(series, limit).map(stretch => {
-    Finding { cause: :stuck, untrusted: periods.untrusted(series, stretch, 1) }
-  })
-}
-
-fn cycles_in(series: [Reading?], longest: Int, hold: normal.Length) -> List<Finding> {
+// Returns the freezes and the cycles.
+fn loops_in(series: [Reading?], limit: Int, longest: Int, hold: normal.Length) -> List<Finding> {
   claim every finding in result {
-    finding.cause is :cycle(_) and is_own_repeat(series, finding)
+    finding.is_loop() and is_own_repeat(series, finding) and starts_rightly(series, result, finding)
   }
 
-  claim every cycle in cycles.find(series, longest, hold) { reports_cycle(series, result, cycle) }
+  claim reports_freezes(series, result, limit)
+  claim every cycle in cycles.find(series, longest, hold) { reports_cycle(result, cycle) }
 
-  cycles.find(series, longest, hold).map(cycle => {
-    Finding {
-      cause: :cycle(cycle.length),
-      untrusted: periods.untrusted(series, cycle.span, cycle.length),
-    }
+  freezes = stuck.find(series, limit)
+  found = cycles.find(series, longest, hold)
+  evidence = periods.without_odd(series, freezes + found.map(cycle => cycle.span))
+  freezes.map(freeze => Finding {
+    cause: :stuck,
+    untrusted: periods.untrusted(evidence, freeze, 1),
   })
+    + found.map(cycle => {
+      Finding {
+        cause: :cycle(cycle.length),
+        untrusted: periods.untrusted(evidence, cycle.span, cycle.length),
+      }
+    })
 }
 
 // Returns the replayed files that aren't in the other findings.
@@ -398,7 +407,8 @@ fn describe(slots: [Slot], series: [Reading?], take findings: List<Finding>) -> 
 
   findings.sort_by(finding => finding.untrusted.start)
   spans = findings.map(finding => finding.untrusted)
-  last_fresh = periods.last_fresh(series, spans, turns_of(findings))
+  loops = findings.filter(finding => finding.is_loop()).map(finding => finding.untrusted)
+  last_fresh = periods.last_fresh(periods.without_odd(series, loops), spans, turns_of(findings))
   var described = List<Period>()
   for index, finding in findings {
     invariant findings_in(described) == findings[..index]

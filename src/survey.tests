@@ -49,6 +49,20 @@ test "a scrap of a loop that's too short to report isn't fresh" {
     == "cycle(3) 8-10 after 7, gap; cycle(3) 18-23 after 7, ongoing"
 }
 
+test "a stray file only counts as a gap if the very next one is of the period before it" {
+  expect periods_in("xaaaa?aaaa") == "stuck 2-4 after 1, changed; stuck 6-9 after 1, ongoing"
+  expect periods_in("xabcabc?bbbb") == "cycle(3) 4-6 after 3, changed; stuck 8-11 after 3, ongoing"
+  expect periods_in("xaaaa?bbbb") == "stuck 2-4 after 1, changed; stuck 7-9 after 6, ongoing"
+  expect periods_in("xaaaa?!aaaa") == "stuck 2-4 after 1, changed; stuck 8-10 after 7, ongoing"
+  expect periods_in("xaaaa?.aaaa") == "stuck 2-4 after 1, changed; stuck 7-10 after 5, ongoing"
+  expect periods_in("xaaa?aaaa") == "stuck 6-8 after 5, ongoing"
+}
+
+test "a file that follows a twin isn't odd" {
+  expect verdicts_on(["xabcde?aaaa", "Xabcde"])[0].summary()
+    == "twin(1) 1-5 after none, changed; stuck 8-10 after 7, ongoing"
+}
+
 test "an hour that a precise sensor sends twice is reported" {
   var series = Instrument.precise.run(1_440, 1)
   hour = copy series[100..160]
@@ -198,7 +212,8 @@ test "however single files interrupt a freeze or a loop, the rest of it is stale
     letters.add("{next.stray.text}{loop_files[next.skipped..][..15 + next.extra_files]}")
   }
 
-  found = verdicts_on([letters])[0].periods
+  // Without a declared limit, a freeze that's most of such a short feed would become its normal.
+  found = verdicts_on([letters], Rules { hold_limit: 3 })[0].periods
   expect found.all(period => period.last_fresh?.position == turn + 1)
   for at in turn + 2..letters.size {
     if letters[at] is 'a'..='e' { expect found.any(period => period.covers(at)) }

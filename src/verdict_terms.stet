@@ -43,12 +43,12 @@ spec fn is_own_repeat(series: [Reading?], finding: Finding) -> Bool {
     :stuck => any freeze: Span {
       stuck.is_whole_freeze(series, freeze.start, freeze.end)
         and freeze.size() > 1
-        and is_untrusted_part(series, freeze, 1, finding.untrusted)
+        and is_untrusted_part(freeze, 1, finding.untrusted)
     }
     :cycle(length) => any cycle: Cycle {
       cycles.is_whole_cycle(series, cycle)
         and cycle.length == length
-        and is_untrusted_part(series, cycle.span, length, finding.untrusted)
+        and is_untrusted_part(cycle.span, length, finding.untrusted)
     }
     :replay(source) => any replay: Replay {
       replays.is_replay(series, replay)
@@ -59,11 +59,44 @@ spec fn is_own_repeat(series: [Reading?], finding: Finding) -> Bool {
   }
 }
 
-// The part is all of the repetition, but for its originals if the file before those was judged.
-spec fn is_untrusted_part(series: [Reading?], whole: Span, originals: Int, part: Span) -> Bool {
-  part.end == whole.end
-    and part.start
-      == whole.start + if series.get(whole.start - 1) is some(some(_)) { originals } else { 0 }
+// The part is all of the repetition, or all but its originals. `starts_rightly` says which.
+spec fn is_untrusted_part(whole: Span, originals: Int, part: Span) -> Bool {
+  part.end == whole.end and (part.start == whole.start or part.start == whole.start + originals)
+}
+
+// The file directly follows a stuck or cycle period, and the next is the same as a file in it.
+spec fn is_odd(series: [Reading?], findings: [Finding], at: Int) -> Bool {
+  series.get(at + 1) is some(some(_)) and any finding in findings {
+    finding.cause is :stuck | :cycle(_)
+      and finding.untrusted.end == at
+      and any file in finding.untrusted.start..at { series.get(file) == series.get(at + 1) }
+  }
+}
+
+// The series with a gap in place of each odd file.
+spec fn evidence_in(series: [Reading?], findings: [Finding]) -> [Reading?] {
+  range_list(0, series.size).map(at => if is_odd(series, findings, at) { none } else { series[at] })
+}
+
+spec fn is_evidence(series: [Reading?], findings: [Finding], at: Int) -> Bool {
+  series.get(at) is some(some(_)) and not is_odd(series, findings, at)
+}
+
+// A freeze's first file, or a cycle's first turn, is left out of its period just when the file
+// before it was judged and isn't odd.
+spec fn starts_rightly(series: [Reading?], findings: [Finding], finding: Finding) -> Bool {
+  turn: Int = match finding.cause {
+    :stuck => 1
+    :cycle(length) => length
+    :replay(_) | :twin(_, _) => return true
+  }
+
+  previous = finding.untrusted.start - 1
+  if series.get(previous) == series.get(previous + turn) {
+    is_evidence(series, findings, previous - turn)
+  } else {
+    not is_evidence(series, findings, previous)
+  }
 }
 
 // The files are the same, one for one, as the other feed's from the file that the cause names.
@@ -91,8 +124,9 @@ spec fn is_described(slots: [Slot], period: Period) -> Bool {
 }
 
 // The last fresh file is a trusted change before the period, and no trusted file between is new.
+// An odd file counts as a gap.
 spec fn has_last_fresh(slots: [Slot], findings: [Finding], period: Period) -> Bool {
-  series = readings_in(slots)
+  series = evidence_in(readings_in(slots), findings)
   (if period.last_fresh is some(file) {
     is_file_of(slots, file)
       and file.position < period.span.start
@@ -123,11 +157,11 @@ spec fn reports_freezes(series: [Reading?], findings: [Finding], limit: Int) -> 
     }
 }
 
-spec fn reports_cycle(series: [Reading?], findings: [Finding], cycle: Cycle) -> Bool {
+spec fn reports_cycle(findings: [Finding], cycle: Cycle) -> Bool {
   any finding in findings {
     finding.cause is :cycle(length)
       and length == cycle.length
-      and is_untrusted_part(series, cycle.span, length, finding.untrusted)
+      and is_untrusted_part(cycle.span, length, finding.untrusted)
   }
 }
 
