@@ -168,6 +168,52 @@ test "a folder that receives another's data is reported, and so is the other" wi
   })
 }
 
+// Returns the temperatures from 565.FIRST to 565.LAST, a hundredth of a degree apart.
+fn rising(first: Int, last: Int) -> Text {
+  List.filled_by(last - first + 1, at => "565.{first + at} ").join("")
+}
+
+test "a second copy is listed though it overlaps the first" with scenarios {
+  with_tool(() => {
+    shared = "{rising(10, 12)} 565.10 {rising(14, 21)} 565.15"
+    write_temperatures("a", "{shared} {rising(23, 31)}")
+    write_temperatures("b", "{shared} {rising(16, 20)} 290.0 290.1 290.2 290.0")
+    expect run_command("--settle 0s --field seq a b") == CommandResult {
+      exit_code: 1,
+      stdout: """
+        a: 2 periods not to trust
+          Judged 22 files between 2027-01-09 08:00:00 and 2027-01-09 08:21:00.
+          A reading normally lasts for up to 1 file. More than 3 alike count as stuck.
+          DON'T TRUST 2027-01-09 08:00:00 to 2027-01-09 08:12:00
+            why:        the same data as b, at the same time, from its 20270109_0800.txt
+            files:      20270109_0800.txt to 20270109_0812.txt (13 files)
+            last fresh: none among the files surveyed
+            ends:       when the next file breaks the pattern
+          DON'T TRUST 2027-01-09 08:05:00 to 2027-01-09 08:10:00
+            why:        the same data as b, 420s earlier than there, from its 20270109_0812.txt
+            files:      20270109_0805.txt to 20270109_0810.txt (6 files)
+            last fresh: none among the files surveyed
+            ends:       when the next file breaks the pattern
+
+        b: 2 periods not to trust
+          Judged 22 files between 2027-01-09 08:00:00 and 2027-01-09 08:21:00.
+          A reading normally lasts for up to 1 file. More than 3 alike count as stuck.
+          DON'T TRUST 2027-01-09 08:00:00 to 2027-01-09 08:12:00
+            why:        the same data as a, at the same time, from its 20270109_0800.txt
+            files:      20270109_0800.txt to 20270109_0812.txt (13 files)
+            last fresh: none among the files surveyed
+            ends:       when the next file breaks the pattern
+          DON'T TRUST 2027-01-09 08:12:00 to 2027-01-09 08:17:00
+            why:        the same data as a, 420s later than there, from its 20270109_0805.txt
+            files:      20270109_0812.txt to 20270109_0817.txt (6 files)
+            last fresh: none among the files surveyed
+            ends:       when the next file breaks the pattern
+
+        """,
+    }
+  })
+}
+
 test "the report can be JSON" with scenarios {
   with_tool(() => {
     write_feed("hot", "xababay.z")
