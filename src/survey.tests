@@ -1,5 +1,5 @@
 import random
-import ./helpers { Instrument, Letter, feed_of, series_of, spell }
+import ./helpers { Instrument, Letter, feed_of, series_of, span, spell }
 
 fn verdicts_on(feeds: [Str], rules: Rules = Rules {}) -> List<Verdict> {
   judge(feeds.map(letters => feed_of(series_of(letters))), rules)
@@ -217,6 +217,48 @@ test "however single files interrupt a freeze or a loop, the rest of it is stale
   expect found.all(period => period.last_fresh?.position == turn + 1)
   for at in turn + 2..letters.size {
     if letters[at] is 'a'..='e' { expect found.any(period => period.covers(at)) }
+  }
+}
+
+type Delay = Size where it <= 10
+type CopySize = Size where 5 <= it <= 12
+type Copies = List<(Delay, CopySize)> where it.size <= 4
+
+test "each file of a copy is distrusted in both feeds, however the copies overlap" (
+  copies: Copies,
+  is_swapped: Bool,
+) {
+  // Each copy begins with the last file of the one before, so the original has that reading twice.
+  var original = List.filled_by(60, at => some(Reading(at))), spans = List<(Span, Span)>(), end = 11
+  for (delay, size) in copies {
+    if spans.last() is some((previous, _)) {
+      original[end - 1 - delay] = original[previous.end - 1]
+    }
+
+    spans.push((span(end - 1 - delay, end - 1 - delay + size), span(end - 1, end - 1 + size)))
+    end += size - 1
+  }
+
+  var copied = List.filled_by(60, at => some(Reading(-1 - at)))
+  for (from, to) in spans {
+    copied[to.start..to.end].copy_from(original[from.start..from.end])
+  }
+
+  var feeds: List<Feed> = [feed_of(original), feed_of(copied)]
+  if is_swapped { feeds.reverse() }
+  var verdicts = judge(feeds, Rules {})
+  if is_swapped { verdicts.reverse() }
+  for (from, to) in spans {
+    // A later copy's first reading may have been put in this one's original, and have spoiled it.
+    shared = copied[to.start..to.end]
+    if original[from.start..from.end] != shared or shared.chunks_by(file => file).size < 5 {
+      continue
+    }
+
+    for at in 0..from.size() {
+      expect verdicts[0].periods.any(period => period.covers(from.start + at))
+      expect verdicts[1].periods.any(period => period.covers(to.start + at))
+    }
   }
 }
 

@@ -198,12 +198,10 @@ spec fn is_long_twin(
     and twins.comes_in_reach(first_times, second_times, twin, rules.max_delay + rules.interval / 2)
 }
 
-// All of its files are distrusted in one feed, and at least one of them in the other.
+// All of its files are distrusted, in both feeds.
 spec fn reports_twin(first: [Finding], second: [Finding], twin: Twin) -> Bool {
-  (any at in twin.first..twin.first + twin.size { is_distrusted(first, at) })
-    and (any at in twin.second..twin.second + twin.size { is_distrusted(second, at) })
-    and ((every at in twin.first..twin.first + twin.size { is_distrusted(first, at) })
-      or every at in twin.second..twin.second + twin.size { is_distrusted(second, at) })
+  (every at in twin.first..twin.first + twin.size { is_distrusted(first, at) })
+    and every at in twin.second..twin.second + twin.size { is_distrusted(second, at) }
 }
 
 spec fn reports_twins(
