@@ -44,7 +44,8 @@ None.
   differs from the two before it, and from the one a turn before for each of its feed's cycles, with only
   trusted files between. The first file surveyed is never fresh, as there's nothing to compare it with.
 - Periods may overlap, as when two folders share one cycle. A twin that only echoes a longer one at
-  another delay isn't listed, though it may have a few more files in one of the two folders.
+  another delay is left out, but only if all its files, in both folders, are in other periods: those two
+  folders' twins, or their own freezes, cycles and replays.
 - A twin is found if any two of its matching files are at most `--max-delay` apart, to the nearest
   interval. It's then reported whole, however the delay drifts.
 - A file is missing if its neighbors are one and a half intervals apart or more. Files less than half an

@@ -10,7 +10,7 @@ import ./readings { Reading, Span }
 import ./replays { Replay }
 import ./stuck
 import ./timeline { Interval, Reason, Slot }
-import ./twins { Track, Twin }
+import ./twins { Explained, Track, Twin }
 
 pub data Rules {
   // Replaces the limit that's learned for each sensor.
@@ -275,17 +275,19 @@ fn replays_in(slots: [Slot], series: [Reading?], others: [Finding]) -> List<Find
 
   claim if replays.seldom_recurs(series) { reports_replays(series, others + result) }
 
-  is_explained = periods.coverage(series.size, others.map(finding => finding.untrusted))
+  is_explained = coverage(series.size, others)
   found = replays.find(series, is_explained)
-  findings = found.map(replay => {
+  found.map(replay => {
     Finding { cause: :replay(file_at(slots, replay.source)), untrusted: replay.span }
   })
+}
 
-  prove every at in 0..series.size {
-    if is_explained[at] { is_distrusted(others, at) }
-  }
+// Returns whether each of a feed's files is in any of the findings.
+fn coverage(size: Size, findings: [Finding]) -> List<Bool> {
+  claim result.size == size
+  claim every at, is_covered in result { is_covered == is_distrusted(findings, at) }
 
-  findings
+  periods.coverage(size, findings.map(finding => finding.untrusted))
 }
 
 // The files can't say which feed is the copy, so each twin is a finding for both.
@@ -316,7 +318,13 @@ fn add_twins(edit findings: [List<Finding>], feeds: [Feed], sensors: [Sensor], r
   }
 
   pairs = pairs_among(feeds.size)
-  found = parallel.map(pairs, ((first, second)) => twins_of(sensors[first], sensors[second], rules))
+  is_explained =
+    List.filled_by(feeds.size, index => coverage(feeds[index].slots.size, findings[index]))
+  found = parallel.map(pairs, ((first, second)) => {
+    explained = Explained { first: is_explained[first], second: is_explained[second] }
+    twins_of(sensors[first], sensors[second], rules, explained)
+  })
+
   for index, (first, second) in pairs {
     invariant every feed, list in findings {
       has_only_added_twins((old findings)[feed], list)
@@ -346,7 +354,10 @@ fn add_twins(edit findings: [List<Finding>], feeds: [Feed], sensors: [Sensor], r
       least,
     )
   } by {
-    covered_is_reported(findings[first], findings[second], found[index])
+    covered_is_reported(findings[first], findings[second], found[index], Explained {
+      first: is_explained[first],
+      second: is_explained[second],
+    })
   }
 }
 
@@ -366,7 +377,7 @@ fn pairs_among(count: Size) -> List<(Size, Size)> {
   pairs
 }
 
-fn twins_of(first: Sensor, second: Sensor, rules: Rules) -> List<Twin> {
+fn twins_of(first: Sensor, second: Sensor, rules: Rules, explained: Explained) -> List<Twin> {
   claim every twin in result {
     twins.is_whole_twin(first.track.series, second.track.series, twin)
   }
@@ -381,12 +392,12 @@ fn twins_of(first: Sensor, second: Sensor, rules: Rules) -> List<Twin> {
       rules,
       twin_limit_for(first.normal_hold, second.normal_hold),
     ) {
-      twins.is_covered(twin, result)
+      twins.is_covered(twin, result, explained)
     }
   }
 
   hold = min(first.hold(), second.hold())
-  twins.find(first.track, second.track, rules.interval, rules.max_delay, hold)
+  twins.find(first.track, second.track, rules.interval, rules.max_delay, hold, explained)
 }
 
 fn twin_finding(start: Size, size: Size, other: Feed, other_start: Size) -> Finding {

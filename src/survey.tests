@@ -111,6 +111,13 @@ test "both feeds of a twin are distrusted, and neither's last fresh file is in i
     ]
 }
 
+test "the echoes of a shared cycle aren't listed, as the cycle's own period has their files" {
+  expect verdicts_on(["xababababab", "Xababab"]).map(verdict => verdict.summary()) == [
+    "twin(1) 1-6 after none, changed; cycle(2) 3-10 after none, ongoing",
+    "twin(1) 1-6 after none, ongoing; cycle(2) 3-6 after none, ongoing",
+  ]
+}
+
 test "five readings from a precise sensor are a twin, even in a coarse one's folder" {
   precise = Instrument.precise.run(1_440, 1)
   var coarse = Instrument.coarse.run(1_440, 2)

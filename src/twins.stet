@@ -9,6 +9,9 @@ pub data Track { series: List<Reading?>, times: List<Moment> } where series.size
 // `size` files that begin at `first` in one feed and at `second` in the other.
 pub data Twin { first: Size, second: Size, size: Size }
 
+// Whether each of the two feeds' files is in a period already, for repeating its own feed.
+pub data Explained { first: [Bool], second: [Bool] }
+
 // Both feeds' files were all judged, and are the same, one for one.
 pub spec fn is_twin(first: [Reading?], second: [Reading?], twin: Twin) -> Bool {
   twin.first + twin.size <= first.size
@@ -63,12 +66,14 @@ pub spec fn covers_second(twins: [Twin], at: Int) -> Bool {
   any twin in twins { twin.second <= at < twin.second + twin.size }
 }
 
-// The listed twins have all of its files in one feed, and at least one of those in the other.
-pub spec fn is_covered(twin: Twin, listed: [Twin]) -> Bool {
-  (any at in twin.first..twin.first + twin.size { covers_first(listed, at) })
-    and (any at in twin.second..twin.second + twin.size { covers_second(listed, at) })
-    and ((every at in twin.first..twin.first + twin.size { covers_first(listed, at) })
-      or every at in twin.second..twin.second + twin.size { covers_second(listed, at) })
+// Each of its files, in both feeds, is in a listed twin or is explained already.
+pub spec fn is_covered(twin: Twin, listed: [Twin], explained: Explained) -> Bool {
+  (every at in twin.first..twin.first + twin.size {
+    covers_first(listed, at) or explained.first.get(at) == true
+  })
+    and every at in twin.second..twin.second + twin.size {
+      covers_second(listed, at) or explained.second.get(at) == true
+    }
 }
 
 // Every pair of feeds is tried at many delays, so chance gets far more tries than in one feed.
@@ -86,7 +91,9 @@ pub fn find(
   interval: Interval,
   max_delay: Duration,
   hold: normal.Length,
+  explained: Explained,
 ) -> List<Twin> {
+  require explained.first.size == first.series.size, explained.second.size == second.series.size
   claim every twin in result {
     is_whole_twin(first.series, second.series, twin) and shares_readings(first.series, twin, 5)
   }
@@ -100,7 +107,7 @@ pub fn find(
       delay = rounded_delay(twin, first, second, interval)
       limit = max(limit_at(first, second, delay, interval, hold), 5)
       if shares_readings(first.series, twin, min(limit, normal.limit(hold).clamp(5, 58))) {
-        is_covered(twin, result)
+        is_covered(twin, result, explained)
       }
     }
   }
@@ -125,7 +132,7 @@ pub fn find(
 
   // The likeliest explanation of a shared stretch is the longest, and then the promptest.
   found.sort_by(twin => (-twin.size, delay_of(twin, first, second).abs()))
-  without_echoes(found, first.series.size, second.series.size)
+  without_echoes(found, explained)
 }
 
 // Returns how many readings a twin with this delay has to share to be reported.
@@ -293,34 +300,48 @@ fn streaks_at(first: Track, second: Track, delay: Duration, interval: Interval) 
   streaks
 }
 
-// Two feeds that share a cycle also match a turn apart. This drops each twin that overlaps earlier
-// ones in both feeds, and adds no file to one of them.
-fn without_echoes(take twins: List<Twin>, first_size: Size, second_size: Size) -> List<Twin> {
+// Two feeds that share a cycle also match a turn apart. Such an echo overlaps earlier twins in both
+// feeds, and adds no file to one of them. This drops each echo whose files are all in periods.
+fn without_echoes(take twins: List<Twin>, explained: Explained) -> List<Twin> {
   claim every twin in result { (old twins).has(twin) }
-  claim every twin in old twins { twin.size == 0 or is_covered(twin, result) }
+  claim every twin in old twins { is_covered(twin, result, explained) }
 
   if twins.size < 2 { return twins }
   var kept = List<Twin>()
-  var in_first = List.filled(first_size, false), in_second = List.filled(second_size, false)
+  var in_first = List.filled(explained.first.size, false)
+  var in_second = List.filled(explained.second.size, false)
   for index, twin in twins {
-    invariant every at in 0..first_size {
+    invariant every at in 0..in_first.size {
       if in_first[at] { covers_first(kept, at) }
     }
 
-    invariant every at in 0..second_size {
+    invariant every at in 0..in_second.size {
       if in_second[at] { covers_second(kept, at) }
     }
 
-    invariant every done in twins[..index] { done.size == 0 or is_covered(done, kept) }
+    invariant every done in twins[..index] { is_covered(done, kept, explained) }
 
+    are_in_periods = are_all_in(twin.first, twin.size, in_first, explained.first)
+      and are_all_in(twin.second, twin.size, in_second, explained.second)
     edit first = in_first[twin.first..][..twin.size]
     edit second = in_second[twin.second..][..twin.size]
     overlaps = first.has(true) and second.has(true)
-    if overlaps and not (first.has(false) and second.has(false)) { continue }
+    is_echo = overlaps and not (first.has(false) and second.has(false))
+    if is_echo and are_in_periods { continue }
     kept.push(twin)
     first.fill(true)
     second.fill(true)
   }
 
   kept
+}
+
+fn are_all_in(start: Size, size: Size, in_twins: [Bool], is_explained: [Bool]) -> Bool {
+  claim result == every at in start..start + size { in_twins[at] or is_explained[at] }
+
+  for at in start..start + size {
+    if not in_twins[at] and not is_explained[at] { return false }
+  }
+
+  true
 }

@@ -5,8 +5,17 @@ fn track_of(letters: Str, start: Duration = 0s) -> Track {
   Track { series: series_of(letters), times }
 }
 
-fn twins_of(first: Track, second: Track) -> List<(Size, Size, Size)> {
-  find(first, second, 1m, 2m, 1).map(twin => (twin.first, twin.second, twin.size))
+// `is_explained` says whether all of the files are in periods already, or none of them.
+fn twins_of(
+  first: Track,
+  second: Track,
+  hold: normal.Length = 1,
+  is_explained: Bool = false,
+) -> List<(Size, Size, Size)> {
+  in_first = List.filled(first.series.size, is_explained)
+  in_second = List.filled(second.series.size, is_explained)
+  found = find(first, second, 1m, 2m, hold, Explained { first: in_first, second: in_second })
+  found.map(twin => (twin.first, twin.second, twin.size))
 }
 
 fn twins_in(first: Str, second: Str) -> List<(Size, Size, Size)> {
@@ -27,8 +36,13 @@ test twins_in {
 }
 
 test "a shared cycle with gaps in one feed is reported once between each two gaps" {
-  expect twins_in("abababababababababab", "ababab.bababa.ababab")
-    == [(0, 0, 6), (7, 7, 6), (14, 14, 6)]
+  (first, second) = (track_of("abababababababababab"), track_of("ababab.bababa.ababab"))
+  expect twins_of(first, second, is_explained: true) == [(0, 0, 6), (7, 7, 6), (14, 14, 6)]
+}
+
+test "an echo is listed if one of its files is in no other period" {
+  expect twins_in("abababab", "ababab") == [(0, 0, 6), (2, 0, 6)]
+  expect twins_in("ababab", "abababab") == [(0, 0, 6), (0, 2, 6)]
 }
 
 test "the feeds needn't save at the same second, or begin at the same time" {
@@ -53,7 +67,7 @@ test "a copy with a flaw in every hundred files isn't taken for normal agreement
   original = "abcdefghijklmnopqrst".repeat(5)
   flawed = original[..99] + "X"
   (first, second) = (track_of(original.repeat(20)), track_of(flawed.repeat(20)))
-  expect find(first, second, 1m, 2m, each(1, 288)).size == 20
+  expect twins_of(first, second, each(1, 288)).size == 20
 }
 
 test "the window finds what trying every pair does" (left: List<Letter>, right: List<Letter>) {

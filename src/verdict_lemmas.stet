@@ -31,10 +31,23 @@ proof fn own_repeat_is_real(feeds: [Feed], index: Int, finding: Finding) {
   claim is_real(feeds, index, finding)
 }
 
-proof fn covered_is_reported(in_first: [Finding], in_second: [Finding], found: [Twin]) {
+proof fn covered_is_reported(
+  in_first: [Finding],
+  in_second: [Finding],
+  found: [Twin],
+  explained: Explained,
+) {
   require has_twins(in_first, in_second, found)
+  require every at, is_explained in explained.first {
+    if is_explained { is_distrusted(in_first, at) }
+  }
+
+  require every at, is_explained in explained.second {
+    if is_explained { is_distrusted(in_second, at) }
+  }
+
   claim every twin: Twin {
-    if twins.is_covered(twin, found) { reports_twin(in_first, in_second, twin) }
+    if twins.is_covered(twin, found, explained) { reports_twin(in_first, in_second, twin) }
   }
 }
 
