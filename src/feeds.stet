@@ -126,7 +126,7 @@ fn list(folder: io.Folder, plan: Plan, edit feed: Feed) -> List<Listed> {
   var listed = List<Listed>()
   for (name, time) in take names_and_times(folder, plan.time_source) {
     if not glob.matches_wildcard(plan.pattern, name) { continue }
-    if finished.is_temporary(name) {
+    if finished.is_temporary(name, plan.pattern) {
       feed.temporary.push(name)
     } else if time is some(known) {
       if plan.covers(known) { listed.push(Listed { time: known, name }) }

@@ -12,13 +12,13 @@ pub data Finished {
 
 pub data BeingWritten {}
 
-// Returns whether a name is of a kind that writers use until they rename a file into place.
-pub fn is_temporary(name: Str) -> Bool {
+// Returns whether a name is of a kind that writers use until they rename a file into place. A .temp
+// file may hold a temperature, and is taken to if the pattern that selects the names ends so too.
+pub fn is_temporary(name: Str, pattern: Str) -> Bool {
   lower = name.lower_ascii()
   name.starts_with(".")
-    or ["~", ".tmp", ".temp", ".part", ".partial", ".filepart"].any(
-      ending => lower.ends_with(ending)
-    )
+    or ["~", ".tmp", ".part", ".partial", ".filepart"].any(ending => lower.ends_with(ending))
+    or (lower.ends_with(".temp") and not pattern.lower_ascii().ends_with(".temp"))
 }
 
 spec fn is_unchanged(first: Metadata, second: Metadata) -> Bool {

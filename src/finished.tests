@@ -56,8 +56,15 @@ test "a link isn't followed" {
 }
 
 test is_temporary {
-  ".20270109_0800.csv.Xa81" => true
-  "20270109_0800.csv.TMP"   => true
-  "20270109_0800.csv~"      => true
-  "tmp_20270109_0800.csv"   => false
+  ".20270109_0800.csv.Xa81", "*"     => true
+  "20270109_0800.csv.TMP", "*"       => true
+  "20270109_0800.csv~", "*"          => true
+  "tmp_20270109_0800.csv", "*"       => false
+  "20270109_0800.temp", "*"          => true
+  "20270109_0800.temp", "*temp"      => true
+  "20270109_0800.temp", "*.temp*"    => true
+  "20270109_0800.temp", "2027*.temp" => false
+  "20270109_0800.TEMP", "*.TEMP"     => false
+  ".20270109_0800.temp", "*.temp"    => true
+  "20270109_0800.tmp", "*.tmp"       => true
 }

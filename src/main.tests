@@ -248,6 +248,27 @@ test "a survey can be kept to a range of times" with scenarios {
   })
 }
 
+test "names that end in .temp are surveyed if the pattern asks for them" with scenarios {
+  with_tool(() => {
+    for minute in 0..4 {
+      write_file("a/20270109_080{minute}.temp", "seq={minute}\ntemp=565.{minute}\n")
+    }
+
+    write_file("a/README", "Hot tank, top.\n")
+    write_file("a/.20270109_0804.temp", "seq=4\nte")
+    expect run_command("--settle 0s --field seq --match '*.temp' a") == CommandResult {
+      exit_code: 0,
+      stdout: """
+        a: no repetition in the files that were judged
+          Judged 4 files between 2027-01-09 08:00:00 and 2027-01-09 08:03:00.
+          It changed too seldom to learn what's normal. More than 3 alike count as stuck.
+          Ignored 1 name of hidden or temporary files, such as .20270109_0804.temp.
+
+        """,
+    }
+  })
+}
+
 test "each kind of mask can be declared" with scenarios {
   with_tool(() => {
     for minute in 0..4 {
