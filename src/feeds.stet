@@ -3,7 +3,7 @@ import cores
 import glob
 import io
 import ./catalog { Catalog }
-import ./finished { BeingWritten }
+import ./finished { BeingWritten, Finished }
 import ./masks { Contents, Lacks, Mask }
 import ./readings { Reading }
 import ./timeline { Interval, Outcome, Reason, Slot }
@@ -43,12 +43,25 @@ pub data Feed {
   writer_unknown: Int = 0,
   // What was compared of the first two files that were read, to check the masks by.
   samples: List<Contents> = [],
+  // What may be a timestamp's fraction of a second, and was compared, in the first of those.
+  unmasked_fraction: Text? = none,
 }
 
 pub fn Feed.series(self) -> List<Reading?> { @slots.map(slot => slot.reading()) }
 
+// Returns what's compared though it may be part of a timestamp. Each of them draws a warning.
+pub fn Feed.unmasked_times(self) -> List<Text> {
+  var unmasked = List<Text>()
+  if @samples is [first, second] and first.unmasked_time(second) is some(time) {
+    unmasked.push(time)
+  }
+
+  if @unmasked_fraction is some(fraction) { unmasked.push(fraction) }
+  unmasked
+}
+
 data Listed { time: Moment, name: Text }
-type Loaded = contents(Contents, was_writer_ruled_out: Bool) | left_out(Reason)
+type Loaded = contents(Contents, file: Finished) | left_out(Reason)
 
 // A core takes a chunk of files at a time. Their contents wait in memory until a batch is done.
 const chunk_size = 64
@@ -80,7 +93,7 @@ pub fn read(folder: io.Folder, label: Str, plan: Plan, edit catalog: Catalog) ->
 
     batch = listed[start..].first_items(batch_size)
     for at, result in take load_all(folder, batch, plan, settled_by) {
-      outcome = feed.admit(result, edit catalog)
+      outcome = feed.admit(result, plan.masks, edit catalog)
       files.push(Slot { time: batch[at].time, name: batch[at].name, outcome })
     }
   }
@@ -100,7 +113,7 @@ fn load_all(folder: io.Folder, batch: [Listed], plan: Plan, settled_by: Moment?)
 }
 
 // Numbers a file's contents, and notes what the report should say about it.
-fn Feed.admit(edit self, take loaded: Loaded, edit catalog: Catalog) -> Outcome {
+fn Feed.admit(edit self, take loaded: Loaded, declared: [Mask], edit catalog: Catalog) -> Outcome {
   claim match old loaded {
     :contents(contents, _) =>
       result is :judged(reading) and catalog.readings.get(contents) == reading
@@ -108,8 +121,12 @@ fn Feed.admit(edit self, take loaded: Loaded, edit catalog: Catalog) -> Outcome 
   }
 
   match take loaded {
-    :contents(contents, was_writer_ruled_out) => {
-      if not was_writer_ruled_out { @writer_unknown += 1 }
+    :contents(contents, file) => {
+      if not file.was_writer_ruled_out { @writer_unknown += 1 }
+      if @samples.is_empty() {
+        @unmasked_fraction = masks.unmasked_fraction(declared, file.bytes)
+      }
+
       if @samples.size < 2 { @samples.push(contents) }
       :judged(catalog.reading_of(contents))
     }
@@ -167,7 +184,7 @@ fn load(folder: io.Folder, name: Str, plan: Plan, settled_by: Moment?) -> Loaded
     if file.bytes.is_empty() { return :left_out(:empty) }
     contents = masks.apply(plan.masks, file.bytes)
     if is_blank(contents, plan.masks) { return :left_out(:empty) }
-    Loaded.contents(contents, file.was_writer_ruled_out)
+    Loaded.contents(contents, file)
   } catch failure {
     :left_out(match failure {
       BeingWritten(_) => :being_written

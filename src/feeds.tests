@@ -72,6 +72,17 @@ test "temporary, untimed and unmatched names have no place in the timeline" {
   expect feed.temporary == [".20270109_0800.csv"] and feed.untimed == ["notes.csv"]
 }
 
+test "a fraction is looked for in the first file that's read, and beside another time" {
+  save("20270109_0800", "")
+  save("20270109_0801", "time=08:01:00,123 sent=08:01:05")
+  plan = Plan { masks: [:field("time")] }
+  expect read_feed(plan).unmasked_times() == [",123"]
+  save("20270109_0802", "time=08:02:00,456 sent=08:02:05")
+  expect read_feed(plan).unmasked_times() == ["08:01:05", ",123"]
+  save("20270109_0800", "time=08:00:00,565.1")
+  expect read_feed(plan).unmasked_times().is_empty()
+}
+
 test "files can be ordered by when they were modified" {
   for (name, seconds) in [("9", 0), ("10", 60), ("11", 180)] {
     save(name, "5")

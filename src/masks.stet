@@ -39,6 +39,7 @@ const endings = ascii_set("\r\n")
 const around_heading = ascii_set(" \t\"")
 const padding = ascii_set(" \t")
 const name_bytes = ascii_set_where(c => c is 'a'..='z' | 'A'..='Z' | '0'..='9' | '_' | '-' | '.')
+const digits = ascii_set("0123456789")
 const clock_bytes = ascii_set("0123456789:.")
 
 const value_bytes =
@@ -400,4 +401,40 @@ pub fn Contents.unmasked_time(self, other: Contents) -> Text? {
   }
 
   none
+}
+
+// Returns the first comma and digits that are compared, and directly follow a field's time of day,
+// as in 08:00:00,123. They may be its milliseconds, which would make a frozen feed look fresh.
+pub fn unmasked_fraction(masks: [Mask], file: [u8]) -> Text? {
+  // Nothing is compared of a file that lacks a field.
+  hidden = locate(masks, file) catch Lacks(_) { return none }
+  var is_kept = List.filled(file.size, true), values = List<Span>()
+  for span in hidden { is_kept[span.start..span.end].fill(false) }
+  for mask in masks {
+    if mask is :field(name) { find_fields(file, name, edit values) }
+  }
+
+  values.sort_by(value => value.start)
+  for value in values {
+    if file.get(value.end) != ',' or not ends_with_time_of_day(file[value.start..value.end]) {
+      continue
+    }
+
+    end = file.skip(value.end + 1, digits)
+    are_digits_kept = is_kept[value.end + 1..end]
+    if are_digits_kept.size >= 3 and are_digits_kept.has(true) and file.get(end) != '.' {
+      return file[value.end..end].utf8_lossy()
+    }
+  }
+
+  none
+}
+
+// It's the first time of day that counts, since a later one is a zone's offset, as in +01:00.
+fn ends_with_time_of_day(value: [u8]) -> Bool {
+  for at in 0..value.size {
+    if starts_with_time_of_day(value[at..]) { return value.skip(at, clock_bytes) == value.size }
+  }
+
+  false
 }

@@ -137,6 +137,33 @@ test "a time of day that changes from file to file is noticed" {
   expect first.unmasked_time(first) is none
 }
 
+fn fraction_in(file: Str) -> Text? { unmasked_fraction([:field("time")], file) }
+
+test fraction_in {
+  "time=2027-01-09 08:00:00,123\ntemp=565.1" => ",123"
+  "time: 2027-01-09T08:00:00,123456 565.1"   => ",123456"
+  "time=8:00,123,565.1"                      => ",123"
+  "time=08:00:00,565.1\ntime=08:00:30,123\ntime=08:00:45,456" => ",123"
+  "time=08:00:00,12"                         => none
+  "time=08:00:00,565.1"                      => none
+  "time=08:00:00,1565.1"                     => none
+  "time=08:00:00, 123"                       => none
+  "time=08:00:00 ,123"                       => none
+  "time=08:00:00;123"                        => none
+  "time=08:00:00Z,123"                       => none
+  "time=08:00:00+01:00,123"                  => none
+  "time=1799481600,123"                      => none
+  `time="08:00:00",123`                      => none
+  `time="08:00:00,123"`                      => none
+  "time=1 calibrated=06:30:00,123"           => none
+}
+
+test "a fraction is only noticed after a field, and only if no other mask hides it" {
+  expect unmasked_fraction([:column(:numbered(1), :comma)], "08:00:00,123") is none
+  other = each(Mask.line("time"), :column(:numbered(2), :comma))
+  expect unmasked_fraction([:field("time"), other], "time=08:00:00,123\n565.1") is none
+}
+
 // A file with one field of each kind, and a reading on each side of it.
 table Layout  | mask: Mask                            | before: Str | after: Str {
   pair        | Mask.field("n")                       | " n = "     | ","

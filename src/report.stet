@@ -51,7 +51,7 @@ fn variation(verdict: Verdict) -> Text {
 
 pub fn notes(feed: Feed) -> List<Text> {
   var notes = List<Text>()
-  if feed.samples is [first, second] and first.unmasked_time(second) is some(time) {
+  for time in feed.unmasked_times() {
     notes.push("WARNING: {time} isn't masked. If it's a timestamp, a freeze would go unseen.")
   }
 
