@@ -76,6 +76,8 @@ fn main() -> u8 {
         1
       } else if every feed in surveyed {
         survey.is_all_judged(feed.slots, options.unsettled_files())
+          and feed.untimed.is_empty()
+          and feed.unmasked_times().is_empty()
       } {
         0
       } else {
@@ -92,5 +94,5 @@ fn main() -> u8 {
     return io.report(4, "frozen: the report is incomplete: {e}")
   }
 
-  survey.status(verdicts, options.unsettled_files()).exit_code
+  survey.status(surveyed, verdicts, options.unsettled_files()).exit_code
 }

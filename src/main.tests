@@ -317,7 +317,7 @@ test "a survey that found nothing, but couldn't judge everything, exits with 3" 
   with_tool(() => {
     write_feed("whole", "abcd")
     write_feed("holed", "AB.D")
-    write_file("bare/README", "")
+    write_file("bare/.keep", "")
     expect run_survey("whole").exit_code == 0
     expect run_survey("whole holed").exit_code == 3
     expect run_survey("whole bare").exit_code == 3
@@ -343,11 +343,11 @@ test "only the newest files of a healthy feed are still being written" with scen
     write_feed("live", "....dd")
     write_feed("rewritten", ".b")
     write_feed("flooded", "....efg")
-    expect run_command("live").exit_code == 0
-    expect run_command("live").stdout.contains("2 files from 2027-01-09 08:04:00")
-    expect run_command("rewritten").exit_code == 3
-    expect run_command("flooded").exit_code == 3
-    expect run_command("flooded --settle 100s --every 45s").exit_code == 0
+    expect run_command("--field time live").exit_code == 0
+    expect run_command("--field time live").stdout.contains("2 files from 2027-01-09 08:04:00")
+    expect run_command("--field time rewritten").exit_code == 3
+    expect run_command("--field time flooded").exit_code == 3
+    expect run_command("--field time flooded --settle 100s --every 45s").exit_code == 0
   })
 }
 
@@ -400,6 +400,71 @@ test "a timestamp that wasn't declared draws a warning, and a sample shows it" w
           | time=08:00:00 seq=<masked>temp=a
 
       """)
+  })
+}
+
+test "a fraction after a comma draws a warning, and the survey exits with 3" with scenarios {
+  with_tool(() => {
+    for minute in 0..6 {
+      time = "2027-01-09 08:0{minute}:00,{123 + 7 * minute}"
+      write_file("a/{name_at(minute)}", "time={time}\ntemp=565.1\n")
+    }
+
+    expect run_command("--settle 0s --field time a") == CommandResult {
+      exit_code: 3,
+      stdout: """
+        a: no repetition in the files that were judged
+          Judged 6 files between 2027-01-09 08:00:00 and 2027-01-09 08:05:00.
+          It changed too seldom to learn what's normal. More than 3 alike count as stuck.
+          WARNING: ,123 isn't masked. If it's a timestamp, a freeze would go unseen.
+
+        """,
+    }
+  })
+}
+
+test "a name with no time makes the survey exit with 3" with scenarios {
+  with_tool(() => {
+    write_temperatures("a", "565.0 565.1 565.2 565.3")
+    write_file("a/T_09Jan27_0804.txt", "seq=4\ntemp=565.3\n")
+    expect run_command("--settle 0s --field seq a") == CommandResult {
+      exit_code: 3,
+      stdout: """
+        a: no repetition in the files that were judged
+          Judged 4 files between 2027-01-09 08:00:00 and 2027-01-09 08:03:00.
+          It changed too seldom to learn what's normal. More than 3 alike count as stuck.
+          Ignored 1 name with no time, such as T_09Jan27_0804.txt.
+
+        """,
+    }
+  })
+}
+
+// A file that's added to a healthy feed of one file, and the exit code that the survey then has.
+table Addition | file: Str           | text: Str                        | exit_code: u8 {
+  healthy      | "20270109_0801.txt" | "time=1 seq=1 temp=B"            | 0
+  hidden       | ".notes.txt"        | ""                               | 0
+  temporary    | "notes.txt.part"    | ""                               | 0
+  excluded     | "README"            | ""                               | 0
+  untimed      | "notes.txt"         | ""                               | 3
+  unmasked     | "20270109_0759.txt" | "time=1 seq=1 at=07:59 temp=B"   | 3
+  fraction     | "20270109_0759.txt" | "time=07:59:00,123 seq=1 temp=B" | 3
+}
+
+test "exit code 0 never comes with a warning or a name with no time, and 1 outranks both"
+    with scenarios {
+  with_tool(() => {
+    addition = each(Addition.all)
+    write_feed("healthy", "abc")
+    write_feed("stuck", "xxxx")
+    write_feed("other", "A")
+    write_file("other/{addition.file}", addition.text)
+    options = "--match '*.txt*' {each("", "--json")}"
+    result = run_survey("{options} {each("healthy other", "other healthy")}")
+    expect result.exit_code == addition.exit_code
+    expect (result.exit_code == 3)
+      == (result.stdout.contains("WARNING") or result.stdout.contains("with no time"))
+    expect run_survey("{options} other stuck").exit_code == 1
   })
 }
 
@@ -667,7 +732,7 @@ test "a freeze is reported under the most extreme options" with scenarios {
       "--settle 200000000h",
       "--bytes 0-999999999999",
     ] {
-      expect run_command("hot cold {unjudgeable}").exit_code == 3
+      expect run_command("--field time hot cold {unjudgeable}").exit_code == 3
     }
   })
 }

@@ -50,6 +50,11 @@ fn variation(verdict: Verdict) -> Text {
 }
 
 pub fn notes(feed: Feed) -> List<Text> {
+  // The exit code goes by the unmasked times, so no other note may be a warning.
+  claim if feed.unmasked_times().is_empty() {
+    every note in result { not note.starts_with("WARNING") }
+  }
+
   var notes = List<Text>()
   for time in feed.unmasked_times() {
     notes.push("WARNING: {time} isn't masked. If it's a timestamp, a freeze would go unseen.")

@@ -64,13 +64,19 @@ pub table Status | exit_code: u8 {
 
 // A live feed always has some files being written, so up to `unsettled` of them at its end don't
 // make a survey incomplete. More than that suggests a wrong clock, or a writer that closes nothing.
-pub fn status(verdicts: [Verdict], unsettled: Int) -> Status {
+// A freeze could also hide behind a timestamp that isn't masked, or in names that have no time.
+pub fn status(feeds: [Feed], verdicts: [Verdict], unsettled: Int) -> Status {
   claim (result is :repeating) == any verdict in verdicts { not verdict.periods.is_empty() }
-  claim (result is :healthy) == every verdict in verdicts {
-    verdict.periods.is_empty() and says_all_judged(verdict, unsettled)
-  }
+  claim (result is :healthy)
+    == ((every verdict in verdicts {
+      verdict.periods.is_empty() and says_all_judged(verdict, unsettled)
+    }) and every feed in feeds { feed.untimed.is_empty() and feed.unmasked_times().is_empty() })
 
   if verdicts.any(verdict => not verdict.periods.is_empty()) { return :repeating }
+  if feeds.any(feed => not feed.untimed.is_empty() or not feed.unmasked_times().is_empty()) {
+    return :incomplete
+  }
+
   if verdicts.all(verdict => verdict.is_complete(unsettled)) { :healthy } else { :incomplete }
 }
 
