@@ -9,6 +9,8 @@ pub data Span { start: Size, end: Size } where start <= end
 
 pub fn Span.size(self) -> Size { @end - @start }
 
+pub fn Span.is_within(self, other: Span) -> Bool { other.start <= @start and @end <= other.end }
+
 // Unlike `==`, this never takes two files that weren't judged to be the same.
 pub fn is_same(first: Reading?, second: Reading?) -> Bool { first is not none and first == second }
 

@@ -1,8 +1,8 @@
 // Finds old contents that come back under new names without being stuck or in a cycle, as when a
 // logger resends an hour from its buffer once.
 //
-// That only means something for a sensor whose contents hardly ever recur by chance. A coarse one
-// goes through yesterday's readings every day.
+// A short run only means something for a sensor whose contents hardly ever recur by chance. A
+// coarse one goes through yesterday's readings every day, so it's left to long_replays.
 import ./readings { Reading, Span, is_same }
 
 // `source` is the earlier file that the first one repeats.
@@ -128,7 +128,9 @@ pub fn find(series: [Reading?], is_explained: [Bool]) -> List<Replay> {
       // A short run after a gap may be the rest of a long one, so it isn't evidence of chance.
       if series.get(start - 1) is some(some(_)) { chances += 1 }
     } else if not is_hold(series, start, end) {
-      found.append(unexplained_parts(Span { start, end }, sources, is_explained))
+      found.append(unexplained_parts(Span { start, end }, is_explained).map(span => {
+        Replay { span, source: sources[span.start] else panic("each file of a run has a source") }
+      }))
     }
 
     start = end
@@ -194,23 +196,17 @@ fn is_hold(series: [Reading?], start: Size, end: Size) -> Bool {
   series[start..end].all(reading => reading == series[start - 1])
 }
 
-fn unexplained_parts(run: Span, sources: [Size?], is_explained: [Bool]) -> List<Replay> {
-  claim every part in result {
-    run.start <= part.span.start < part.span.end <= run.end
-      and sources.get(part.span.start) == some(some(part.source))
+pub fn unexplained_parts(run: Span, is_explained: [Bool]) -> List<Span> {
+  claim every part in result { run.start <= part.start < part.end <= run.end }
+  claim every at in run.start..run.end {
+    is_explained.get(at) == true or any part in result { part.start <= at < part.end }
   }
 
-  claim every at in run.start..run.end { is_reported(result, is_explained, at) }
-
-  var parts = List<Replay>(), start = run.start
+  var parts = List<Span>(), start = run.start
   while start < run.end {
     var end = start + 1
     while end < run.end and is_explained[end] == is_explained[start] { end += 1 }
-    if not is_explained[start] {
-      source = sources[start] else panic("each file of a run has a source")
-      parts.push(Replay { span: Span { start, end }, source })
-    }
-
+    if not is_explained[start] { parts.push(Span { start, end }) }
     start = end
   }
 
