@@ -33,6 +33,9 @@ None.
   and has at least 40 readings, where a held one counts once. Neither run may cross a gap. Its files that
   aren't in a stuck or cycle period are reported, with the file that the first of them repeats in the
   earlier run, or in the latest if there are several.
+- Those runs are each followed as far as they match, so two replays may overlap, but one that's inside another
+  isn't listed. If each part of a run has a later copy, it may be listed as those parts. The search from 3
+  files only reports what's in no stuck, cycle or 40-reading period.
 - The files can't say which folder of a twin is the copy, so both are distrusted.
 - A feed that has stopped is no fault: files count as missing only between two that exist.
 - The file that a freeze repeats, or a cycle's first turn, is trusted only if the file before it was

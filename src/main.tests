@@ -173,6 +173,33 @@ fn rising(first: Int, last: Int) -> Text {
   List.filled_by(last - first + 1, at => "565.{first + at} ").join("")
 }
 
+test "forty readings that come back are a replay in any sensor, and 39 aren't" with scenarios {
+  with_tool(() => {
+    run = "{rising(10, 15)} {rising(15, 25)} {rising(25, 35)} {rising(35, 45)} {rising(45, 48)}"
+    between = rising(70, 72)
+    write_temperatures("a", "565.01 {run} 565.49 {between} {run} 565.49 565.80")
+    write_temperatures("b", "565.01 {run} {between} {run} 565.80".replace("565", "290"))
+    expect run_command("--settle 0s --field seq a b") == CommandResult {
+      exit_code: 1,
+      stdout: """
+        a: 1 period not to trust
+          Judged 93 files between 2027-01-09 08:00:00 and 2027-01-09 09:32:00.
+          A reading normally lasts for up to 2 files. More than 8 alike count as stuck.
+          DON'T TRUST 2027-01-09 08:48:00 to 2027-01-09 09:31:00
+            why:        old contents again, from 20270109_0801.txt at 2027-01-09 08:01:00
+            files:      20270109_0848.txt to 20270109_0931.txt (44 files)
+            last fresh: 20270109_0847.txt at 2027-01-09 08:47:00
+            ends:       when the next file breaks the pattern
+
+        b: no repetition in the files that were judged
+          Judged 91 files between 2027-01-09 08:00:00 and 2027-01-09 09:30:00.
+          A reading normally lasts for up to 2 files. More than 8 alike count as stuck.
+
+        """,
+    }
+  })
+}
+
 test "a second copy is listed though it overlaps the first" with scenarios {
   with_tool(() => {
     shared = "{rising(10, 12)} 565.10 {rising(14, 21)} 565.15"

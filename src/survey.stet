@@ -4,6 +4,7 @@ part verdict_lemmas, verdict_terms
 import parallel
 import ./cycles { Cycle }
 import ./feeds { Feed }
+import ./long_replays
 import ./normal
 import ./periods
 import ./readings { Reading, Span }
@@ -156,6 +157,11 @@ pub fn judge(feeds: [Feed], rules: Rules) -> List<Verdict> {
     }
   }
 
+  // Forty readings that come back file for file are never trusted, however coarse the sensor.
+  claim every index, verdict in result {
+    reports_long_replays(readings_in(feeds[index].slots), findings_in(verdict.periods))
+  }
+
   claim every second in 0..feeds.size {
     every first in 0..second {
       reports_twins(
@@ -239,10 +245,12 @@ fn own_findings(feed: Feed, sensor: Sensor, rules: Rules) -> List<Finding> {
     reports_cycle(result, cycle)
   }
 
+  claim reports_long_replays(own, result)
   claim if sensor.normal_hold == 1 and replays.seldom_recurs(own) { reports_replays(own, result) }
 
   series = sensor.track.series
   var findings = loops_in(series, sensor.hold_limit(rules), rules.longest_cycle, sensor.hold())
+  findings.append(long_replays_in(feed.slots, series, findings))
   if sensor.normal_hold == 1 { findings.append(replays_in(feed.slots, series, findings)) }
   findings
 }
@@ -271,7 +279,21 @@ fn loops_in(series: [Reading?], limit: Int, longest: Int, hold: normal.Length) -
     })
 }
 
-// Returns the replayed files that aren't in the other findings.
+// Returns the files of long replays that aren't in the other findings.
+fn long_replays_in(slots: [Slot], series: [Reading?], others: [Finding]) -> List<Finding> {
+  claim every finding in result {
+    finding.cause is :replay(source)
+      and is_file_of(slots, source)
+      and is_own_repeat(series, finding)
+  }
+
+  claim reports_long_replays(series, others + result)
+
+  long_replays.find(series, coverage(series.size, others))
+    .map(replay => replay_finding(slots, replay))
+}
+
+// The same for replays of any length, in a sensor that hardly ever repeats by chance.
 fn replays_in(slots: [Slot], series: [Reading?], others: [Finding]) -> List<Finding> {
   claim every finding in result {
     finding.cause is :replay(source)
@@ -281,11 +303,11 @@ fn replays_in(slots: [Slot], series: [Reading?], others: [Finding]) -> List<Find
 
   claim if replays.seldom_recurs(series) { reports_replays(series, others + result) }
 
-  is_explained = coverage(series.size, others)
-  found = replays.find(series, is_explained)
-  found.map(replay => {
-    Finding { cause: :replay(file_at(slots, replay.source)), untrusted: replay.span }
-  })
+  replays.find(series, coverage(series.size, others)).map(replay => replay_finding(slots, replay))
+}
+
+fn replay_finding(slots: [Slot], replay: Replay) -> Finding {
+  Finding { cause: :replay(file_at(slots, replay.source)), untrusted: replay.span }
 }
 
 // Returns whether each of a feed's files is in any of the findings.

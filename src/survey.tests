@@ -70,6 +70,36 @@ test "an hour that a precise sensor sends twice is reported" {
   expect judge([feed_of(series)], Rules {})[0].summary() == "replay(100) 900-959 after 899, changed"
 }
 
+test "nine hours of yesterday's files are reported, unless they have under forty readings" {
+  instrument = each(Instrument.all)
+  var series = instrument.run(2_880, 1)
+  resent = copy series[100..640]
+  series[2_000..2_540].copy_from(resent)
+  found = judge([feed_of(series)], Rules {})[0].periods
+  if instrument is :steady {
+    expect resent.chunks_by(file => file).size < 40 and found.is_empty()
+    return
+  }
+
+  [period] = found else panic("expected one period")
+  expect period.cause is :replay(source) and period.span.start - source.position == 1_900
+  expect period.covers(2_000) and period.covers(2_539)
+}
+
+test "a long replay leaves a freeze in it to its own period, and is reported beside a twin" {
+  run = "abcdefghijklmnopqrsttttuvwxyz0123456789+-*/"
+  expect verdicts_on(["!{run}?{run}", ".".repeat(45) + "abcde"])[0].summary()
+    == "stuck 21-23 after 20, changed; replay(1) 45-64 after 44, changed; "
+      + "twin(45) 45-49 after 44, changed; stuck 65-67 after 44, changed; "
+      + "replay(24) 68-87 after 44, ongoing"
+}
+
+test "a long replay is reported once, and the search from three files finds the rest" {
+  run = "abcdefghijklmnopqrstuvwxyz0123456789+-*/"
+  expect periods_in("!{run}?{run}=bcd")
+    == "replay(1) 42-81 after 41, changed; replay(43) 83-85 after 82, ongoing"
+}
+
 test "a declared limit replaces the learned one" {
   expect verdicts_on(["xaay"], Rules { hold_limit: 1 })[0].summary() == "stuck 2-2 after 1, changed"
   expect verdicts_on(["xaaaay"], Rules { hold_limit: 4 })[0].periods.is_empty()

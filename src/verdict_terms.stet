@@ -173,6 +173,14 @@ spec fn reports_replays(series: [Reading?], findings: [Finding]) -> Bool {
   }
 }
 
+spec fn reports_long_replays(series: [Reading?], findings: [Finding]) -> Bool {
+  every run: Replay {
+    if long_replays.is_long_repeat(series, run) {
+      every at in run.span.start..run.span.end { is_distrusted(findings, at) }
+    }
+  }
+}
+
 // The limit for a sensor with this normal hold, as NOTES.md gives it.
 spec fn limit_for(normal_hold: normal.Length?) -> Int { 3 + 5 * ((normal_hold else 1) - 1) }
 
