@@ -4,6 +4,8 @@
 // first file of its last. A *piece* is a core, with any more files of one of those two readings.
 // Each file of a long run is in a piece that lies inside the run, and a series has only about two
 // pieces for each file, however long its readings are held. So it's enough to look each of them up.
+part long_replay_lemmas
+
 import ./readings { Reading, Span, is_same }
 import ./replays { Replay, is_reported }
 
@@ -42,10 +44,15 @@ pub fn find(series: [Reading?], is_explained: [Bool]) -> List<Replay> {
   }
 
   var parts = List<Replay>()
-  for run in whole_runs(series) {
-    for span in replays.unexplained_parts(run.span, is_explained) {
-      parts.push(Replay { span, source: run.source + span.start - run.span.start })
+  runs = whole_runs(series)
+  for index, run in runs {
+    invariant every done in runs[..index] {
+      every at in done.span.start..done.span.end { is_reported(parts, is_explained, at) }
     }
+
+    parts.append(replays.unexplained_parts(run.span, is_explained).map(span => {
+      Replay { span, source: run.source + span.start - run.span.start }
+    }))
   }
 
   outermost(parts)
@@ -54,27 +61,93 @@ pub fn find(series: [Reading?], is_explained: [Bool]) -> List<Replay> {
 // Cores with the same contents have the same number.
 data Core { span: Span, number: Size }
 
+// Pieces with the same contents have the same key.
+type PieceKey = (Size, Int, Int)
+
+fn Core.key_of(self, piece: Span) -> PieceKey {
+  (@number, @span.start - piece.start, piece.end - @span.end)
+}
+
 // Returns a run for each piece that came before, unless the last run has that piece already.
 fn whole_runs(series: [Reading?]) -> List<Replay> {
-  var runs = List<Replay>(), latest = Map<(Size, Int, Int), Size>()
-  for core in cores_of(series) {
-    for piece in pieces_around(series, core.span) {
-      contents = (core.number, core.span.start - piece.start, piece.end - core.span.end)
-      is_known = runs.last() is some(last) and piece.is_within(last.span)
-      if not is_known and latest.get(contents) is some(source) {
-        runs.push(run_through(series, piece, source))
+  claim every run in result { is_long_repeat(series, run) }
+  claim every run: Replay {
+    every at in run.span.start..run.span.end {
+      if is_long_repeat(series, run) {
+        any found in result { found.span.start <= at < found.span.end }
+      }
+    }
+  }
+
+  cores = cores_of(series)
+  var runs = List<Replay>(), latest = Map<PieceKey, Size>()
+  for index, core in cores {
+    invariant every run in runs { is_long_repeat(series, run) }
+    invariant every done in 0..index { has_pieces_of(series, cores[done], latest) }
+    invariant every done in 0..index {
+      every piece: Span {
+        if came_before(series, cores, done, piece) { is_in_one_of(piece, runs) }
+      }
+    }
+
+    pieces = pieces_around(series, core.span)
+    for at, piece in pieces {
+      invariant every run in runs { is_long_repeat(series, run) }
+      invariant every done in 0..index { has_pieces_of(series, cores[done], latest) }
+      invariant every done in 0..index {
+        every other: Span {
+          if came_before(series, cores, done, other) { is_in_one_of(other, runs) }
+        }
       }
 
-      latest[contents] = piece.start
+      invariant every done in pieces[..at] {
+        latest.has(core.key_of(done))
+          and (if came_before(series, cores, index, done) { is_in_one_of(done, runs) })
+      }
+
+      is_known = runs.last() is some(last) and piece.is_within(last.span)
+      if not is_known and latest.get(core.key_of(piece)) is some(source) {
+        runs.push(run_through(series, core.span, piece, source))
+      }
+
+      latest[core.key_of(piece)] = piece.start
     }
+  }
+
+  prove every run: Replay {
+    every at in run.span.start..run.span.end {
+      if is_long_repeat(series, run) {
+        any found in runs { found.span.start <= at < found.span.end }
+      }
+    }
+  } by {
+    pieces_cover_repeat(series, cores, runs, run, at)
   }
 
   runs
 }
 
 fn cores_of(series: [Reading?]) -> List<Core> {
+  claim are_cores(series, result)
+
   var cores = List<Core>(), numbers = Map<[Reading?], Size>()
   for start in 0..series.size {
+    invariant every core in cores {
+      core.span.start < start
+        and is_core(series, core.span.start, core.span.end)
+        and numbers.get(series[core.span.start..core.span.end]) == core.number
+    }
+
+    invariant every later in 0..cores.size {
+      every earlier in 0..later { cores[earlier].span.start < cores[later].span.start }
+    }
+
+    invariant every span: Span {
+      if span.start < start and is_core(series, span.start, span.end) {
+        any core in cores { core.span == span }
+      }
+    }
+
     end = end_of_core(series, start) else continue
     number = numbers.get_or_insert(series[start..end], numbers.size)
     cores.push(Core { span: Span { start, end }, number })
@@ -85,12 +158,27 @@ fn cores_of(series: [Reading?]) -> List<Core> {
 
 // Returns none if no core begins at `start`.
 fn end_of_core(series: [Reading?], start: Size) -> Size? {
+  claim if result is some(end) { is_core(series, start, end) }
+  claim every end: Size {
+    if is_core(series, start, end) { result == end }
+  }
+
   if series[start] is none or series.get(start + 1) == some(series[start]) { return none }
   var count = 1
   for at in start + 1..series.size {
+    invariant count == readings_between(series, start, at) and count < 40
+    invariant every file in start..at { series[file] is not none }
+    invariant every end in start..at + 1 { not is_core(series, start, end) }
+
     if series[at] is none { return none }
     if series[at] != series[at - 1] { count += 1 }
-    if count == fewest_readings { return at + 1 }
+    if count == fewest_readings {
+      prove every end in at + 2..series.size + 1 { not is_core(series, start, end) } by {
+        readings_add_up(series, start, at, end)
+      }
+
+      return at + 1
+    }
   }
 
   none
@@ -98,29 +186,66 @@ fn end_of_core(series: [Reading?], start: Size) -> Size? {
 
 // Returns them from the one that begins first to the one that ends last.
 fn pieces_around(series: [Reading?], core: Span) -> List<Span> {
+  require core.start < core.end <= series.size
+  claim every piece in result { is_piece(series, core, piece.start, piece.end) }
+  claim every piece: Span {
+    if is_piece(series, core, piece.start, piece.end) { result.has(piece) }
+  }
+
   var first = core.start, last = core.end
   while first > 0 and series[first - 1] == series[core.start] { first -= 1 }
   while last < series.size and series[last] == series[core.end - 1] { last += 1 }
-  var pieces = List<Span>()
-  for start in first..core.start { pieces.push(Span { start, end: core.end }) }
-  for end in core.end..last + 1 { pieces.push(Span { start: core.start, end }) }
+  heads = core.start - first
+  pieces = List.filled_by(heads + last - core.end + 1, at => {
+    Span { start: first + min(at, heads), end: core.end + max(at - heads, 0) }
+  })
+
+  prove every piece: Span {
+    if is_piece(series, core, piece.start, piece.end) {
+      pieces.get(piece.start - first + piece.end - core.end) == piece
+    }
+  }
+
   pieces
 }
 
 // Follows the match between a piece and its source as far as it goes each way.
-fn run_through(series: [Reading?], piece: Span, source: Size) -> Replay {
-  require source < piece.start, series[source..][..piece.size()] == series[piece.start..piece.end]
+fn run_through(series: [Reading?], core: Span, piece: Span, source: Size) -> Replay {
+  require source < piece.start < piece.end <= series.size
+  require series[source..][..piece.size()] == series[piece.start..piece.end]
+  proved require is_core(series, core.start, core.end),
+    is_piece(series, core, piece.start, piece.end)
+  claim is_long_repeat(series, result) and piece.is_within(result.span)
 
   distance = piece.start - source
   var start = piece.start, end = piece.end
-  while start > distance and is_same(series[start - 1], series[start - 1 - distance]) { start -= 1 }
-  while end < series.size and is_same(series[end], series[end - distance]) { end += 1 }
+  prove every at in start..end { series[at] is not none }
+  prove every at in start..end { series[at] == series[at - distance] }
+  while start > distance and is_same(series[start - 1], series[start - 1 - distance]) {
+    invariant distance <= start <= piece.start
+    invariant every at in start..end { is_same(series[at], series[at - distance]) }
+
+    start -= 1
+  }
+
+  while end < series.size and is_same(series[end], series[end - distance]) {
+    invariant piece.end <= end <= series.size
+    invariant every at in start..end { is_same(series[at], series[at - distance]) }
+
+    end += 1
+  }
+
+  proof readings_add_up(series, start, core.start, end)
+  proof readings_add_up(series, core.start, core.end - 1, end)
   Replay { span: Span { start, end }, source: start - distance }
 }
 
 // Drops each part that lies inside another. Of those with the same files, it keeps the one with the
 // latest source.
 fn outermost(take parts: List<Replay>) -> List<Replay> {
+  claim every part in result { (old parts).has(part) }
+  claim every part in old parts { is_in_one_of(part.span, result) }
+
   parts.sort_by(part => (part.span.start, -part.span.end, -part.source))
   var kept = List<Replay>()
   for part in parts {

@@ -337,6 +337,7 @@ fn without_echoes(take twins: List<Twin>, explained: Explained) -> List<Twin> {
 }
 
 fn are_all_in(start: Size, size: Size, in_twins: [Bool], is_explained: [Bool]) -> Bool {
+  require start + size <= in_twins.size, is_explained.size == in_twins.size
   claim result == every at in start..start + size { in_twins[at] or is_explained[at] }
 
   for at in start..start + size {
