@@ -216,6 +216,29 @@ pub fn judge(feeds: [Feed], rules: Rules) -> List<Verdict> {
     order_is_ignored(findings_in(verdict.periods), findings[index])
   }
 
+  prove every index, verdict in verdicts {
+    every finding in own[index] { findings_in(verdict.periods).has(finding) }
+  }
+
+  prove every index, verdict in verdicts {
+    every cycle: Cycle {
+      if reports_cycle(own[index], cycle) { reports_cycle(findings_in(verdict.periods), cycle) }
+    }
+  }
+
+  prove every index, verdict in verdicts {
+    every finding in findings_in(verdict.periods) {
+      starts_rightly(readings_in(feeds[index].slots), findings_in(verdict.periods), finding)
+    }
+  } by {
+    twins_leave_starts_right(
+      readings_in(feeds[index].slots),
+      own[index],
+      findings[index],
+      findings_in(verdict.periods),
+    )
+  }
+
   verdicts
 }
 
@@ -241,8 +264,13 @@ fn own_findings(feed: Feed, sensor: Sensor, rules: Rules) -> List<Finding> {
   }
 
   claim reports_freezes(own, result, sensor.hold_limit(rules))
-  claim every cycle in cycles.find(own, rules.longest_cycle, sensor.hold()) {
-    reports_cycle(result, cycle)
+  claim every cycle: Cycle {
+    if cycles.is_whole_cycle(own, cycle) and cycle.length <= rules.longest_cycle {
+      learned = cycles.limit_at(own, cycle.length, sensor.normal_hold else 1)
+      if cycles.repeats_changes(own, cycle, min(learned, limit_for(sensor.normal_hold))) {
+        reports_cycle(result, cycle)
+      }
+    }
   }
 
   claim reports_long_replays(own, result)
@@ -266,10 +294,10 @@ fn loops_in(series: [Reading?], limit: Int, longest: Int, hold: normal.Length) -
 
   freezes = stuck.find(series, limit)
   found = cycles.find(series, longest, hold)
-  evidence = periods.without_odd(series, freezes + found.map(cycle => cycle.span))
-  freezes.map(freeze => Finding {
-    cause: :stuck,
-    untrusted: periods.untrusted(evidence, freeze, 1),
+  wholes = freezes + found.map(cycle => cycle.span)
+  evidence = periods.without_odd(series, wholes)
+  findings = freezes.map(freeze => {
+    Finding { cause: :stuck, untrusted: periods.untrusted(evidence, freeze, 1) }
   })
     + found.map(cycle => {
       Finding {
@@ -277,6 +305,11 @@ fn loops_in(series: [Reading?], limit: Int, longest: Int, hold: normal.Length) -
         untrusted: periods.untrusted(evidence, cycle.span, cycle.length),
       }
     })
+
+  prove every index, whole in wholes { is_part_of_loop(series, whole, findings[index]) }
+  proof parts_give_same_odd_files(series, wholes, findings)
+  prove every finding in findings { starts_rightly(series, findings, finding) }
+  findings
 }
 
 // Returns the files of long replays that aren't in the other findings.
@@ -447,7 +480,13 @@ fn describe(slots: [Slot], series: [Reading?], take findings: List<Finding>) -> 
   findings.sort_by(finding => finding.untrusted.start)
   spans = findings.map(finding => finding.untrusted)
   loops = findings.filter(finding => finding.is_loop()).map(finding => finding.untrusted)
-  last_fresh = periods.last_fresh(periods.without_odd(series, loops), spans, turns_of(findings))
+  evidence = periods.without_odd(series, loops)
+  prove every at in 0..series.size {
+    periods.is_odd(series, loops, at) == is_odd(series, findings, at)
+  }
+
+  prove evidence == evidence_in(series, findings)
+  last_fresh = periods.last_fresh(evidence, spans, turns_of(findings))
   var described = List<Period>()
   for index, finding in findings {
     invariant findings_in(described) == findings[..index]

@@ -56,6 +56,45 @@ spec fn has_only_added_twins(before: [Finding], after: [Finding]) -> Bool {
     and every at in before.size..after.size { after[at].cause is :twin(_, _) }
 }
 
+// The finding is the whole loop, or what follows its first turn, which has all the same contents.
+spec fn is_part_of_loop(series: [Reading?], whole: Span, finding: Finding) -> Bool {
+  turn = if finding.cause is :cycle(length) { length } else { 1 }
+  finding.is_loop()
+    and is_untrusted_part(whole, turn, finding.untrusted)
+    and whole.start + 2 * turn <= whole.end <= series.size
+    and every at in whole.start..whole.start + turn { series[at] == series[at + turn] }
+}
+
+proof fn parts_give_same_odd_files(series: [Reading?], wholes: [Span], findings: [Finding]) {
+  require wholes.size == findings.size
+  require every index, whole in wholes { is_part_of_loop(series, whole, findings[index]) }
+  claim every at: Int {
+    periods.is_odd(series, wholes, at) == is_odd(series, findings, at)
+  }
+
+  prove every index, whole in wholes {
+    part = findings[index].untrusted
+    every file in whole.start..whole.end {
+      any other in part.start..part.end { series.get(other) == series.get(file) }
+    }
+  }
+}
+
+proof fn twins_leave_starts_right(
+  series: [Reading?],
+  own: [Finding],
+  all: [Finding],
+  sorted: [Finding],
+) {
+  require has_only_added_twins(own, all), is_permutation(sorted, all)
+  require every finding in own { starts_rightly(series, own, finding) }
+  claim every finding in sorted { starts_rightly(series, sorted, finding) }
+
+  prove every finding in own { sorted.has(finding) }
+  prove every finding in sorted { finding.cause is :twin(_, _) or own.has(finding) }
+  prove every at: Int { is_odd(series, sorted, at) == is_odd(series, own, at) }
+}
+
 spec fn is_sensor_of(feed: Feed, sensor: Sensor) -> Bool {
   sensor.track.series == readings_in(feed.slots) and sensor.track.times == times_in(feed.slots)
 }
