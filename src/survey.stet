@@ -175,6 +175,15 @@ pub fn judge(feeds: [Feed], rules: Rules) -> List<Verdict> {
     }
   }
 
+  // Each file of a twin that reaches its limit is in a period in both feeds, even an echo's.
+  claim every second in 0..feeds.size {
+    every first in 0..second {
+      every twin in twins_of(sensor_of(feeds[first]), sensor_of(feeds[second]), rules) {
+        reports_twin(findings_in(result[first].periods), findings_in(result[second].periods), twin)
+      }
+    }
+  }
+
   // Each file is either counted as judged, or listed with the reason why it wasn't.
   claim every index, feed in feeds {
     result[index].judged == feed.slots.count(slot => slot.outcome is :judged(_))
@@ -378,12 +387,20 @@ fn add_twins(edit findings: [List<Finding>], feeds: [Feed], sensors: [Sensor], r
     }
   }
 
+  claim every second in 0..feeds.size {
+    every first in 0..second {
+      every twin in twins_of(sensors[first], sensors[second], rules) {
+        reports_twin(findings[first], findings[second], twin)
+      }
+    }
+  }
+
   pairs = pairs_among(feeds.size)
   is_explained =
     List.filled_by(feeds.size, index => coverage(feeds[index].slots.size, findings[index]))
   found = parallel.map(pairs, ((first, second)) => {
     explained = Explained { first: is_explained[first], second: is_explained[second] }
-    twins_of(sensors[first], sensors[second], rules, explained)
+    twins.without_echoes(twins_of(sensors[first], sensors[second], rules), explained)
   })
 
   for index, (first, second) in pairs {
@@ -405,15 +422,9 @@ fn add_twins(edit findings: [List<Finding>], feeds: [Feed], sensors: [Sensor], r
   }
 
   prove every index, (first, second) in pairs {
-    least = twin_limit_for(sensors[first].normal_hold, sensors[second].normal_hold)
-    reports_twins(
-      feeds[first].slots,
-      findings[first],
-      feeds[second].slots,
-      findings[second],
-      rules,
-      least,
-    )
+    every twin in twins_of(sensors[first], sensors[second], rules) {
+      reports_twin(findings[first], findings[second], twin)
+    }
   } by {
     covered_is_reported(findings[first], findings[second], found[index], Explained {
       first: is_explained[first],
@@ -438,7 +449,7 @@ fn pairs_among(count: Size) -> List<(Size, Size)> {
   pairs
 }
 
-fn twins_of(first: Sensor, second: Sensor, rules: Rules, explained: Explained) -> List<Twin> {
+fn twins_of(first: Sensor, second: Sensor, rules: Rules) -> List<Twin> {
   claim every twin in result {
     twins.is_whole_twin(first.track.series, second.track.series, twin)
   }
@@ -453,12 +464,12 @@ fn twins_of(first: Sensor, second: Sensor, rules: Rules, explained: Explained) -
       rules,
       twin_limit_for(first.normal_hold, second.normal_hold),
     ) {
-      twins.is_covered(twin, result, explained)
+      result.has(twin)
     }
   }
 
   hold = min(first.hold(), second.hold())
-  twins.find(first.track, second.track, rules.interval, rules.max_delay, hold, explained)
+  twins.find(first.track, second.track, rules.interval, rules.max_delay, hold)
 }
 
 fn twin_finding(start: Size, size: Size, other: Feed, other_start: Size) -> Finding {

@@ -91,14 +91,12 @@ pub fn find(
   interval: Interval,
   max_delay: Duration,
   hold: normal.Length,
-  explained: Explained,
 ) -> List<Twin> {
-  require explained.first.size == first.series.size, explained.second.size == second.series.size
   claim every twin in result {
     is_whole_twin(first.series, second.series, twin) and shares_readings(first.series, twin, 5)
   }
 
-  // A twin that reaches its limit is only left out as an echo.
+  // A twin that reaches its limit is never left out.
   claim every twin: Twin {
     if first.times.is_sorted()
         and second.times.is_sorted()
@@ -107,7 +105,7 @@ pub fn find(
       delay = rounded_delay(twin, first, second, interval)
       limit = max(limit_at(first, second, delay, interval, hold), 5)
       if shares_readings(first.series, twin, min(limit, normal.limit(hold).clamp(5, 58))) {
-        is_covered(twin, result, explained)
+        result.has(twin)
       }
     }
   }
@@ -132,7 +130,7 @@ pub fn find(
 
   // The likeliest explanation of a shared stretch is the longest, and then the promptest.
   found.sort_by(twin => (-twin.size, delay_of(twin, first, second).abs()))
-  without_echoes(found, explained)
+  found
 }
 
 // Returns how many readings a twin with this delay has to share to be reported.
@@ -302,7 +300,7 @@ fn streaks_at(first: Track, second: Track, delay: Duration, interval: Interval) 
 
 // Two feeds that share a cycle also match a turn apart. Such an echo overlaps earlier twins in both
 // feeds, and adds no file to one of them. This drops each echo whose files are all in periods.
-fn without_echoes(take twins: List<Twin>, explained: Explained) -> List<Twin> {
+pub fn without_echoes(take twins: List<Twin>, explained: Explained) -> List<Twin> {
   claim every twin in result { (old twins).has(twin) }
   claim every twin in old twins { is_covered(twin, result, explained) }
 

@@ -14,7 +14,11 @@ fn twins_of(
 ) -> List<(Size, Size, Size)> {
   in_first = List.filled(first.series.size, is_explained)
   in_second = List.filled(second.series.size, is_explained)
-  found = find(first, second, 1m, 2m, hold, Explained { first: in_first, second: in_second })
+  found = without_echoes(find(first, second, 1m, 2m, hold), Explained {
+    first: in_first,
+    second: in_second,
+  })
+
   found.map(twin => (twin.first, twin.second, twin.size))
 }
 
