@@ -97,7 +97,6 @@ proof fn file_is_in_a_piece(series: [Reading?], start: Size, end: Size, at: Int)
 
   decreases end - start
 
-  readings_add_up(series, start, start + 1, end)
   if start < at and readings_between(series, start + 1, end) >= 40 {
     file_is_in_a_piece(series, start + 1, end, at)
   } else if at < end - 1 and readings_between(series, start, end - 1) >= 40 {
@@ -119,14 +118,10 @@ proof fn piece_has_a_core(series: [Reading?], piece: Span) {
 
   decreases piece.size()
 
-  readings_add_up(series, piece.start, piece.start + 1, piece.end)
   if series[piece.start] == series[piece.start + 1] {
     piece_has_a_core(series, Span { ..piece, start: piece.start + 1 })
   } else if series[piece.end - 1] == series[piece.end - 2] {
     piece_has_a_core(series, Span { ..piece, end: piece.end - 1 })
-  } else {
-    prove is_core(series, piece.start, piece.end)
-      and is_piece(series, piece, piece.start, piece.end)
   }
 }
 

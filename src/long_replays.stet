@@ -138,10 +138,6 @@ fn cores_of(series: [Reading?]) -> List<Core> {
         and numbers.get(series[core.span.start..core.span.end]) == core.number
     }
 
-    invariant every later in 0..cores.size {
-      every earlier in 0..later { cores[earlier].span.start < cores[later].span.start }
-    }
-
     invariant every span: Span {
       if span.start < start and is_core(series, span.start, span.end) {
         any core in cores { core.span == span }
@@ -219,10 +215,7 @@ fn run_through(series: [Reading?], core: Span, piece: Span, source: Size) -> Rep
 
   distance = piece.start - source
   var start = piece.start, end = piece.end
-  prove every at in start..end { series[at] is not none }
-  prove every at in start..end { series[at] == series[at - distance] }
   while start > distance and is_same(series[start - 1], series[start - 1 - distance]) {
-    invariant distance <= start <= piece.start
     invariant every at in start..end { is_same(series[at], series[at - distance]) }
 
     start -= 1
@@ -230,12 +223,10 @@ fn run_through(series: [Reading?], core: Span, piece: Span, source: Size) -> Rep
 
   while end < series.size and is_same(series[end], series[end - distance]) {
     invariant piece.end <= end <= series.size
-    invariant every at in start..end { is_same(series[at], series[at - distance]) }
 
     end += 1
   }
 
-  proof readings_add_up(series, start, core.start, end)
   proof readings_add_up(series, core.start, core.end - 1, end)
   Replay { span: Span { start, end }, source: start - distance }
 }

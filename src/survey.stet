@@ -315,9 +315,7 @@ fn loops_in(series: [Reading?], limit: Int, longest: Int, hold: normal.Length) -
       }
     })
 
-  prove every index, whole in wholes { is_part_of_loop(series, whole, findings[index]) }
   proof parts_give_same_odd_files(series, wholes, findings)
-  prove every finding in findings { starts_rightly(series, findings, finding) }
   findings
 }
 

@@ -308,7 +308,7 @@ pub fn without_echoes(take twins: List<Twin>, explained: Explained) -> List<Twin
   var kept = List<Twin>()
   var in_first = List.filled(explained.first.size, false)
   var in_second = List.filled(explained.second.size, false)
-  for index, twin in twins {
+  for twin in twins {
     invariant every at in 0..in_first.size {
       if in_first[at] { covers_first(kept, at) }
     }
@@ -316,8 +316,6 @@ pub fn without_echoes(take twins: List<Twin>, explained: Explained) -> List<Twin
     invariant every at in 0..in_second.size {
       if in_second[at] { covers_second(kept, at) }
     }
-
-    invariant every done in twins[..index] { is_covered(done, kept, explained) }
 
     are_in_periods = are_all_in(twin.first, twin.size, in_first, explained.first)
       and are_all_in(twin.second, twin.size, in_second, explained.second)

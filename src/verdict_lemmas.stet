@@ -71,13 +71,6 @@ proof fn parts_give_same_odd_files(series: [Reading?], wholes: [Span], findings:
   claim every at: Int {
     periods.is_odd(series, wholes, at) == is_odd(series, findings, at)
   }
-
-  prove every index, whole in wholes {
-    part = findings[index].untrusted
-    every file in whole.start..whole.end {
-      any other in part.start..part.end { series.get(other) == series.get(file) }
-    }
-  }
 }
 
 proof fn twins_leave_starts_right(
@@ -89,10 +82,6 @@ proof fn twins_leave_starts_right(
   require has_only_added_twins(own, all), is_permutation(sorted, all)
   require every finding in own { starts_rightly(series, own, finding) }
   claim every finding in sorted { starts_rightly(series, sorted, finding) }
-
-  prove every finding in own { sorted.has(finding) }
-  prove every finding in sorted { finding.cause is :twin(_, _) or own.has(finding) }
-  prove every at: Int { is_odd(series, sorted, at) == is_odd(series, own, at) }
 }
 
 spec fn is_sensor_of(feed: Feed, sensor: Sensor) -> Bool {
