@@ -103,6 +103,7 @@ pub fn judge(feeds: [Feed], rules: Rules) -> List<Verdict> {
     every finding in findings_in(verdict.periods) { is_real(feeds, index, finding) }
   }
 
+  // What a freeze or a cycle repeats is only trusted if the loop was seen to begin.
   claim every index, verdict in result {
     every finding in findings_in(verdict.periods) {
       starts_rightly(readings_in(feeds[index].slots), findings_in(verdict.periods), finding)
@@ -464,6 +465,14 @@ fn twins_of(first: Sensor, second: Sensor, rules: Rules) -> List<Twin> {
     ) {
       result.has(twin)
     }
+  }
+
+  // It has each twin that reaches the limit learned for it, given the shorter normal hold.
+  spec shorter = min(first.normal_hold else 1, second.normal_hold else 1)
+  claim every twin in twins.find(
+    first.track, second.track, rules.interval, rules.max_delay, shorter,
+  ) {
+    result.has(twin)
   }
 
   hold = min(first.hold(), second.hold())
