@@ -1,7 +1,10 @@
 # Notes
 
 ## Open questions about the spec
-None.
+- **How should replays of 40 readings be listed when they overlap?** Each is followed as far as it matches
+  and gets its own period, with its own source, unless it's inside another. A run whose parts each have a
+  later copy may be listed as those parts. Either way, the same files are distrusted. The alternative is one
+  period for them all, which could name only the first source.
 
 ## Rules that must always hold
 1. Files that I'm told are repeats really are the same, byte for byte, outside the fields that I masked.
@@ -33,9 +36,7 @@ None.
   and has at least 40 readings, where a held one counts once. Neither run may cross a gap. Its files that
   aren't in a stuck or cycle period are reported, with the file that the first of them repeats in the
   earlier run, or in the latest if there are several.
-- Those runs are each followed as far as they match, so two replays may overlap, but one that's inside another
-  isn't listed. If each part of a run has a later copy, it may be listed as those parts. The search from 3
-  files only reports what's in no stuck, cycle or 40-reading period.
+- The search for short replays only reports files that are in no stuck, cycle or 40-reading period.
 - The files can't say which folder of a twin is the copy, so both are distrusted.
 - A feed that has stopped is no fault: files count as missing only between two that exist.
 - The file that a freeze repeats, or a cycle's first turn, is trusted only if the file before it was
@@ -57,9 +58,9 @@ None.
   field with no word after it is noticed.
 - In `time=08:00:00,123` the digits after the comma may be the reading, so they're compared. They draw a
   WARNING if, in the first file that's read, a time of day that `--field` masks is directly followed by a
-  comma and three or more digits with no point after them.
+  comma and three or more digits with no point after them, unless another mask hides those digits.
 - A WARNING, or an ignored name with no time, turns exit code 0 into 3. Hidden and temporary names, and those
-  that `--match` excludes, don't.
+  that `--match` excludes, don't. With `--time modified`, a subfolder is a name with no time.
 - A quoted value has to close on its own line, and `<name>` has to be followed by its value and
   `</name>`, with no other tag between. Otherwise it isn't that field.
 - `--column NAME` masks each column with that heading, from the first line that has it to the end of the

@@ -205,7 +205,8 @@ fn pieces_around(series: [Reading?], core: Span) -> List<Span> {
   pieces
 }
 
-// Follows the match between a piece and its source as far as it goes each way.
+// Follows the match between a piece and its source as far as it goes each way. That they match is
+// checked on every call, so no report rests on a piece's key.
 fn run_through(series: [Reading?], core: Span, piece: Span, source: Size) -> Replay {
   require source < piece.start < piece.end <= series.size
   require series[source..][..piece.size()] == series[piece.start..piece.end]
