@@ -1,10 +1,10 @@
 # Notes
 
 ## Open questions about the spec
-- **How should replays of 40 readings be listed when they overlap?** Each is followed as far as it matches
-  and gets its own period, with its own source, unless it's inside another. A run whose parts each have a
-  later copy may be listed as those parts. Either way, the same files are distrusted. The alternative is one
-  period for them all, which could name only the first source.
+- **Should a saved `hold_limit` of 1 or 2 lower the limit for cycles below 3 changes?** It doesn't, just as
+  a limit of 3 doesn't lower a twin's below 5 readings. Otherwise two bare turns, as in a b a b, would be a cycle.
+- **Should a twin be listed in both folders if only one's period reaches `--since`?** It's listed just in
+  that one, which names the other. The other's files are all before the time asked about.
 
 ## Rules that must always hold
 1. Files that I'm told are repeats really are the same, byte for byte, outside the fields that I masked.
@@ -18,6 +18,12 @@
 8. Forty readings that come back file for file are never trusted, however coarse the sensor.
 9. Every file of a twin that reaches its limit is in a period, in both folders.
 10. Exit code 0 never comes with a warning.
+11. With a baseline, a freeze over the saved limit that reaches the time I asked about is always reported,
+    however often it recurs, and however short that time is.
+12. The files that a baseline was learned from have no period when surveyed alone with it.
+13. Without `--learn` or `--baseline`, no answer depends on baselines, or on a file before `--since`.
+
+With a baseline and `--since`, rules 4, 6, 8 and 9 are about the files from that time on.
 
 ## Other rules that a user would notice
 - Normal variation is learned from how long each sensor's contents usually repeat. No temperature is parsed.
@@ -27,8 +33,24 @@
 - The limit for a normal hold of n files is 3 + 5 × (n − 1). Cycles and twins use the same formula, on
   the changes that match by chance at that length or delay, but n is never over the sensor's normal
   hold, or for a twin the shorter of the two. A twin's limit is between 5 and 58 readings.
-- A freeze that makes up over a quarter of a feed's holds, time after time, becomes its normal. The
-  report's line on how long a reading normally lasts shows that.
+- Without a baseline, a freeze that makes up over a quarter of a feed's holds, time after time, becomes its
+  normal. The report's line on how long a reading normally lasts shows that.
+- `--learn` saves the normal hold, and a hold limit of 3 if that's 1. Otherwise the limit is twice the
+  third-longest hold that ended in a change, and at most 1,439. It saves `short_replays` as true if a survey
+  without a baseline would seek them.
+- `--learn` judges all its folders together, by the values that it would save. One that changed too seldom is
+  judged as it would be without a baseline, so a folder that was frozen throughout gives exit code 1.
+- A baseline's normal hold and hold limit replace the learned ones. The limits for cycles and twins still go
+  by the surveyed files' chance matches, but are never over the saved limit, or for a twin the lower of the
+  two. A cycle still needs 3 changes, and a twin 5 readings. Short replays are sought just if it says so.
+- Every line of a baseline has to be valid, even another sensor's. Only the surveyed folders' intervals have
+  to agree, and `1m` agrees with `60s`.
+- A sensor's name is the last part of its folder's path as that's typed, so `.` is a name too.
+- With a baseline, each folder's last 1,440 files before `--since` are surveyed too, however old they are, and
+  whether or not they can be judged. So a WARNING and `--sample` go by the first of those, and a period that
+  began before them is listed from there.
+- A period or a run of unjudged files is then listed whole if its last file is at or after `--since`, and
+  otherwise not at all. A missing file has the time when it was due.
 - Each side of a gap is judged by its own length, so a frozen feed that loses every fourth file shows up
   only as missing files. But where short replays are sought, three files after the gap count as one,
   whatever `--hold-limit` says.
@@ -36,6 +58,8 @@
   and has at least 40 readings, where a held one counts once. Neither run may cross a gap. Its files that
   aren't in a stuck or cycle period are reported, with the file that the first of them repeats in the
   earlier run, or in the latest if there are several.
+- Such replays may overlap. Each is followed as far as it matches and gets its own period, with its own
+  source, unless it's inside another. A run whose parts each have a later copy may be listed as those parts.
 - The search for short replays only reports files that are in no stuck, cycle or 40-reading period.
 - The files can't say which folder of a twin is the copy, so both are distrusted.
 - A feed that has stopped is no fault: files count as missing only between two that exist.
