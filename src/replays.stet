@@ -91,26 +91,16 @@ pub spec fn reports_all_before(
   }
 }
 
-// Returns the replayed files that no other finding explains.
-pub fn find(series: [Reading?], is_explained: [Bool]) -> List<Replay> {
-  require is_explained.size == series.size
-  claim every replay in result { is_replay(series, replay) }
-
-  // No replayed file is left out, unless the sensor returns to old contents by chance.
-  claim if seldom_recurs(series) {
-    reports_all_before(series, result, is_explained, series.size)
-  } else {
-    result.is_empty()
-  }
+// Returns whether the feed goes back to old contents by chance seldom enough for `find` to be used.
+pub fn is_chance_rare(series: [Reading?]) -> Bool {
+  claim result == seldom_recurs(series)
 
   sources = latest_sources(series)
-  var found = List<Replay>(), new_files = 0, chances = 0, start = 0
+  var new_files = 0, chances = 0, start = 0
   while start < series.size {
     invariant start <= series.size and not carries_on(series, start)
-    invariant every replay in found { is_replay(series, replay) }
     invariant chances == chances_before(series, start)
     invariant new_files == new_files_before(series, start)
-    invariant reports_all_before(series, found, is_explained, start)
 
     if sources[start] is none {
       if series[start] is not none { new_files += 1 }
@@ -124,10 +114,38 @@ pub fn find(series: [Reading?], is_explained: [Bool]) -> List<Replay> {
     prove chances_before(series, end)
       == chances_before(series, start) + if is_chance(series, start) { 1 } else { 0 }
     prove new_files_before(series, end) == new_files_before(series, start)
-    if end - start < fewest_files {
-      // A short run after a gap may be the rest of a long one, so it isn't evidence of chance.
-      if series.get(start - 1) is some(some(_)) { chances += 1 }
-    } else if not is_hold(series, start, end) {
+
+    // A short run after a gap may be the rest of a long one, so it isn't evidence of chance.
+    if end - start < fewest_files and series.get(start - 1) is some(some(_)) { chances += 1 }
+    start = end
+  }
+
+  chances <= 1 + new_files / one_chance_in
+}
+
+// Returns the replayed files that no other finding explains.
+pub fn find(series: [Reading?], is_explained: [Bool]) -> List<Replay> {
+  require is_explained.size == series.size
+  claim every replay in result { is_replay(series, replay) }
+
+  // No replayed file is left out.
+  claim reports_all_before(series, result, is_explained, series.size)
+
+  sources = latest_sources(series)
+  var found = List<Replay>(), start = 0
+  while start < series.size {
+    invariant start <= series.size and not carries_on(series, start)
+    invariant every replay in found { is_replay(series, replay) }
+    invariant reports_all_before(series, found, is_explained, start)
+
+    if sources[start] is none {
+      start += 1
+      continue
+    }
+
+    end = end_of_run(series, sources, start)
+    prove every at in start..end { is_old(series, at) }
+    if end - start >= fewest_files and not is_hold(series, start, end) {
       found.append(unexplained_parts(Span { start, end }, is_explained).map(span => {
         Replay { span, source: sources[span.start] else panic("each file of a run has a source") }
       }))
@@ -136,7 +154,7 @@ pub fn find(series: [Reading?], is_explained: [Bool]) -> List<Replay> {
     start = end
   }
 
-  if chances <= 1 + new_files / one_chance_in { found } else { [] }
+  found
 }
 
 // `sources` has the source of each file before `end`, or none if it isn't old.
@@ -214,7 +232,7 @@ pub fn unexplained_parts(run: Span, is_explained: [Bool]) -> List<Span> {
 }
 
 // If a feed never repeats itself, apart from sending three or more of its files again, then it
-// meets the conditions on which `find` reports all of those.
+// meets the conditions on which a survey reports all of those.
 pub proof fn one_resend_is_a_replay(series: [Reading?], source: Int, start: Int, end: Int) {
   require 0 <= source, source + end - start <= start, start + 3 <= end <= series.size
   require every at in start..end { series[at] == series[at - start + source] }

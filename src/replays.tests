@@ -1,7 +1,9 @@
 import ./helpers { series_of }
 
 fn replays_in(letters: Str) -> List<(Size, Size, Size)> {
-  found = find(series_of(letters), List.filled(letters.size, false))
+  series = series_of(letters)
+  if not is_chance_rare(series) { return [] }
+  found = find(series, List.filled(letters.size, false))
   found.map(replay => (replay.span.start, replay.span.end, replay.source))
 }
 
@@ -20,6 +22,11 @@ test replays_in {
 test "nothing is reported of a sensor that returns to old contents by chance" {
   expect replays_in("abcdefgbcdhai") == [(7, 10, 1)]
   expect replays_in("abcdefgbcdhaifj").is_empty()
+}
+
+test "the search itself goes on however often old contents come back" {
+  expect find(series_of("abcdefgbcdhaifj"), List.filled(15, false))
+    == [Replay { span: Span { start: 7, end: 10 }, source: 1 }]
 }
 
 test "files that are explained already are left out" {

@@ -289,7 +289,10 @@ fn own_findings(feed: Feed, sensor: Sensor, rules: Rules) -> List<Finding> {
   series = sensor.track.series
   var findings = loops_in(series, sensor.hold_limit(rules), rules.longest_cycle, sensor.hold())
   findings.append(long_replays_in(feed.slots, series, findings))
-  if sensor.normal_hold == 1 { findings.append(replays_in(feed.slots, series, findings)) }
+  if sensor.normal_hold == 1 and replays.is_chance_rare(series) {
+    findings.append(replays_in(feed.slots, series, findings))
+  }
+
   findings
 }
 
@@ -342,7 +345,7 @@ fn replays_in(slots: [Slot], series: [Reading?], others: [Finding]) -> List<Find
       and is_own_repeat(series, finding)
   }
 
-  claim if replays.seldom_recurs(series) { reports_replays(series, others + result) }
+  claim reports_replays(series, others + result)
 
   replays.find(series, coverage(series.size, others)).map(replay => replay_finding(slots, replay))
 }
