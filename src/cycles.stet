@@ -5,6 +5,8 @@ import ./readings { Reading, Span, changes_in, count_changes, is_same }
 // `span` includes the first turn, which has `length` files.
 pub data Cycle { span: Span, length: Size }
 
+const fewest_changes = 3
+
 // The span has at least two turns. All of its files were judged, and each one after the first turn
 // is the same as the file one turn before.
 pub spec fn is_cycle(series: [Reading?], cycle: Cycle) -> Bool {
@@ -38,8 +40,9 @@ pub spec fn repeats_changes(series: [Reading?], cycle: Cycle, least: Int) -> Boo
 }
 
 // Returns the cycles of up to `longest` files that repeat more changes than this sensor does by
-// chance, as when its last digit flickers. That's learned for each length, given its normal hold.
-pub fn find(series: [Reading?], longest: Int, hold: normal.Length) -> List<Cycle> {
+// chance, as when its last digit flickers. That's learned for each length, given its normal hold,
+// but a cycle never has to repeat more than `bound` changes, or 3 if that's more.
+pub fn find(series: [Reading?], longest: Int, hold: normal.Length, bound: Int) -> List<Cycle> {
   claim every cycle in result {
     is_whole_cycle(series, cycle) and cycle.length <= longest and repeats_changes(series, cycle, 3)
   }
@@ -48,7 +51,7 @@ pub fn find(series: [Reading?], longest: Int, hold: normal.Length) -> List<Cycle
   claim every cycle: Cycle {
     if is_whole_cycle(series, cycle)
         and cycle.length <= longest
-        and repeats_changes(series, cycle, limit_at(series, cycle.length, hold)) {
+        and repeats_changes(series, cycle, limit_at(series, cycle.length, hold, bound)) {
       result.has(cycle)
     }
   }
@@ -58,14 +61,14 @@ pub fn find(series: [Reading?], longest: Int, hold: normal.Length) -> List<Cycle
     invariant every cycle: Cycle {
       if is_whole_cycle(series, cycle)
           and cycle.length < length
-          and repeats_changes(series, cycle, limit_at(series, cycle.length, hold)) {
+          and repeats_changes(series, cycle, limit_at(series, cycle.length, hold, bound)) {
         found.has(cycle)
       }
     }
 
     candidates = all_of_length(series, length)
     if candidates.is_empty() { continue }
-    limit = limit_at(series, length, hold)
+    limit = limit_at(series, length, hold, bound)
     found.append(candidates.filter(cycle => repeated_changes(series, cycle) + 1 > limit))
   }
 
@@ -73,11 +76,11 @@ pub fn find(series: [Reading?], longest: Int, hold: normal.Length) -> List<Cycle
 }
 
 // Returns how many changes a cycle of this length has to repeat to be reported.
-pub fn limit_at(series: [Reading?], length: Size, hold: normal.Length) -> Size {
+pub fn limit_at(series: [Reading?], length: Size, hold: normal.Length, bound: Int) -> Size {
   require length >= 2
-  claim 3 <= result <= normal.limit(hold)
+  claim 3 <= result <= min(normal.limit(hold), max(bound, 3))
 
-  normal.limit(streaks_at(series, length).coincidence(hold))
+  min(normal.limit(streaks_at(series, length).coincidence(hold)), max(bound, fewest_changes))
 }
 
 fn repeated_changes(series: [Reading?], cycle: Cycle) -> Size {

@@ -1,7 +1,7 @@
 import ./helpers { Letter, series_of, span, spell }
 
 fn cycles_in(letters: Str) -> List<(Size, Size, Size)> {
-  find(series_of(letters), 10, 1).map(cycle => (cycle.span.start, cycle.span.end, cycle.length))
+  find(series_of(letters), 10, 1, 3).map(cycle => (cycle.span.start, cycle.span.end, cycle.length))
 }
 
 test cycles_in {
@@ -45,12 +45,12 @@ test "probing finds what trying every span does" (before: List<Letter>, turn: Li
 
 test "a sensor that often flickers has a higher limit, at that length alone" {
   series = series_of("abababxcdcdcdy".repeat(4) + "ef".repeat(11))
-  expect limit_at(series, 2, 9) == 23
-  expect limit_at(series, 3, 9) == 18
-  expect find(series, 2, 9).is_empty()
-  expect find(series[56..], 2, 9).size == 1
+  expect limit_at(series, 2, 9, 43) == 23
+  expect limit_at(series, 3, 9, 43) == 18
+  expect find(series, 2, 9, 43).is_empty()
+  expect find(series[56..], 2, 9, 43).size == 1
 }
 
 test "a sensor that never holds a reading doesn't flicker by chance" {
-  expect limit_at(series_of("abababxcdcdcdy".repeat(4)), 2, 1) == 3
+  expect limit_at(series_of("abababxcdcdcdy".repeat(4)), 2, 1, 3) == 3
 }

@@ -5,6 +5,7 @@ import io
 import ./catalog { Catalog }
 import ./finished { BeingWritten, Finished }
 import ./masks { Contents, Lacks, Mask }
+import ./normal { Baseline }
 import ./readings { Reading }
 import ./timeline { Interval, Outcome, Reason, Slot }
 import ./times
@@ -36,6 +37,8 @@ fn Plan.settled_by(self, now: Moment) -> Moment? {
 pub data Feed {
   folder: Text,
   slots: List<Slot>,
+  // Without one, what's normal is learned from the slots.
+  baseline: Baseline? = none,
   // Names that match the pattern, but have no place in the timeline.
   temporary: List<Text> = [],
   untimed: List<Text> = [],

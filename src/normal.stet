@@ -22,6 +22,13 @@ const fewest_streaks = 10
 
 pub type Length = Int where 1 <= it <= ceiling
 
+// The most files alike that a baseline can let pass.
+pub const highest_limit = 1_439
+pub type HoldLimit = Int where 1 <= it <= highest_limit
+
+// What was learned of a sensor from other files than the ones being judged.
+pub data Baseline { normal_hold: Length, hold_limit: HoldLimit, short_replays: Bool }
+
 // Returns the longest streak that isn't reported.
 pub fn limit(normal: Length) -> Size {
   claim 3 <= result < 1_440

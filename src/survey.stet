@@ -5,7 +5,7 @@ import parallel
 import ./cycles { Cycle }
 import ./feeds { Feed }
 import ./long_replays
-import ./normal
+import ./normal { Baseline }
 import ./periods
 import ./readings { Reading, Span }
 import ./replays { Replay }
@@ -91,8 +91,8 @@ data Finding { cause: Cause, untrusted: Span }
 
 fn Finding.is_loop(self) -> Bool { @cause is :stuck | :cycle(_) }
 
-// A feed as the searches see it.
-data Sensor { track: Track, normal_hold: normal.Length? }
+// A feed as the searches see it, with what's normal for it, whether that was saved or learned.
+data Sensor { track: Track, normal_hold: normal.Length?, limit: Int, short_replays: Bool }
 
 // Returns a verdict for each feed.
 pub fn judge(feeds: [Feed], rules: Rules) -> List<Verdict> {
@@ -117,22 +117,25 @@ pub fn judge(feeds: [Feed], rules: Rules) -> List<Verdict> {
     }
   }
 
-  // Each freeze that's over the limit is reported, and a limit that's learned is under a day's
-  // files.
+  // Each freeze that's over the limit is reported, and a limit that's learned or saved is under a
+  // day's files.
   claim every index, verdict in result {
     reports_freezes(
       readings_in(feeds[index].slots),
       findings_in(verdict.periods),
       verdict.hold_limit,
     )
-      and verdict.hold_limit == (rules.hold_limit else limit_for(verdict.normal_hold))
+      and verdict.hold_limit == (rules.hold_limit else limit_of(feeds[index], verdict.normal_hold))
       and (rules.hold_limit is not none or verdict.hold_limit < 1_440)
   }
 
-  // A length is only taken to be normal if three separate holds were that long.
+  // Unless it was saved, a length is only taken to be normal if three separate holds were that
+  // long.
   claim every index, verdict in result {
     slots = feeds[index].slots
-    if verdict.normal_hold is some(length) and length > 1 {
+    if feeds[index].baseline is some(saved) {
+      verdict.normal_hold == saved.normal_hold
+    } else if verdict.normal_hold is some(length) and length > 1 {
       stuck.holds_before(readings_in(slots), length, slots.size) >= 3
     }
   }
@@ -143,8 +146,10 @@ pub fn judge(feeds: [Feed], rules: Rules) -> List<Verdict> {
     series = readings_in(feeds[index].slots)
     every cycle: Cycle {
       if cycles.is_whole_cycle(series, cycle) and cycle.length <= rules.longest_cycle {
-        learned = cycles.limit_at(series, cycle.length, verdict.normal_hold else 1)
-        if cycles.repeats_changes(series, cycle, min(learned, limit_for(verdict.normal_hold))) {
+        limit = limit_of(feeds[index], verdict.normal_hold)
+        learned = cycles.limit_at(series, cycle.length, verdict.normal_hold else 1, limit)
+        highest = max(bound_of(feeds[index], verdict.normal_hold), 3)
+        if cycles.repeats_changes(series, cycle, min(learned, highest)) {
           reports_cycle(findings_in(verdict.periods), cycle)
         }
       }
@@ -153,7 +158,7 @@ pub fn judge(feeds: [Feed], rules: Rules) -> List<Verdict> {
 
   claim every index, verdict in result {
     series = readings_in(feeds[index].slots)
-    if verdict.normal_hold == 1 and replays.seldom_recurs(series) {
+    if seeks_short_replays(feeds[index], verdict.normal_hold) {
       reports_replays(series, findings_in(verdict.periods))
     }
   }
@@ -171,7 +176,10 @@ pub fn judge(feeds: [Feed], rules: Rules) -> List<Verdict> {
         feeds[second].slots,
         findings_in(result[second].periods),
         rules,
-        twin_limit_for(result[first].normal_hold, result[second].normal_hold),
+        twin_limit_for(
+          bound_of(feeds[first], result[first].normal_hold),
+          bound_of(feeds[second], result[second].normal_hold),
+        ),
       )
     }
   }
@@ -254,15 +262,28 @@ pub fn judge(feeds: [Feed], rules: Rules) -> List<Verdict> {
 
 fn sensor_of(feed: Feed) -> Sensor {
   claim is_sensor_of(feed, result)
-  claim result.normal_hold == stuck.normal_hold(result.track.series)
+  claim if feed.baseline is some(saved) {
+    result.normal_hold == saved.normal_hold
+  } else {
+    result.normal_hold == stuck.normal_hold(result.track.series)
+  }
+
+  claim result.limit == limit_of(feed, result.normal_hold)
+  claim result.short_replays == seeks_short_replays(feed, result.normal_hold)
 
   track = Track { series: feed.series(), times: feed.slots.map(slot => slot.time) }
-  Sensor { normal_hold: stuck.normal_hold(track.series), track }
+  if feed.baseline is some(Baseline { normal_hold, hold_limit, short_replays }) {
+    return Sensor { track, normal_hold, limit: hold_limit, short_replays }
+  }
+
+  normal_hold = stuck.normal_hold(track.series)
+  short_replays = normal_hold == 1 and replays.is_chance_rare(track.series)
+  Sensor { track, normal_hold, limit: normal.limit(normal_hold else 1), short_replays }
 }
 
 fn Sensor.hold(self) -> normal.Length { @normal_hold else 1 }
 
-fn Sensor.hold_limit(self, rules: Rules) -> Int { rules.hold_limit else normal.limit(@hold()) }
+fn Sensor.hold_limit(self, rules: Rules) -> Int { rules.hold_limit else @limit }
 
 // Returns the places where a feed repeats itself.
 fn own_findings(feed: Feed, sensor: Sensor, rules: Rules) -> List<Finding> {
@@ -276,37 +297,41 @@ fn own_findings(feed: Feed, sensor: Sensor, rules: Rules) -> List<Finding> {
   claim reports_freezes(own, result, sensor.hold_limit(rules))
   claim every cycle: Cycle {
     if cycles.is_whole_cycle(own, cycle) and cycle.length <= rules.longest_cycle {
-      learned = cycles.limit_at(own, cycle.length, sensor.normal_hold else 1)
-      if cycles.repeats_changes(own, cycle, min(learned, limit_for(sensor.normal_hold))) {
+      learned = cycles.limit_at(own, cycle.length, sensor.normal_hold else 1, sensor.limit)
+      if cycles.repeats_changes(own, cycle, min(learned, max(sensor.bound(), 3))) {
         reports_cycle(result, cycle)
       }
     }
   }
 
   claim reports_long_replays(own, result)
-  claim if sensor.normal_hold == 1 and replays.seldom_recurs(own) { reports_replays(own, result) }
+  claim if sensor.short_replays { reports_replays(own, result) }
 
   series = sensor.track.series
-  var findings = loops_in(series, sensor.hold_limit(rules), rules.longest_cycle, sensor.hold())
+  var findings =
+    loops_in(series, sensor.hold_limit(rules), rules.longest_cycle, sensor.hold(), sensor.limit)
   findings.append(long_replays_in(feed.slots, series, findings))
-  if sensor.normal_hold == 1 and replays.is_chance_rare(series) {
-    findings.append(replays_in(feed.slots, series, findings))
-  }
-
+  if sensor.short_replays { findings.append(replays_in(feed.slots, series, findings)) }
   findings
 }
 
 // Returns the freezes and the cycles.
-fn loops_in(series: [Reading?], limit: Int, longest: Int, hold: normal.Length) -> List<Finding> {
+fn loops_in(
+  series: [Reading?],
+  limit: Int,
+  longest: Int,
+  hold: normal.Length,
+  bound: Int,
+) -> List<Finding> {
   claim every finding in result {
     finding.is_loop() and is_own_repeat(series, finding) and starts_rightly(series, result, finding)
   }
 
   claim reports_freezes(series, result, limit)
-  claim every cycle in cycles.find(series, longest, hold) { reports_cycle(result, cycle) }
+  claim every cycle in cycles.find(series, longest, hold, bound) { reports_cycle(result, cycle) }
 
   freezes = stuck.find(series, limit)
-  found = cycles.find(series, longest, hold)
+  found = cycles.find(series, longest, hold, bound)
   wholes = freezes + found.map(cycle => cycle.span)
   evidence = periods.without_odd(series, wholes)
   findings = freezes.map(freeze => {
@@ -384,7 +409,7 @@ fn add_twins(edit findings: [List<Finding>], feeds: [Feed], sensors: [Sensor], r
         feeds[second].slots,
         findings[second],
         rules,
-        twin_limit_for(sensors[first].normal_hold, sensors[second].normal_hold),
+        twin_limit_for(sensors[first].bound(), sensors[second].bound()),
       )
     }
   }
@@ -464,7 +489,7 @@ fn twins_of(first: Sensor, second: Sensor, rules: Rules) -> List<Twin> {
       second.track.times,
       twin,
       rules,
-      twin_limit_for(first.normal_hold, second.normal_hold),
+      twin_limit_for(first.bound(), second.bound()),
     ) {
       result.has(twin)
     }
@@ -472,14 +497,16 @@ fn twins_of(first: Sensor, second: Sensor, rules: Rules) -> List<Twin> {
 
   // It has each twin that reaches the limit learned for it, given the shorter normal hold.
   spec shorter = min(first.normal_hold else 1, second.normal_hold else 1)
+  spec lower = min(first.limit, second.limit)
   claim every twin in twins.find(
-    first.track, second.track, rules.interval, rules.max_delay, shorter,
+    first.track, second.track, rules.interval, rules.max_delay, shorter, lower,
   ) {
     result.has(twin)
   }
 
   hold = min(first.hold(), second.hold())
-  twins.find(first.track, second.track, rules.interval, rules.max_delay, hold)
+  bound = min(first.limit, second.limit)
+  twins.find(first.track, second.track, rules.interval, rules.max_delay, hold, bound)
 }
 
 fn twin_finding(start: Size, size: Size, other: Feed, other_start: Size) -> Finding {

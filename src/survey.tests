@@ -321,3 +321,69 @@ test "a loop of a day's files is the longest cycle, and a longer one is a replay
   expect causes.any(cause => cause == :cycle(length)) == (length == 1_440)
   expect not causes.is_empty()
 }
+
+fn saved(
+  normal_hold: normal.Length,
+  limit: normal.HoldLimit,
+  short_replays: Bool = false,
+) -> Baseline {
+  Baseline { normal_hold, hold_limit: limit, short_replays }
+}
+
+fn verdicts_against(feeds: [(Str, Baseline)]) -> List<Verdict> {
+  judge(
+    feeds.map(((letters, baseline)) => Feed { ..feed_of(series_of(letters)), baseline }),
+    Rules {},
+  )
+}
+
+fn periods_against(baseline: Baseline, letters: Str) -> Text {
+  verdicts_against([(letters, baseline)])[0].summary()
+}
+
+test "a saved limit holds however often the feed freezes, and however seldom it changes" {
+  freezes = "abcdefghijklmnop".bytes.map(letter => "{Char(letter)}".repeat(5)).join("")
+  expect periods_in(freezes) == ""
+  [verdict] = verdicts_against([(freezes, saved(2, 4))]) else panic("there's one feed")
+  expect verdict.periods.size == 16 and verdict.normal_hold == 2 and verdict.hold_limit == 4
+  expect periods_against(saved(2, 5), "xaaaaay") == ""
+}
+
+test "a cycle's limit is bounded by the saved hold and the saved limit, but is at least 3" {
+  turns = "ab".repeat(10)
+  for (baseline, changes) in [
+    (saved(2, 100), 8),
+    (saved(2, 6), 6),
+    (saved(1, 100), 3),
+    (saved(2, 1), 3),
+  ] {
+    expect periods_against(baseline, "x{turns[..2 + changes]}y").starts_with("cycle(2) ")
+    expect periods_against(baseline, "x{turns[..1 + changes]}y") == ""
+  }
+}
+
+test "a twin's limit is bounded by the lower saved hold and limit, but is at least 5" {
+  shared = "abcdefghijklmnopqrstuvwxyz"
+  (is_enough, is_swapped) = (each(false, true), each(false, true))
+  for (other, readings) in [
+    (saved(3, 100), 13),
+    (saved(2, 100), 8),
+    (saved(3, 7), 7),
+    (saved(3, 1), 5),
+  ] {
+    size = if is_enough { readings } else { readings - 1 }
+    var feeds: List<(Str, Baseline)> = [(shared, saved(3, 50)), (shared[..size], other)]
+    if is_swapped { feeds.reverse() }
+    expect verdicts_against(feeds).map(verdict => verdict.periods.size)
+      == if is_enough { [1, 1] } else { [0, 0] }
+  }
+}
+
+test "short replays are sought just when the baseline says so" {
+  (seldom, often) = ("abcdefghijkbcdl", "abcdefghijkbcdlamfn")
+  expect periods_in(seldom) == "replay(1) 11-13 after 10, changed" and periods_in(often) == ""
+  letters = each(seldom, often)
+  hold = each(1, 2)
+  expect periods_against(saved(hold, 3, true), letters) == "replay(1) 11-13 after 10, changed"
+  expect periods_against(saved(hold, 3, false), letters) == ""
+}

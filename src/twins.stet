@@ -84,13 +84,15 @@ const fewest_shared = 5
 const highest_normal = 12
 
 // Returns the twins that share more changes than these two feeds do by chance, as two sensors on
-// one tank may. That's learned for each delay, given the shorter of their normal holds.
+// one tank may. That's learned for each delay, given the shorter of their normal holds, but
+// a twin never has to share more than `bound` readings, or 5 if that's more.
 pub fn find(
   first: Track,
   second: Track,
   interval: Interval,
   max_delay: Duration,
   hold: normal.Length,
+  bound: Int,
 ) -> List<Twin> {
   claim every twin in result {
     is_whole_twin(first.series, second.series, twin) and shares_readings(first.series, twin, 5)
@@ -104,9 +106,8 @@ pub fn find(
         and comes_in_reach(first.times, second.times, twin, max_delay + interval / 2) {
       delay = rounded_delay(twin, first, second, interval)
       limit = max(limit_at(first, second, delay, interval, hold), 5)
-      if shares_readings(first.series, twin, min(limit, normal.limit(hold).clamp(5, 58))) {
-        result.has(twin)
-      }
+      highest = min(normal.limit(hold), bound).clamp(5, 58)
+      if shares_readings(first.series, twin, min(limit, highest)) { result.has(twin) }
     }
   }
 
@@ -120,12 +121,12 @@ pub fn find(
     invariant every done in all[..index] {
       delay = rounded_delay(done, first, second, interval)
       limit = limit_at(first, second, delay, interval, hold)
-      if shares_readings(first.series, done, limit) { found.has(done) }
+      if shares_readings(first.series, done, min(limit, bound)) { found.has(done) }
     }
 
     delay = rounded_delay(twin, first, second, interval)
     limit = limits.get_or_insert_by(delay, () => limit_at(first, second, delay, interval, hold))
-    if shared_readings(first, twin) + 1 > limit { found.push(twin) }
+    if shared_readings(first, twin) + 1 > min(limit, bound) { found.push(twin) }
   }
 
   // The likeliest explanation of a shared stretch is the longest, and then the promptest.

@@ -14,7 +14,7 @@ fn twins_of(
 ) -> List<(Size, Size, Size)> {
   in_first = List.filled(first.series.size, is_explained)
   in_second = List.filled(second.series.size, is_explained)
-  found = without_echoes(find(first, second, 1m, 2m, hold), Explained {
+  found = without_echoes(find(first, second, 1m, 2m, hold, normal.limit(hold)), Explained {
     first: in_first,
     second: in_second,
   })

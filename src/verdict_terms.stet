@@ -184,9 +184,26 @@ spec fn reports_long_replays(series: [Reading?], findings: [Finding]) -> Bool {
 // The limit for a sensor with this normal hold, as NOTES.md gives it.
 spec fn limit_for(normal_hold: normal.Length?) -> Int { 3 + 5 * ((normal_hold else 1) - 1) }
 
-// The livelier sensor sets it, between 5 and 58 readings.
-spec fn twin_limit_for(first: normal.Length?, second: normal.Length?) -> Int {
-  min(limit_for(first), limit_for(second)).clamp(5, 58)
+// A saved limit replaces that.
+spec fn limit_of(feed: Feed, normal_hold: normal.Length?) -> Int {
+  if feed.baseline is some(saved) { saved.hold_limit } else { limit_for(normal_hold) }
+}
+
+// The normal hold and the limit are both bounds on what a cycle or a twin has to repeat.
+spec fn bound_for(normal_hold: normal.Length?, limit: Int) -> Int {
+  min(limit_for(normal_hold), limit)
+}
+
+spec fn bound_of(feed: Feed, normal_hold: normal.Length?) -> Int {
+  bound_for(normal_hold, limit_of(feed, normal_hold))
+}
+
+// The livelier sensor's bound sets it, between 5 and 58 readings.
+spec fn twin_limit_for(first: Int, second: Int) -> Int { min(first, second).clamp(5, 58) }
+
+spec fn seeks_short_replays(feed: Feed, normal_hold: normal.Length?) -> Bool {
+  if feed.baseline is some(saved) { return saved.short_replays }
+  normal_hold == 1 and replays.seldom_recurs(readings_in(feed.slots))
 }
 
 // The two feeds share at least this many readings, and come within the longest delay of each other.
