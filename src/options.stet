@@ -1,8 +1,8 @@
 // The command line.
 import cli
 import ./feeds { Plan, TimeSource }
-import ./masks { Column, ColumnNumber, Mask, Name, Separator }
-import ./readings { Span }
+import ./layouts { ByteRange, Every, Layout }
+import ./masks { Name, Separator }
 import ./survey { Rules }
 import ./timeline { Interval }
 import ./times
@@ -46,22 +46,6 @@ type Folders = List<cli.File> where it.size > 0
 type Wait = Duration where it >= 0s, "can't be negative"
 type Count = Int where it >= 1
 
-pub type ByteRange { span: Span }
-
-pub ByteRange is Shown, FromText {
-  misfit = "must be a range such as 0-7"
-
-  fn text(self) -> Text { "{@span.start}-{@span.end - 1}" }
-
-  fn read(text: Str) -> ByteRange? {
-    (before, after) = text.cut('-')
-    first = try Size.of(try before.parse_digits(10))
-    last = try Size.of(try (try after).parse_digits(10))
-    if first > last { return none }
-    ByteRange { span: Span { start: first, end: try Size.of(last + 1) } }
-  }
-}
-
 pub type Time { moment: Moment }
 
 pub Time is Shown, FromText {
@@ -82,16 +66,22 @@ pub fn Options.unsettled_files(self) -> Int {
   @settling_time() / @interval + 1
 }
 
+pub fn Options.layout(self) -> Layout {
+  Layout {
+    every: Every { interval: @interval },
+    fields: @fields,
+    columns: @columns,
+    separator: @separator,
+    lines: @lines,
+    bytes: @bytes,
+  }
+}
+
 pub fn Options.plan(self) -> Plan {
   claim result.settling_time == (@settle else @interval)
 
-  masks = @fields.map(name => Mask.field(name))
-    + @columns.map(name => Mask.column(column_called(name), @separator))
-    + @lines.map(prefix => Mask.line(prefix))
-    + @bytes.map(range => Mask.bytes(range.span))
-
   Plan {
-    masks,
+    masks: @layout().masks(),
     pattern: @pattern,
     time_source: @time_source,
     since: @since?.moment,
@@ -108,9 +98,4 @@ pub fn Options.rules(self) -> Rules {
     interval: @interval,
     max_delay: @max_delay,
   }
-}
-
-fn column_called(name: Name) -> Column {
-  number = name.to_int() else return :named(name)
-  :numbered(ColumnNumber.of(number) else return :named(name))
 }
