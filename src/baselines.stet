@@ -1,6 +1,8 @@
 // A baseline's file, which has a line of JSON for each sensor.
 import format { Flat }
+import io
 import json { Json }
+import system
 import ./layouts { Layout }
 import ./normal { Baseline }
 
@@ -14,6 +16,7 @@ pub fn Line.text(self) -> Text {
 
 // Lines are numbered from 1.
 pub type Problem =
+  | unreadable(io.Error)
   | invalid(number: Int, reason: json.Error)
   | repeated(number: Int, sensor: Text)
   | lacks(sensor: Text)
@@ -22,18 +25,46 @@ pub type Problem =
 pub Problem is Shown {
   fn text(self) -> LogLine {
     match self {
-      :invalid(number, reason) => "line {number} of the baseline: {reason}"
-      :repeated(number, sensor) => "line {number} of the baseline names the sensor {sensor} again"
-      :lacks(sensor) => "the baseline has no line for the sensor {sensor}"
+      :unreadable(error) => "--baseline can't be read: {error}"
+      :invalid(number, reason) => "line {number} of --baseline: {without_line_number(reason)}"
+      :repeated(number, sensor) => "line {number} of --baseline names the sensor {sensor} again"
+      :lacks(sensor) => "--baseline has no line for the sensor {sensor}"
       :intervals_differ(first, second) =>
-        "the baseline gives the sensors {first} and {second} different intervals"
+        "--baseline gives the sensors {first} and {second} different intervals"
     }
   }
 }
 
+// Each line is read by itself, so the error for an unknown key always says that it's on line 1.
+fn without_line_number(error: json.Error) -> LogLine {
+  reason = error.reason.unquoted()
+  rest = reason.strip_prefix("line 1: ") else return "{error}"
+  "{error.path}: {system.unquoted_line(rest)}"
+}
+
 // Returns the last part of a folder's path.
-pub fn sensor_name(folder: Str) -> Text {
+fn sensor_name(folder: Str) -> Text {
   folder.split('/').filter(part => not part.is_empty()).last() else ""
+}
+
+pub data SameSensor { sensor: Text }
+
+pub SameSensor is Shown {
+  fn text(self) -> LogLine { "two folders have the sensor name {@sensor}" }
+}
+
+// Returns the name of each folder's sensor.
+pub fn sensors_of(folders: [Str]) -> List<Text> {
+  claim if succeeds { result.size == folders.size }
+
+  var sensors = List<Text>()
+  for folder in folders {
+    sensor = sensor_name(folder)
+    if sensors.has(sensor) { fail SameSensor { sensor } }
+    sensors.push(sensor)
+  }
+
+  sensors
 }
 
 // Returns each sensor's line, in the order of `sensors`.

@@ -13,7 +13,7 @@ import ./times
 // Where a file's time comes from.
 pub type TimeSource = name | modified
 
-// How the folders of a survey are read.
+// How a folder is read.
 pub data Plan {
   masks: List<Mask> = [],
   pattern: Text = "*",
@@ -23,6 +23,7 @@ pub data Plan {
   settling_time: Duration = 0s,
   since: Moment? = none,
   until: Moment? = none,
+  baseline: Baseline? = none,
 }
 
 fn Plan.covers(self, time: Moment) -> Bool {
@@ -73,6 +74,7 @@ const batch_size = 64 * chunk_size
 pub fn read(folder: io.Folder, label: Str, plan: Plan, edit catalog: Catalog) -> Feed {
   claim if succeeds { timeline.marks_every_gap(result.slots, plan.interval) }
   claim if succeeds { result.slots.map(slot => slot.time).is_sorted() }
+  claim if succeeds { result.baseline == plan.baseline }
 
   // Each file that's listed gets a slot.
   claim if succeeds {
@@ -87,7 +89,7 @@ pub fn read(folder: io.Folder, label: Str, plan: Plan, edit catalog: Catalog) ->
       and if plan.settling_time > 0s { limit == now - plan.settling_time } else { limit is none }
   }
 
-  var feed = Feed { folder: label, slots: [] }, files = List<Slot>()
+  var feed = Feed { folder: label, slots: [], baseline: plan.baseline }, files = List<Slot>()
   listed = list(folder, plan, edit feed)
   settled_by = plan.settled_by(Clock.now())
   for start in 0..listed.size by batch_size {

@@ -2,8 +2,9 @@
 import cli
 import file_details
 import io
+import ./baselines
 import ./catalog { Catalog }
-import ./feeds { Feed }
+import ./feeds { Feed, Plan }
 import ./json_report
 import ./options { Options }
 import ./report
@@ -32,20 +33,35 @@ fn check_distinct(folders: [io.Folder]) {
   }
 }
 
-fn read_feeds(options: Options) -> List<Feed> {
+// Returns a plan for each folder. They all have one interval.
+fn plans_for(options: Options) -> List<Plan> {
   claim if succeeds {
-    result.size == options.folders.size and every feed in result {
-      timeline.marks_every_gap(feed.slots, options.interval)
+    result.size == options.folders.size and every plan in result {
+      plan.interval == result[0].interval and (plan.baseline is none) == (options.baseline is none)
+    }
+  }
+
+  file = options.baseline else return options.folders.map(_ => options.plan(options.layout(), none))
+  sensors = baselines.sensors_of(options.folders.map(folder => folder.text()))
+  saved = io.read(file.path()) catch e { fail baselines.Problem.unreadable(e) }
+  baselines.lines_for(sensors, saved).map(line => options.plan(line.layout, line.baseline))
+}
+
+fn read_feeds(options: Options, plans: [Plan]) -> List<Feed> {
+  require plans.size == options.folders.size
+  claim if succeeds {
+    result.size == options.folders.size and every index, feed in result {
+      timeline.marks_every_gap(feed.slots, plans[index].interval)
+        and feed.baseline == plans[index].baseline
         and feed.slots.map(slot => slot.time).is_sorted()
     }
   }
 
   folders = options.folders.map(named => io.Folder.open_to_read(named.path()))
   check_distinct(folders)
-  plan = options.plan()
   var catalog = Catalog.new(), read = List<Feed>()
   for index, folder in folders {
-    read.push(feeds.read(folder, options.folders[index].text(), plan, edit catalog))
+    read.push(feeds.read(folder, options.folders[index].text(), plans[index], edit catalog))
   }
 
   read
@@ -67,15 +83,16 @@ fn render(surveyed: [Feed], verdicts: [Verdict], options: Options) -> Text {
 
 fn main() -> u8 {
   // Once the folders are read, the exit code is the one in README.md's table.
-  claim every read_feeds(options) returned surveyed {
-    verdicts = survey.judge(surveyed, options.rules())
+  claim every read_feeds(options, plans) returned surveyed {
+    interval = plans[0].interval
+    verdicts = survey.judge(surveyed, options.rules(interval))
     result
       == if io.write_stdout failed _ {
         4
       } else if any verdict in verdicts { not verdict.periods.is_empty() } {
         1
       } else if every feed in surveyed {
-        survey.is_all_judged(feed.slots, options.unsettled_files())
+        survey.is_all_judged(feed.slots, options.unsettled_files(interval))
           and feed.untimed.is_empty()
           and feed.unmasked_times().is_empty()
       } {
@@ -85,14 +102,16 @@ fn main() -> u8 {
       }
   }
 
-  claim if read_feeds failed _ { result == 2 }
+  claim if plans_for failed _ or read_feeds failed _ { result == 2 }
 
   options = cli.read<Options>("frozen") catch e { return cli.report(e) }
-  surveyed = read_feeds(options) catch e { return io.report(2, "frozen: {e}") }
-  verdicts = survey.judge(surveyed, options.rules())
+  plans = plans_for(options) catch e { return io.report(2, "frozen: {e}") }
+  surveyed = read_feeds(options, plans) catch e { return io.report(2, "frozen: {e}") }
+  interval = plans[0].interval
+  verdicts = survey.judge(surveyed, options.rules(interval))
   io.write_stdout(render(surveyed, verdicts, options)) catch e {
     return io.report(4, "frozen: the report is incomplete: {e}")
   }
 
-  survey.status(surveyed, verdicts, options.unsettled_files()).exit_code
+  survey.status(surveyed, verdicts, options.unsettled_files(interval)).exit_code
 }

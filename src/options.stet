@@ -3,6 +3,7 @@ import cli
 import ./feeds { Plan, TimeSource }
 import ./layouts { ByteRange, Every, Layout }
 import ./masks { Name, Separator }
+import ./normal { Baseline }
 import ./survey { Rules }
 import ./timeline { Interval }
 import ./times
@@ -12,21 +13,30 @@ pub data Options {
   folders: Folders,
   fields: List<Name>,  // mask the value in NAME=value, NAME: value, JSON or XML
   columns: List<Name>,  // mask the column with this heading, or this number from 1
-  separator: Separator = :comma,  // what separates the columns
+  separator: Separator?,  // what separates the columns (default: comma)
   lines: List<Name>,  // mask the rest of each line that begins with this
   bytes: List<ByteRange>,  // mask these bytes, counted from 0, both ends included
   pattern: Text = "*",  // survey only the names that match, with * and ?
   time_source: TimeSource = :name,  // where a file's time comes from
   since: Time?,  // survey only the files from this time on
   until: Time?,  // survey only the files before this time
-  interval: Interval = 1m,  // how often a sensor saves a file
+  interval: Interval?,  // how often a sensor saves a file (default: 60s)
   settle: Wait?,  // leave out files modified this recently (default: one interval, 0s for none)
   hold_limit: Count?,  // report more than N files alike, in place of each sensor's own limit
   longest_cycle: Count = 1_440,  // the most files in one turn of a cycle
   max_delay: Wait = 10m,  // how far one folder's copy of another may lag
   sample: Bool,  // show what's compared of each folder's first file, to check the masks
   json: Bool,  // print a line of JSON for each folder
-} where not (sample and json), "--sample can't be used with --json"
+  baseline: cli.File?,  // take each sensor's masks, interval and limits from this file
+}
+  where not (sample and json), "--sample can't be used with --json",
+    baseline is none or fields.is_empty(), "--field can't be used with --baseline",
+    baseline is none or columns.is_empty(), "--column can't be used with --baseline",
+    baseline is none or separator is none, "--separator can't be used with --baseline",
+    baseline is none or lines.is_empty(), "--line can't be used with --baseline",
+    baseline is none or bytes.is_empty(), "--bytes can't be used with --baseline",
+    baseline is none or interval is none, "--every can't be used with --baseline",
+    baseline is none or hold_limit is none, "--hold-limit can't be used with --baseline"
 
 pub Options is cli.Cli {
   folders as "FOLDER"
@@ -40,6 +50,7 @@ pub Options is cli.Cli {
   since as "--since DATE[THH:MM]"
   until as "--until DATE[THH:MM]"
   interval as "--every"
+  baseline as "--baseline FILE"
 }
 
 type Folders = List<cli.File> where it.size > 0
@@ -55,47 +66,44 @@ pub Time is Shown, FromText {
   fn read(text: Str) -> Time? { Time { moment: try times.parse(text) } }
 }
 
-fn Options.settling_time(self) -> Duration { @settle else @interval }
+fn Options.settling_time(self, interval: Interval) -> Duration { @settle else interval }
 
 // Returns the most files that a healthy feed has being written at once.
-pub fn Options.unsettled_files(self) -> Int {
-  claim (result - 1) * @interval.micros()
-    <= (@settle else @interval).micros()
-    < result * @interval.micros()
+pub fn Options.unsettled_files(self, interval: Interval) -> Int {
+  claim (result - 1) * interval.micros()
+    <= (@settle else interval).micros()
+    < result * interval.micros()
 
-  @settling_time() / @interval + 1
+  @settling_time(interval) / interval + 1
 }
 
 pub fn Options.layout(self) -> Layout {
   Layout {
-    every: Every { interval: @interval },
+    every: Every { interval: @interval else 1m },
     fields: @fields,
     columns: @columns,
-    separator: @separator,
+    separator: @separator else :comma,
     lines: @lines,
     bytes: @bytes,
   }
 }
 
-pub fn Options.plan(self) -> Plan {
-  claim result.settling_time == (@settle else @interval)
+pub fn Options.plan(self, layout: Layout, baseline: Baseline?) -> Plan {
+  claim result.interval == layout.interval() and result.baseline == baseline
+  claim result.settling_time == (@settle else layout.interval())
 
   Plan {
-    masks: @layout().masks(),
+    masks: layout.masks(),
     pattern: @pattern,
     time_source: @time_source,
     since: @since?.moment,
     until: @until?.moment,
-    interval: @interval,
-    settling_time: @settling_time(),
+    interval: layout.interval(),
+    settling_time: @settling_time(layout.interval()),
+    baseline,
   }
 }
 
-pub fn Options.rules(self) -> Rules {
-  Rules {
-    hold_limit: @hold_limit,
-    longest_cycle: @longest_cycle,
-    interval: @interval,
-    max_delay: @max_delay,
-  }
+pub fn Options.rules(self, interval: Interval) -> Rules {
+  Rules { hold_limit: @hold_limit, longest_cycle: @longest_cycle, interval, max_delay: @max_delay }
 }

@@ -11,7 +11,7 @@ pub fn text(feed: Feed, verdict: Verdict, shows_sample: Bool) -> Text {
     first = times.format(feed.slots[0].time)
     last = times.format(feed.slots[feed.slots.size - 1].time)
     lines.push("  Judged {files(verdict.judged)} between {first} and {last}.")
-    lines.push("  {variation(verdict)}")
+    lines.push("  {if feed.baseline is none { "" } else { "Baseline: " }}{variation(verdict)}")
   }
 
   for note in notes(feed) { lines.push("  {note}") }
