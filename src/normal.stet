@@ -90,6 +90,19 @@ pub fn Streaks.normal(self, least: Length) -> Length {
   }
 }
 
+// Returns the length of the third-longest streak, or 1 if there are fewer than three.
+pub fn Streaks.third_longest(self) -> Size {
+  claim result >= 1
+
+  var seen = 0
+  for length in reverse 1..@counts.size {
+    seen += @counts[length]
+    if seen >= 3 { return length }
+  }
+
+  1
+}
+
 // Returns how many changes in a row may match by chance, for a sensor with this normal hold.
 //
 // One that repeats a reading by chance has few readings to choose from, so it also matches a few

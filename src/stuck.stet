@@ -64,11 +64,21 @@ pub spec fn holds_before(series: [Reading?], length: Int, end: Int) -> Int {
 }
 
 // Returns the most files in a row for which this sensor normally keeps one reading, or none if it
-// changed too seldom to tell. A hold only counts if it was seen to end in a change.
+// changed too seldom to tell.
 pub fn normal_hold(series: [Reading?]) -> normal.Length? {
   // One or two freezes, however long, never teach the survey that they're normal.
   claim if result is some(length) {
     length == 1 or holds_before(series, length, series.size) >= 3
+  }
+
+  holds = holds_of(series)
+  holds.normal(try holds.typical())
+}
+
+// A hold only counts if it was seen to end in a change.
+pub fn holds_of(series: [Reading?]) -> Streaks {
+  claim every length: normal.Length {
+    result.at_least(length) <= holds_before(series, length, series.size)
   }
 
   var holds = Streaks.new(), start = 0
@@ -86,5 +96,5 @@ pub fn normal_hold(series: [Reading?]) -> normal.Length? {
     start = end
   }
 
-  holds.normal(try holds.typical())
+  holds
 }

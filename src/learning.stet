@@ -1,0 +1,67 @@
+// Learns each sensor's baseline from files that are meant to be good.
+import ./feeds { Feed }
+import ./normal { Baseline }
+import ./readings { Reading }
+import ./replays
+import ./stuck
+import ./survey { Period, Rules, Verdict }
+
+pub type Lesson =
+  | learned(Baseline)
+  | repeats(first: Period)
+  | warned(unmasked_time: Text)
+  | changed_too_seldom
+
+// Returns none if the sensor changed too seldom.
+fn baseline_of(series: [Reading?]) -> Baseline? {
+  claim result?.normal_hold == stuck.normal_hold(series)
+  claim if result is some(baseline) {
+    baseline.short_replays == (baseline.normal_hold == 1 and replays.seldom_recurs(series))
+      and (baseline.normal_hold > 1 or baseline.hold_limit == 3)
+  }
+
+  normal_hold = try stuck.normal_hold(series)
+  if normal_hold == 1 {
+    return Baseline { normal_hold, hold_limit: 3, short_replays: replays.is_chance_rare(series) }
+  }
+
+  hold_limit = min(2 * stuck.holds_of(series).third_longest(), normal.highest_limit)
+  Baseline { normal_hold, hold_limit, short_replays: false }
+}
+
+// Gives each feed the baseline that its files suggest, and says whether that can be saved. The
+// feeds are judged together, since a twin takes two.
+pub fn learn(edit feeds: List<Feed>, rules: Rules) -> List<Lesson> {
+  claim result.size == feeds.size and feeds.size == (old feeds).size
+  claim every index, feed in feeds {
+    feed == Feed { ..(old feeds)[index], baseline: baseline_of((old feeds)[index].series()) }
+  }
+
+  // A baseline is only saved if its own files have no period when they're judged by it.
+  claim every index, verdict in survey.judge(feeds, rules) {
+    feed = feeds[index]
+    (result[index] is :repeats(_)) == (not verdict.periods.is_empty())
+      and if result[index] is :learned(baseline) {
+        feed.baseline == baseline and feed.unmasked_times().is_empty()
+      } else {
+        feed.baseline is none
+          or not feed.unmasked_times().is_empty()
+          or result[index] is :repeats(_)
+      }
+  }
+
+  for edit feed in feeds { feed.baseline = baseline_of(feed.series()) }
+  verdicts = survey.judge(feeds, rules)
+  List.filled_by(feeds.size, index => lesson_of(feeds[index], verdicts[index]))
+}
+
+fn lesson_of(feed: Feed, verdict: Verdict) -> Lesson {
+  if verdict.periods.first() is some(period) { return :repeats(period) }
+  if feed.unmasked_times().first() is some(time) { return :warned(time) }
+  :learned(feed.baseline else return :changed_too_seldom)
+}
+
+pub fn status(lessons: [Lesson]) -> survey.Status {
+  if lessons.any(lesson => lesson is :repeats(_)) { return :repeating }
+  if lessons.all(lesson => lesson is :learned(_)) { :healthy } else { :incomplete }
+}
