@@ -43,7 +43,7 @@ fn without_line_number(error: json.Error) -> LogLine {
 }
 
 // Returns the last part of a folder's path.
-fn sensor_name(folder: Str) -> Text {
+pub fn sensor_name(folder: Str) -> Text {
   folder.split('/').filter(part => not part.is_empty()).last() else ""
 }
 
@@ -53,18 +53,11 @@ pub SameSensor is Shown {
   fn text(self) -> LogLine { "two folders have the sensor name {@sensor}" }
 }
 
-// Returns the name of each folder's sensor.
-pub fn sensors_of(folders: [Str]) -> List<Text> {
-  claim if succeeds { result.size == folders.size }
-
-  var sensors = List<Text>()
-  for folder in folders {
-    sensor = sensor_name(folder)
-    if sensors.has(sensor) { fail SameSensor { sensor } }
-    sensors.push(sensor)
+// A baseline couldn't tell two sensors with one name apart.
+pub fn check_names(sensors: [Text]) {
+  for index, sensor in sensors {
+    if sensors[..index].has(sensor) { fail SameSensor { sensor } }
   }
-
-  sensors
 }
 
 // Returns each sensor's line, in the order of `sensors`.

@@ -2,13 +2,15 @@
 import cli
 import file_details
 import io
-import ./baselines
+import system
+import ./baselines { Line }
 import ./catalog { Catalog }
 import ./feeds { Feed, Plan }
 import ./json_report
+import ./learning
 import ./options { Options }
 import ./report
-import ./survey { Verdict }
+import ./survey { Rules, Verdict }
 import ./timeline
 
 // The survey never changes a file or a folder.
@@ -41,8 +43,9 @@ fn plans_for(options: Options) -> List<Plan> {
     }
   }
 
+  sensors = options.folders.map(folder => baselines.sensor_name(folder.text()))
+  if options.learn or options.baseline is not none { baselines.check_names(sensors) }
   file = options.baseline else return options.folders.map(_ => options.plan(options.layout(), none))
-  sensors = baselines.sensors_of(options.folders.map(folder => folder.text()))
   saved = io.read(file.path()) catch e { fail baselines.Problem.unreadable(e) }
   baselines.lines_for(sensors, saved).map(line => options.plan(line.layout, line.baseline))
 }
@@ -81,25 +84,48 @@ fn render(surveyed: [Feed], verdicts: [Verdict], options: Options) -> Text {
   output
 }
 
+// Prints a line for each folder that gets one, and says why each of the others doesn't.
+fn print_baseline(take good: List<Feed>, options: Options, rules: Rules) -> u8 {
+  lessons = learning.learn(edit good, rules)
+  var output = ""
+  for index, feed in good {
+    if lessons[index] is :learned(baseline) {
+      sensor = baselines.sensor_name(feed.folder)
+      output.add(Line { sensor, layout: options.layout(), baseline }.text())
+    }
+
+    if report.refusal(feed, lessons[index]) is some(refusal) {
+      Log.line("frozen: {system.unquoted_line(refusal)}")
+    }
+  }
+
+  io.write_stdout(output) catch e {
+    return io.report(4, "frozen: the baseline is incomplete: {e}")
+  }
+
+  learning.status(lessons).exit_code
+}
+
 fn main() -> u8 {
   // Once the folders are read, the exit code is the one in README.md's table.
   claim every read_feeds(options, plans) returned surveyed {
     interval = plans[0].interval
     verdicts = survey.judge(surveyed, options.rules(interval))
-    result
-      == if io.write_stdout failed _ {
-        4
-      } else if any verdict in verdicts { not verdict.periods.is_empty() } {
-        1
-      } else if every feed in surveyed {
-        survey.is_all_judged(feed.slots, options.unsettled_files(interval))
-          and feed.untimed.is_empty()
-          and feed.unmasked_times().is_empty()
-      } {
-        0
-      } else {
-        3
-      }
+    options.learn
+      or result
+        == if io.write_stdout failed _ {
+          4
+        } else if any verdict in verdicts { not verdict.periods.is_empty() } {
+          1
+        } else if every feed in surveyed {
+          survey.is_all_judged(feed.slots, options.unsettled_files(interval))
+            and feed.untimed.is_empty()
+            and feed.unmasked_times().is_empty()
+        } {
+          0
+        } else {
+          3
+        }
   }
 
   claim if plans_for failed _ or read_feeds failed _ { result == 2 }
@@ -108,6 +134,10 @@ fn main() -> u8 {
   plans = plans_for(options) catch e { return io.report(2, "frozen: {e}") }
   surveyed = read_feeds(options, plans) catch e { return io.report(2, "frozen: {e}") }
   interval = plans[0].interval
+  if options.learn {
+    return print_baseline(surveyed, options, options.rules(interval))
+  }
+
   verdicts = survey.judge(surveyed, options.rules(interval))
   io.write_stdout(render(surveyed, verdicts, options)) catch e {
     return io.report(4, "frozen: the report is incomplete: {e}")

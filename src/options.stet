@@ -27,9 +27,14 @@ pub data Options {
   max_delay: Wait = 10m,  // how far one folder's copy of another may lag
   sample: Bool,  // show what's compared of each folder's first file, to check the masks
   json: Bool,  // print a line of JSON for each folder
+  learn: Bool,  // print each folder's line for a baseline, in place of the report
   baseline: cli.File?,  // take each sensor's masks, interval and limits from this file
 }
   where not (sample and json), "--sample can't be used with --json",
+    not learn or baseline is none, "--baseline can't be used with --learn",
+    not learn or hold_limit is none, "--hold-limit can't be used with --learn",
+    not learn or not json, "--json can't be used with --learn",
+    not learn or not sample, "--sample can't be used with --learn",
     baseline is none or fields.is_empty(), "--field can't be used with --baseline",
     baseline is none or columns.is_empty(), "--column can't be used with --baseline",
     baseline is none or separator is none, "--separator can't be used with --baseline",

@@ -1,6 +1,7 @@
 // Words a survey's verdicts for an engineer.
 import printf
 import ./feeds { Feed }
+import ./learning { Lesson }
 import ./survey { Ending, Period, Unjudged, Verdict }
 import ./timeline { Reason }
 import ./times
@@ -56,10 +57,7 @@ pub fn notes(feed: Feed) -> List<Text> {
   }
 
   var notes = List<Text>()
-  for time in feed.unmasked_times() {
-    notes.push("WARNING: {time} isn't masked. If it's a timestamp, a freeze would go unseen.")
-  }
-
+  for time in feed.unmasked_times() { notes.push(warning(time)) }
   if feed.untimed.first() is some(name) {
     notes.push("Ignored {names(feed.untimed.size)} with no time, such as {name}.")
   }
@@ -73,6 +71,25 @@ pub fn notes(feed: Feed) -> List<Text> {
   }
 
   notes
+}
+
+fn warning(unmasked_time: Str) -> Text {
+  "WARNING: {unmasked_time} isn't masked. If it's a timestamp, a freeze would go unseen."
+}
+
+// Returns why a folder gets no line in a baseline, or none if it gets one.
+pub fn refusal(feed: Feed, lesson: Lesson) -> Text? {
+  why: Text = match lesson {
+    :learned(_) => return none
+    :repeats(period) => {
+      (first, last) = (times.format(period.first.time), times.format(period.last.time))
+      "its first period not to trust is {first} to {last}: {explanation(period)}"
+    }
+    :warned(time) => warning(time)
+    :changed_too_seldom => "it changed too seldom to learn what's normal"
+  }
+
+  "no line for {feed.folder}: {why}"
 }
 
 fn names(count: Int) -> Text { count.with_noun("name", "names") }
