@@ -9,7 +9,7 @@ import ./times
 pub fn text(feed: Feed, verdict: Verdict, shows_sample: Bool) -> Text {
   var lines: List<Text> = ["{feed.folder}: {headline(verdict)}"]
   if verdict.judged > 0 {
-    first = times.format(feed.slots[0].time)
+    first = times.format(feed.slots[verdict.start].time)
     last = times.format(feed.slots[feed.slots.size - 1].time)
     lines.push("  Judged {files(verdict.judged)} between {first} and {last}.")
     lines.push("  {if feed.baseline is none { "" } else { "Baseline: " }}{variation(verdict)}")

@@ -1,5 +1,5 @@
 // Runs the searches over the feeds, and gives a verdict on each.
-part verdict_lemmas, verdict_terms
+part recent, verdict_lemmas, verdict_terms
 
 import parallel
 import ./cycles { Cycle }
@@ -46,10 +46,11 @@ pub data Period {
   ending: Ending,
 }
 
-// Files in a row that weren't judged, all for one reason.
-pub data Unjudged { reason: Reason, first: File, count: Int, is_at_end: Bool = false }
+// Files in a row that weren't judged, all for one reason. `end` is the position after them.
+pub data Unjudged { reason: Reason, first: File, end: Size, count: Int, is_at_end: Bool = false }
 
 pub data Verdict {
+  start: Size = 0,  // the position of the first file that was asked about
   judged: Size,
   normal_hold: normal.Length?,
   hold_limit: Int,
@@ -584,29 +585,26 @@ fn unjudged_runs(slots: [Slot]) -> List<Unjudged> {
   claim lists_unjudged(slots, result)
 
   var runs = List<Unjudged>()
-  spec var ends = List<Int>()
   for at, slot in slots {
-    invariant ends.size == runs.size
     invariant every index, run in runs {
-      is_run_until(slots, run, ends[index])
-        and ends[index] <= at
-        and ((ends[index] == at and index == runs.size - 1)
-          or not is_left_out_for(slots, ends[index], run.reason))
+      is_run(slots, run)
+        and run.end <= at
+        and ((run.end == at and index == runs.size - 1)
+          or not is_left_out_for(slots, run.end, run.reason))
     }
 
-    invariant at == 0 or slots[at - 1].outcome is :judged(_) or ends.last() == at
+    invariant at == 0 or slots[at - 1].outcome is :judged(_) or runs.last()?.end == at
     invariant every done in 0..at {
       slots[done].outcome is :judged(_)
-        or any index in 0..runs.size { runs[index].first.position <= done < ends[index] }
+        or any index in 0..runs.size { runs[index].first.position <= done < runs[index].end }
     }
 
     :left_out(reason) = slot.outcome else continue
     if at > 0 and slots[at - 1].outcome == slot.outcome {
       runs[runs.size - 1].count += slot.count()
-      spec ends = ends.with_item_at(ends.size - 1, at + 1)
+      runs[runs.size - 1].end = at + 1
     } else {
-      runs.push(Unjudged { reason, first: file_at(slots, at), count: slot.count() })
-      spec ends = ends + [at + 1]
+      runs.push(Unjudged { reason, first: file_at(slots, at), end: at + 1, count: slot.count() })
     }
 
     if at == slots.size - 1 { runs[runs.size - 1].is_at_end = true }

@@ -387,3 +387,38 @@ test "short replays are sought just when the baseline says so" {
   expect periods_against(saved(hold, 3, true), letters) == "replay(1) 11-13 after 10, changed"
   expect periods_against(saved(hold, 3, false), letters) == ""
 }
+
+fn verdicts_since(minute: Int, feeds: [Feed]) -> List<Verdict> {
+  judge_since(feeds, Rules {}, Moment.epoch() + minute * 1m)
+}
+
+fn periods_since(minute: Int, letters: Str) -> Text {
+  verdicts_since(minute, [feed_of(series_of(letters))])[0].summary()
+}
+
+test periods_since {
+  4, "xaaaay"          => "stuck 2-4 after 1, changed"
+  5, "xaaaay"          => ""
+  9, "xaaaa.aaaa"      => "stuck 6-9 after 1, ongoing"
+  13, "abcdefghijkbcd" => "replay(1) 11-13 after 10, ongoing"
+}
+
+test "each folder of a twin lists it if its own period reaches the time" {
+  feeds = ["xabcdeyz", "XYZabcde"].map(letters => feed_of(series_of(letters)))
+  expect verdicts_since(5, feeds).map(verdict => verdict.periods.size) == [1, 1]
+  expect verdicts_since(6, feeds).map(verdict => verdict.summary())
+    == ["", "twin(1) 3-7 after 2, ongoing"]
+}
+
+test "a run of unjudged files is listed whole if its last one is from the time on" {
+  var feed = feed_of(series_of("ab...cdefg"))
+  feed.slots.remove_range(7, 9)
+  feed.slots[6].outcome = :left_out(:missing(3))
+  minute = each(0..=10)
+  [verdict] = verdicts_since(minute, [feed]) else panic("there's one feed")
+  expect verdict.unjudged.map(run => (Int(run.first.position), run.count))
+    == [(2, 3), (6, 3)].last_items(if minute <= 4 { 2 } else if minute <= 8 { 1 } else { 0 })
+  expect verdict.judged == [0, 1, 5, 9].count(judged => judged >= minute)
+  expect feed.slots.get(verdict.start)?.name
+    == if minute <= 5 { some("{minute}") } else if minute <= 9 { some("9") } else { none }
+}

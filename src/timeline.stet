@@ -30,6 +30,9 @@ pub fn Slot.count(self) -> Int {
   if @outcome is :left_out(:missing(count)) { count } else { 1 }
 }
 
+// Returns the time of the last file that the slot stands for, or when that was due.
+pub fn Slot.last_time(self, interval: Interval) -> Moment { @time + (@count() - 1) * interval }
+
 pub spec fn are_far_apart(earlier: Moment, later: Moment, interval: Interval) -> Bool {
   2 * (later.micros() - earlier.micros()) >= 3 * interval.micros()
 }

@@ -157,6 +157,36 @@ spec fn reports_freezes(series: [Reading?], findings: [Finding], limit: Int) -> 
     }
 }
 
+spec fn reports_freezes_since(slots: [Slot], listed: [Period], limit: Int, time: Moment) -> Bool {
+  every freeze: Span {
+    if stuck.is_frozen(readings_in(slots), freeze.start, freeze.end)
+        and freeze.size() > limit
+        and slots[freeze.end - 1].time >= time {
+      any period in listed {
+        period.cause is :stuck
+          and period.span.start <= freeze.start + 1
+          and freeze.end <= period.span.end
+      }
+    }
+  }
+}
+
+// `kept` has only the whole verdict's periods, and has each that has a file from `time` on. Each
+// such file that wasn't judged is still listed.
+spec fn keeps_files_since(slots: [Slot], whole: Verdict, kept: Verdict, time: Moment) -> Bool {
+  (every period in kept.periods { whole.periods.has(period) and period.last.time >= time })
+    and (every period in whole.periods {
+      every at in period.span.start..period.span.end {
+        if slots.get(at) is some(slot) and slot.time >= time { kept.periods.has(period) }
+      }
+    })
+    and every at, slot in slots {
+      if slot.time >= time and slot.outcome is :left_out(_) and slot.count() > 0 {
+        any run in kept.unjudged { is_in_run(slots, run, at) }
+      }
+    }
+}
+
 spec fn reports_cycle(findings: [Finding], cycle: Cycle) -> Bool {
   any finding in findings {
     finding.cause is :cycle(length)
@@ -260,9 +290,9 @@ spec fn files_in(slots: [Slot]) -> Int {
   slots.sum(slot => if slot.outcome is :left_out(:missing(count)) { count } else { 1 })
 }
 
-// The run is the slots from its first up to `end`, which were all left out for its reason.
-spec fn is_run_until(slots: [Slot], run: Unjudged, end: Int) -> Bool {
-  start = run.first.position
+// The run is the slots from its first up to its end, which were all left out for its reason.
+spec fn is_run(slots: [Slot], run: Unjudged) -> Bool {
+  (start, end) = (run.first.position, run.end)
   start < end <= slots.size
     and is_file_of(slots, run.first)
     and (every at in start..end { is_left_out_for(slots, at, run.reason) })
@@ -273,9 +303,7 @@ spec fn is_run_until(slots: [Slot], run: Unjudged, end: Int) -> Bool {
 // Each run is whole, and each file that wasn't judged is in one.
 spec fn lists_unjudged(slots: [Slot], runs: [Unjudged]) -> Bool {
   (every run in runs {
-    any end in 0..slots.size + 1 {
-      is_run_until(slots, run, end) and not is_left_out_for(slots, end, run.reason)
-    }
+    is_run(slots, run) and not is_left_out_for(slots, run.end, run.reason)
   })
     and every at, slot in slots {
       slot.outcome is :judged(_) or any run in runs { is_in_run(slots, run, at) }
@@ -290,13 +318,41 @@ spec fn is_in_run(slots: [Slot], run: Unjudged, at: Int) -> Bool {
 // Some files were judged, and only the newest `unsettled` weren't, as they're still being written.
 pub spec fn is_all_judged(slots: [Slot], unsettled: Int) -> Bool {
   (any slot in slots { slot.outcome is :judged(_) }) and every at, slot in slots {
-    slot.outcome is :judged(_)
-      or (slots.size - at <= unsettled
-        and every later in at..slots.size { is_left_out_for(slots, later, :being_written) })
+    slot.outcome is :judged(_) or is_unsettled(slots, at, unsettled)
   }
 }
 
-// The same, going by the verdict.
+spec fn is_unsettled(slots: [Slot], at: Int, unsettled: Int) -> Bool {
+  slots.size - at <= unsettled
+    and every later in at..slots.size { is_left_out_for(slots, later, :being_written) }
+}
+
+// The same of the files from `since` on, and of any run of unjudged files that reaches them.
+pub spec fn is_all_judged_since(
+  slots: [Slot],
+  unsettled: Int,
+  since: Moment?,
+  interval: Interval,
+) -> Bool {
+  time = since else return is_all_judged(slots, unsettled)
+  (any slot in slots { slot.time >= time and slot.outcome is :judged(_) })
+    and every at, slot in slots {
+      slot.outcome is :judged(_)
+        or is_unsettled(slots, at, unsettled)
+        or not run_reaches(slots, at, time, interval)
+    }
+}
+
+// The last of the slots from `at` on that have its outcome has a file from `time` on.
+spec fn run_reaches(slots: [Slot], at: Int, time: Moment, interval: Interval) -> Bool {
+  0 <= at and any last in at..slots.size {
+    (every other in at..last + 1 { slots[other].outcome == slots[at].outcome })
+      and slots.get(last + 1)?.outcome != slots[at].outcome
+      and slots[last].last_time(interval) >= time
+  }
+}
+
+// Whether all were judged, going by the verdict.
 pub spec fn says_all_judged(verdict: Verdict, unsettled: Int) -> Bool {
   verdict.judged > 0 and every run in verdict.unjudged {
     run.reason is :being_written and run.is_at_end and run.count <= unsettled

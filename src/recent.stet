@@ -1,0 +1,49 @@
+// Keeps a verdict to the time that was asked about, when earlier files were surveyed too.
+part of survey
+
+// Judges all the files, and then leaves out whatever was over before `since`.
+pub fn judge_since(feeds: [Feed], rules: Rules, since: Moment?) -> List<Verdict> {
+  claim result.size == feeds.size
+  claim if since is none { result == judge(feeds, rules) }
+
+  // A freeze over the saved limit is reported whole if its last file is from that time on.
+  claim every index, feed in feeds {
+    if since is some(time)
+        and feed.baseline is some(saved)
+        and rules.hold_limit is none
+        and times_in(feed.slots).is_sorted() {
+      reports_freezes_since(feed.slots, result[index].periods, saved.hold_limit, time)
+    }
+  }
+
+  // No file from that time on loses its period, or the reason why it wasn't judged.
+  claim every index, whole in judge(feeds, rules) {
+    slots = feeds[index].slots
+    if since is some(time) and times_in(slots).is_sorted() {
+      keeps_files_since(slots, whole, result[index], time)
+    }
+  }
+
+  claim every index, feed in feeds {
+    every unsettled: Int {
+      says_all_judged(result[index], unsettled)
+        == is_all_judged_since(feed.slots, unsettled, since, rules.interval)
+    }
+  }
+
+  verdicts = judge(feeds, rules)
+  time = since else return verdicts
+  List.filled_by(feeds.size, index => {
+    verdicts[index].since(time, feeds[index].slots, rules.interval)
+  })
+}
+
+fn Verdict.since(self, time: Moment, slots: [Slot], interval: Interval) -> Verdict {
+  Verdict {
+    ..self,
+    start: slots.find_where(slot => slot.time >= time and not slot.is_gap()) else slots.size,
+    judged: slots.count(slot => slot.time >= time and slot.outcome is :judged(_)),
+    periods: @periods.filter(period => period.last.time >= time),
+    unjudged: @unjudged.filter(run => slots[run.end - 1].last_time(interval) >= time),
+  }
+}
