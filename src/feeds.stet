@@ -26,8 +26,14 @@ pub data Plan {
   baseline: Baseline? = none,
 }
 
+// With a baseline, this many files before `since` are surveyed too. That's more than any saved
+// limit.
+const earlier_files = 1_440
+
+// Which of the files before `since` a baseline needs isn't known until they're all listed.
 fn Plan.covers(self, time: Moment) -> Bool {
-  not (@since is some(start) and time < start) and not (@until is some(end) and time >= end)
+  not (@baseline is none and @since is some(start) and time < start)
+    and not (@until is some(end) and time >= end)
 }
 
 // Returns the latest that a finished file may have been modified, or none if any time will do.
@@ -158,7 +164,16 @@ fn list(folder: io.Folder, plan: Plan, edit feed: Feed) -> List<Listed> {
   }
 
   listed.sort_by_int(file => file.time.micros())
+  if plan.since is some(since) { listed.remove_range(0, count_too_old(listed, since)) }
   listed
+}
+
+// Returns how many files come before the last 1,440 that are before `since`.
+fn count_too_old(listed: [Listed], since: Moment) -> Size {
+  claim result <= listed.size
+  claim result == max(listed.count(file => file.time < since) - 1_440, 0)
+
+  max(listed.count(file => file.time < since) - earlier_files, 0)
 }
 
 fn names_and_times(folder: io.Folder, source: TimeSource) -> List<(Text, Moment?)> {

@@ -113,3 +113,15 @@ test "files that the system couldn't say had no writer are judged, and counted" 
   expect outcomes(feed) == [:judged(Reading(0)), :judged(Reading(1))]
   expect feed.writer_unknown == 1
 }
+
+test "with a baseline, the last 1,440 files before a time are read too, however old" {
+  count = each(1_439, 1_440, 1_441, 1_500)
+  for at in 0..count + 3 { save("{1_800_000_000 + 600 * at}", "{at}") }
+  since = Moment.from_seconds(1_800_000_000 + 600 * count)
+  plan = Plan { since, until: since + 20m, interval: 10m }
+  expect read_feed(plan).slots.size == 2
+
+  baseline = Baseline { normal_hold: 1, hold_limit: 3, short_replays: false }
+  slots = read_feed(Plan { ..plan, baseline }).slots
+  expect slots.size == min(count, 1_440) + 2 and slots.last()?.time == since + 10m
+}

@@ -110,7 +110,7 @@ fn main() -> u8 {
   // Once the folders are read, the exit code is the one in README.md's table.
   claim every read_feeds(options, plans) returned surveyed {
     interval = plans[0].interval
-    verdicts = survey.judge(surveyed, options.rules(interval))
+    verdicts = survey.judge_since(surveyed, options.rules(interval), options.reported_since())
     options.learn
       or result
         == if io.write_stdout failed _ {
@@ -118,7 +118,12 @@ fn main() -> u8 {
         } else if any verdict in verdicts { not verdict.periods.is_empty() } {
           1
         } else if every feed in surveyed {
-          survey.is_all_judged(feed.slots, options.unsettled_files(interval))
+          survey.is_all_judged_since(
+            feed.slots,
+            options.unsettled_files(interval),
+            options.reported_since(),
+            interval,
+          )
             and feed.untimed.is_empty()
             and feed.unmasked_times().is_empty()
         } {
@@ -138,7 +143,7 @@ fn main() -> u8 {
     return print_baseline(surveyed, options, options.rules(interval))
   }
 
-  verdicts = survey.judge(surveyed, options.rules(interval))
+  verdicts = survey.judge_since(surveyed, options.rules(interval), options.reported_since())
   io.write_stdout(render(surveyed, verdicts, options)) catch e {
     return io.report(4, "frozen: the report is incomplete: {e}")
   }

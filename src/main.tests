@@ -1003,3 +1003,110 @@ test "the folders that get a line have no period by it, together or alone" (
     if folders.size == 2 { expect run_against("cold hot").exit_code is 0 | 3 }
   })
 }
+
+test "what was over before --since isn't listed or counted" with scenarios {
+  with_tool(() => {
+    write_file("plant.jsonl", line_for("cold", 2, 6, false))
+    write_temperatures("cold", held(290, [1, 8, 3, 2, 3, 5, 2]))
+    scenarios.remove_file("cold/{name_at(11)}")
+    expect run_against("--since 2027-01-09T08:15 cold") == CommandResult {
+      exit_code: 0,
+      stdout: """
+        cold: no repetition in the files that were judged
+          Judged 9 files between 2027-01-09 08:15:00 and 2027-01-09 08:23:00.
+          Baseline: A reading normally lasts for up to 2 files. More than 6 alike count as stuck.
+
+        """,
+    }
+  })
+}
+
+test "a freeze that began before --since is listed whole" with scenarios {
+  with_tool(() => {
+    write_file("plant.jsonl", line_for("cold", 2, 6, false))
+    write_temperatures("cold", held(290, [1, 8, 2, 1, 9]))
+    expect run_against("--since 2027-01-09T08:19 cold") == CommandResult {
+      exit_code: 1,
+      stdout: """
+        cold: 1 period not to trust
+          Judged 2 files between 2027-01-09 08:19:00 and 2027-01-09 08:20:00.
+          Baseline: A reading normally lasts for up to 2 files. More than 6 alike count as stuck.
+          DON'T TRUST 2027-01-09 08:13:00 to 2027-01-09 08:20:00
+            why:        stuck on one reading
+            files:      20270109_0813.txt to 20270109_0820.txt (8 files)
+            last fresh: 20270109_0812.txt at 2027-01-09 08:12:00
+            ends:       not yet, as of the last file that was judged
+
+        """,
+    }
+
+    expect run_against("--since 2027-01-09T08:21 cold")
+      == CommandResult { exit_code: 3, stdout: "cold: no file could be judged\n" }
+  })
+}
+
+test "a gap across --since is listed whole, and one that ends there isn't" with scenarios {
+  with_tool(() => {
+    write_file("plant.jsonl", line_for("hot", 1, 3, true).replace(`"seq"`, `"time","seq"`))
+    write_feed("hot", "ab...cd")
+    expect run_against("--since 2027-01-09T08:04 hot") == CommandResult {
+      exit_code: 3,
+      stdout: """
+        hot: no repetition in the files that were judged
+          Judged 2 files between 2027-01-09 08:05:00 and 2027-01-09 08:06:00.
+          Baseline: A reading normally lasts for up to 1 file. More than 3 alike count as stuck.
+          NOT JUDGED 3 files from 2027-01-09 08:02:00: missing
+
+        """,
+    }
+
+    expect run_against("--since 2027-01-09T08:05 hot").exit_code == 0
+  })
+}
+
+test "one file from --since on is enough to show a freeze over the highest limit" with scenarios {
+  with_tool(() => {
+    write_file("plant.jsonl", line_for("cold", 288, 1_439, false))
+    for minute in 0..1_500 {
+      write_file("cold/{1_800_000_000 + 60 * minute}", "seq=1 temp=290")
+    }
+
+    result = run_against("--since 2027-01-16T08:59 --json cold")
+    expect result.exit_code == 1 and result.stdout.contains(`"judged":1,`)
+    expect period_sizes(result) == [1_441]
+  })
+}
+
+type Minute = Size where it <= 44
+
+// Returns the JSON of each of a report's periods or unjudged runs whose last file is from `since`
+// on.
+fn entries_since(report: Str, key: Str, since: Int) -> List<Text> {
+  parsed = json.parse(report)
+  parsed.at(key).items().filter_map(entry => {
+    last = minute_of(entry.at("first")) + entry.at("files").int() - 1
+    if last >= since { some(entry.json()) } else { none }
+  })
+}
+
+test "the report from --since on is the whole report, less what was over by then" (
+  stretches: Stretches,
+  since: Minute,
+) with scenarios {
+  with_tool(() => {
+    write_file("plant.jsonl", line_for("hot", 1, 3, true).replace(`"seq"`, `"time","seq"`))
+    marks = "x{marks_of(stretches)}y"
+    write_marks("hot", marks)
+    whole = run_against("--json hot").stdout
+    recent = run_against("--json --since 2027-01-09T08:{since.zero_pad(2)} hot")
+    (periods, runs) =
+      (entries_since(whole, "periods", since), entries_since(whole, "not_judged", since))
+    expect entries_since(recent.stdout, "periods", 0) == periods
+    expect entries_since(recent.stdout, "not_judged", 0) == runs
+
+    judged = marks.bytes[min(since, marks.size)..].count(mark => mark.is_letter())
+    expect recent.stdout.contains("\"judged\":{judged},")
+    expect recent.exit_code
+      == if not periods.is_empty() { 1 } else if runs.is_empty() and judged > 0 { 0 } else { 3 }
+  })
+}

@@ -18,7 +18,7 @@ pub data Options {
   bytes: List<ByteRange>,  // mask these bytes, counted from 0, both ends included
   pattern: Text = "*",  // survey only the names that match, with * and ?
   time_source: TimeSource = :name,  // where a file's time comes from
-  since: Time?,  // survey only the files from this time on
+  since: Time?,  // survey the files from this time on (with --baseline, 1,440 before it too)
   until: Time?,  // survey only the files before this time
   interval: Interval?,  // how often a sensor saves a file (default: 60s)
   settle: Wait?,  // leave out files modified this recently (default: one interval, 0s for none)
@@ -107,6 +107,11 @@ pub fn Options.plan(self, layout: Layout, baseline: Baseline?) -> Plan {
     settling_time: @settling_time(layout.interval()),
     baseline,
   }
+}
+
+// Returns the time that the report starts from, if earlier files are surveyed too.
+pub fn Options.reported_since(self) -> Moment? {
+  if @baseline is none { none } else { @since?.moment }
 }
 
 pub fn Options.rules(self, interval: Interval) -> Rules {

@@ -316,7 +316,7 @@ spec fn is_in_run(slots: [Slot], run: Unjudged, at: Int) -> Bool {
 }
 
 // Some files were judged, and only the newest `unsettled` weren't, as they're still being written.
-pub spec fn is_all_judged(slots: [Slot], unsettled: Int) -> Bool {
+spec fn is_all_judged(slots: [Slot], unsettled: Int) -> Bool {
   (any slot in slots { slot.outcome is :judged(_) }) and every at, slot in slots {
     slot.outcome is :judged(_) or is_unsettled(slots, at, unsettled)
   }
