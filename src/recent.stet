@@ -39,11 +39,31 @@ pub fn judge_since(feeds: [Feed], rules: Rules, since: Moment?) -> List<Verdict>
 }
 
 fn Verdict.since(self, time: Moment, slots: [Slot], interval: Interval) -> Verdict {
-  Verdict {
+  proved require every period in @periods { is_described(slots, period) }
+  proved require lists_unjudged(slots, @unjudged)
+  claim if times_in(slots).is_sorted()
+      and reports_freezes(readings_in(slots), findings_in(@periods), @hold_limit) {
+    reports_freezes_since(slots, result.periods, @hold_limit, time)
+  }
+
+  claim if times_in(slots).is_sorted() { keeps_files_since(slots, self, result, time) }
+  claim every unsettled: Int {
+    says_all_judged(result, unsettled) == is_all_judged_since(slots, unsettled, time, interval)
+  }
+
+  kept = Verdict {
     ..self,
     start: slots.find_where(slot => slot.time >= time and not slot.is_gap()) else slots.size,
     judged: slots.count(slot => slot.time >= time and slot.outcome is :judged(_)),
     periods: @periods.filter(period => period.last.time >= time),
     unjudged: @unjudged.filter(run => slots[run.end - 1].last_time(interval) >= time),
   }
+
+  prove every unsettled: Int {
+    says_all_judged(kept, unsettled) == is_all_judged_since(slots, unsettled, time, interval)
+  } by {
+    kept_runs_tell_if_all_judged(slots, @unjudged, kept, unsettled, time, interval)
+  }
+
+  kept
 }

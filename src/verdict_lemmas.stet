@@ -104,3 +104,61 @@ proof fn runs_tell_if_all_judged(slots: [Slot], verdict: Verdict, unsettled: Int
     }
   }
 }
+
+proof fn run_reaches_by_its_last(
+  slots: [Slot],
+  run: Unjudged,
+  at: Int,
+  time: Moment,
+  interval: Interval,
+) {
+  require is_run(slots, run), not is_left_out_for(slots, run.end, run.reason)
+  require is_in_run(slots, run, at)
+  claim at < run.end
+  claim run_reaches(slots, at, time, interval) == (slots[run.end - 1].last_time(interval) >= time)
+}
+
+proof fn run_is_unsettled(slots: [Slot], run: Unjudged, unsettled: Int) {
+  require is_run(slots, run), not is_left_out_for(slots, run.end, run.reason)
+  claim is_unsettled(slots, run.first.position, unsettled)
+    == (run.reason is :being_written and run.is_at_end and run.count <= unsettled)
+}
+
+proof fn kept_runs_tell_if_all_judged(
+  slots: [Slot],
+  runs: [Unjudged],
+  kept: Verdict,
+  unsettled: Int,
+  time: Moment,
+  interval: Interval,
+) {
+  require lists_unjudged(slots, runs)
+  require kept.judged == slots.count(slot => slot.time >= time and slot.outcome is :judged(_))
+  require every run in kept.unjudged {
+    runs.has(run) and slots[run.end - 1].last_time(interval) >= time
+  }
+
+  require every run in runs {
+    if slots[run.end - 1].last_time(interval) >= time { kept.unjudged.has(run) }
+  }
+
+  claim says_all_judged(kept, unsettled) == is_all_judged_since(slots, unsettled, time, interval)
+
+  prove every run in runs {
+    every at in 0..slots.size {
+      if is_in_run(slots, run, at) {
+        run_reaches(slots, at, time, interval) == kept.unjudged.has(run)
+      }
+    }
+  } by {
+    run_reaches_by_its_last(slots, run, at, time, interval)
+  }
+
+  prove every run in runs {
+    is_in_run(slots, run, run.first.position)
+      and is_unsettled(slots, run.first.position, unsettled)
+        == (run.reason is :being_written and run.is_at_end and run.count <= unsettled)
+  } by {
+    run_is_unsettled(slots, run, unsettled)
+  }
+}
