@@ -40,6 +40,7 @@ With a baseline and `--since`, rules 4, 6, 8 and 9 are about the files from that
   without a baseline would seek them.
 - `--learn` judges all its folders together, by the values that it would save. One that changed too seldom is
   judged as it would be without a baseline, so a folder that was frozen throughout gives exit code 1.
+  A twin counts if it would show with the folders named in either order.
 - A baseline's normal hold and hold limit replace the learned ones. The limits for cycles and twins still go
   by the surveyed files' chance matches, but are never over the saved limit, or for a twin the lower of the
   two. A cycle still needs 3 changes, and a twin 5 readings. Short replays are sought just if it says so.

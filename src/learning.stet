@@ -4,7 +4,7 @@ import ./normal { Baseline }
 import ./readings { Reading }
 import ./replays
 import ./stuck
-import ./survey { Period, Rules, Verdict }
+import ./survey { Period, Rules }
 
 pub type Lesson =
   | learned(Baseline)
@@ -40,23 +40,29 @@ pub fn learn(edit feeds: List<Feed>, rules: Rules) -> List<Lesson> {
   // A baseline is only saved if its own files have no period when they're judged by it.
   claim every index, verdict in survey.judge(feeds, rules) {
     feed = feeds[index]
-    (result[index] is :repeats(_)) == (not verdict.periods.is_empty())
+    mirrored = survey.judge(feeds.reversed(), rules)[feeds.size - 1 - index]
+    has_period = not verdict.periods.is_empty() or not mirrored.periods.is_empty()
+    (result[index] is :repeats(_)) == has_period
       and if result[index] is :learned(baseline) {
         feed.baseline == baseline and feed.unmasked_times().is_empty()
       } else {
-        feed.baseline is none
-          or not feed.unmasked_times().is_empty()
-          or result[index] is :repeats(_)
+        has_period or feed.baseline is none or not feed.unmasked_times().is_empty()
       }
   }
 
   for edit feed in feeds { feed.baseline = baseline_of(feed.series()) }
   verdicts = survey.judge(feeds, rules)
-  List.filled_by(feeds.size, index => lesson_of(feeds[index], verdicts[index]))
+
+  // A delay that's halfway between two intervals is rounded up, so a twin may only show when its
+  // folders are named in one order. A later survey may name them in either.
+  mirrored = survey.judge(feeds.reversed(), rules).reversed()
+  List.filled_by(feeds.size, index => {
+    lesson_of(feeds[index], verdicts[index].periods.first() else mirrored[index].periods.first())
+  })
 }
 
-fn lesson_of(feed: Feed, verdict: Verdict) -> Lesson {
-  if verdict.periods.first() is some(period) { return :repeats(period) }
+fn lesson_of(feed: Feed, first_period: Period?) -> Lesson {
+  if first_period is some(period) { return :repeats(period) }
   if feed.unmasked_times().first() is some(time) { return :warned(time) }
   :learned(feed.baseline else return :changed_too_seldom)
 }

@@ -80,3 +80,11 @@ test "a healthy sensor's week is learned, and its next day is healthy by that" {
   next_day = Feed { ..feed_of(instrument.run(1_440, 2)), baseline }
   expect survey.judge([next_day], Rules {})[0].periods.is_empty()
 }
+
+// A delay that's halfway between two intervals is rounded up, so one order finds this twin.
+test "a twin is refused whichever order of its folders would show it" {
+  series = series_of("abcdefghijkl")
+  var feeds: List<Feed> = [feed_of(series), feed_of(series, Moment.epoch() + 10m + 30s)]
+  if each(false, true) { feeds.reverse() }
+  expect learn(edit feeds, Rules {}) is [:repeats(_), :repeats(_)]
+}
