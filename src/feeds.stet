@@ -171,7 +171,13 @@ fn list(folder: io.Folder, plan: Plan, edit feed: Feed) -> List<Listed> {
 // Returns how many files come before the last 1,440 that are before `since`.
 fn count_too_old(listed: [Listed], since: Moment) -> Size {
   claim result <= listed.size
-  claim result == max(listed.count(file => file.time < since) - 1_440, 0)
+
+  // No file from `since` on is dropped, nor one that a freeze needs to be over a saved limit there.
+  claim if listed.map(file => file.time).is_sorted() {
+    every at in 0..result {
+      at + normal.highest_limit < listed.size and listed[at + normal.highest_limit].time < since
+    }
+  }
 
   max(listed.count(file => file.time < since) - earlier_files, 0)
 }

@@ -50,6 +50,13 @@ pub fn learn(edit feeds: List<Feed>, rules: Rules) -> List<Lesson> {
       }
   }
 
+  // Nor do they when their folder is surveyed by itself.
+  claim every index, feed in feeds {
+    if survey.judge([feed], rules) returns alone {
+      if result[index] is :learned(_) { alone[0].periods.is_empty() }
+    }
+  }
+
   for edit feed in feeds { feed.baseline = baseline_of(feed.series()) }
   verdicts = survey.judge(feeds, rules)
 

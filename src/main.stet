@@ -86,6 +86,19 @@ fn render(surveyed: [Feed], verdicts: [Verdict], options: Options) -> Text {
 
 // Prints a line for each folder that gets one, and says why each of the others doesn't.
 fn print_baseline(take good: List<Feed>, options: Options, rules: Rules) -> u8 {
+  claim every learning.learn(_, _) returned lessons {
+    result
+      == if io.write_stdout failed _ {
+        4
+      } else if any lesson in lessons { lesson is :repeats(_) } {
+        1
+      } else if every lesson in lessons { lesson is :learned(_) } {
+        0
+      } else {
+        3
+      }
+  }
+
   lessons = learning.learn(edit good, rules)
   var output = ""
   for index, feed in good {
@@ -133,6 +146,7 @@ fn main() -> u8 {
         }
   }
 
+  claim every print_baseline(_, _, _) returned code { result == code }
   claim if plans_for failed _ or read_feeds failed _ { result == 2 }
 
   options = cli.read<Options>("frozen") catch e { return cli.report(e) }

@@ -194,6 +194,13 @@ pub fn judge(feeds: [Feed], rules: Rules) -> List<Verdict> {
     }
   }
 
+  // Other feeds never take away a period that a feed has by itself.
+  claim every index, feed in feeds {
+    by_itself = own_findings(feed, sensor_of(feed), rules)
+    (if result[index].periods.is_empty() { by_itself.is_empty() })
+      and if feeds.size == 1 { result[index].periods.size == by_itself.size }
+  }
+
   // Each file is either counted as judged, or listed with the reason why it wasn't.
   claim every index, feed in feeds {
     result[index].judged == feed.slots.count(slot => slot.outcome is :judged(_))
@@ -402,6 +409,7 @@ fn add_twins(edit findings: [List<Finding>], feeds: [Feed], sensors: [Sensor], r
 
   // It only adds twins, and it adds each long one.
   claim every index, list in findings { has_only_added_twins((old findings)[index], list) }
+  claim if feeds.size == 1 { findings == old findings }
   claim every second in 0..feeds.size {
     every first in 0..second {
       reports_twins(
