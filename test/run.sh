@@ -52,3 +52,18 @@ expect_text '(4 files)'
 code=0
 "$PROGRAM" latin > /dev/full 2> out || code=$?
 [ "$code" = 4 ] || { echo "a lost report gave exit code $code"; exit 1; }
+
+# Nor is a baseline that was lost.
+mkdir good
+for minute in $(seq 10 21); do echo "$minute" > "good/20270109_08$minute"; done
+code=0
+"$PROGRAM" --learn --settle 0s good > /dev/full 2> out || code=$?
+[ "$code" = 4 ] || { echo "a lost baseline gave exit code $code"; exit 1; }
+
+# A sensor's name comes back from a baseline though it isn't UTF-8.
+degrees=$(printf '\260')C
+mkdir "$degrees"
+for minute in $(seq 10 21); do echo "$minute" > "$degrees/20270109_08$minute"; done
+"$PROGRAM" --learn --settle 0s "$degrees" > plant.jsonl
+"$PROGRAM" --baseline plant.jsonl --settle 0s "$degrees" > out
+expect_text 'Judged 12 files'
