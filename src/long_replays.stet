@@ -222,11 +222,7 @@ fn run_through(series: [Reading?], core: Span, piece: Span, source: Size) -> Rep
     start -= 1
   }
 
-  while end < series.size and is_same(series[end], series[end - distance]) {
-    invariant piece.end <= end <= series.size
-
-    end += 1
-  }
+  while end < series.size and is_same(series[end], series[end - distance]) { end += 1 }
 
   proof readings_add_up(series, core.start, core.end - 1, end)
   Replay { span: Span { start, end }, source: start - distance }

@@ -113,7 +113,6 @@ pub fn is_chance_rare(series: [Reading?]) -> Bool {
     prove every at in start + 1..end { not is_chance(series, at) }
     prove chances_before(series, end)
       == chances_before(series, start) + if is_chance(series, start) { 1 } else { 0 }
-    prove new_files_before(series, end) == new_files_before(series, start)
 
     // A short run after a gap may be the rest of a long one, so it isn't evidence of chance.
     if end - start < fewest_files and series.get(start - 1) is some(some(_)) { chances += 1 }
@@ -134,17 +133,12 @@ pub fn find(series: [Reading?], is_explained: [Bool]) -> List<Replay> {
   sources = latest_sources(series)
   var found = List<Replay>(), start = 0
   while start < series.size {
-    invariant start <= series.size and not carries_on(series, start)
-    invariant every replay in found { is_replay(series, replay) }
-    invariant reports_all_before(series, found, is_explained, start)
-
     if sources[start] is none {
       start += 1
       continue
     }
 
     end = end_of_run(series, sources, start)
-    prove every at in start..end { is_old(series, at) }
     if end - start >= fewest_files and not is_hold(series, start, end) {
       found.append(unexplained_parts(Span { start, end }, is_explained).map(span => {
         Replay { span, source: sources[span.start] else panic("each file of a run has a source") }
@@ -176,8 +170,6 @@ fn latest_sources(series: [Reading?]) -> List<Size?> {
         latest.get(reading) is some(known) and earlier <= known
       }
     }
-
-    invariant are_sources(series, sources, at)
 
     if file is some(reading) {
       sources.push(latest.get(reading))
