@@ -1,10 +1,9 @@
 # Notes
 
 ## Open questions about the spec
-- **Should a saved `hold_limit` of 1 or 2 lower the limit for cycles below 3 changes?** It doesn't, just as
-  a limit of 3 doesn't lower a twin's below 5 readings. Otherwise two bare turns, as in a b a b, would be a cycle.
-- **Should a twin be listed in both folders if only one's period reaches `--since`?** It's listed just in
-  that one, which names the other. The other's files are all before the time asked about.
+- **Should a row of `--usable` run across a file that wasn't judged?** It doesn't. The ticket only cuts out
+  periods and odd files, but rules 2 and 6 outrank it. So a row also ends at a file that's missing, unreadable,
+  still being written or otherwise not judged, and doesn't count it. A feed that often loses a file gets many rows.
 
 ## Rules that must always hold
 1. Files that I'm told are repeats really are the same, byte for byte, outside the fields that I masked.
@@ -22,6 +21,7 @@
     however often it recurs, and however short that time is.
 12. The files that a baseline was learned from have no period when surveyed alone with it.
 13. Without `--learn` or `--baseline`, no answer depends on baselines, or on a file before `--since`.
+14. No row of `--usable` has a file that's in one of its folder's periods, or overlaps another row of that folder.
 
 With a baseline and `--since`, rules 4, 6, 8 and 9 are about the files from that time on.
 
@@ -43,7 +43,8 @@ With a baseline and `--since`, rules 4, 6, 8 and 9 are about the files from that
   A twin counts if it would show with the folders named in either order.
 - A baseline's normal hold and hold limit replace the learned ones. The limits for cycles and twins still go
   by the surveyed files' chance matches, but are never over the saved limit, or for a twin the lower of the
-  two. A cycle still needs 3 changes, and a twin 5 readings. Short replays are sought just if it says so.
+  two. A cycle always needs 3 changes, and a twin 5 readings. Short replays are sought just if it says so.
+- Where short replays aren't sought, each replay that's listed is part of a run of 40 readings or more.
 - Every line of a baseline has to be valid, even another sensor's. Only the surveyed folders' intervals have
   to agree, and `1m` agrees with `60s`.
 - A sensor's name is the last part of its folder's path as that's typed, so `.` is a name too.
@@ -51,7 +52,8 @@ With a baseline and `--since`, rules 4, 6, 8 and 9 are about the files from that
   whether or not they can be judged. So a WARNING and `--sample` go by the first of those, and a period that
   began before them is listed from there.
 - A period or a run of unjudged files is then listed whole if its last file is at or after `--since`, and
-  otherwise not at all. A missing file has the time when it was due.
+  otherwise not at all. A missing file has the time when it was due. So a twin is listed only in a folder
+  whose own period reaches `--since`.
 - Each side of a gap is judged by its own length, so a frozen feed that loses every fourth file shows up
   only as missing files. But where short replays are sought, three files after the gap count as one,
   whatever `--hold-limit` says.
@@ -104,3 +106,8 @@ With a baseline and `--since`, rules 4, 6, 8 and 9 are about the files from that
   counted. But if the `--match` pattern ends in .temp, such names are surveyed, unless they're hidden.
 - Subfolders aren't entered, and links inside a folder aren't followed.
 - Naming one folder twice, even through a link, is an error and not a twin.
+- `--usable` cuts out an odd file even if the period before it was over by `--since`, and so isn't listed.
+- `--usable` prints times to the second, as the report does. But if the interval is under 2s, two files may share
+  a second, so a modification time then keeps its fraction, as in `2027-01-09 08:00:00.250000`.
+- `--usable` prints a line on standard error for each WARNING. It leaves out the report's other notes, so only
+  the exit code tells of a name with no time.
