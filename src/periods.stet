@@ -8,8 +8,22 @@ pub spec fn is_odd(series: [Reading?], loops: [Span], at: Int) -> Bool {
   }
 }
 
-// Returns the series with a gap in place of each odd file. `loops` has its freezes and its cycles.
-// One stray file among those, such as one that was cut short, doesn't show that the feed is alive.
+// Returns the positions of the odd files. `loops` has the series' freezes and its cycles.
+pub fn odd_files(series: [Reading?], loops: [Span]) -> List<Size> {
+  claim every at: Size { result.has(at) == is_odd(series, loops, at) }
+
+  var odd = List<Size>()
+  for span in loops {
+    if series.get(span.end + 1) is some(some(next)) and series[span.start..span.end].has(next) {
+      odd.push(span.end)
+    }
+  }
+
+  odd
+}
+
+// Returns the series with a gap in place of each odd file. One stray file in a loop, such as one
+// that was cut short, doesn't show that the feed is alive.
 pub fn without_odd(series: [Reading?], loops: [Span]) -> List<Reading?> {
   claim result.size == series.size
   claim every at, file in result {
@@ -17,12 +31,7 @@ pub fn without_odd(series: [Reading?], loops: [Span]) -> List<Reading?> {
   }
 
   var evidence = copy series
-  for span in loops {
-    if series.get(span.end + 1) is some(some(next)) and series[span.start..span.end].has(next) {
-      evidence[span.end] = none
-    }
-  }
-
+  for at in odd_files(series, loops) { evidence[at] = none }
   evidence
 }
 

@@ -55,6 +55,8 @@ pub data Verdict {
   normal_hold: normal.Length?,
   hold_limit: Int,
   periods: List<Period>,  // in order of their first files
+  // The positions of all the odd files, even of one whose period was over before `start`.
+  odd: List<Size>,
   unjudged: List<Unjudged>,
 }
 
@@ -231,6 +233,7 @@ pub fn judge(feeds: [Feed], rules: Rules) -> List<Verdict> {
       normal_hold: sensors[index].normal_hold,
       hold_limit: sensors[index].hold_limit(rules),
       periods: describe(feeds[index].slots, series, findings[index]),
+      odd: periods.odd_files(series, loop_spans(findings[index])),
       unjudged: unjudged_runs(feeds[index].slots),
     }
   })
@@ -536,7 +539,7 @@ fn describe(slots: [Slot], series: [Reading?], take findings: List<Finding>) -> 
 
   findings.sort_by(finding => finding.untrusted.start)
   spans = findings.map(finding => finding.untrusted)
-  loops = findings.filter(finding => finding.is_loop()).map(finding => finding.untrusted)
+  loops = loop_spans(findings)
   evidence = periods.without_odd(series, loops)
   prove every at in 0..series.size {
     periods.is_odd(series, loops, at) == is_odd(series, findings, at)
@@ -565,6 +568,10 @@ fn describe(slots: [Slot], series: [Reading?], take findings: List<Finding>) -> 
   }
 
   described
+}
+
+fn loop_spans(findings: [Finding]) -> List<Span> {
+  findings.filter(finding => finding.is_loop()).map(finding => finding.untrusted)
 }
 
 // Returns the lengths of the cycles, each once.

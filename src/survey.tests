@@ -58,7 +58,19 @@ test "a stray file only counts as a gap if the very next one is of the period be
   expect periods_in("xaaa?aaaa") == "stuck 6-8 after 5, ongoing"
 }
 
+fn odd_files_in(letters: Str) -> List<Size> { verdicts_on([letters])[0].odd }
+
+test odd_files_in {
+  "xaaaa?aaaa"   => [5]
+  "xaaaa?a"      => [5]
+  "xabcabc?bbbb" => [7]
+  "xaaaa?bbbb"   => []
+  "xaaaa?!aaaa"  => []
+  "xaaa?aaaa"    => []
+}
+
 test "a file that follows a twin isn't odd" {
+  expect verdicts_on(["xabcde?aaaa", "Xabcde"])[0].odd.is_empty()
   expect verdicts_on(["xabcde?aaaa", "Xabcde"])[0].summary()
     == "twin(1) 1-5 after none, changed; stuck 8-10 after 7, ongoing"
 }
@@ -401,6 +413,11 @@ test periods_since {
   5, "xaaaay"          => ""
   9, "xaaaa.aaaa"      => "stuck 6-9 after 1, ongoing"
   13, "abcdefghijkbcd" => "replay(1) 11-13 after 10, ongoing"
+}
+
+test "a file is still odd if the period before it was over by the time" {
+  [verdict] = verdicts_since(5, [feed_of(series_of("xaaaa?ab"))]) else panic("there's one feed")
+  expect verdict.periods.is_empty() and verdict.odd == [5]
 }
 
 test "each folder of a twin lists it if its own period reaches the time" {
