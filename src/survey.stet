@@ -1,5 +1,5 @@
 // Runs the searches over the feeds, and gives a verdict on each.
-part recent, verdict_lemmas, verdict_terms
+part recent, usable, verdict_lemmas, verdict_terms
 
 import parallel
 import ./cycles { Cycle }

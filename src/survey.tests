@@ -439,3 +439,41 @@ test "a run of unjudged files is listed whole if its last one is from the time o
   expect feed.slots.get(verdict.start)?.name
     == if minute <= 5 { some("{minute}") } else if minute <= 9 { some("9") } else { none }
 }
+
+// Returns the letters of each usable run of the first feed.
+fn usable_since(minute: Int, letters: Str, other: Str = "") -> Text {
+  feeds = [letters, other].map(spelled => feed_of(series_of(spelled)))
+  usable_spans(feeds[0], verdicts_since(minute, feeds)[0])
+    .map(row => letters[row.start..row.end])
+    .join(" ")
+}
+
+fn usable_in(letters: Str) -> Text { usable_since(0, letters) }
+
+test usable_in {
+  ""                => ""
+  "xaaay"           => "xaaay"
+  "xaaaayz"         => "xa yz"
+  "aaaa"            => ""
+  "xabcabcay"       => "xabc y"
+  "abcdefghijkbcdl" => "abcdefghijk l"
+  "xaaaa?aaaay"     => "xa y"
+  "xaaaa?ab"        => "xa ab"
+  "xaaaa?!aaaay"    => "xa ?!a y"
+  ".ab.c..de."      => "ab c de"
+}
+
+test "overlapping periods are all cut out" {
+  expect usable_since(0, "xyabcdeeeez", "XYZabcdeeW") == "xy z"
+}
+
+test "only files from the time on are usable, and an odd one there isn't" {
+  for (minute, usable) in [(1, "a ab"), (3, "ab"), (5, "ab"), (7, "b"), (8, "")] {
+    expect usable_since(minute, "xaaaa?ab") == usable
+  }
+}
+
+test "a feed with a warning has no usable files" {
+  feed = Feed { ..feed_of(series_of("abc")), unmasked_fraction: ",123" }
+  expect usable_spans(feed, judge([feed], Rules {})[0]).is_empty()
+}
