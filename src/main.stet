@@ -5,6 +5,7 @@ import io
 import system
 import ./baselines { Line }
 import ./catalog { Catalog }
+import ./csv_report
 import ./feeds { Feed, Plan }
 import ./json_report
 import ./learning
@@ -71,9 +72,11 @@ fn read_feeds(options: Options, plans: [Plan]) -> List<Feed> {
 }
 
 fn render(surveyed: [Feed], verdicts: [Verdict], options: Options) -> Text {
-  var output = ""
+  var output: Text = if options.usable { csv_report.heading } else { "" }
   for index, feed in surveyed {
-    if options.json {
+    if options.usable {
+      output.add(csv_report.rows(feed, verdicts[index]))
+    } else if options.json {
       output.add(json_report.text(feed, verdicts[index]))
     } else {
       if index > 0 { output.add("\n") }
@@ -82,6 +85,15 @@ fn render(surveyed: [Feed], verdicts: [Verdict], options: Options) -> Text {
   }
 
   output
+}
+
+// The rows have no place for a warning, so it goes to standard error.
+fn log_warnings(surveyed: [Feed]) {
+  for feed in surveyed {
+    for time in feed.unmasked_times() {
+      Log.line("frozen: {system.unquoted_line("no row for {feed.folder}: {report.warning(time)}")}")
+    }
+  }
 }
 
 // Prints a line for each folder that gets one, and says why each of the others doesn't.
@@ -158,6 +170,7 @@ fn main() -> u8 {
   }
 
   verdicts = survey.judge_since(surveyed, options.rules(interval), options.reported_since())
+  if options.usable { log_warnings(surveyed) }
   io.write_stdout(render(surveyed, verdicts, options)) catch e {
     return io.report(4, "frozen: the report is incomplete: {e}")
   }

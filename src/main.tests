@@ -1110,3 +1110,134 @@ test "the report from --since on is the whole report, less what was over by then
       == if not periods.is_empty() { 1 } else if runs.is_empty() and judged > 0 { 0 } else { 3 }
   })
 }
+
+fn run_usable(arguments: Str) -> CommandResult {
+  run_command("--usable --field seq --settle 0s {arguments}")
+}
+
+// Returns the CSV for rows that each have a folder, two minutes after 08:00 and a number of files.
+fn csv_of(rows: [(Str, Int, Int, Int)]) -> Text {
+  lines = rows.map(((folder, from, to, files)) => {
+    "{folder},2027-01-09 08:{from.zero_pad(2)}:00,2027-01-09 08:{to.zero_pad(2)}:00,{files}\n"
+  })
+
+  "folder,from,to,files\n{lines.join("")}"
+}
+
+test "a healthy folder is one row, named as it was typed" with scenarios {
+  with_tool(() => {
+    write_temperatures("hot", "565.1 565.2 565.2 565.2 565.3")
+    expect run_usable("hot/") == CommandResult {
+      exit_code: 0,
+      stdout: "folder,from,to,files\nhot/,2027-01-09 08:00:00,2027-01-09 08:04:00,5\n",
+    }
+  })
+}
+
+test "a freeze is cut out of the usable times" with scenarios {
+  with_tool(() => {
+    write_temperatures("hot", "565.1 565.2 {"565.3 ".repeat(5)} 565.4 565.5")
+    expect run_usable("hot")
+      == CommandResult { exit_code: 1, stdout: csv_of([("hot", 0, 2, 3), ("hot", 7, 8, 2)]) }
+  })
+}
+
+test "a twin is cut out of both folders, which come in the order given" with scenarios {
+  with_tool(() => {
+    shared = "565.3 565.4 565.5 565.6 565.7 565.7"
+    write_temperatures("hot", "565.1 565.2 {shared} 565.7 565.7 565.7 565.8")
+    write_temperatures("cold", "290.1 290.2 290.3 {shared} 290.4 290.5 290.6")
+    expect run_usable("hot cold") == CommandResult {
+      exit_code: 1,
+      stdout: csv_of([("hot", 0, 1, 2), ("hot", 11, 11, 1), ("cold", 0, 2, 3), ("cold", 9, 11, 3)]),
+    }
+  })
+}
+
+test "a folder that's frozen throughout has no row, and a name is quoted if it has to be"
+    with scenarios {
+  with_tool(() => {
+    (folder, cell) = each(
+      (`tank 2, 6" probe`, `"tank 2, 6"" probe"`),
+      ("a,b", `"a,b"`),
+      (`6"`, `"6"""`),
+      ("a\nb", "\"a\nb\""),
+      ("a\rb", "\"a\rb\""),
+      ("=tank 2; top", "=tank 2; top"),
+    )
+    write_temperatures("hot", "565.1 ".repeat(5))
+    write_temperatures(folder, "290.1 290.2 290.3")
+    expect run_usable("hot '{folder}'")
+      == CommandResult { exit_code: 1, stdout: csv_of([(cell, 0, 2, 3)]) }
+  })
+}
+
+test "an odd file isn't usable" with scenarios {
+  with_tool(() => {
+    write_temperatures("hot", "565.1 565.2 {"565.3 ".repeat(4)} 56 {"565.3 ".repeat(4)} 565.4")
+    expect run_usable("hot")
+      == CommandResult { exit_code: 1, stdout: csv_of([("hot", 0, 2, 3), ("hot", 11, 11, 1)]) }
+
+    // From here, the report has no period, since the one before the odd file is over.
+    write_file("plant.jsonl", line_for("cold", 1, 3, true))
+    write_temperatures("cold", "290.1 {"290.2 ".repeat(4)} 29 290.2 290.3")
+    expect run_against("--usable --since 2027-01-09T08:05 cold")
+      == CommandResult { exit_code: 0, stdout: csv_of([("cold", 6, 7, 2)]) }
+  })
+}
+
+test "rows only have files from --since on, even with a baseline" with scenarios {
+  with_tool(() => {
+    write_file("plant.jsonl", line_for("hot", 1, 3, true) + line_for("cold", 1, 3, true))
+    write_temperatures("hot", "565.1 565.2 {"565.3 ".repeat(5)} 565.4 565.5")
+    write_temperatures("cold", "290.1 290.2 290.3 290.4 290.5 290.6 290.7 290.8 290.9")
+    expect run_against("--usable --since 2027-01-09T08:05 hot cold")
+      == CommandResult { exit_code: 1, stdout: csv_of([("hot", 7, 8, 2), ("cold", 5, 8, 4)]) }
+    expect run_usable("--since 2027-01-09T08:05 --until 2027-01-09T08:08 cold")
+      == CommandResult { exit_code: 0, stdout: csv_of([("cold", 5, 7, 3)]) }
+  })
+}
+
+test "a folder with a warning gets no row, and the others do" with scenarios {
+  with_tool(() => {
+    for minute in 0..5 {
+      write_file("hot/{name_at(minute)}", "time=08:0{minute}:00\nseq={minute}\ntemp=565.1\n")
+    }
+
+    stderr = "frozen: no row for hot: WARNING: 08:00:00 isn't masked. "
+      + "If it's a timestamp, a freeze would go unseen.\n"
+    expect run_usable("hot") == CommandResult { exit_code: 3, stdout: csv_of([]), stderr }
+    write_temperatures("cold", "290.1 290.2")
+    expect run_usable("hot cold")
+      == CommandResult { exit_code: 3, stdout: csv_of([("cold", 0, 1, 2)]), stderr }
+  })
+}
+
+test "a row ends at a file that wasn't judged" with scenarios {
+  with_tool(() => {
+    write_marks("hot", "ab.cd0e?f/gh")
+    wait(5m)
+    write_feed("hot", "............i")
+    expect run_command("--usable --field time --field seq hot") == CommandResult {
+      exit_code: 3,
+      stdout: csv_of([
+        ("hot", 0, 1, 2),
+        ("hot", 3, 4, 2),
+        ("hot", 6, 6, 1),
+        ("hot", 8, 8, 1),
+        ("hot", 10, 11, 2),
+      ]),
+    }
+  })
+}
+
+test "--usable refuses the other kinds of output" with scenarios {
+  with_tool(() => {
+    write_temperatures("hot", "565.1 565.2")
+    for option in ["--json", "--sample", "--learn"] {
+      expect_refusal(run_usable("{option} hot"), "{option} can't be used with --usable")
+    }
+
+    expect_refusal(run_usable("--json --sample --learn hot"), "can't be used with --usable")
+  })
+}

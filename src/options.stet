@@ -27,10 +27,14 @@ pub data Options {
   max_delay: Wait = 10m,  // how far one folder's copy of another may lag
   sample: Bool,  // show what's compared of each folder's first file, to check the masks
   json: Bool,  // print a line of JSON for each folder
+  usable: Bool,  // print the times that can be used as CSV, in place of the report
   learn: Bool,  // print each folder's line for a baseline, in place of the report
   baseline: cli.File?,  // take each sensor's masks, interval and limits from this file
 }
-  where not (sample and json), "--sample can't be used with --json",
+  where not usable or not json, "--json can't be used with --usable",
+    not usable or not sample, "--sample can't be used with --usable",
+    not usable or not learn, "--learn can't be used with --usable",
+    not (sample and json), "--sample can't be used with --json",
     not learn or baseline is none, "--baseline can't be used with --learn",
     not learn or hold_limit is none, "--hold-limit can't be used with --learn",
     not learn or not json, "--json can't be used with --learn",

@@ -73,7 +73,7 @@ pub fn notes(feed: Feed) -> List<Text> {
   notes
 }
 
-fn warning(unmasked_time: Str) -> Text {
+pub fn warning(unmasked_time: Str) -> Text {
   "WARNING: {unmasked_time} isn't masked. If it's a timestamp, a freeze would go unseen."
 }
 
