@@ -108,6 +108,6 @@ With a baseline and `--since`, rules 4, 6, 8 and 9 are about the files from that
 - Naming one folder twice, even through a link, is an error and not a twin.
 - `--usable` cuts out an odd file even if the period before it was over by `--since`, and so isn't listed.
 - `--usable` prints times to the second, as the report does. But if the interval is under 2s, two files may share
-  a second, so a modification time then keeps its fraction, as in `2027-01-09 08:00:00.250000`.
+  a second, so a modification time then keeps its fraction, as in `2027-01-09 08:00:00.250`.
 - `--usable` prints a line on standard error for each WARNING. It leaves out the report's other notes, so only
   the exit code tells of a name with no time.

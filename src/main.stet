@@ -12,7 +12,7 @@ import ./learning
 import ./options { Options }
 import ./report
 import ./survey { Rules, Verdict }
-import ./timeline
+import ./timeline { Interval }
 
 // The survey never changes a file or a folder.
 claim never uses files except [files.read]
@@ -71,11 +71,11 @@ fn read_feeds(options: Options, plans: [Plan]) -> List<Feed> {
   read
 }
 
-fn render(surveyed: [Feed], verdicts: [Verdict], options: Options) -> Text {
+fn render(surveyed: [Feed], verdicts: [Verdict], options: Options, interval: Interval) -> Text {
   var output: Text = if options.usable { csv_report.heading } else { "" }
   for index, feed in surveyed {
     if options.usable {
-      output.add(csv_report.rows(feed, verdicts[index]))
+      output.add(csv_report.rows(feed, verdicts[index], interval))
     } else if options.json {
       output.add(json_report.text(feed, verdicts[index]))
     } else {
@@ -171,7 +171,7 @@ fn main() -> u8 {
 
   verdicts = survey.judge_since(surveyed, options.rules(interval), options.reported_since())
   if options.usable { log_warnings(surveyed) }
-  io.write_stdout(render(surveyed, verdicts, options)) catch e {
+  io.write_stdout(render(surveyed, verdicts, options, interval)) catch e {
     return io.report(4, "frozen: the report is incomplete: {e}")
   }
 

@@ -1231,6 +1231,28 @@ test "a row ends at a file that wasn't judged" with scenarios {
   })
 }
 
+test "two rows in one second are told apart by their fractions" with scenarios {
+  sim.set_max_delay(0ms)  // The files' modification times are printed to the millisecond.
+  with_tool(() => {
+    for index, text in ["a", "b", "", "c"] {
+      write_file("fast/{index}", text)
+      wait(250ms)
+    }
+
+    wait(250ms)
+    write_file("slow/0", "a")
+    command = "--usable --settle 0s --time modified"
+    expect run_command("{command} --every 250ms fast").stdout == """
+      folder,from,to,files
+      fast,2027-03-01 09:00:00,2027-03-01 09:00:00.250,2
+      fast,2027-03-01 09:00:00.750,2027-03-01 09:00:00.750,1
+
+      """
+    expect run_command("{command} --every 2s slow").stdout
+      .ends_with("slow,2027-03-01 09:00:01,2027-03-01 09:00:01,1\n")
+  })
+}
+
 test "--usable refuses the other kinds of output" with scenarios {
   with_tool(() => {
     write_temperatures("hot", "565.1 565.2")
