@@ -71,12 +71,11 @@ fn read_feeds(options: Options, plans: [Plan]) -> List<Feed> {
   read
 }
 
-fn render(surveyed: [Feed], verdicts: [Verdict], options: Options, interval: Interval) -> Text {
-  var output: Text = if options.usable { csv_report.heading } else { "" }
+fn render(surveyed: [Feed], verdicts: [Verdict], options: Options, interval: Interval) -> List<u8> {
+  if options.usable { return csv_report.bytes(surveyed, verdicts, interval) }
+  var output = ""
   for index, feed in surveyed {
-    if options.usable {
-      output.add(csv_report.rows(feed, verdicts[index], interval))
-    } else if options.json {
+    if options.json {
       output.add(json_report.text(feed, verdicts[index]))
     } else {
       if index > 0 { output.add("\n") }
@@ -84,7 +83,7 @@ fn render(surveyed: [Feed], verdicts: [Verdict], options: Options, interval: Int
     }
   }
 
-  output
+  output.into_bytes()
 }
 
 // The rows have no place for a warning, so it goes to standard error.

@@ -1263,3 +1263,50 @@ test "--usable refuses the other kinds of output" with scenarios {
     expect_refusal(run_usable("--json --sample --learn hot"), "can't be used with --usable")
   })
 }
+
+// A slow model of a folder's rows, from its line of the whole report and the marks that were
+// written.
+fn expected_rows(folder: Str, line: Str, marks: Str, since: Int) -> List<(Str, Int, Int, Int)> {
+  var is_usable =
+    List.filled_by(marks.size, minute => minute >= since and marks[minute].is_letter())
+  report = json.parse(line)
+  for period in report.at("periods").items() {
+    (first, last) = (minute_of(period.at("first")), minute_of(period.at("last")))
+    is_usable[first..=last].fill(false)
+    if period.at("cause").text() is "stuck" | "cycle"
+        and marks.get(last + 2) is some(next)
+        and marks.bytes[first..=last].has(next) {
+      is_usable[last + 1] = false
+    }
+  }
+
+  var rows = List<(Str, Int, Int, Int)>(), from = 0
+  for run in is_usable.chunks_by(usable => usable) {
+    if run[0] { rows.push((folder, from, from + run.size - 1, run.size)) }
+    from += run.size
+  }
+
+  rows
+}
+
+test "the rows of generated folders are what the report leaves, and have its exit code" (
+  shared: Stretches,
+  own: Stretches,
+  since: Minute?,
+) with scenarios {
+  with_tool(() => {
+    (hot, cold) = ("x{marks_of(shared)}{marks_of(own).first_bytes(16)}y", "XY{marks_of(shared)}Z")
+    write_marks("hot", hot)
+    write_marks("cold", cold)
+    lines = line_for("hot", 1, 3, true) + line_for("cold", 1, 3, false)
+    write_file("plant.jsonl", lines.replace(`"seq"`, `"time","seq"`))
+    whole = run_against("--json hot cold").stdout
+    rows = expected_rows("hot", whole.lines()[0], hot, since else 0)
+      + expected_rows("cold", whole.lines()[1], cold, since else 0)
+    option = if since is some(minute) { "--since 2027-01-09T08:{minute.zero_pad(2)}" } else { "" }
+    expect run_against("--usable {option} hot cold") == CommandResult {
+      exit_code: run_against("{option} hot cold").exit_code,
+      stdout: csv_of(rows),
+    }
+  })
+}

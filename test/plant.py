@@ -1,5 +1,7 @@
 #!/usr/bin/env python3
 """Surveys the demo plant with the built program, and expects just the faults that were planted."""
+import csv
+import datetime
 import json
 import os
 import subprocess
@@ -55,6 +57,27 @@ for options in (masks, baseline):
     reports = survey(1, *options)
     assert faults(reports) == planted, faults(reports)
     assert [report["judged"] for report in reports] == [minutes - 2, minutes, minutes, minutes]
+
+
+def row(folder, first, last):
+    start = datetime.datetime(2027, 1, 1)
+    times = [str(start + datetime.timedelta(minutes=minute)) for minute in (first, last)]
+    return [folder, *times, str(last - first + 1)]
+
+
+# The usable times are all that's between the planted faults.
+assert list(csv.reader(run(1, "--usable", *masks).decode().splitlines())) == [
+    ["folder", "from", "to", "files"],
+    row("hot_top", 0, 180),
+    row("hot_top", 240, 897),
+    row("hot_top", 958, minutes - 1),
+    row("hot_base", 0, 603),
+    row("hot_base", 640, 1199),
+    row("hot_base", 1230, minutes - 1),
+    row("cold_top", 0, 899),
+    row("cold_top", 960, minutes - 1),
+    row("cold_wall", 0, minutes - 1),
+]
 
 # This hour has only the last file of the replay, whose source is 19 hours older.
 reports = survey(1, *baseline, "--since", "2027-01-01T20:29", "--until", "2027-01-01T21:29")

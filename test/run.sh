@@ -67,3 +67,12 @@ for minute in $(seq 10 21); do echo "$minute" > "$degrees/20270109_08$minute"; d
 "$PROGRAM" --learn --settle 0s "$degrees" > plant.jsonl
 "$PROGRAM" --baseline plant.jsonl --settle 0s "$degrees" > out
 expect_text 'Judged 12 files'
+
+# A row has the folder's own bytes.
+"$PROGRAM" --usable --settle 0s "$degrees" > out
+printf 'folder,from,to,files\n%s,2027-01-09 08:10:00,2027-01-09 08:21:00,12\n' "$degrees" | cmp - out
+
+# Rows that were lost aren't a verdict either.
+code=0
+"$PROGRAM" --usable --settle 0s good > /dev/full 2> out || code=$?
+[ "$code" = 4 ] || { echo "lost rows gave exit code $code"; exit 1; }
