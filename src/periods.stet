@@ -31,7 +31,15 @@ pub fn without_odd(series: [Reading?], loops: [Span]) -> List<Reading?> {
   }
 
   var evidence = copy series
-  for at in odd_files(series, loops) { evidence[at] = none }
+  odd = odd_files(series, loops)
+  for index, at in odd {
+    invariant every other, file in evidence {
+      file == if odd[..index].has(other) { none } else { series[other] }
+    }
+
+    evidence[at] = none
+  }
+
   evidence
 }
 

@@ -24,6 +24,21 @@ pub fn judge_since(feeds: [Feed], rules: Rules, since: Moment?) -> List<Verdict>
     }
   }
 
+  // So the same files from that time on are usable, and no earlier one is.
+  claim every index, whole in judge(feeds, rules) {
+    slots = feeds[index].slots
+    if since is some(time) and times_in(slots).is_sorted() {
+      keeps_usable_since(slots, whole, result[index], time)
+    }
+  }
+
+  // Where short replays aren't to be sought, none is listed.
+  claim every index, verdict in result {
+    if not seeks_short_replays(feeds[index], verdict.normal_hold) {
+      has_no_short_replay(readings_in(feeds[index].slots), findings_in(verdict.periods))
+    }
+  }
+
   claim every index, feed in feeds {
     every unsettled: Int {
       says_all_judged(result[index], unsettled)
@@ -47,6 +62,15 @@ fn Verdict.since(self, time: Moment, slots: [Slot], interval: Interval) -> Verdi
   }
 
   claim if times_in(slots).is_sorted() { keeps_files_since(slots, self, result, time) }
+  claim if times_in(slots).is_sorted() and @start == 0 {
+    keeps_usable_since(slots, self, result, time)
+  }
+
+  claim result.normal_hold == @normal_hold
+  claim if has_no_short_replay(readings_in(slots), findings_in(@periods)) {
+    has_no_short_replay(readings_in(slots), findings_in(result.periods))
+  }
+
   claim every unsettled: Int {
     says_all_judged(result, unsettled) == is_all_judged_since(slots, unsettled, time, interval)
   }

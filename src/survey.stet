@@ -120,6 +120,21 @@ pub fn judge(feeds: [Feed], rules: Rules) -> List<Verdict> {
     }
   }
 
+  // It knows each odd file, so what it leaves as usable is just what can be trusted.
+  claim every index, verdict in result {
+    verdict.start == 0 and every at: Size {
+      verdict.odd.has(at)
+        == is_odd(readings_in(feeds[index].slots), findings_in(verdict.periods), at)
+    }
+  }
+
+  claim every index, verdict in result {
+    slots = feeds[index].slots
+    every at in 0..slots.size {
+      is_usable(slots, verdict, at) == is_trusted(slots, verdict.periods, at)
+    }
+  }
+
   // Each freeze that's over the limit is reported, and a limit that's learned or saved is under a
   // day's files.
   claim every index, verdict in result {
@@ -163,6 +178,13 @@ pub fn judge(feeds: [Feed], rules: Rules) -> List<Verdict> {
     series = readings_in(feeds[index].slots)
     if seeks_short_replays(feeds[index], verdict.normal_hold) {
       reports_replays(series, findings_in(verdict.periods))
+    }
+  }
+
+  // Where short replays aren't to be sought, none is reported.
+  claim every index, verdict in result {
+    if not seeks_short_replays(feeds[index], verdict.normal_hold) {
+      has_no_short_replay(readings_in(feeds[index].slots), findings_in(verdict.periods))
     }
   }
 
@@ -316,7 +338,11 @@ fn own_findings(feed: Feed, sensor: Sensor, rules: Rules) -> List<Finding> {
   }
 
   claim reports_long_replays(own, result)
-  claim if sensor.short_replays { reports_replays(own, result) }
+  claim if sensor.short_replays {
+    reports_replays(own, result)
+  } else {
+    has_no_short_replay(own, result)
+  }
 
   series = sensor.track.series
   var findings =
@@ -368,6 +394,7 @@ fn long_replays_in(slots: [Slot], series: [Reading?], others: [Finding]) -> List
   }
 
   claim reports_long_replays(series, others + result)
+  claim has_no_short_replay(series, result)
 
   long_replays.find(series, coverage(series.size, others))
     .map(replay => replay_finding(slots, replay))

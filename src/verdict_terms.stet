@@ -187,6 +187,28 @@ spec fn keeps_files_since(slots: [Slot], whole: Verdict, kept: Verdict, time: Mo
     }
 }
 
+// The file was judged, is in no period and isn't odd.
+spec fn is_trusted(slots: [Slot], described: [Period], at: Int) -> Bool {
+  slots.get(at) is some(slot)
+    and slot.outcome is :judged(_)
+    and not is_distrusted(findings_in(described), at)
+    and not is_odd(readings_in(slots), findings_in(described), at)
+}
+
+// Whether it can be used, going by the verdict.
+spec fn is_usable(slots: [Slot], verdict: Verdict, at: Int) -> Bool {
+  verdict.start <= at < slots.size
+    and slots[at].outcome is :judged(_)
+    and not is_distrusted(findings_in(verdict.periods), at)
+    and not verdict.odd.has(at)
+}
+
+spec fn keeps_usable_since(slots: [Slot], whole: Verdict, kept: Verdict, time: Moment) -> Bool {
+  every at, slot in slots {
+    is_usable(slots, kept, at) == (slot.time >= time and is_usable(slots, whole, at))
+  }
+}
+
 spec fn reports_cycle(findings: [Finding], cycle: Cycle) -> Bool {
   any finding in findings {
     finding.cause is :cycle(length)
@@ -207,6 +229,17 @@ spec fn reports_long_replays(series: [Reading?], findings: [Finding]) -> Bool {
   every run: Replay {
     if long_replays.is_long_repeat(series, run) {
       every at in run.span.start..run.span.end { is_distrusted(findings, at) }
+    }
+  }
+}
+
+// Each replay is part of a run of 40 readings or more that came back file for file.
+spec fn has_no_short_replay(series: [Reading?], findings: [Finding]) -> Bool {
+  every finding in findings {
+    if finding.cause is :replay(_) {
+      any run: Replay {
+        long_replays.is_long_repeat(series, run) and finding.untrusted.is_within(run.span)
+      }
     }
   }
 }
