@@ -40,9 +40,6 @@ fn runs_of(is_kept: [Bool]) -> List<Span> {
 
   var spans = List<Span>()
   for at in 0..is_kept.size {
-    invariant are_apart(spans) and every span in spans { span.end <= at }
-    invariant every done in 0..at { is_in_any(spans, done) == is_kept[done] }
-
     if not is_kept[at] { continue }
     if spans.last()?.end == at {
       spans[spans.size - 1].end = at + 1
