@@ -76,3 +76,89 @@ These follow rules that README.md or NOTES.md gives, but could hurt. I saw each 
    standard error. The exit code is 3.
 8. **May the survey get in a writer's way?** Asking Linux about writers takes a lease for an instant. With `--settle 0s`,
    a program that kept reopening the files without blocking was refused 27 times in 714,000.
+
+## 2027-01-09, at 014e3e9
+A second review of the same code, where the first didn't look. Its four bugs are still open. I ran the built program on:
+- Padded, quoted and nested tables and fields, names outside ASCII, and file names with two numbers that look like times.
+- Hourly checks that follow one another, with a fault at the boundary, and in another time zone.
+- Old contents that come back in reverse, or between new files.
+- 36 simulated pairs of healthy sensors, each over two weeks, through a survey, `--learn` and `--baseline`.
+- Files that another program had mapped or leased, files deleted during 200 listings, and times from 1901 to 2446.
+- Baselines with intervals from 1ms to 24h, 1,100 folders, files of 1 MB, and a copied archive of four sensors' year.
+
+Nothing panicked. I found six more bugs. The inputs are written as in the first review, and U is a file's Unix time.
+I ran as root, so files that another user owns or can't read are still untried.
+
+### Bugs, worst first
+**5. A left-aligned column's padding is compared, so a feed that's frozen all day passes as healthy.**
+- Input: 1,440 files, each what Python writes for `f"{'time':<20}temp\n{round(U + random.random(), 3):<20}565.10\n"`,
+  after `random.seed(1)`. About one time in ten is a digit shorter, and so has one more space after it. Run
+  `frozen --column time --separator space hot`, or `--column 1`.
+- Right: all 1,440 are stuck, with exit code 1, as they are if the column is right-aligned. The table lines up with its
+  headings, and only the masked column changes. Rule 4 says that such a freeze is always reported.
+- Seen: "no repetition", no WARNING and exit code 0. `--usable` lists all 1,440, and `--learn` saves a limit of 74.
+  `--sample` looks right. A left-aligned counter does harm too: in a freeze from 00:50, the frozen file where `seq`
+  goes from 99 to 100 is called the last fresh one, and is usable.
+
+**6. Files that are missing just before `--until` aren't reported, so an outage passes every hourly check.**
+- Input: a day of files, each `seq=N / temp=…` with distinct readings. Learn a baseline, and delete 08:01 to 08:59.
+  Run `frozen --baseline b --since 2027-01-01T08:00 --until 2027-01-01T09:00 hot`, and then the same for the next hour.
+- Right: the first lists 59 missing files, with exit code 3, as one check of both hours does. They were due in the hour
+  that I asked about, and lie between two files that exist, so the feed hasn't stopped. See rule 6.
+- Seen: both give exit code 0, and neither lists a missing file. The first says "Judged 1 file".
+
+**7. A date before a Unix time is misread from 15 January 2027, so a feed that works today can't be judged next week.**
+- Input: 60 files, a minute apart, from `2027-01-15_1800000000000.txt`, which is 08:00 UTC. Each is `temp=565.1`.
+  Run `frozen hot`.
+- Right: stuck from 08:00 to 08:59, with exit code 1, as such names give on 1 January. NOTES.md says that "a number of
+  13 digits is always a Unix time".
+- Seen: "no file could be judged", and exit code 3. They're listed from 18:00:00, as "less than half an interval from
+  another file". So is `2027-01-15_1800000000.txt`, in seconds, and `SN20240115_20270101_0000.txt` is put at
+  2024-01-15 20:27:01.
+
+**8. `--field` masks another field whose name ends the same, if the letter before isn't ASCII.**
+- Input: 60 files, each `t=U / Δt=12.NN`. Run `frozen --field t --sample hot`.
+- Right: no period and exit code 0, as it gives for `dt=12.NN`. I didn't mask `Δt` (rule 1).
+- Seen: all 60 are "stuck on one reading", with exit code 1, and the sample has `Δt=<masked>`.
+
+**9. `--column` masks the reading if a quoted cell has a line break.**
+- Input: 60 files of valid CSV, each `seq,time,note,temp / N,U,"hot tank / top",565.NN`. Run
+  `frozen --column seq --column time --sample hot`.
+- Right: no period, or else files that aren't judged. The `temp` column differs in every file (rule 1).
+- Seen: all 60 are "stuck on one reading", with exit code 1. The sample's last line is `<masked>,<masked>`.
+
+**10. A copied archive takes minutes to be refused with `--time modified`.**
+- Input: four folders of 525,600 healthy files, whose modification times are spread over the same two minutes, as a
+  copy that doesn't keep times would leave them. Run `frozen --field seq --time modified y1 y2 y3 y4`.
+- Right: "no file could be judged" in seconds. One such folder takes 4 seconds, and all four take 14 by their names.
+- Seen: that answer after 173 seconds. Two folders took 95 seconds in the release build.
+
+### For the owner to decide
+These follow rules that README.md or NOTES.md gives, or that they leave open, but could hurt. I saw each of them.
+
+9. **Should old contents count when they don't come back in order?** In a sensor that never repeats by chance, I made
+   every second file a copy of 01:40 for the rest of the day, as a second, frozen writer would. I also resent ten hours,
+   newest first. Both get exit code 0, with or without a baseline, and with one `--usable` lists all 1,440 files.
+10. **Should a survey look past `--until`?** With a saved limit of 78 and a freeze from 03:00 to midnight, a check of
+    03:00 to 03:30 gets exit code 0, and all 30 files are usable. `--help` says that later files aren't surveyed, but
+    rule 11 says that such a freeze is reported "however short that time is". One of the two has to change.
+11. **Should README.md's checks by the clock overlap?** A file that's still being written at 09:00 is before the next
+    check's `--since`. So a freeze of 08:56 to 08:59 got exit code 0 both times, and 08:57 and 08:58 were usable. Also,
+    its `date` gives local time, while `--time modified` is in UTC. In Central Europe, that check judged no file.
+12. **Should the report say when short replays aren't sought?** Four files in a day that each repeat the one before turn
+    that search off. A resend of 39 files, which is otherwise reported, then gets exit code 0.
+13. **Should more than the first two files be checked for a WARNING?** `time=2027-01-02  1:00:00`, with the hour padded by
+    a space, is only masked from 10:00 to midnight. In a survey from noon, a freeze of over six hours that night gets exit
+    code 0. Two more timestamps draw no WARNING. A Unix `time` in JSON that's quoted inside other JSON hides a whole
+    freeze. And `AM` or `PM` is compared, so noon's file in a freeze is the last fresh one, and is usable.
+14. **Should a column end with its table?** In `time,seq / U,N`, a blank line and `probe,temp / 1,565.NN`, masking
+    `time` and `seq` masks the second table too, and a healthy feed is called stuck.
+15. **Should `--learn` say how much it left out?** With 12 good files and 1,428 that lack the field, it saves a line, prints
+    nothing on standard error, and exits with 0.
+16. **Is the memory for large files acceptable?** A frozen day of 1 MB files has one distinct content, but took 5.5 GB.
+    README.md only warns that each distinct content is kept.
+17. **May a healthy, smooth sensor be refused a baseline?** One that reads to 0.1 degrees with noise of 0.005 had about 95
+    files of its good week called replays in two runs of three, and `--learn` gave it no line. Of the other 33 pairs, two
+    had a false twin, and one a false replay in its second week.
+18. **Should the survey wait for a file that another program has leased?** If the holder doesn't give way, the survey
+    waits 45 seconds for that file, and says nothing of it. Its answer was right.
