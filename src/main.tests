@@ -430,6 +430,38 @@ test "a timestamp that wasn't declared draws a warning, and a sample shows it" w
   })
 }
 
+// Returns the report on a folder whose files from 08:00 on were all judged, and have no period.
+fn quiet_report(folder: Str, files: Int) -> Text {
+  """
+    {folder}: no repetition in the files that were judged
+      Judged {files} files between 2027-01-09 08:00:00 and 2027-01-09 08:0{files - 1}:00.
+      It changed too seldom to learn what's normal. More than 3 alike count as stuck.
+
+    """
+}
+
+test "a timestamp draws a warning beside another time of day, or if the first file has none"
+    with scenarios {
+  with_tool(() => {
+    for minute in 0..5 {
+      (name, seq) = (name_at(minute), "seq={minute}\n")
+      calibrated = "calibrated=2026-06-01 08:00:00\n"
+      write_file("a/{name}", "{calibrated}time=2027-01-09 08:0{minute}:00\n{seq}temp=565.1\n")
+      write_file("b/{name}", "time=2027-01-09T08:0{minute}+08:00\n{seq}temp=565.2\n")
+      write_file("c/{name}", "{seq}temp=565.3\ntime=08:0{minute}:00\n")
+    }
+
+    write_file("c/{name_at(0)}", "seq=0\ntemp=565.3\n")
+    reports = [("a", "08:00:00"), ("b", "08:00"), ("c", "08:01:00")].map(((folder, time)) => {
+      quiet_report(folder, 5)
+        + "  WARNING: {time} isn't masked. If it's a timestamp, a freeze would go unseen.\n"
+    })
+
+    expect run_command("--settle 0s --field seq a b c")
+      == CommandResult { exit_code: 3, stdout: reports.join("\n") }
+  })
+}
+
 test "a fraction after a comma draws a warning, and the survey exits with 3" with scenarios {
   with_tool(() => {
     for minute in 0..6 {
