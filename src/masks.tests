@@ -137,6 +137,31 @@ test "a time of day that changes from file to file is noticed" {
   expect first.unmasked_time(first) is none
 }
 
+// Some of these are part of others, and with so few, a generated file often has one twice.
+table ClockTime | text: Str {
+  short         | "8:00"
+  minutes       | "08:00"
+  seconds       | "08:00:00"
+  later         | "08:01:00"
+  fraction      | "08:01:00.5"
+}
+
+fn contents_with(times: [ClockTime], counter: u8) -> Contents {
+  lines = times.map(time => "at={time.text}\n")
+  apply([:field("n")], "n={counter} 9:{(counter % 60).zero_pad(2)}\n{lines.join("")}t={counter}")
+}
+
+test "the first place where two files' unmasked times differ is noticed" (
+  shared: List<ClockTime>,
+  first: List<ClockTime>,
+  second: List<ClockTime>,
+) {
+  // What the two files begin with alike is all in `shared`.
+  if first.first() == second.first() and not first.is_empty() { return }
+  noticed = contents_with(shared + first, 1).unmasked_time(contents_with(shared + second, 2))
+  expect noticed == (first.first() else second.first())?.text
+}
+
 fn fraction_in(file: Str) -> Text? { unmasked_fraction([:field("time")], file) }
 
 test fraction_in {
