@@ -80,7 +80,7 @@ test "a fraction is looked for in the first file that's read, and beside another
   save("20270109_0802", "time=08:02:00,456 sent=08:02:05")
   expect read_feed(plan).unmasked_times() == ["08:01:05", ",123"]
   save("20270109_0800", "time=08:00:00,565.1")
-  expect read_feed(plan).unmasked_times().is_empty()
+  expect read_feed(plan).unmasked_times() == ["08:01:05"]
 }
 
 test "files can be ordered by when they were modified" {

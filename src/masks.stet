@@ -385,22 +385,28 @@ pub fn Contents.marked(self, mark: Str) -> List<u8> {
   marked
 }
 
-// Returns a time of day that's left in these contents and isn't in the others. It's probably a
-// timestamp that nobody declared, which would make a frozen feed look fresh.
+// Returns the first time of day that isn't the same in both contents, or the other's if these have
+// none in its place. It's probably a timestamp that nobody declared, which would make a frozen feed
+// look fresh.
 pub fn Contents.unmasked_time(self, other: Contents) -> Text? {
-  var at = 0
-  while at < @kept.size {
-    if not starts_with_time_of_day(@kept[at..]) {
-      at += 1
-      continue
-    }
+  (own, others) = (times_of_day(@kept), times_of_day(other.kept))
+  at = own.common_prefix(others).size
+  own.get(at) else others.get(at)
+}
 
-    time = @kept[at..@kept.skip(at, clock_bytes)]
-    if not other.kept.contains(time) { return time.utf8_lossy() }
-    at += time.size
+fn times_of_day(text: [u8]) -> List<Text> {
+  var times = List<Text>(), at = 0
+  while at < text.size {
+    if starts_with_time_of_day(text[at..]) {
+      end = text.skip(at, clock_bytes)
+      times.push(text[at..end].utf8_lossy())
+      at = end
+    } else {
+      at += 1
+    }
   }
 
-  none
+  times
 }
 
 // Returns the first comma and digits that are compared, and directly follow a field's time of day,
