@@ -462,6 +462,26 @@ test "a timestamp draws a warning beside another time of day, or if the first fi
   })
 }
 
+test "a reading after its channel's number isn't taken for a time of day" with scenarios {
+  with_tool(() => {
+    for minute in 0..6 {
+      name = name_at(minute)
+      write_file("hot/{name}", "seq:{minute}\nT1:565.0{minute}\n")
+      write_file("cold/{name}", "seq={minute} 1:290.0{minute}\n")
+      write_file(
+        "wall/{name}",
+        "seq={minute}\ncalibrated=2026-06-01 08:00:00\ntemp=540.0{minute}\n",
+      )
+    }
+
+    folders = each("hot", "cold", "hot cold wall")
+    expect run_usable(folders) == CommandResult {
+      exit_code: 0,
+      stdout: csv_of(folders.words().map(folder => (folder, 0, 5, 6))),
+    }
+  })
+}
+
 test "a fraction after a comma draws a warning, and the survey exits with 3" with scenarios {
   with_tool(() => {
     for minute in 0..6 {
