@@ -74,11 +74,26 @@ spec fn is_word(file: [u8], start: Int, end: Int) -> Bool {
   }
 }
 
-// A temperature has no colon, so it's never taken for one of these.
+// It has an hour and minutes, and may go on with seconds and their fraction.
 spec fn is_clock(file: [u8], start: Int, end: Int) -> Bool {
-  start + 4 <= end
-    and (file.get(start + 1) == ':' or file.get(start + 2) == ':')
-    and every at in start..end { file.get(at) is some('0'..='9' | ':' | '.') }
+  (every at in start..end { file.get(at) is some('0'..='9' | ':' | '.') })
+    and any colon in start + 1..start + 3 {
+      are_digits(file, start, colon)
+        and file.get(colon) == ':'
+        and are_minutes(file, colon + 1)
+        and colon + 3 <= end
+    }
+}
+
+// The whole number has two digits and is under 60, so it isn't the reading in 1:565.1.
+spec fn are_minutes(file: [u8], start: Int) -> Bool {
+  file.get(start) is some('0'..='5')
+    and are_digits(file, start, start + 2)
+    and not are_digits(file, start, start + 3)
+}
+
+spec fn are_digits(file: [u8], start: Int, end: Int) -> Bool {
+  every at in start..end { file.get(at) is some('0'..='9') }
 }
 
 spec fn is_rest_of_line(prefix: [u8], file: [u8], span: Span) -> Bool {

@@ -162,6 +162,33 @@ test "the first place where two files' unmasked times differ is noticed" (
   expect noticed == (first.first() else second.first())?.text
 }
 
+type Degrees = Int where 100 <= it <= 9_999
+
+test "a reading of three digits or more is compared, and draws no warning" (
+  channel: u8,
+  degrees: Degrees,
+) {
+  masks: List<Mask> = [:field("n")]
+  (before, after) = (each("n=7 ", "n=7 T", "n=7\n"), each("", ".5", ",125"))
+  file = "{before}{channel}:{degrees}{after}"
+  (contents, next) = (apply(masks, file), apply(masks, "{before}{channel}:{degrees + 1}{after}"))
+  expect contents != next
+  expect contents.unmasked_time(next) is none and unmasked_fraction(masks, file) is none
+}
+
+type Hour = Int where 0 <= it < 24
+type Minute = Int where 0 <= it < 60
+
+test "every time of day is masked after a date, and noticed if it isn't" (
+  hour: Hour,
+  minute: Minute,
+) {
+  time = "{hour.zero_pad(each(1, 2))}:{minute.zero_pad(2)}{each("", ":00", ":00.250", ".5")}"
+  after = each("", "\n565.1", ",565.1", "Z")
+  expect without_time("time=2027-01-09 {time}{after}") == "time=#{after}"
+  expect apply([], "at=2027-01-09 {time}{after}").unmasked_time(apply([], "at=")) == time
+}
+
 fn fraction_in(file: Str) -> Text? { unmasked_fraction([:field("time")], file) }
 
 test fraction_in {
