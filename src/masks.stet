@@ -228,12 +228,15 @@ fn end_of_quoted(file: [u8], start: Size) -> Size? {
   none
 }
 
+// With a third digit after the colon, as in 1:565.00, it's a channel and its reading.
 fn starts_with_time_of_day(text: [u8]) -> Bool {
-  match text {
-    ['0'..='9', ':', '0'..='5', '0'..='9', ..] => true
-    ['0'..='2', '0'..='9', ':', '0'..='5', '0'..='9', ..] => true
-    else => false
+  after_minutes = match text {
+    ['0'..='9', ':', '0'..='5', '0'..='9', ..] => text.get(4)
+    ['0'..='2', '0'..='9', ':', '0'..='5', '0'..='9', ..] => text.get(5)
+    else => return false
   }
+
+  after_minutes is not some('0'..='9')
 }
 
 // Returns each line without its ending, which is LF, CR LF or CR, and without a byte-order mark.
