@@ -7,7 +7,7 @@ spec fn is_field_of(mask: Mask, file: [u8], span: Span) -> Bool {
     :field(name) => is_value_of(name, file, span)
     :line(prefix) => is_rest_of_line(prefix, file, span)
     :bytes(declared) => span == declared
-    :column(_, separator) => is_cell(separator, file, span)
+    :column(_, separator) => is_padded_cell(separator, file, span)
   }
 }
 
@@ -99,6 +99,20 @@ spec fn are_digits(file: [u8], start: Int, end: Int) -> Bool {
 spec fn is_rest_of_line(prefix: [u8], file: [u8], span: Span) -> Bool {
   start = span.start - prefix.size
   is_line(file, start, span.end) and appears_at(file, prefix, start)
+}
+
+// It's a cell and the spaces around it, and no space is left beside it to be compared.
+spec fn is_padded_cell(separator: Separator, file: [u8], span: Span) -> Bool {
+  file.get(span.start - 1) != ' ' and file.get(span.end) != ' ' and any cell: Span {
+    is_cell(separator, file, cell)
+      and cell.is_within(span)
+      and are_spaces(file, span.start, cell.start)
+      and are_spaces(file, cell.end, span.end)
+  }
+}
+
+spec fn are_spaces(file: [u8], start: Int, end: Int) -> Bool {
+  every at in start..end { file.get(at) == ' ' }
 }
 
 // It's one cell of a row, but this doesn't say which.

@@ -273,7 +273,7 @@ fn find_lines(file: [u8], prefix: Str, edit hidden: List<Span>) {
 fn find_column(file: [u8], column: Column, separator: Separator, edit hidden: List<Span>) {
   claim (old hidden).is_prefix_of(hidden)
   claim every span in hidden[(old hidden).size..] {
-    span.end <= file.size and is_cell(separator, file, span)
+    span.end <= file.size and is_padded_cell(separator, file, span)
   }
 
   var indexes: List<Int> = if column is :numbered(number) { [number - 1] } else { [] }

@@ -254,6 +254,28 @@ test "every counter in a file is masked, and every reading is compared" (
   }
 }
 
+type Spaces = Size where it <= 4
+type CellIndex = Size where it < 3
+data Padded { before: Spaces, counter: u16, after: Spaces }
+
+// Masks a table that has this cell in one column, and a reading in the others.
+fn Padded.in_table(self, index: CellIndex, separator: Separator, column: Column) -> Contents {
+  var headings: List<Text> = ["t", "t", "t"], cells: List<Text> = ["565.1", "565.1", "565.1"]
+  headings[index] = "n"
+  cells[index] = "{" ".repeat(@before)}{@counter}{" ".repeat(@after)}"
+  between = "{Char(separator.byte)}"
+  apply([:column(column, separator)], "{headings.join(between)}\r\n{cells.join(between)}\r\n")
+}
+
+test "the spaces that pad a masked cell never make two files differ" (
+  first: Padded,
+  second: Padded,
+) {
+  (index, separator) = (each(0..3), each(Separator.all))
+  column = each(Column.named("n"), :numbered(index + 1))
+  expect first.in_table(index, separator, column) == second.in_table(index, separator, column)
+}
+
 // A line that a logger may put above its table.
 table Preamble | cells: List<Text> {
   title        | ["Tank", "one"]
