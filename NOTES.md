@@ -22,6 +22,9 @@
 12. The files that a baseline was learned from have no period when surveyed alone with it.
 13. Without `--learn` or `--baseline`, no answer depends on baselines, or on a file before `--since`.
 14. No row of `--usable` has a file that's in one of its folder's periods, or overlaps another row of that folder.
+15. The spaces that pad a masked cell never make two files differ.
+16. A mask never hides a reading outside the field that I declared by taking it for a time of day, except in the
+    forms that README.md gives.
 
 With a baseline and `--since`, rules 4, 6, 8 and 9 are about the files from that time on.
 
@@ -94,6 +97,8 @@ With a baseline and `--since`, rules 4, 6, 8 and 9 are about the files from that
   file. A file isn't judged if a later line has the heading in another column or, with spaces as the
   separator, another number of cells. With spaces, it isn't judged either if a line that has the heading
   begins with a cell that has no letter or digit, of any script. Give such a column by its number.
+- The line with a named column's heading is compared, spaces and all. If those vary, give the column's number.
+- A time of day that draws a WARNING never runs across a masked field.
 - A file with only whitespace outside its masks counts as empty, unless `--bytes` says that it's binary.
 - Times in names are taken and printed as written, with no zone, so a change to summer time looks like
   an hour of missing files. With `--time modified`, times are in UTC.

@@ -300,9 +300,14 @@ fn find_column(file: [u8], column: Column, separator: Separator, edit hidden: Li
     }
 
     for index in indexes {
-      if cells.get(index) is some(cell) { hidden.push(cell) }
+      if cells.get(index) is some(cell) { hidden.push(with_spaces(file, cell)) }
     }
   }
+}
+
+// Returns a cell with the spaces on both sides, whose number may go by the width of its value.
+fn with_spaces(file: [u8], cell: Span) -> Span {
+  Span { start: file[..cell.start].trim_end_chars(" ").size, end: file.skip(cell.end, " ") }
 }
 
 // Returns whether a cell has no letter or digit, like the # that begins a comment.
@@ -375,29 +380,34 @@ fn end_of_cell(text: [u8], start: Size, separator: Separator) -> Size {
   at + text[at..].find_or_end(separator.byte)
 }
 
-// Returns the contents with a mark in place of each masked field.
-pub fn Contents.marked(self, mark: Str) -> List<u8> {
-  var marked = List<u8>(), at = 0
+// Returns what's kept before, between and after the masked fields.
+fn Contents.pieces(self) -> List<[u8]> {
+  var pieces = List<[u8]>(), at = 0
   for cut in @cuts {
-    marked.extend(@kept[at..cut])
-    marked.extend(mark)
+    pieces.push(@kept[at..cut])
     at = cut
   }
 
-  marked.extend(@kept[at..])
-  marked
+  pieces.push(@kept[at..])
+  pieces
 }
+
+// Returns the contents with a mark in place of each masked field.
+pub fn Contents.marked(self, mark: Str) -> List<u8> { @pieces().join(mark.bytes) }
 
 // Returns the first time of day that isn't the same in both contents, or the other's if these have
 // none in its place. It's probably a timestamp that nobody declared, which would make a frozen feed
 // look fresh.
 pub fn Contents.unmasked_time(self, other: Contents) -> Text? {
-  (own, others) = (times_of_day(@kept), times_of_day(other.kept))
+  (own, others) = (@times_of_day(), other.times_of_day())
   at = own.common_prefix(others).size
   own.get(at) else others.get(at)
 }
 
-fn times_of_day(text: [u8]) -> List<Text> {
+// Each piece is searched alone, or the cells on both sides of a masked one would run together.
+fn Contents.times_of_day(self) -> List<Text> { @pieces().flat_map(piece => times_in(piece)) }
+
+fn times_in(text: [u8]) -> List<Text> {
   var times = List<Text>(), at = 0
   while at < text.size {
     if starts_with_time_of_day(text[at..]) {

@@ -62,7 +62,7 @@ test without_column {
   :named("time"), :comma, "time,t\n1,5\n22,6\n"          => "time,t\n#,5\n#,6\n"
   :named("time"), :comma, "T1\r\nt, \"time\"\r\n5,1\r\n" => "T1\r\nt, \"time\"\r\n5,#\r\n"
   :named("time"), :semicolon, "\u{feff}time;t\n1;5,1"    => "\u{feff}time;t\n#;5,1"
-  :named("n"), :space, "  t   n\n  5   9\n  6  10"       => "  t   n\n  5 #\n  6 #"
+  :named("n"), :space, "  t   n\n  5   9\n  6  10"       => "  t   n\n  5#\n  6#"
   :numbered(2), :comma, `"a,""b"",c",1,5`                => `"a,""b"",c",#,5`
   :numbered(2), :tab, "5\t\t6\nend"                      => "5\t#\t6\nend"
   :numbered(1), :pipe, `"8|5`                            => "#|5"
@@ -95,7 +95,7 @@ test "only a mark before headings that spaces separate keeps a table from being 
     (Separator.space, "# Tank one\nn time\n- "),
     (Separator.comma, "#,time\n1,"),
   )
-  expect without_column(:named("time"), separator, "{above}22") == "{above}#"
+  expect without_column(:named("time"), separator, "{above}22") == "{above.trim_end()}#"
 }
 
 test "every column with the heading is masked" {
@@ -160,6 +160,14 @@ test "the first place where two files' unmasked times differ is noticed" (
   if first.first() == second.first() and not first.is_empty() { return }
   noticed = contents_with(shared + first, 1).unmasked_time(contents_with(shared + second, 2))
   expect noticed == (first.first() else second.first())?.text
+}
+
+test "the cells on both sides of a masked one don't run together into a time, or out of one" {
+  masks: List<Mask> = [:column(:numbered(2), :space)]
+  unmasked = apply(masks, "08:00 7 565.1").unmasked_time(apply(masks, "08:01 8 565.1"))
+  expect unmasked == "08:00"
+  expect apply(masks, "06:30:00 7 565.1").unmasked_time(apply(masks, "06:30:00 8 565.2")) is none
+  expect apply(masks, "T1: 7 29.5").unmasked_time(apply(masks, "T1: 8 29.6")) is none
 }
 
 type Degrees = Int where 100 <= it <= 9_999
