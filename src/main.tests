@@ -1153,6 +1153,48 @@ test "a gap across --since is listed whole, and one that ends there isn't" with 
   })
 }
 
+test "an outage that runs across --until is listed up to it" with scenarios {
+  with_tool(() => {
+    write_file("plant.jsonl", line_for("hot", 1, 3, true).replace(`"seq"`, `"time","seq"`))
+    write_feed("hot", "abcdef.......gh")
+    expect run_against("--since 2027-01-09T08:04 --until 2027-01-09T08:10 hot") == CommandResult {
+      exit_code: 3,
+      stdout: """
+        hot: no repetition in the files that were judged
+          Judged 2 files between 2027-01-09 08:04:00 and 2027-01-09 08:05:00.
+          Baseline: A reading normally lasts for up to 1 file. More than 3 alike count as stuck.
+          NOT JUDGED 4 files from 2027-01-09 08:06:00: missing
+
+        """,
+    }
+  })
+}
+
+test "files are missing before --until only if they were due by then, and the feed went on"
+    with scenarios {
+  with_tool(() => {
+    write_feed("hot", "abcccc..c")
+    write_feed("stopped", "ABCDEF")
+    write_feed("later", "GHIJKLMN...O")
+    hot = """
+      hot: 1 period not to trust
+        Judged 6 files between 2027-01-09 08:00:00 and 2027-01-09 08:05:00.
+        It changed too seldom to learn what's normal. More than 3 alike count as stuck.
+        DON'T TRUST 2027-01-09 08:03:00 to 2027-01-09 08:05:00
+          why:        stuck on one reading
+          files:      20270109_0803.txt to 20270109_0805.txt (3 files)
+          last fresh: 20270109_0802.txt at 2027-01-09 08:02:00
+          ends:       at a file that wasn't judged
+        NOT JUDGED 2 files from 2027-01-09 08:06:00: missing
+
+      """
+    expect run_survey("--until 2027-01-09T08:08 hot stopped later") == CommandResult {
+      exit_code: 1,
+      stdout: "{hot}\n{quiet_report("stopped", 6)}\n{quiet_report("later", 8)}",
+    }
+  })
+}
+
 test "one file from --since on is enough to show a freeze over the highest limit" with scenarios {
   with_tool(() => {
     write_file("plant.jsonl", line_for("cold", 288, 1_439, false))
