@@ -1242,6 +1242,52 @@ test "the report from --since on is the whole report, less what was over by then
   })
 }
 
+// A slow model of the runs of missing files, each as its first minute and its number of files.
+fn expected_gaps(marks: Str, first_surveyed: Int, until: Int) -> List<(Int, Int)> {
+  var gaps = List<(Int, Int)>(), start = 0
+  for run in marks.bytes.chunks_by(mark => mark == '.') {
+    end = start + run.size
+    if run[0] == '.' and first_surveyed < start < until and end < marks.size {
+      gaps.push((start, min(end, until) - start))
+    }
+
+    start = end
+  }
+
+  gaps
+}
+
+test "each missing file is listed if it was due before --until, and the feed went on" (
+  arrivals: List<(Arrival, Repeats)>,
+  since: Minute,
+  length: Repeats,
+) with scenarios {
+  with_tool(() => {
+    // An outage comes before each file, so that most times are in one.
+    outages = arrivals.first_items(7).map(((next, lost)) => ".".repeat(lost) + next.mark)
+    marks = "x{outages.join("")}".replace("+", "a")
+    write_marks("hot", marks)
+    write_file("plant.jsonl", line_for("hot", 1, 3, true).replace(`"seq"`, `"time","seq"`))
+    (start, until) = (since % marks.size, since % marks.size + length)
+    times = "--since 2027-01-09T08:{start.zero_pad(2)} --until 2027-01-09T08:{until.zero_pad(2)}"
+    for (result, gaps) in [
+      (run_survey("--json {times} hot"), expected_gaps(marks, start, until)),
+      (
+        run_against("--json {times} hot"),
+        expected_gaps(marks, 0, until).filter(((first, files)) => first + files > start),
+      ),
+    ] {
+      report = json.parse(result.stdout)
+      expect gaps == report.at("not_judged").items().filter_map(run => {
+        if run.at("reason").text() != "missing" { return none }
+        some((minute_of(run.at("first")), run.at("files").int()))
+      })
+
+      expect gaps.is_empty() or result.exit_code == 3
+    }
+  })
+}
+
 fn run_usable(arguments: Str) -> CommandResult {
   run_command("--usable --field seq --settle 0s {arguments}")
 }
