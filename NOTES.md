@@ -25,6 +25,8 @@
 15. The spaces that pad a masked cell never make two files differ.
 16. A mask never hides a reading outside the field that I declared by taking it for a time of day, except in the
     forms that README.md gives.
+17. A file that was due before `--until`, after a surveyed file and before another that exists, is listed if it's
+    missing, unless a baseline's `--since` leaves its run out.
 
 With a baseline and `--since`, rules 4, 6, 8 and 9 are about the files from that time on.
 
@@ -68,7 +70,10 @@ With a baseline and `--since`, rules 4, 6, 8 and 9 are about the files from that
   source, unless it's inside another. A run whose parts each have a later copy may be listed as those parts.
 - The search for short replays only reports files that are in no stuck, cycle or 40-reading period.
 - The files can't say which folder of a twin is the copy, so both are distrusted.
-- A feed that has stopped is no fault: files count as missing only between two that exist.
+- A feed that has stopped is no fault: files count as missing only between two that exist. The later one may be the
+  first at or after `--until`, if nothing else keeps it from being surveyed. It may be empty, unreadable or unfinished.
+- A period with no judged file after it hasn't ended yet, unless files are missing just before `--until`. Then it ends
+  at a file that wasn't judged.
 - The file that a freeze repeats, or a cycle's first turn, is trusted only if the file before it was
   judged. After a gap, or at the start of the survey, it's part of the period.
 - A file is odd if it directly follows a stuck or cycle period, and the very next file has the contents of

@@ -7,7 +7,7 @@ import ./finished { BeingWritten, Finished }
 import ./masks { Contents, Lacks, Mask }
 import ./normal { Baseline }
 import ./readings { Reading }
-import ./timeline { Interval, Outcome, Reason, Slot }
+import ./timeline { Cutoff, Interval, Outcome, Reason, Slot }
 import ./times
 
 // Where a file's time comes from.
@@ -31,9 +31,8 @@ pub data Plan {
 const earlier_files = 1_440
 
 // Which of the files before `since` a baseline needs isn't known until they're all listed.
-fn Plan.covers(self, time: Moment) -> Bool {
-  not (@baseline is none and @since is some(start) and time < start)
-    and not (@until is some(end) and time >= end)
+fn Plan.is_too_early(self, time: Moment) -> Bool {
+  @baseline is none and @since is some(start) and time < start
 }
 
 // Returns the latest that a finished file may have been modified, or none if any time will do.
@@ -71,6 +70,7 @@ pub fn Feed.unmasked_times(self) -> List<Text> {
 }
 
 data Listed { time: Moment, name: Text }
+data Listing { files: List<Listed>, cutoff: Cutoff? }
 type Loaded = contents(Contents, file: Finished) | left_out(Reason)
 
 // A core takes a chunk of files at a time. Their contents wait in memory until a batch is done.
@@ -84,8 +84,14 @@ pub fn read(folder: io.Folder, label: Str, plan: Plan, edit catalog: Catalog) ->
 
   // Each file that's listed gets a slot.
   claim if succeeds {
-    last list(_, _, _) returned listed
-      and result.slots.count(slot => not slot.is_gap()) == listed.size
+    last list(_, _, _) returned listing
+      and result.slots.count(slot => not slot.is_gap()) == listing.files.size
+  }
+
+  // Files are missing at the end just if they were due before `until`, and the feed went on.
+  claim if succeeds {
+    last list(_, _, _) returned listing
+      and timeline.ends_rightly(result.slots, listing.cutoff, plan.interval)
   }
 
   // A file's age is taken once it has been listed, however long the survey took to get here.
@@ -96,7 +102,7 @@ pub fn read(folder: io.Folder, label: Str, plan: Plan, edit catalog: Catalog) ->
   }
 
   var feed = Feed { folder: label, slots: [], baseline: plan.baseline }, files = List<Slot>()
-  listed = list(folder, plan, edit feed)
+  Listing { files: listed, cutoff } = list(folder, plan, edit feed)
   settled_by = plan.settled_by(Clock.now())
   for start in 0..listed.size by batch_size {
     invariant files.size == min(start, listed.size)
@@ -110,6 +116,7 @@ pub fn read(folder: io.Folder, label: Str, plan: Plan, edit catalog: Catalog) ->
   }
 
   feed.slots = timeline.lay_out(files, plan.interval)
+  if cutoff is some(end) { timeline.add_last_gap(edit feed.slots, end, plan.interval) }
   feed
 }
 
@@ -145,19 +152,25 @@ fn Feed.admit(edit self, take loaded: Loaded, declared: [Mask], edit catalog: Ca
   }
 }
 
-// Returns the sensor's files in order of time, and notes the other names in `feed`.
-fn list(folder: io.Folder, plan: Plan, edit feed: Feed) -> List<Listed> {
+// Returns the sensor's files in order of time, and where it went on after them. Notes the temporary
+// and untimed names in `feed`.
+fn list(folder: io.Folder, plan: Plan, edit feed: Feed) -> Listing {
   claim if succeeds {
-    every at in 1..result.size { result[at - 1].time <= result[at].time }
+    every at in 1..result.files.size { result.files[at - 1].time <= result.files[at].time }
   }
 
-  var listed = List<Listed>()
+  var listed = List<Listed>(), cutoff: Cutoff? = none
   for (name, time) in take names_and_times(folder, plan.time_source) {
     if not glob.matches_wildcard(plan.pattern, name) { continue }
     if finished.is_temporary(name, plan.pattern) {
       feed.temporary.push(name)
     } else if time is some(known) {
-      if plan.covers(known) { listed.push(Listed { time: known, name }) }
+      if plan.is_too_early(known) { continue }
+      if plan.until is some(until) and known >= until {
+        cutoff = Cutoff { until, next_file: min(known, cutoff?.next_file else known) }
+      } else {
+        listed.push(Listed { time: known, name })
+      }
     } else {
       feed.untimed.push(name)
     }
@@ -165,7 +178,7 @@ fn list(folder: io.Folder, plan: Plan, edit feed: Feed) -> List<Listed> {
 
   listed.sort_by_int(file => file.time.micros())
   if plan.since is some(since) { listed.remove_range(0, count_too_old(listed, since)) }
-  listed
+  Listing { files: listed, cutoff }
 }
 
 // Returns how many files come before the last 1,440 that are before `since`.

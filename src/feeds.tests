@@ -125,3 +125,31 @@ test "with a baseline, the last 1,440 files before a time are read too, however 
   slots = read_feed(Plan { ..plan, baseline }).slots
   expect slots.size == min(count, 1_440) + 2 and slots.last()?.time == since + 10m
 }
+
+test "the feed went on if only the survey's end leaves a later file out" {
+  (name, counts) = each(
+    ("20270109_0805.csv", true),
+    ("20270109_0900.csv/inner", true),
+    ("20270109_0805.log", false),
+    (".20270109_0805.csv", false),
+    ("notes.csv", false),
+  )
+  save("20270109_0800.csv", "5")
+  save(name, "")
+  feed = read_feed(Plan { pattern: "*.csv", until: times.parse("2027-01-09 08:05") })
+  expect outcomes(feed)[1..] == if counts { [Outcome.left_out(:missing(4))][..] } else { [] }
+}
+
+test "the earliest file after the survey's end counts, and is never read" {
+  for name in ["a_20270109_0900", "b_20270109_080110", "c_20270109_0930"] { save(name, "6") }
+  save("20270109_0800", "5")
+  feed = read_feed(Plan { until: times.parse("2027-01-09 08:01:05") })
+  expect outcomes(feed) == [:judged(Reading(0))]
+  expect FileInfo.has_writer_in.calls.size == 1 and feed.samples.size == 1
+}
+
+test "a file after the survey's end doesn't crowd the last one" {
+  for name in ["20270109_080050", "20270109_080100"] { save(name, "5") }
+  expect outcomes(read_feed(Plan { until: times.parse("2027-01-09 08:01") }))
+    == [:judged(Reading(0))]
+}

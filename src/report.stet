@@ -10,7 +10,8 @@ pub fn text(feed: Feed, verdict: Verdict, shows_sample: Bool) -> Text {
   var lines: List<Text> = ["{feed.folder}: {headline(verdict)}"]
   if verdict.judged > 0 {
     first = times.format(feed.slots[verdict.start].time)
-    last = times.format(feed.slots[feed.slots.size - 1].time)
+    last_file = feed.slots.last_where(slot => not slot.is_gap()) else panic("a file was judged")
+    last = times.format(last_file.time)
     lines.push("  Judged {files(verdict.judged)} between {first} and {last}.")
     lines.push("  {if feed.baseline is none { "" } else { "Baseline: " }}{variation(verdict)}")
   }

@@ -31,7 +31,7 @@ pub type Cause =
 pub type Ending =
   | changed  // The next file breaks the pattern.
   | gap      // The next file wasn't judged, so the pattern may or may not have gone on.
-  | ongoing  // No later file was judged.
+  | ongoing  // No later file was judged, and the survey doesn't end in missing files.
 
 // `position` is among its feed's slots.
 pub data File { position: Size, name: Text, time: Moment }
@@ -590,7 +590,7 @@ fn describe(slots: [Slot], series: [Reading?], take findings: List<Finding>) -> 
       first: file_at(slots, span.start),
       last: file_at(slots, span.end - 1),
       last_fresh: last_fresh[index].map(at => file_at(slots, at)),
-      ending: ending_before(series[span.end..]),
+      ending: ending_before(slots[span.end..]),
     })
   }
 
@@ -615,9 +615,10 @@ fn file_at(slots: [Slot], position: Size) -> File {
   File { position, name: slots[position].name, time: slots[position].time }
 }
 
-fn ending_before(rest: [Reading?]) -> Ending {
-  match rest.find_where(reading => reading is not none) {
-    none => :ongoing
+fn ending_before(rest: [Slot]) -> Ending {
+  match rest.find_where(slot => slot.outcome is :judged(_)) {
+    // Missing files only come last if the feed went on after the survey's end.
+    none => if rest.last() is some(last) and last.is_gap() { :gap } else { :ongoing }
     some(0) => :changed
     some(_) => :gap
   }

@@ -33,6 +33,12 @@ test periods_in {
   "xaaaa.aaaay"  => "stuck 2-4 after 1, gap; stuck 6-9 after 1, changed"
 }
 
+test "a period isn't ongoing if the survey ends in missing files" {
+  var feed = feed_of(series_of(each("xaaaa.", "xaaaa..")))
+  feed.slots[feed.slots.size - 1].outcome = :left_out(:missing(2))
+  expect judge([feed], Rules {})[0].summary() == "stuck 2-4 after 1, gap"
+}
+
 test "a feed that freezes on old contents was last fresh before it went back to them" {
   expect periods_in("abcdefghijklccccc")
     == "replay(2) 12-12 after 11, changed; stuck 13-16 after 11, ongoing"

@@ -33,6 +33,9 @@ pub fn Slot.count(self) -> Int {
 // Returns the time of the last file that the slot stands for, or when that was due.
 pub fn Slot.last_time(self, interval: Interval) -> Moment { @time + (@count() - 1) * interval }
 
+// A survey ended at `until`, but its feed went on, with a file at `next_file`.
+pub data Cutoff { until: Moment, next_file: Moment }
+
 pub spec fn are_far_apart(earlier: Moment, later: Moment, interval: Interval) -> Bool {
   2 * (later.micros() - earlier.micros()) >= 3 * interval.micros()
 }
@@ -85,6 +88,33 @@ spec fn has_only_real_gaps(slots: [Slot], interval: Interval) -> Bool {
   }
 }
 
+// Of the files that were due between `last` and the next one, `added` has just those that were due
+// before the survey's end.
+spec fn is_last_gap(added: [Slot], last: Moment, cutoff: Cutoff, interval: Interval) -> Bool {
+  listed = if added is [gap] and gap.outcome is :left_out(:missing(count)) { count } else { 0 }
+  (added.is_empty() or (listed > 0 and added[0].time.micros() == last.micros() + interval.micros()))
+    and every nth: Int {
+      due = last.micros() + nth * interval.micros()
+      if nth >= 1 {
+        (nth <= listed)
+          == (due < cutoff.until.micros()
+            and 2 * (cutoff.next_file.micros() - due) >= interval.micros())
+      }
+    }
+}
+
+// After the last file, there's just that gap, or nothing if the feed stopped.
+pub spec fn ends_rightly(slots: [Slot], cutoff: Cutoff?, interval: Interval) -> Bool {
+  slots.is_empty() or any at, last in slots {
+    not last.is_gap()
+      and if cutoff is some(end) {
+        is_last_gap(slots[at + 1..], last.time, end, interval)
+      } else {
+        at == slots.size - 1
+      }
+  }
+}
+
 spec fn is_in_order(slots: [Slot]) -> Bool {
   every at in 1..slots.size { slots[at - 1].time <= slots[at].time }
 }
@@ -122,13 +152,7 @@ pub fn lay_out(take files: List<Slot>, interval: Interval) -> List<Slot> {
       is_crowded = are_crowded(previous.time, file.time, interval)
       if is_crowded { previous.leave_out_as_crowded() }
       count = missing_between(previous.time, file.time, interval)
-      if count > 0 {
-        slots.push(Slot {
-          time: previous.time + interval,
-          name: "",
-          outcome: :left_out(:missing(count)),
-        })
-      }
+      if count > 0 { slots.push(gap_after(previous.time, count, interval)) }
     }
 
     var slot = file
@@ -137,6 +161,25 @@ pub fn lay_out(take files: List<Slot>, interval: Interval) -> List<Slot> {
   }
 
   slots
+}
+
+// Adds the files that are missing after the last slot, if they were due before the survey's end.
+pub fn add_last_gap(edit slots: List<Slot>, cutoff: Cutoff, interval: Interval) {
+  claim (old slots).is_prefix_of(slots)
+  claim if (old slots).last() is some(last) {
+    is_last_gap(slots[(old slots).size..], last.time, cutoff, interval)
+  } else {
+    slots.is_empty()
+  }
+
+  last = slots.last()?.time else return
+  due_before_end = (cutoff.until - last).micros().ceil_div(interval.micros()) - 1
+  count = min(missing_between(last, cutoff.next_file, interval), due_before_end)
+  if count > 0 { slots.push(gap_after(last, count, interval)) }
+}
+
+fn gap_after(time: Moment, count: Int, interval: Interval) -> Slot {
+  Slot { time: time + interval, name: "", outcome: :left_out(:missing(count)) }
 }
 
 // A file that's left out already keeps its own reason.

@@ -37,3 +37,23 @@ test "a file that's being written stays so beside a crowded one" {
   slots = lay_out([Slot { ..file_at(0), outcome: :left_out(:being_written) }, file_at(0)], 1m)
   expect slots.map(slot => slot.outcome) == [:left_out(:being_written), :left_out(:crowded)]
 }
+
+// Returns how many files are missing after one at 0 s, in a survey that's cut off.
+fn missing_at_end(until: Int, next_file: Int) -> Int {
+  var slots: List<Slot> = [file_at(0)]
+  cutoff = Cutoff { until: Moment.from_seconds(until), next_file: Moment.from_seconds(next_file) }
+  add_last_gap(edit slots, cutoff, 1m)
+  slots[1..].sum(slot => slot.count())
+}
+
+test missing_at_end {
+  1, 1                  => 0
+  60, 600               => 0
+  61, 600               => 1
+  89, 89                => 0
+  90, 90                => 1
+  3_600, 3_600          => 59
+  3_600, 32_000_000_000 => 59
+  3_601, 3_629          => 59
+  3_601, 3_630          => 60
+}
