@@ -54,3 +54,25 @@ test "a Unix time is never taken for a date" (start: UnixSeconds) {
     expect in_name("T1_{seconds}{milliseconds}.csv") == Moment.from_seconds(seconds)
   }
 }
+
+// The date may be a day off, since it's local and the Unix time isn't.
+test "a Unix time reads back from after its date" (start: UnixSeconds) {
+  pattern = each("%Y-%m-%d_", "T1_%Y%m%d-", "%Y.%m.%dT")
+  (days_off, milliseconds) = (each(-1, 0, 1), each("", "999"))
+  for seconds in start..start + 100_000_000 by 999_983 {
+    moment = Moment.from_seconds(seconds)
+    date = zone.format(pattern, moment + days_off * 24h)
+    expect in_name("{date}{seconds}{milliseconds}.csv") == moment
+  }
+}
+
+test "a time of day with as many digits reads back, unless it's such a Unix time" (
+  seconds: Seconds,
+  fraction: u8,
+) {
+  moment = Moment.from_seconds(seconds)
+  number = zone.format("%H%M%S", moment) + Int(fraction).zero_pad(4)
+  as_unix_time = number.to_int() else panic("it's all digits")
+  if (as_unix_time / 86_400 - seconds / 86_400).abs() <= 1 { return }
+  expect in_name("{zone.format("%Y%m%d", moment)}_{number}{each("", "000")}.csv") == moment
+}
