@@ -108,7 +108,8 @@ With a baseline and `--since`, rules 4, 6, 8 and 9 are about the files from that
 - Times in names are taken and printed as written, with no zone, so a change to summer time looks like
   an hour of missing files. With `--time modified`, times are in UTC.
 - A number after a name's minutes is its seconds only if it's under 60, and is separated as they are from
-  the hour. After a separator, it has to have two digits. A number of 13 digits is always a Unix time.
+  the hour. After a separator, it has to have two digits. A number of 13 digits is never read as a date.
+- A Unix time only goes with a date if just one separator is between them. Its date is taken in UTC, and it's printed so.
 - A file whose modification time is in the future counts as being written, unless `--settle` is 0s.
 - Linux only tells root or a file's owner whether it has a writer, and only on a local disk. Elsewhere
   the file's age and a change during the read decide, and the report says so.

@@ -5,8 +5,8 @@ import zone
 
 const digits = ascii_set("0123456789")
 
-// Returns the first date and time in the name, such as 20270109_0800 or 2027-01-09T08:00:00.
-// Failing that, it returns the first Unix time, which has 10 digits, or 13 with milliseconds.
+// Returns the first date and time in the name, such as 20270109_0800 or 2027-01-09T08:00:00, or a
+// date and its Unix time. Failing that, it returns the first Unix time.
 pub fn in_name(name: [u8]) -> Moment? {
   starts = number_starts(name)
   for start in starts {
@@ -16,7 +16,8 @@ pub fn in_name(name: [u8]) -> Moment? {
   }
 
   for start in starts {
-    if unix_time(name[start..name.skip(start, digits)]) is some(moment) { return moment }
+    // With no date to go by, a number that's padded with zeros is a counter.
+    if name[start] != '0' and unix_time(name[start..]) is some(moment) { return moment }
   }
 
   none
@@ -39,9 +40,15 @@ fn number_starts(name: [u8]) -> List<Size> {
   starts
 }
 
-fn unix_time(number: [u8]) -> Moment? {
-  if number.size is not 10 | 13 or number[0] == '0' { return none }
-  Moment.checked_from_seconds(try number[..10].to_int())
+// Reads the number that the text begins with, if it has 10 digits, or 13 with milliseconds.
+fn unix_time(text: [u8]) -> Moment? {
+  if text.skip(0, digits) is not 10 | 13 { return none }
+  Moment.checked_from_seconds(try text[..10].to_int())
+}
+
+// A name's date may be local, and so a day off from its Unix time's.
+fn is_near(moment: Moment, date: time.Date) -> Bool {
+  (time.date(moment).day_number() - date.day_number()).abs() <= 1
 }
 
 // The parts of the date have to be separated alike, and so do those of the time. That keeps a
@@ -53,13 +60,18 @@ fn date_and_time(text: [u8]) -> Moment? {
   month = try reader.number(2)
   if reader.separator() != date_separator { return none }
   day = try reader.number(2)
-  _ = reader.separator()
+  if not 1970 <= year <= 2999 { return none }
+  date = try time.Date.of(year, month, day)
+  is_separate = reader.separator() is not none
+  if is_separate and unix_time(reader.rest) is some(moment) and is_near(moment, date) {
+    return moment
+  }
+
   hour = try reader.number(2)
   time_separator = reader.separator()
   minute = try reader.number(2)
   second = reader.seconds(time_separator) else 0
-  if not 1970 <= year <= 2999 { return none }
-  (try time.Date.of(year, month, day)).at(try time.TimeOfDay.of(hour, minute, second))
+  date.at(try time.TimeOfDay.of(hour, minute, second))
 }
 
 type Reader { rest: [u8] }

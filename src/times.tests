@@ -11,6 +11,12 @@ test time_of {
   "t1-1799481660.bin"            => "2027-01-09 08:01:00"
   "1799481660999"                => "2027-01-09 08:01:00"
   "2001010120000"                => "2033-05-29 20:08:40"
+  "20270113_1800000000"          => "2027-01-13 18:00:00"
+  "20270117_1800000000"          => "2027-01-17 18:00:00"
+  "20270115_180000000000"        => "2027-01-15 18:00:00"
+  "202701151800000000"           => "2027-01-15 18:00:00"
+  "20270101_1799481660"          => "2027-01-09 08:01:00"
+  "19700101_0000000060"          => "1970-01-01 00:01:00"
   "20270230_0801"                => "none"
   "20270109_2400"                => "none"
   "20270109.csv"                 => "none"
