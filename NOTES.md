@@ -1,9 +1,7 @@
 # Notes
 
 ## Open questions about the spec
-- **Should a row of `--usable` run across a file that wasn't judged?** It doesn't. The ticket only cuts out
-  periods and odd files, but rules 2 and 6 outrank it. So a row also ends at a file that's missing, unreadable,
-  still being written or otherwise not judged, and doesn't count it. A feed that often loses a file gets many rows.
+None but the reviews' own, which REVIEWS.md lists for the owner to decide.
 
 ## Rules that must always hold
 1. Files that I'm told are repeats really are the same, byte for byte, outside the fields that I masked.
@@ -28,7 +26,8 @@
 17. A file that was due before `--until`, after a surveyed file and before another that exists, is listed if it's
     missing, unless a baseline's `--since` leaves its run out.
 
-With a baseline and `--since`, rules 4, 6, 8 and 9 are about the files from that time on.
+With a baseline and `--since`, rules 4, 6, 8 and 9 are about the files from that time on. With `--until`,
+rules 4, 6, 8, 9 and 11 are about the files before that time.
 
 ## Other rules that a user would notice
 - Normal variation is learned from how long each sensor's contents usually repeat. No temperature is parsed.

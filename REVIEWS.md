@@ -1,5 +1,9 @@
 # Reviews
 
+Bugs 4, 8, 9 and 10 are open. Bugs 1, 2, 3, 5, 6 and 7 are fixed, but a name such as `SN20240115_20270101_0000.txt`,
+under bug 7, is still misread. Question 10 is settled: files from `--until` on never count toward a period. The other
+questions are open. Each review below describes the program as it was then.
+
 ## 2027-01-09, at dfdeb68
 I read the code and its claims, and ran the built program on:
 - Ordinary content that looks like a timestamp, and timestamps in several forms.
