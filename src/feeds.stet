@@ -159,6 +159,10 @@ fn list(folder: io.Folder, plan: Plan, edit feed: Feed) -> Listing {
     every at in 1..result.files.size { result.files[at - 1].time <= result.files[at].time }
   }
 
+  claim if succeeds and result.cutoff is some(cutoff) {
+    plan.until == cutoff.until and cutoff.next_file >= cutoff.until
+  }
+
   var listed = List<Listed>(), cutoff: Cutoff? = none
   for (name, time) in take names_and_times(folder, plan.time_source) {
     if not glob.matches_wildcard(plan.pattern, name) { continue }
