@@ -1,33 +1,61 @@
 // These tests run the real main on a simulated machine, whose clock starts on 2027-03-01 at 09:00.
 import json
 import sim
+import time
 import unix { FileControl, FileInfo }
+import zone
 import server/scenarios { CommandResult, main_host, run_command, wait, write_file }
 
 fn with_tool(scene: fn()) { scenarios.run(main, autostart: false, scene) }
 
-fn name_at(minute: Int) -> Text {
-  "20270109_{(8 + minute / 60).zero_pad(2)}{(minute % 60).zero_pad(2)}.txt"
+// The tests give a time as its number of minutes after this one, which is 2027-01-09 08:00.
+const origin = Moment.from_seconds(1_799_481_600)
+
+fn spell_time(pattern: Str, minute: Int) -> Text { zone.format(pattern, origin + minute * 1m) }
+
+fn name_at(minute: Int) -> Text { spell_time("%Y%m%d_%H%M.txt", minute) }
+
+fn time_at(minute: Int) -> Text { spell_time("%Y-%m-%d %H:%M:%S", minute) }
+
+fn clock_at(minute: Int) -> Text { spell_time("%H:%M:%S", minute) }
+
+// Returns the time as it's given to --since or --until.
+fn option_at(minute: Int) -> Text { spell_time("%Y-%m-%dT%H:%M", minute) }
+
+// Returns the minute of a file in a JSON report.
+fn minute_of(file: json.Node) -> Int {
+  written = file.at("time").text()
+  moment = time.parse("{written.replace(" ", "T")}Z") else panic("it's a time")
+  (moment - origin) / 1m
 }
 
-// Writes a file for each minute from 08:00. Each letter is a reading, and a dot is a missing file.
-fn write_feed(folder: Str, letters: Str) {
-  for minute, letter in letters.bytes {
-    if letter == '.' { continue }
-    text = "time=08:{minute.zero_pad(2)}:00 seq={minute + 5} temp={Char(letter)}\n"
-    write_file("{folder}/{name_at(minute)}", text)
+// Writes a file in the format that `run_survey` masks, and that `line_for` declares.
+fn write_reading(folder: Str, minute: Int, reading: Str) {
+  text = "time={clock_at(minute)} seq={minute + 5} temp={reading}\n"
+  write_file("{folder}/{name_at(minute)}", text)
+}
+
+// Writes a file for each minute from 08:00, with the next of these words as its reading.
+fn write_temperatures(folder: Str, temperatures: Str) {
+  for minute, degrees in temperatures.words().list() { write_reading(folder, minute, degrees) }
+}
+
+// The same, with a mark for each minute. A letter is a reading, 0 is an empty file, ? is one with
+// no time field, and / is a folder. Any other mark, such as a dot, writes nothing.
+fn write_feed(folder: Str, marks: Str) {
+  for minute, mark in marks.bytes {
+    path = "{folder}/{name_at(minute)}"
+    match mark {
+      '0' => write_file(path, "")
+      '?' => write_file(path, "seq=1 temp=a\n")
+      '/' => write_file("{path}/inner", "")
+      else => if mark.is_letter() { write_reading(folder, minute, "{Char(mark)}") }
+    }
   }
 }
 
 fn run_survey(arguments: Str) -> CommandResult {
   run_command("--field time --field seq --settle 0s {arguments}")
-}
-
-// Writes a file for each minute from 08:00, with a counter and the next of these words.
-fn write_temperatures(folder: Str, temperatures: Str) {
-  for minute, degrees in temperatures.words().list() {
-    write_file("{folder}/{name_at(minute)}", "seq={minute}\ntemp={degrees}\n")
-  }
 }
 
 test "a stuck feed is reported beside a healthy one" with scenarios {
@@ -95,8 +123,8 @@ test "a cycle is reported with its length" with scenarios {
 test "a file that's cut short in a freeze doesn't make the next one fresh" with scenarios {
   with_tool(() => {
     write_temperatures("a", "564.8 564.9 " + "565.1 ".repeat(13))
-    write_file("a/{name_at(8)}", "seq=8\ntemp=56")
-    expect run_command("--settle 0s --field seq a") == CommandResult {
+    write_file("a/{name_at(8)}", "time=08:08:00 seq=13 temp=56")
+    expect run_survey("a") == CommandResult {
       exit_code: 1,
       stdout: """
         a: 2 periods not to trust
@@ -122,7 +150,7 @@ test "a stray file in a cycle doesn't make the next turn trusted" with scenarios
   with_tool(() => {
     turns = "565.1 565.2 565.3 ".repeat(3)
     write_temperatures("a", "564.8 564.9 {turns} 0.0 565.2 565.3 {turns}")
-    expect run_command("--settle 0s --field seq a") == CommandResult {
+    expect run_survey("a") == CommandResult {
       exit_code: 1,
       stdout: """
         a: 2 periods not to trust
@@ -179,7 +207,7 @@ test "forty readings that come back are a replay in any sensor, and 39 aren't" w
     between = rising(70, 72)
     write_temperatures("a", "565.01 {run} 565.49 {between} {run} 565.49 565.80")
     write_temperatures("b", "565.01 {run} {between} {run} 565.80".replace("565", "290"))
-    expect run_command("--settle 0s --field seq a b") == CommandResult {
+    expect run_survey("a b") == CommandResult {
       exit_code: 1,
       stdout: """
         a: 1 period not to trust
@@ -205,7 +233,7 @@ test "a second copy is listed though it overlaps the first" with scenarios {
     shared = "{rising(10, 12)} 565.10 {rising(14, 21)} 565.15"
     write_temperatures("a", "{shared} {rising(23, 31)}")
     write_temperatures("b", "{shared} {rising(16, 20)} 290.0 290.1 290.2 290.0")
-    expect run_command("--settle 0s --field seq a b") == CommandResult {
+    expect run_survey("a b") == CommandResult {
       exit_code: 1,
       stdout: """
         a: 2 periods not to trust
@@ -323,7 +351,8 @@ test "a long number after a date is a time of day unless it's a Unix time near t
 test "names that end in .temp are surveyed if the pattern asks for them" with scenarios {
   with_tool(() => {
     for minute in 0..4 {
-      write_file("a/20270109_080{minute}.temp", "seq={minute}\ntemp=565.{minute}\n")
+      name = spell_time("%Y%m%d_%H%M.temp", minute)
+      write_file("a/{name}", "seq={minute}\ntemp=565.{minute}\n")
     }
 
     write_file("a/README", "Hot tank, top.\n")
@@ -516,7 +545,7 @@ test "a timestamp that wasn't declared draws a warning, and a sample shows it" w
 fn quiet_report(folder: Str, files: Int) -> Text {
   """
     {folder}: no repetition in the files that were judged
-      Judged {files} files between 2027-01-09 08:00:00 and 2027-01-09 08:0{files - 1}:00.
+      Judged {files} files between {time_at(0)} and {time_at(files - 1)}.
       It changed too seldom to learn what's normal. More than 3 alike count as stuck.
 
     """
@@ -528,9 +557,9 @@ test "a timestamp draws a warning beside another time of day, or if the first fi
     for minute in 0..5 {
       (name, seq) = (name_at(minute), "seq={minute}\n")
       calibrated = "calibrated=2026-06-01 08:00:00\n"
-      write_file("a/{name}", "{calibrated}time=2027-01-09 08:0{minute}:00\n{seq}temp=565.1\n")
-      write_file("b/{name}", "time=2027-01-09T08:0{minute}+08:00\n{seq}temp=565.2\n")
-      write_file("c/{name}", "{seq}temp=565.3\ntime=08:0{minute}:00\n")
+      write_file("a/{name}", "{calibrated}time={time_at(minute)}\n{seq}temp=565.1\n")
+      write_file("b/{name}", "time={option_at(minute)}+08:00\n{seq}temp=565.2\n")
+      write_file("c/{name}", "{seq}temp=565.3\ntime={clock_at(minute)}\n")
     }
 
     write_file("c/{name_at(0)}", "seq=0\ntemp=565.3\n")
@@ -557,7 +586,7 @@ test "a reading after its channel's number isn't taken for a time of day" with s
     }
 
     folders = each("hot", "cold", "hot cold wall")
-    expect run_usable(folders) == CommandResult {
+    expect run_command("--usable --settle 0s --field seq {folders}") == CommandResult {
       exit_code: 0,
       stdout: csv_of(folders.words().map(folder => (folder, 0, 5, 6))),
     }
@@ -567,7 +596,7 @@ test "a reading after its channel's number isn't taken for a time of day" with s
 test "a fraction after a comma draws a warning, and the survey exits with 3" with scenarios {
   with_tool(() => {
     for minute in 0..6 {
-      time = "2027-01-09 08:0{minute}:00,{123 + 7 * minute}"
+      time = "{time_at(minute)},{123 + 7 * minute}"
       write_file("a/{name_at(minute)}", "time={time}\ntemp=565.1\n")
     }
 
@@ -587,8 +616,8 @@ test "a fraction after a comma draws a warning, and the survey exits with 3" wit
 test "a name with no time makes the survey exit with 3" with scenarios {
   with_tool(() => {
     write_temperatures("a", "565.0 565.1 565.2 565.3")
-    write_file("a/T_09Jan27_0804.txt", "seq=4\ntemp=565.3\n")
-    expect run_command("--settle 0s --field seq a") == CommandResult {
+    write_file("a/T_09Jan27_0804.txt", "time=08:04:00 seq=9 temp=565.3\n")
+    expect run_survey("a") == CommandResult {
       exit_code: 3,
       stdout: """
         a: no repetition in the files that were judged
@@ -741,26 +770,6 @@ fn marks_of(stretches: Stretches) -> Text {
   stretches.map(((first, second, repeats)) => "{first.mark}{second.mark}".repeat(repeats)).join("")
 }
 
-fn write_marks(folder: Str, marks: Str) {
-  write_feed(
-    folder,
-    marks.bytes.map(mark => if mark.is_letter() { mark } else { '.' }).utf8_lossy(),
-  )
-  for minute, mark in marks.bytes {
-    path = "{folder}/{name_at(minute)}"
-    match mark {
-      '0' => write_file(path, "")
-      '?' => write_file(path, "seq=1 temp=a\n")
-      '/' => write_file("{path}/inner", "")
-      else => {}
-    }
-  }
-}
-
-fn minute_of(file: json.Node) -> Int {
-  file.at("time").text()[14..16].to_int() else panic("it's a time")
-}
-
 // Checks rules 1, 2, 4, 5 and 6 on one line of a report, against the marks that were written.
 fn check_report(line: Str, marks: Str, other_marks: Str) {
   report = json.parse(line)
@@ -812,7 +821,7 @@ test "the report on generated folders is true of their files" (shared: Stretches
       ("hot", "x{marks_of(shared)}{marks_of(own).first_bytes(16)}y"),
       ("cold", "XY{marks_of(shared)}Z"),
     ]
-    for (folder, marks) in feeds { write_marks(folder, marks) }
+    for (folder, marks) in feeds { write_feed(folder, marks) }
     wait(5m)
     for (folder, marks) in feeds {
       write_feed(
@@ -837,7 +846,7 @@ test "the report on generated folders is true of their files" (shared: Stretches
 
 test "the report gives each reason for leaving a file out" with scenarios {
   with_tool(() => {
-    write_marks("feed", "a0?/bc")
+    write_feed("feed", "a0?/bc")
     write_file("feed/20270109_080510.txt", "time=1 seq=1 temp=d")
     write_file("feed/{name_at(6)}.part", "time=1 seq=1 temp=d")
     expect run_survey("feed") == CommandResult {
@@ -898,12 +907,16 @@ test "a freeze is reported under the most extreme options" with scenarios {
   })
 }
 
-// Returns a baseline's line for a sensor whose files have a field called seq.
-fn line_for(sensor: Str, normal_hold: Int, hold_limit: Int, short_replays: Bool) -> Text {
-  `{"sensor":"`
-    + sensor
-    + `","every":"60s","fields":["seq"],"columns":[],"separator":"comma",`
-    + `"lines":[],"bytes":[],`
+// Returns a baseline's line for a sensor whose files `write_reading` wrote.
+fn line_for(
+  sensor: Str,
+  normal_hold: Int,
+  hold_limit: Int,
+  short_replays: Bool,
+  interval: Str = "60s",
+) -> Text {
+  "\{\"sensor\":\"{sensor}\",\"every\":\"{interval}\","
+    + `"fields":["time","seq"],"columns":[],"separator":"comma","lines":[],"bytes":[],`
     + "\"normal_hold\":{normal_hold},\"hold_limit\":{hold_limit},"
     + "\"short_replays\":{short_replays}}\n"
 }
@@ -928,7 +941,7 @@ test "each folder is judged by its own line of a baseline" with scenarios {
     )
     write_temperatures("live/hot", held(565, [1, 1, 5, 1, 5, 1, 5, 1, 5, 1, 1]))
     for minute in 0..18 {
-      row = "2027-01-09 08:{minute.zero_pad(2)}:00,{minute},{290 + minute / 6}"
+      row = "{time_at(minute)},{minute},{290 + minute / 6}"
       write_file("live/cold/{name_at(minute)}", "time,n,temp\n{row}\n")
     }
 
@@ -967,7 +980,8 @@ test "each folder is judged by its own line of a baseline" with scenarios {
     }
 
     samples = run_against("live/hot live/cold --sample").stdout
-    expect samples.contains("| seq=<masked>\n") and samples.contains("| <masked>,<masked>,290\n")
+    expect samples.contains("| time=<masked>seq=<masked>temp=565\n")
+    expect samples.contains("| <masked>,<masked>,290\n")
   })
 }
 
@@ -991,8 +1005,8 @@ test "a baseline has short replays sought in files that repeat by chance" with s
 
 test "a baseline's interval says which files are missing, and how long they settle" with scenarios {
   with_tool(() => {
-    write_file("plant.jsonl", line_for("hot", 1, 3, true).replace("60s", "5m"))
-    for minute in [0, 5, 10] { write_file("hot/{name_at(minute)}", "seq=1 temp={minute}") }
+    write_file("plant.jsonl", line_for("hot", 1, 3, true, interval: "5m"))
+    for minute in [0, 5, 10] { write_reading("hot", minute, "{minute}") }
     wait(4m)
     expect run_command("--baseline plant.jsonl hot").stdout.contains("no file could be judged")
     wait(2m)
@@ -1031,7 +1045,7 @@ test "a baseline that doesn't fit the folders is refused" with scenarios {
     for (second, named) in [
       ("", "no line for the sensor cold"),
       (hot, "line 2 of --baseline names the sensor hot again"),
-      (line_for("cold", 1, 3, true).replace("60s", "5m"), "hot and cold different intervals"),
+      (line_for("cold", 1, 3, true, interval: "5m"), "hot and cold different intervals"),
       (hot.replace("lines", "line"), "line 2 of --baseline: \"line\": line isn't allowed here"),
       (hot.replace("}", `,"note":""}`), "line 2 of --baseline: \"note\": the name at column"),
       (line_for("cold", 1, 1_440, true), "line 2 of --baseline: \"hold_limit\""),
@@ -1042,17 +1056,15 @@ test "a baseline that doesn't fit the folders is refused" with scenarios {
 
     write_file("plant.jsonl", hot)
     expect_refusal(run_against("hot old/hot/"), "two folders have the sensor name hot")
-    expect run_command("--settle 0s --field seq hot old/hot").exit_code == 0
+    expect run_survey("hot old/hot").exit_code == 0
   })
 }
-
-fn run_learning(arguments: Str) -> CommandResult { run_command("--learn --settle 0s {arguments}") }
 
 test "each folder's baseline is printed as a line" with scenarios {
   with_tool(() => {
     write_temperatures("week/hot", rising(10, 21))
     write_temperatures("week/cold", held(280, [1, 2, 3, 2, 1, 5, 2, 1, 2, 4, 2, 1, 2, 4]))
-    expect run_learning("--field seq week/hot week/cold/") == CommandResult {
+    expect run_survey("--learn week/hot week/cold/") == CommandResult {
       exit_code: 0,
       stdout: line_for("hot", 1, 3, true) + line_for("cold", 2, 6, false),
     }
@@ -1070,24 +1082,27 @@ test "a folder with a period gets no line, and the others do" with scenarios {
       }
     }
 
-    expect run_learning("--every 5m --separator semicolon --column time --column 2 cold hot")
-      == CommandResult {
-        exit_code: 1,
-        stdout: `{"sensor":"hot","every":"300s","fields":[],"columns":["time","2"],`
-          + `"separator":"semicolon","lines":[],"bytes":[],"normal_hold":1,"hold_limit":3,`
-          + `"short_replays":true}`
-          + "\n",
-        stderr: "frozen: no line for cold: its first period not to trust is "
-          + "2027-01-09 08:35:00 to 2027-01-09 08:50:00: stuck on one reading\n",
-      }
+    layout = "--every 5m --separator semicolon --column time --column 2"
+    expect run_command("--learn --settle 0s {layout} cold hot") == CommandResult {
+      exit_code: 1,
+      stdout: `{"sensor":"hot","every":"300s","fields":[],"columns":["time","2"],`
+        + `"separator":"semicolon","lines":[],"bytes":[],"normal_hold":1,"hold_limit":3,`
+        + `"short_replays":true}`
+        + "\n",
+      stderr: "frozen: no line for cold: its first period not to trust is "
+        + "2027-01-09 08:35:00 to 2027-01-09 08:50:00: stuck on one reading\n",
+    }
   })
 }
 
 test "a folder that changed too seldom, or has a warning, gets no line" with scenarios {
   with_tool(() => {
-    write_temperatures("cold", rising(10, 19))
+    for minute in 0..10 {
+      write_file("cold/{name_at(minute)}", "seq={minute} temp=290.{minute}\n")
+    }
+
     write_feed("hot", "abcdefghijkl")
-    expect run_learning("--field seq cold hot") == CommandResult {
+    expect run_command("--learn --settle 0s --field seq cold hot") == CommandResult {
       exit_code: 3,
       stderr: """
         frozen: no line for cold: it changed too seldom to learn what's normal
@@ -1100,10 +1115,9 @@ test "a folder that changed too seldom, or has a warning, gets no line" with sce
 
 test "unjudged files and ignored names don't matter to learning" with scenarios {
   with_tool(() => {
-    write_marks("hot", "abcdef.0?ghijklm")
+    write_feed("hot", "abcdef.0?ghijklm")
     write_file("hot/README", "")
-    expect run_learning("--field time --field seq hot")
-      is CommandResult { exit_code: 0, stderr: "", .. }
+    expect run_survey("--learn hot") is CommandResult { exit_code: 0, stderr: "", .. }
   })
 }
 
@@ -1113,10 +1127,10 @@ test "learning refuses the report's options, and two folders with one name" with
     write_file("plant.jsonl", line_for("hot", 1, 3, true))
     for option in ["--baseline plant.jsonl", "--hold-limit 3", "--json", "--sample"] {
       named = "{option.cut(' ').0} can't be used with --learn"
-      expect_refusal(run_learning("hot {option}"), named)
+      expect_refusal(run_survey("--learn hot {option}"), named)
     }
 
-    expect_refusal(run_learning("hot old/hot"), "two folders have the sensor name hot")
+    expect_refusal(run_survey("--learn hot old/hot"), "two folders have the sensor name hot")
   })
 }
 
@@ -1127,9 +1141,9 @@ test "the folders that get a line have no period by it, together or alone" (
 ) with scenarios {
   with_tool(() => {
     start = "defghijklmno".bytes.map(letter => "{Char(letter)}".repeat(min(usual, 3))).join("")
-    write_marks("hot", start + marks_of(first).first_bytes(20))
-    write_marks("cold", start.upper_ascii() + marks_of(second).first_bytes(20))
-    learned = run_learning("--field time --field seq hot cold")
+    write_feed("hot", start + marks_of(first).first_bytes(20))
+    write_feed("cold", start.upper_ascii() + marks_of(second).first_bytes(20))
+    learned = run_survey("--learn hot cold")
     write_file("plant.jsonl", learned.stdout)
     folders = ["cold", "hot"].filter(folder => learned.stdout.contains(folder))
     expect learned.exit_code == if folders.size == 2 { 0 } else { 1 }
@@ -1181,7 +1195,7 @@ test "a freeze that began before --since is listed whole" with scenarios {
 
 test "a gap across --since is listed whole, and one that ends there isn't" with scenarios {
   with_tool(() => {
-    write_file("plant.jsonl", line_for("hot", 1, 3, true).replace(`"seq"`, `"time","seq"`))
+    write_file("plant.jsonl", line_for("hot", 1, 3, true))
     write_feed("hot", "ab...cd")
     expect run_against("--since 2027-01-09T08:04 hot") == CommandResult {
       exit_code: 3,
@@ -1200,7 +1214,7 @@ test "a gap across --since is listed whole, and one that ends there isn't" with 
 
 test "an outage that runs across --until is listed up to it" with scenarios {
   with_tool(() => {
-    write_file("plant.jsonl", line_for("hot", 1, 3, true).replace(`"seq"`, `"time","seq"`))
+    write_file("plant.jsonl", line_for("hot", 1, 3, true))
     write_feed("hot", "abcdef.......gh")
     expect run_against("--since 2027-01-09T08:04 --until 2027-01-09T08:10 hot") == CommandResult {
       exit_code: 3,
@@ -1244,7 +1258,7 @@ test "one file from --since on is enough to show a freeze over the highest limit
   with_tool(() => {
     write_file("plant.jsonl", line_for("cold", 288, 1_439, false))
     for minute in 0..1_500 {
-      write_file("cold/{1_800_000_000 + 60 * minute}", "seq=1 temp=290")
+      write_file("cold/{1_800_000_000 + 60 * minute}", "time=1 seq=1 temp=290")
     }
 
     result = run_against("--since 2027-01-16T08:59 --json cold")
@@ -1270,11 +1284,11 @@ test "the report from --since on is the whole report, less what was over by then
   since: Minute,
 ) with scenarios {
   with_tool(() => {
-    write_file("plant.jsonl", line_for("hot", 1, 3, true).replace(`"seq"`, `"time","seq"`))
+    write_file("plant.jsonl", line_for("hot", 1, 3, true))
     marks = "x{marks_of(stretches)}y"
-    write_marks("hot", marks)
+    write_feed("hot", marks)
     whole = run_against("--json hot").stdout
-    recent = run_against("--json --since 2027-01-09T08:{since.zero_pad(2)} hot")
+    recent = run_against("--json --since {option_at(since)} hot")
     (periods, runs) =
       (entries_since(whole, "periods", since), entries_since(whole, "not_judged", since))
     expect entries_since(recent.stdout, "periods", 0) == periods
@@ -1311,10 +1325,10 @@ test "each missing file is listed if it was due before --until, and the feed wen
     // An outage comes before each file, so that most times are in one.
     outages = arrivals.first_items(7).map(((next, lost)) => ".".repeat(lost) + next.mark)
     marks = "x{outages.join("")}".replace("+", "a")
-    write_marks("hot", marks)
-    write_file("plant.jsonl", line_for("hot", 1, 3, true).replace(`"seq"`, `"time","seq"`))
+    write_feed("hot", marks)
+    write_file("plant.jsonl", line_for("hot", 1, 3, true))
     (start, until) = (since % marks.size, since % marks.size + length)
-    times = "--since 2027-01-09T08:{start.zero_pad(2)} --until 2027-01-09T08:{until.zero_pad(2)}"
+    times = "--since {option_at(start)} --until {option_at(until)}"
     for (result, gaps) in [
       (run_survey("--json {times} hot"), expected_gaps(marks, start, until)),
       (
@@ -1333,15 +1347,10 @@ test "each missing file is listed if it was due before --until, and the feed wen
   })
 }
 
-fn run_usable(arguments: Str) -> CommandResult {
-  run_command("--usable --field seq --settle 0s {arguments}")
-}
-
 // Returns the CSV for rows that each have a folder, two minutes after 08:00 and a number of files.
 fn csv_of(rows: [(Str, Int, Int, Int)]) -> Text {
-  lines = rows.map(((folder, from, to, files)) => {
-    "{folder},2027-01-09 08:{from.zero_pad(2)}:00,2027-01-09 08:{to.zero_pad(2)}:00,{files}\n"
-  })
+  lines =
+    rows.map(((folder, from, to, files)) => { "{folder},{time_at(from)},{time_at(to)},{files}\n" })
 
   "folder,from,to,files\n{lines.join("")}"
 }
@@ -1349,7 +1358,7 @@ fn csv_of(rows: [(Str, Int, Int, Int)]) -> Text {
 test "a healthy folder is one row, named as it was typed" with scenarios {
   with_tool(() => {
     write_temperatures("hot", "565.1 565.2 565.2 565.2 565.3")
-    expect run_usable("hot/") == CommandResult {
+    expect run_survey("--usable hot/") == CommandResult {
       exit_code: 0,
       stdout: "folder,from,to,files\nhot/,2027-01-09 08:00:00,2027-01-09 08:04:00,5\n",
     }
@@ -1359,7 +1368,7 @@ test "a healthy folder is one row, named as it was typed" with scenarios {
 test "a freeze is cut out of the usable times" with scenarios {
   with_tool(() => {
     write_temperatures("hot", "565.1 565.2 {"565.3 ".repeat(5)} 565.4 565.5")
-    expect run_usable("hot")
+    expect run_survey("--usable hot")
       == CommandResult { exit_code: 1, stdout: csv_of([("hot", 0, 2, 3), ("hot", 7, 8, 2)]) }
   })
 }
@@ -1369,7 +1378,7 @@ test "a twin is cut out of both folders, which come in the order given" with sce
     shared = "565.3 565.4 565.5 565.6 565.7 565.7"
     write_temperatures("hot", "565.1 565.2 {shared} 565.7 565.7 565.7 565.8")
     write_temperatures("cold", "290.1 290.2 290.3 {shared} 290.4 290.5 290.6")
-    expect run_usable("hot cold") == CommandResult {
+    expect run_survey("--usable hot cold") == CommandResult {
       exit_code: 1,
       stdout: csv_of([("hot", 0, 1, 2), ("hot", 11, 11, 1), ("cold", 0, 2, 3), ("cold", 9, 11, 3)]),
     }
@@ -1389,7 +1398,7 @@ test "a folder that's frozen throughout has no row, and a name is quoted if it h
     )
     write_temperatures("hot", "565.1 ".repeat(5))
     write_temperatures(folder, "290.1 290.2 290.3")
-    expect run_usable("hot '{folder}'")
+    expect run_survey("--usable hot '{folder}'")
       == CommandResult { exit_code: 1, stdout: csv_of([(cell, 0, 2, 3)]) }
   })
 }
@@ -1397,7 +1406,7 @@ test "a folder that's frozen throughout has no row, and a name is quoted if it h
 test "an odd file isn't usable" with scenarios {
   with_tool(() => {
     write_temperatures("hot", "565.1 565.2 {"565.3 ".repeat(4)} 56 {"565.3 ".repeat(4)} 565.4")
-    expect run_usable("hot")
+    expect run_survey("--usable hot")
       == CommandResult { exit_code: 1, stdout: csv_of([("hot", 0, 2, 3), ("hot", 11, 11, 1)]) }
 
     // From here, the report has no period, since the one before the odd file is over.
@@ -1415,29 +1424,31 @@ test "rows only have files from --since on, even with a baseline" with scenarios
     write_temperatures("cold", "290.1 290.2 290.3 290.4 290.5 290.6 290.7 290.8 290.9")
     expect run_against("--usable --since 2027-01-09T08:05 hot cold")
       == CommandResult { exit_code: 1, stdout: csv_of([("hot", 7, 8, 2), ("cold", 5, 8, 4)]) }
-    expect run_usable("--since 2027-01-09T08:05 --until 2027-01-09T08:08 cold")
+    expect run_survey("--usable --since 2027-01-09T08:05 --until 2027-01-09T08:08 cold")
       == CommandResult { exit_code: 0, stdout: csv_of([("cold", 5, 7, 3)]) }
   })
 }
 
 test "a folder with a warning gets no row, and the others do" with scenarios {
   with_tool(() => {
-    for minute in 0..5 {
-      write_file("hot/{name_at(minute)}", "time=08:0{minute}:00\nseq={minute}\ntemp=565.1\n")
-    }
-
+    write_temperatures("hot", "565.1 ".repeat(5))
+    command = "--usable --settle 0s --field seq"
     stderr = "frozen: no row for hot: WARNING: 08:00:00 isn't masked. "
       + "If it's a timestamp, a freeze would go unseen.\n"
-    expect run_usable("hot") == CommandResult { exit_code: 3, stdout: csv_of([]), stderr }
-    write_temperatures("cold", "290.1 290.2")
-    expect run_usable("hot cold")
+    expect run_command("{command} hot")
+      == CommandResult { exit_code: 3, stdout: csv_of([]), stderr }
+    for minute in 0..2 {
+      write_file("cold/{name_at(minute)}", "seq={minute} temp=290.{minute}\n")
+    }
+
+    expect run_command("{command} hot cold")
       == CommandResult { exit_code: 3, stdout: csv_of([("cold", 0, 1, 2)]), stderr }
   })
 }
 
 test "a row ends at a file that wasn't judged" with scenarios {
   with_tool(() => {
-    write_marks("hot", "ab.cd0e?f/gh")
+    write_feed("hot", "ab.cd0e?f/gh")
     wait(5m)
     write_feed("hot", "............i")
     expect run_command("--usable --field time --field seq hot") == CommandResult {
@@ -1479,10 +1490,13 @@ test "--usable refuses the other kinds of output" with scenarios {
   with_tool(() => {
     write_temperatures("hot", "565.1 565.2")
     for option in ["--json", "--sample", "--learn"] {
-      expect_refusal(run_usable("{option} hot"), "{option} can't be used with --usable")
+      expect_refusal(run_survey("--usable {option} hot"), "{option} can't be used with --usable")
     }
 
-    expect_refusal(run_usable("--json --sample --learn hot"), "can't be used with --usable")
+    expect_refusal(
+      run_survey("--usable --json --sample --learn hot"),
+      "can't be used with --usable",
+    )
   })
 }
 
@@ -1518,14 +1532,13 @@ test "the rows of generated folders are what the report leaves, and have its exi
 ) with scenarios {
   with_tool(() => {
     (hot, cold) = ("x{marks_of(shared)}{marks_of(own).first_bytes(16)}y", "XY{marks_of(shared)}Z")
-    write_marks("hot", hot)
-    write_marks("cold", cold)
-    lines = line_for("hot", 1, 3, true) + line_for("cold", 1, 3, false)
-    write_file("plant.jsonl", lines.replace(`"seq"`, `"time","seq"`))
+    write_feed("hot", hot)
+    write_feed("cold", cold)
+    write_file("plant.jsonl", line_for("hot", 1, 3, true) + line_for("cold", 1, 3, false))
     whole = run_against("--json hot cold").stdout
     rows = expected_rows("hot", whole.lines()[0], hot, since else 0)
       + expected_rows("cold", whole.lines()[1], cold, since else 0)
-    option = if since is some(minute) { "--since 2027-01-09T08:{minute.zero_pad(2)}" } else { "" }
+    option = if since is some(minute) { "--since {option_at(minute)}" } else { "" }
     expect run_against("--usable {option} hot cold") == CommandResult {
       exit_code: run_against("{option} hot cold").exit_code,
       stdout: csv_of(rows),
