@@ -1,62 +1,15 @@
 // These tests run the real main on a simulated machine, whose clock starts on 2027-03-01 at 09:00.
 import json
 import sim
-import time
 import unix { FileControl, FileInfo }
-import zone
 import server/scenarios { CommandResult, main_host, run_command, wait, write_file }
-
-fn with_tool(scene: fn()) { scenarios.run(main, autostart: false, scene) }
-
-// The tests give a time as its number of minutes after this one, which is 2027-01-09 08:00.
-const origin = Moment.from_seconds(1_799_481_600)
-
-fn spell_time(pattern: Str, minute: Int) -> Text { zone.format(pattern, origin + minute * 1m) }
-
-fn name_at(minute: Int) -> Text { spell_time("%Y%m%d_%H%M.txt", minute) }
-
-fn time_at(minute: Int) -> Text { spell_time("%Y-%m-%d %H:%M:%S", minute) }
-
-fn clock_at(minute: Int) -> Text { spell_time("%H:%M:%S", minute) }
-
-// Returns the time as it's given to --since or --until.
-fn option_at(minute: Int) -> Text { spell_time("%Y-%m-%dT%H:%M", minute) }
-
-// Returns the minute of a file in a JSON report.
-fn minute_of(file: json.Node) -> Int {
-  written = file.at("time").text()
-  moment = time.parse("{written.replace(" ", "T")}Z") else panic("it's a time")
-  (moment - origin) / 1m
+import ./command/helpers {
+  Arrival, Minute, Repeats, Stretches, clock_at, csv_of, expect_refusal, held, line_for, marks_of,
+  minute_of, name_at, option_at, period_sizes, quiet_report, rising, run_against, run_survey,
+  spell_time, time_at, write_feed, write_reading, write_temperatures,
 }
 
-// Writes a file in the format that `run_survey` masks, and that `line_for` declares.
-fn write_reading(folder: Str, minute: Int, reading: Str) {
-  text = "time={clock_at(minute)} seq={minute + 5} temp={reading}\n"
-  write_file("{folder}/{name_at(minute)}", text)
-}
-
-// Writes a file for each minute from 08:00, with the next of these words as its reading.
-fn write_temperatures(folder: Str, temperatures: Str) {
-  for minute, degrees in temperatures.words().list() { write_reading(folder, minute, degrees) }
-}
-
-// The same, with a mark for each minute. A letter is a reading, 0 is an empty file, ? is one with
-// no time field, and / is a folder. Any other mark, such as a dot, writes nothing.
-fn write_feed(folder: Str, marks: Str) {
-  for minute, mark in marks.bytes {
-    path = "{folder}/{name_at(minute)}"
-    match mark {
-      '0' => write_file(path, "")
-      '?' => write_file(path, "seq=1 temp=a\n")
-      '/' => write_file("{path}/inner", "")
-      else => if mark.is_letter() { write_reading(folder, minute, "{Char(mark)}") }
-    }
-  }
-}
-
-fn run_survey(arguments: Str) -> CommandResult {
-  run_command("--field time --field seq --settle 0s {arguments}")
-}
+pub fn with_tool(scene: fn()) { scenarios.run(main, autostart: false, scene) }
 
 test "a stuck feed is reported beside a healthy one" with scenarios {
   with_tool(() => {
@@ -194,11 +147,6 @@ test "a folder that receives another's data is reported, and so is the other" wi
     expect run_survey("hot cold ./hot")
       == CommandResult { exit_code: 2, stderr: "frozen: \"hot\" and ./hot are the same folder\n" }
   })
-}
-
-// Returns the temperatures from 565.FIRST to 565.LAST, a hundredth of a degree apart.
-fn rising(first: Int, last: Int) -> Text {
-  List.filled_by(last - first + 1, at => "565.{first + at} ").join("")
 }
 
 test "forty readings that come back are a replay in any sensor, and 39 aren't" with scenarios {
@@ -541,16 +489,6 @@ test "a timestamp that wasn't declared draws a warning, and a sample shows it" w
   })
 }
 
-// Returns the report on a folder whose files from 08:00 on were all judged, and have no period.
-fn quiet_report(folder: Str, files: Int) -> Text {
-  """
-    {folder}: no repetition in the files that were judged
-      Judged {files} files between {time_at(0)} and {time_at(files - 1)}.
-      It changed too seldom to learn what's normal. More than 3 alike count as stuck.
-
-    """
-}
-
 test "a timestamp draws a warning beside another time of day, or if the first file has none"
     with scenarios {
   with_tool(() => {
@@ -682,14 +620,6 @@ test "a wrong command line or folder exits with 2" with scenarios {
   })
 }
 
-// Returns the number of files in each of the first feed's periods.
-fn period_sizes(result: CommandResult) -> List<Int> {
-  report = json.parse(result.stdout)
-  var sizes = List<Int>()
-  for period in report.at("periods").items() { sizes.push(period.at("files").int()) }
-  sizes
-}
-
 // Unlike the scenario's `remove_file`, this leaves the bytes to whoever has the file open.
 fn unlink_in_feed(name: Str) {
   main_host().edit_disk(disk => {
@@ -749,25 +679,6 @@ test "a failing disk never makes a frozen feed look healthy" with scenarios {
       expect main_host().edit_disk(disk => disk.failing_calls.size) == 1
     }
   })
-}
-
-// What a generated feed has at one minute. Only a letter can be judged.
-table Arrival | mark: Str {
-  a           | "a"
-  b           | "b"
-  c           | "c"
-  missing     | "."
-  empty       | "0"
-  unstamped   | "?"
-  folder      | "/"
-  unfinished  | "+"
-}
-
-type Repeats = Size where 1 <= it <= 5
-type Stretches = List<(Arrival, Arrival, Repeats)> where it.size <= 4
-
-fn marks_of(stretches: Stretches) -> Text {
-  stretches.map(((first, second, repeats)) => "{first.mark}{second.mark}".repeat(repeats)).join("")
 }
 
 // Checks rules 1, 2, 4, 5 and 6 on one line of a report, against the marks that were written.
@@ -907,29 +818,6 @@ test "a freeze is reported under the most extreme options" with scenarios {
   })
 }
 
-// Returns a baseline's line for a sensor whose files `write_reading` wrote.
-fn line_for(
-  sensor: Str,
-  normal_hold: Int,
-  hold_limit: Int,
-  short_replays: Bool,
-  interval: Str = "60s",
-) -> Text {
-  "\{\"sensor\":\"{sensor}\",\"every\":\"{interval}\","
-    + `"fields":["time","seq"],"columns":[],"separator":"comma","lines":[],"bytes":[],`
-    + "\"normal_hold\":{normal_hold},\"hold_limit\":{hold_limit},"
-    + "\"short_replays\":{short_replays}}\n"
-}
-
-fn run_against(arguments: Str) -> CommandResult {
-  run_command("--baseline plant.jsonl --settle 0s {arguments}")
-}
-
-// Returns temperatures that rise from `first` by a degree at a time, and last this many files each.
-fn held(first: Int, holds: [Size]) -> Text {
-  List.filled_by(holds.size, at => "{first + at} ".repeat(holds[at])).join("")
-}
-
 test "each folder is judged by its own line of a baseline" with scenarios {
   with_tool(() => {
     write_file(
@@ -1012,11 +900,6 @@ test "a baseline's interval says which files are missing, and how long they sett
     wait(2m)
     expect run_command("--baseline plant.jsonl hot").exit_code == 0
   })
-}
-
-fn expect_refusal(result: CommandResult, named: Str) {
-  expect result is CommandResult { exit_code: 2, stdout: "", .. }
-  expect result.stderr.lines().size == 1 and result.stderr.contains(named)
 }
 
 test "what a baseline declares can't be declared again, even as its default" with scenarios {
@@ -1267,8 +1150,6 @@ test "one file from --since on is enough to show a freeze over the highest limit
   })
 }
 
-type Minute = Size where it <= 44
-
 // Returns the JSON of each of a report's periods or unjudged runs whose last file is from `since`
 // on.
 fn entries_since(report: Str, key: Str, since: Int) -> List<Text> {
@@ -1345,14 +1226,6 @@ test "each missing file is listed if it was due before --until, and the feed wen
       expect gaps.is_empty() or result.exit_code == 3
     }
   })
-}
-
-// Returns the CSV for rows that each have a folder, two minutes after 08:00 and a number of files.
-fn csv_of(rows: [(Str, Int, Int, Int)]) -> Text {
-  lines =
-    rows.map(((folder, from, to, files)) => { "{folder},{time_at(from)},{time_at(to)},{files}\n" })
-
-  "folder,from,to,files\n{lines.join("")}"
 }
 
 test "a healthy folder is one row, named as it was typed" with scenarios {
