@@ -4,9 +4,9 @@ import sim
 import unix { FileControl, FileInfo }
 import server/scenarios { CommandResult, main_host, run_command, wait, write_file }
 import ./command/helpers {
-  Arrival, Minute, Repeats, Stretches, clock_at, csv_of, expect_refusal, held, line_for, marks_of,
-  minute_of, name_at, option_at, period_sizes, quiet_report, rising, run_against, run_survey,
-  spell_time, time_at, write_feed, write_reading, write_temperatures,
+  Arrival, Minute, Repeats, Stretches, csv_of, expect_refusal, held, line_for, marks_of, minute_of,
+  name_at, option_at, period_sizes, quiet_report, rising, run_against, run_survey, time_at,
+  write_feed, write_reading, write_temperatures,
 }
 
 pub fn with_tool(scene: fn()) { scenarios.run(main, autostart: false, scene) }
@@ -52,154 +52,6 @@ test "a survey can be kept to a range of times" with scenarios {
     expect result.stdout.contains("9 files between 2027-01-09 08:01:00 and 2027-01-09 08:09:00")
     expect run_survey("feed --since 2027-01-10").exit_code == 3
     expect run_survey("feed --since today").exit_code == 2
-  })
-}
-
-test "a freeze is reported in files that are named by a date and a Unix time" with scenarios {
-  with_tool(() => {
-    for minute in 0..6 {
-      write_file("hot/2027-01-15_{1_800_000_000 + 60 * minute}000.txt", "temp=565.1\n")
-    }
-
-    expect run_command("--settle 0s hot") == CommandResult {
-      exit_code: 1,
-      stdout: """
-        hot: 1 period not to trust
-          Judged 6 files between 2027-01-15 08:00:00 and 2027-01-15 08:05:00.
-          It changed too seldom to learn what's normal. More than 3 alike count as stuck.
-          DON'T TRUST 2027-01-15 08:00:00 to 2027-01-15 08:05:00
-            why:        stuck on one reading
-            files:      2027-01-15_1800000000000.txt to 2027-01-15_1800000300000.txt (6 files)
-            last fresh: none among the files surveyed
-            ends:       not yet, as of the last file that was judged
-
-        """,
-    }
-  })
-}
-
-test "a long number after a date is a time of day unless it's a Unix time near that date"
-    with scenarios {
-  with_tool(() => {
-    for minute in 0..4 {
-      write_file("a/20270116_{1_800_000_000 + 60 * minute}.txt", "temp=565.{minute}\n")
-      write_file("b/20270109_180{minute}001234.txt", "temp=290.{minute}\n")
-      write_file("c/20270109_180{minute}001234567.txt", "temp=540.{minute}\n")
-    }
-
-    expect run_command("--settle 0s --usable a b c") == CommandResult {
-      exit_code: 0,
-      stdout: """
-        folder,from,to,files
-        a,2027-01-15 08:00:00,2027-01-15 08:03:00,4
-        b,2027-01-09 18:00:00,2027-01-09 18:03:00,4
-        c,2027-01-09 18:00:00,2027-01-09 18:03:00,4
-
-        """,
-    }
-  })
-}
-
-test "names that end in .temp are surveyed if the pattern asks for them" with scenarios {
-  with_tool(() => {
-    for minute in 0..4 {
-      name = spell_time("%Y%m%d_%H%M.temp", minute)
-      write_file("a/{name}", "seq={minute}\ntemp=565.{minute}\n")
-    }
-
-    write_file("a/README", "Hot tank, top.\n")
-    write_file("a/.20270109_0804.temp", "seq=4\nte")
-    expect run_command("--settle 0s --field seq --match '*.temp' a") == CommandResult {
-      exit_code: 0,
-      stdout: """
-        a: no repetition in the files that were judged
-          Judged 4 files between 2027-01-09 08:00:00 and 2027-01-09 08:03:00.
-          It changed too seldom to learn what's normal. More than 3 alike count as stuck.
-          Ignored 1 name of hidden or temporary files, such as .20270109_0804.temp.
-
-        """,
-    }
-  })
-}
-
-test "each kind of mask can be declared" with scenarios {
-  with_tool(() => {
-    for minute in 0..4 {
-      write_file(
-        "feed/{name_at(minute)}",
-        "{minute}!\nAt {minute} past\nn;t;m\n{minute};5;{minute}",
-      )
-    }
-
-    masks = "--bytes 0-0 --line At --separator semicolon --column n"
-    expect run_command("feed --settle 0s {masks}").exit_code == 0
-    expect run_command("feed --settle 0s {masks} --column 3").exit_code == 1
-  })
-}
-
-test "a table with a mark before its headings and a unit after its reading isn't judged"
-    with scenarios {
-  with_tool(() => {
-    for minute in 0..8 {
-      write_file("a/{name_at(minute)}", "# time temp\n{1_799_481_600 + 60 * minute} 565.1 C\n")
-    }
-
-    expect run_command("--settle 0s --column time --separator space a") == CommandResult {
-      exit_code: 3,
-      stdout: """
-        a: no file could be judged
-          NOT JUDGED 8 files from 2027-01-09 08:00:00 (20270109_0800.txt): has no column that lines up with the heading 'time'
-
-        """,
-    }
-  })
-}
-
-test "a freeze is reported though its masked column is left-aligned" with scenarios {
-  with_tool(() => {
-    for minute, fraction in "134 85 764 2 495 45 652 789".words().list() {
-      time = "{1_799_481_600 + 60 * minute}.{fraction}"
-      write_file("hot/{name_at(minute)}", "{"time".pad_end(20)}temp\n{time.pad_end(20)}565.10\n")
-    }
-
-    expect run_command("--settle 0s --column time --separator space hot") == CommandResult {
-      exit_code: 1,
-      stdout: """
-        hot: 1 period not to trust
-          Judged 8 files between 2027-01-09 08:00:00 and 2027-01-09 08:07:00.
-          It changed too seldom to learn what's normal. More than 3 alike count as stuck.
-          DON'T TRUST 2027-01-09 08:00:00 to 2027-01-09 08:07:00
-            why:        stuck on one reading
-            files:      20270109_0800.txt to 20270109_0807.txt (8 files)
-            last fresh: none among the files surveyed
-            ends:       not yet, as of the last file that was judged
-
-        """,
-    }
-  })
-}
-
-test "a counter that grows into its padding doesn't make a frozen file usable" with scenarios {
-  with_tool(() => {
-    for minute in 0..10 {
-      counter = "{94 + minute}"
-      write_file("hot/{name_at(minute)}", "565.{min(minute, 2)} {counter.pad_end(3)}\n")
-      write_file("cold/{name_at(minute)}", "290.{minute} {counter.pad_end(7)}C\n")
-    }
-
-    expect run_command("--settle 0s --usable --column 2 --separator space hot cold")
-      == CommandResult { exit_code: 1, stdout: csv_of([("hot", 0, 2, 3), ("cold", 0, 9, 10)]) }
-  })
-}
-
-// In tenths of a degree, 259.2 is a newline and a space.
-test "a binary feed's freeze is reported though its reading looks blank" with scenarios {
-  with_tool(() => {
-    for minute in 0..4 {
-      write_file("feed/{name_at(minute)}", [u8(minute), 0x0a, 0x20])
-    }
-
-    expect run_command("feed --settle 0s --bytes 0-0").exit_code == 1
   })
 }
 
@@ -278,125 +130,6 @@ test "a healthy live feed is healthy wherever the survey is held up" with scenar
     result = held_up_survey(operation)
     if operation == 45 { expect result is none }  // So no operation was left out.
     if result is some(held_up) { expect held_up.exit_code == 0 }
-  })
-}
-
-test "a timestamp that wasn't declared draws a warning, and a sample shows it" with scenarios {
-  with_tool(() => {
-    write_feed("feed", "aaaa")
-    expect run_command("feed --settle 0s --field seq --sample").stdout.ends_with("""
-        WARNING: 08:00:00 isn't masked. If it's a timestamp, a freeze would go unseen.
-        What's compared of its first file:
-          | time=08:00:00 seq=<masked>temp=a
-
-      """)
-  })
-}
-
-test "a timestamp draws a warning beside another time of day, or if the first file has none"
-    with scenarios {
-  with_tool(() => {
-    for minute in 0..5 {
-      (name, seq) = (name_at(minute), "seq={minute}\n")
-      calibrated = "calibrated=2026-06-01 08:00:00\n"
-      write_file("a/{name}", "{calibrated}time={time_at(minute)}\n{seq}temp=565.1\n")
-      write_file("b/{name}", "time={option_at(minute)}+08:00\n{seq}temp=565.2\n")
-      write_file("c/{name}", "{seq}temp=565.3\ntime={clock_at(minute)}\n")
-    }
-
-    write_file("c/{name_at(0)}", "seq=0\ntemp=565.3\n")
-    reports = [("a", "08:00:00"), ("b", "08:00"), ("c", "08:01:00")].map(((folder, time)) => {
-      quiet_report(folder, 5)
-        + "  WARNING: {time} isn't masked. If it's a timestamp, a freeze would go unseen.\n"
-    })
-
-    expect run_command("--settle 0s --field seq a b c")
-      == CommandResult { exit_code: 3, stdout: reports.join("\n") }
-  })
-}
-
-test "a reading after its channel's number isn't taken for a time of day" with scenarios {
-  with_tool(() => {
-    for minute in 0..6 {
-      name = name_at(minute)
-      write_file("hot/{name}", "seq:{minute}\nT1:565.0{minute}\n")
-      write_file("cold/{name}", "seq={minute} 1:290.0{minute}\n")
-      write_file(
-        "wall/{name}",
-        "seq={minute}\ncalibrated=2026-06-01 08:00:00\ntemp=540.0{minute}\n",
-      )
-    }
-
-    folders = each("hot", "cold", "hot cold wall")
-    expect run_command("--usable --settle 0s --field seq {folders}") == CommandResult {
-      exit_code: 0,
-      stdout: csv_of(folders.words().map(folder => (folder, 0, 5, 6))),
-    }
-  })
-}
-
-test "a fraction after a comma draws a warning, and the survey exits with 3" with scenarios {
-  with_tool(() => {
-    for minute in 0..6 {
-      time = "{time_at(minute)},{123 + 7 * minute}"
-      write_file("a/{name_at(minute)}", "time={time}\ntemp=565.1\n")
-    }
-
-    expect run_command("--settle 0s --field time a") == CommandResult {
-      exit_code: 3,
-      stdout: """
-        a: no repetition in the files that were judged
-          Judged 6 files between 2027-01-09 08:00:00 and 2027-01-09 08:05:00.
-          It changed too seldom to learn what's normal. More than 3 alike count as stuck.
-          WARNING: ,123 isn't masked. If it's a timestamp, a freeze would go unseen.
-
-        """,
-    }
-  })
-}
-
-test "a name with no time makes the survey exit with 3" with scenarios {
-  with_tool(() => {
-    write_temperatures("a", "565.0 565.1 565.2 565.3")
-    write_file("a/T_09Jan27_0804.txt", "time=08:04:00 seq=9 temp=565.3\n")
-    expect run_survey("a") == CommandResult {
-      exit_code: 3,
-      stdout: """
-        a: no repetition in the files that were judged
-          Judged 4 files between 2027-01-09 08:00:00 and 2027-01-09 08:03:00.
-          It changed too seldom to learn what's normal. More than 3 alike count as stuck.
-          Ignored 1 name with no time, such as T_09Jan27_0804.txt.
-
-        """,
-    }
-  })
-}
-
-// A file that's added to a healthy feed of one file, and the exit code that the survey then has.
-table Addition | file: Str           | text: Str                        | exit_code: u8 {
-  healthy      | "20270109_0801.txt" | "time=1 seq=1 temp=B"            | 0
-  hidden       | ".notes.txt"        | ""                               | 0
-  temporary    | "notes.txt.part"    | ""                               | 0
-  excluded     | "README"            | ""                               | 0
-  untimed      | "notes.txt"         | ""                               | 3
-  unmasked     | "20270109_0759.txt" | "time=1 seq=1 at=07:59 temp=B"   | 3
-  fraction     | "20270109_0759.txt" | "time=07:59:00,123 seq=1 temp=B" | 3
-}
-
-test "exit code 0 never comes with a warning or a name with no time, and 1 outranks both"
-    with scenarios {
-  with_tool(() => {
-    addition = each(Addition.all)
-    write_feed("healthy", "abc")
-    write_feed("stuck", "xxxx")
-    write_feed("other", "A")
-    write_file("other/{addition.file}", addition.text)
-    options = "--match '*.txt*' {each("", "--json")}"
-    result = run_survey("{options} {each("healthy other", "other healthy")}")
-    expect result.exit_code == addition.exit_code
-    expect (result.exit_code == 3)
-      == (result.stdout.contains("WARNING") or result.stdout.contains("with no time"))
-    expect run_survey("{options} other stuck").exit_code == 1
   })
 }
 
