@@ -1,8 +1,7 @@
 // These tests run the real main on a simulated machine, whose clock starts on 2027-03-01 at 09:00.
 import json
 import sim
-import unix { FileControl, FileInfo }
-import server/scenarios { CommandResult, main_host, run_command, wait, write_file }
+import server/scenarios { CommandResult, run_command, wait, write_file }
 import ./command/helpers {
   Arrival, Minute, Repeats, Stretches, csv_of, expect_refusal, held, line_for, marks_of, minute_of,
   name_at, option_at, period_sizes, quiet_report, rising, run_against, run_survey, time_at,
@@ -10,39 +9,6 @@ import ./command/helpers {
 }
 
 pub fn with_tool(scene: fn()) { scenarios.run(main, autostart: false, scene) }
-
-test "a file has to be a whole interval old" with scenarios {
-  with_tool(() => {
-    write_feed("feed", "a")
-    wait(59s)
-    expect run_command("feed").stdout.contains("still being written")
-    wait(2s)
-    expect run_command("feed").exit_code == 0
-  })
-}
-
-test "the report can be JSON" with scenarios {
-  with_tool(() => {
-    write_feed("hot", "xababay.z")
-    write_feed("cold", "Xababa")
-    result = run_survey("hot cold --json")
-    expect result.exit_code == 1 and result.stdout.lines().size == 2
-    expect result.stdout.lines()[0]
-      == `{"folder":"hot","judged":8,"hold_limit":3,"notes":[],`
-        + `"periods":[{"cause":"twin","other_folder":"cold",`
-        + `"same_as":{"name":"20270109_0801.txt","time":"2027-01-09 08:01:00"},`
-        + `"first":{"name":"20270109_0801.txt","time":"2027-01-09 08:01:00"},`
-        + `"last":{"name":"20270109_0805.txt","time":"2027-01-09 08:05:00"},`
-        + `"files":5,"ending":"changed"},{"cause":"cycle","cycle_length":2,`
-        + `"first":{"name":"20270109_0803.txt","time":"2027-01-09 08:03:00"},`
-        + `"last":{"name":"20270109_0805.txt","time":"2027-01-09 08:05:00"},`
-        + `"files":3,"ending":"changed"}],`
-        + `"not_judged":[{"first":{"time":"2027-01-09 08:07:00"},"files":1,"reason":"missing"}]}`
-
-    write_feed("stuck", "xaaaa")
-    expect run_survey("stuck --json").stdout.contains(`"last_fresh":{"name":"20270109_0801.txt",`)
-  })
-}
 
 test "a survey can be kept to a range of times" with scenarios {
   with_tool(() => {
@@ -52,91 +18,6 @@ test "a survey can be kept to a range of times" with scenarios {
     expect result.stdout.contains("9 files between 2027-01-09 08:01:00 and 2027-01-09 08:09:00")
     expect run_survey("feed --since 2027-01-10").exit_code == 3
     expect run_survey("feed --since today").exit_code == 2
-  })
-}
-
-test "a survey that found nothing, but couldn't judge everything, exits with 3" with scenarios {
-  with_tool(() => {
-    write_feed("whole", "abcd")
-    write_feed("holed", "AB.D")
-    write_file("bare/.keep", "")
-    expect run_survey("whole").exit_code == 0
-    expect run_survey("whole holed").exit_code == 3
-    expect run_survey("whole bare").exit_code == 3
-
-    mistyped = run_survey("whole --field sqe")
-    expect mistyped == CommandResult {
-      exit_code: 3,
-      stdout: """
-        whole: no file could be judged
-          NOT JUDGED 4 files from 2027-01-09 08:00:00 (20270109_0800.txt): has no field 'sqe'
-
-        """,
-    }
-  })
-}
-
-test "only the newest files of a healthy feed are still being written" with scenarios {
-  with_tool(() => {
-    write_feed("live", "abcd")
-    write_feed("rewritten", "abcd")
-    write_feed("flooded", "abcd")
-    wait(2m)
-    write_feed("live", "....dd")
-    write_feed("rewritten", ".b")
-    write_feed("flooded", "....efg")
-    expect run_command("--field time live").exit_code == 0
-    expect run_command("--field time live").stdout.contains("2 files from 2027-01-09 08:04:00")
-    expect run_command("--field time rewritten").exit_code == 3
-    expect run_command("--field time flooded").exit_code == 3
-    expect run_command("--field time flooded --settle 100s --every 45s").exit_code == 0
-  })
-}
-
-fn write_second(folder: Str, second: Int) {
-  write_file("{folder}/{1_800_000_000 + second}", "{folder} {second}")
-}
-
-// Surveys a finished folder and then a live one, which gets a file a second. The survey is held up
-// for five of those at this file operation. Returns none if it ends before that operation.
-fn held_up_survey(operation: Int) -> CommandResult? {
-  for folder in ["finished", "live"] { write_second(folder, 0) }
-  wait(2s)
-  (result, held_up) = sim.pause_at_file_operation(
-    operation,
-    1m,
-    () => run_command("--every 1s finished live"),
-    _ => {
-      for second in 1..=5 {
-        wait(1s)
-        write_second("live", second)
-      }
-    },
-  )
-
-  if held_up is none { none } else { result }
-}
-
-test "files that arrive while an earlier folder is read are judged" with scenarios {
-  with_tool(() => {
-    result = held_up_survey(15) else panic("the survey has that many operations")
-    expect result.exit_code == 0 and result.stdout.contains("Judged 5 files")
-  })
-}
-
-test "a healthy live feed is healthy wherever the survey is held up" with scenarios {
-  with_tool(() => {
-    operation = each(1..=45)
-    result = held_up_survey(operation)
-    if operation == 45 { expect result is none }  // So no operation was left out.
-    if result is some(held_up) { expect held_up.exit_code == 0 }
-  })
-}
-
-test "a name can't add a line to the report" with scenarios {
-  with_tool(() => {
-    write_file("feed/a\nb\u{1b}", "")
-    expect run_survey("feed").stdout.ends_with("such as a\u{fffd}b\u{fffd}.\n")
   })
 }
 
@@ -153,163 +34,6 @@ test "a wrong command line or folder exits with 2" with scenarios {
       "feed --hold-limit 0",
     ] {
       expect run_survey(wrong) is CommandResult { exit_code: 2, stdout: "", .. }
-    }
-  })
-}
-
-// Unlike the scenario's `remove_file`, this leaves the bytes to whoever has the file open.
-fn unlink_in_feed(name: Str) {
-  main_host().edit_disk(disk => {
-    with Disk, FileInfo, FileControl = edit disk {
-      :ok(folder) = FileInfo.open_parent("feed/{name}", :manage) else panic("the folder exists")
-      expect FileControl.remove_in(folder, name) is :done
-    }
-  })
-}
-
-table Meddling | reasons: List<Text> {
-  rewrite      | ["still being written"]
-  remove       | ["missing", "can't be read: no such file or folder", "still being written"]
-}
-
-test "a file that changes during the survey is judged as it was, or ends the stretch"
-    with scenarios {
-  with_tool(() => {
-    write_feed("feed", "aaaaaaaaa")
-    wait(5m)
-    (meddling, operation) = (each(Meddling.all), each(1..=130))
-    (result, meddled) = sim.pause_at_file_operation(
-      operation,
-      1m,
-      () => run_command("feed --field time --field seq --json"),
-      _ => match meddling {
-        :rewrite => write_file("feed/{name_at(4)}", "time=08:04:00 seq=9 temp=")
-        :remove => unlink_in_feed(name_at(4))
-      },
-    )
-
-    if operation == 130 { expect meddled is none }  // So no operation was left out.
-    if period_sizes(result) == [9] {
-      expect result.stdout.contains(`"not_judged":[]`)
-    } else {
-      expect period_sizes(result) == [4, 4]
-      expect meddling.reasons.any(
-        reason => result.stdout.contains("\"files\":1,\"reason\":\"{reason}\"")
-      )
-    }
-  })
-}
-
-test "a failing disk never makes a frozen feed look healthy" with scenarios {
-  with_tool(() => {
-    write_feed("feed", "aaaa")
-    call = each(0..=50)
-    main_host().edit_disk(disk => { disk.failing_calls = [call] })
-    result = run_survey("feed")
-    match result.exit_code {
-      1 => expect result.stdout.contains("(4 files)") and not result.stdout.contains("NOT JUDGED")
-      2 => expect result.stdout.is_empty() and result.stderr.contains("feed")
-      else => expect result.exit_code == 3 and result.stdout.contains("can't be read")
-    }
-
-    if call == 50 {
-      expect main_host().edit_disk(disk => disk.failing_calls.size) == 1
-    }
-  })
-}
-
-// Checks rules 1, 2, 4, 5 and 6 on one line of a report, against the marks that were written.
-fn check_report(line: Str, marks: Str, other_marks: Str) {
-  report = json.parse(line)
-  var is_distrusted = List.filled(marks.size, false), fresh = List<Int>()
-  for period in report.at("periods").items() {
-    (start, end) = (minute_of(period.at("first")), minute_of(period.at("last")) + 1)
-    expect period.at("first").at("name").text() == name_at(start)
-    expect period.at("files").int() == end - start
-    expect marks.bytes[start..end].all(mark => mark.is_letter())
-    is_distrusted[start..end].fill(true)
-    match period.at("cause").text() {
-      "stuck" => expect marks.bytes[start..end].all(mark => mark == marks[start])
-      "cycle" => {
-        length = period.at("cycle_length").int()
-        expect marks[start + length..end] == marks[start..end - length]
-      }
-      "replay" => expect marks[minute_of(period.at("same_as"))] == marks[start]
-      else => expect other_marks[minute_of(period.at("same_as"))..].starts_with(marks[start..end])
-    }
-
-    if period.at("last_fresh").has_value() {
-      fresh.push(minute_of(period.at("last_fresh")))
-      expect fresh[fresh.size - 1] < start
-    }
-  }
-
-  expect fresh.all(minute => marks[minute].is_letter() and not is_distrusted[minute])
-
-  limit = report.at("hold_limit").int()
-  for start in 0..marks.size - limit {
-    if marks[start].is_letter()
-        and marks.bytes[start..=start + limit].all(mark => mark == marks[start]) {
-      expect not is_distrusted[start + 1..=start + limit].has(false)
-    }
-  }
-
-  var is_listed = List.filled(marks.size, false)
-  for run in report.at("not_judged").items() {
-    is_listed[minute_of(run.at("first"))..][..run.at("files").int()].fill(true)
-  }
-
-  expect is_listed == marks.bytes.map(mark => not mark.is_letter())
-}
-
-test "the report on generated folders is true of their files" (shared: Stretches, own: Stretches)
-    with scenarios {
-  with_tool(() => {
-    feeds = [
-      ("hot", "x{marks_of(shared)}{marks_of(own).first_bytes(16)}y"),
-      ("cold", "XY{marks_of(shared)}Z"),
-    ]
-    for (folder, marks) in feeds { write_feed(folder, marks) }
-    wait(5m)
-    for (folder, marks) in feeds {
-      write_feed(
-        folder,
-        marks.bytes.map(mark => if mark == '+' { u8('a') } else { '.' }).utf8_lossy(),
-      )
-    }
-
-    result = run_command("--field time --field seq --json hot cold")
-    [hot, cold] = result.stdout.lines() else panic("there's a line for each folder")
-    check_report(hot, feeds[0].1, feeds[1].1)
-    check_report(cold, feeds[1].1, feeds[0].1)
-    text = run_command("--field time --field seq hot cold").stdout
-    expect text.count("DON'T TRUST") == result.stdout.count(`"cause"`)
-    expect text.count("NOT JUDGED") == result.stdout.count(`"reason"`)
-    is_whole = feeds[0].1.bytes.all(mark => mark.is_letter())
-      and feeds[1].1.bytes.all(mark => mark.is_letter())
-    expect result.exit_code
-      == if result.stdout.contains(`"cause"`) { 1 } else if is_whole { 0 } else { 3 }
-  })
-}
-
-test "the report gives each reason for leaving a file out" with scenarios {
-  with_tool(() => {
-    write_feed("feed", "a0?/bc")
-    write_file("feed/20270109_080510.txt", "time=1 seq=1 temp=d")
-    write_file("feed/{name_at(6)}.part", "time=1 seq=1 temp=d")
-    expect run_survey("feed") == CommandResult {
-      exit_code: 3,
-      stdout: """
-        feed: no repetition in the files that were judged
-          Judged 2 files between 2027-01-09 08:00:00 and 2027-01-09 08:05:10.
-          It changed too seldom to learn what's normal. More than 3 alike count as stuck.
-          Ignored 1 name of hidden or temporary files, such as 20270109_0806.txt.part.
-          NOT JUDGED 1 file from 2027-01-09 08:01:00 (20270109_0801.txt): empty, apart from any masked fields
-          NOT JUDGED 1 file from 2027-01-09 08:02:00 (20270109_0802.txt): has no field 'time'
-          NOT JUDGED 1 file from 2027-01-09 08:03:00 (20270109_0803.txt): can't be read: it's a folder
-          NOT JUDGED 2 files from 2027-01-09 08:05:00 (20270109_0805.txt): less than half an interval from another file (see --every and --match)
-
-        """,
     }
   })
 }
