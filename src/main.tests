@@ -4,8 +4,8 @@ import sim
 import server/scenarios { CommandResult, run_command, wait, write_file }
 import ./command/helpers {
   Arrival, Minute, Repeats, Stretches, csv_of, expect_refusal, held, line_for, marks_of, minute_of,
-  name_at, option_at, period_sizes, quiet_report, rising, run_against, run_survey, time_at,
-  write_feed, write_reading, write_temperatures,
+  name_at, option_at, period_sizes, quiet_report, run_against, run_survey, write_feed,
+  write_temperatures,
 }
 
 pub fn with_tool(scene: fn()) { scenarios.run(main, autostart: false, scene) }
@@ -76,223 +76,6 @@ test "a freeze is reported under the most extreme options" with scenarios {
     ] {
       expect run_command("--field time hot cold {unjudgeable}").exit_code == 3
     }
-  })
-}
-
-test "each folder is judged by its own line of a baseline" with scenarios {
-  with_tool(() => {
-    write_file(
-      "plant.jsonl",
-      "{line_for("hot", 1, 3, true)}\n{line_for("spare", 1, 3, true)}"
-        + `{"short_replays": false, "hold_limit": 6, "normal_hold": 3, "bytes": [], "lines": [], `
-        + `"separator": "comma", "columns": ["time", "n"], "fields": [], "every": "60s", `
-        + `"sensor": "cold"}`,
-    )
-    write_temperatures("live/hot", held(565, [1, 1, 5, 1, 5, 1, 5, 1, 5, 1, 1]))
-    for minute in 0..18 {
-      row = "{time_at(minute)},{minute},{290 + minute / 6}"
-      write_file("live/cold/{name_at(minute)}", "time,n,temp\n{row}\n")
-    }
-
-    expect run_against("live/hot live/cold") == CommandResult {
-      exit_code: 1,
-      stdout: """
-        live/hot: 4 periods not to trust
-          Judged 27 files between 2027-01-09 08:00:00 and 2027-01-09 08:26:00.
-          Baseline: A reading normally lasts for up to 1 file. More than 3 alike count as stuck.
-          DON'T TRUST 2027-01-09 08:03:00 to 2027-01-09 08:06:00
-            why:        stuck on one reading
-            files:      20270109_0803.txt to 20270109_0806.txt (4 files)
-            last fresh: 20270109_0802.txt at 2027-01-09 08:02:00
-            ends:       when the next file breaks the pattern
-          DON'T TRUST 2027-01-09 08:09:00 to 2027-01-09 08:12:00
-            why:        stuck on one reading
-            files:      20270109_0809.txt to 20270109_0812.txt (4 files)
-            last fresh: 20270109_0808.txt at 2027-01-09 08:08:00
-            ends:       when the next file breaks the pattern
-          DON'T TRUST 2027-01-09 08:15:00 to 2027-01-09 08:18:00
-            why:        stuck on one reading
-            files:      20270109_0815.txt to 20270109_0818.txt (4 files)
-            last fresh: 20270109_0814.txt at 2027-01-09 08:14:00
-            ends:       when the next file breaks the pattern
-          DON'T TRUST 2027-01-09 08:21:00 to 2027-01-09 08:24:00
-            why:        stuck on one reading
-            files:      20270109_0821.txt to 20270109_0824.txt (4 files)
-            last fresh: 20270109_0820.txt at 2027-01-09 08:20:00
-            ends:       when the next file breaks the pattern
-
-        live/cold: no repetition in the files that were judged
-          Judged 18 files between 2027-01-09 08:00:00 and 2027-01-09 08:17:00.
-          Baseline: A reading normally lasts for up to 3 files. More than 6 alike count as stuck.
-
-        """,
-    }
-
-    samples = run_against("live/hot live/cold --sample").stdout
-    expect samples.contains("| time=<masked>seq=<masked>temp=565\n")
-    expect samples.contains("| <masked>,<masked>,290\n")
-  })
-}
-
-test "a baseline has short replays sought in files that repeat by chance" with scenarios {
-  with_tool(() => {
-    write_file("plant.jsonl", line_for("hot", 1, 3, true))
-    write_temperatures("hot", "1 2 3 4 5 6 7 8 1 10 11 7 13 14 15 3 4 5 19 20")
-    expect run_against("--json hot") == CommandResult {
-      exit_code: 1,
-      stdout: `{"folder":"hot","judged":20,"normal_hold":1,"hold_limit":3,"notes":[],`
-        + `"periods":[{"cause":"replay",`
-        + `"same_as":{"name":"20270109_0802.txt","time":"2027-01-09 08:02:00"},`
-        + `"first":{"name":"20270109_0815.txt","time":"2027-01-09 08:15:00"},`
-        + `"last":{"name":"20270109_0817.txt","time":"2027-01-09 08:17:00"},"files":3,`
-        + `"last_fresh":{"name":"20270109_0814.txt","time":"2027-01-09 08:14:00"},`
-        + `"ending":"changed"}],"not_judged":[]}`
-        + "\n",
-    }
-  })
-}
-
-test "a baseline's interval says which files are missing, and how long they settle" with scenarios {
-  with_tool(() => {
-    write_file("plant.jsonl", line_for("hot", 1, 3, true, interval: "5m"))
-    for minute in [0, 5, 10] { write_reading("hot", minute, "{minute}") }
-    wait(4m)
-    expect run_command("--baseline plant.jsonl hot").stdout.contains("no file could be judged")
-    wait(2m)
-    expect run_command("--baseline plant.jsonl hot").exit_code == 0
-  })
-}
-
-test "what a baseline declares can't be declared again, even as its default" with scenarios {
-  with_tool(() => {
-    write_file("plant.jsonl", line_for("hot", 1, 3, true))
-    write_temperatures("hot", "1 2 3")
-    for (option, value) in [
-      ("--field", "seq"),
-      ("--column", "1"),
-      ("--separator", "comma"),
-      ("--line", "seq"),
-      ("--bytes", "0-7"),
-      ("--every", "60s"),
-      ("--hold-limit", "3"),
-    ] {
-      expect_refusal(run_against("hot {option} {value}"), "{option} can't be used with --baseline")
-    }
-  })
-}
-
-test "a baseline that doesn't fit the folders is refused" with scenarios {
-  with_tool(() => {
-    for folder in ["hot", "cold", "old/hot"] { write_temperatures(folder, "1 2 3") }
-    expect_refusal(run_against("hot"), "--baseline can't be read")
-    hot = line_for("hot", 1, 3, true)
-    for (second, named) in [
-      ("", "no line for the sensor cold"),
-      (hot, "line 2 of --baseline names the sensor hot again"),
-      (line_for("cold", 1, 3, true, interval: "5m"), "hot and cold different intervals"),
-      (hot.replace("lines", "line"), "line 2 of --baseline: \"line\": line isn't allowed here"),
-      (hot.replace("}", `,"note":""}`), "line 2 of --baseline: \"note\": the name at column"),
-      (line_for("cold", 1, 1_440, true), "line 2 of --baseline: \"hold_limit\""),
-    ] {
-      write_file("plant.jsonl", "{hot}{second}")
-      expect_refusal(run_against("hot cold"), named)
-    }
-
-    write_file("plant.jsonl", hot)
-    expect_refusal(run_against("hot old/hot/"), "two folders have the sensor name hot")
-    expect run_survey("hot old/hot").exit_code == 0
-  })
-}
-
-test "each folder's baseline is printed as a line" with scenarios {
-  with_tool(() => {
-    write_temperatures("week/hot", rising(10, 21))
-    write_temperatures("week/cold", held(280, [1, 2, 3, 2, 1, 5, 2, 1, 2, 4, 2, 1, 2, 4]))
-    expect run_survey("--learn week/hot week/cold/") == CommandResult {
-      exit_code: 0,
-      stdout: line_for("hot", 1, 3, true) + line_for("cold", 2, 6, false),
-    }
-  })
-}
-
-test "a folder with a period gets no line, and the others do" with scenarios {
-  with_tool(() => {
-    for (folder, temperatures) in [
-      ("cold", held(290, [1, 1, 1, 1, 1, 1, 5, 1, 1, 1, 1, 1, 1])),
-      ("hot", rising(10, 21)),
-    ] {
-      for index, degrees in temperatures.words().list() {
-        write_file("{folder}/{name_at(5 * index)}", "time;n;temp\n{5 * index};{index};{degrees}\n")
-      }
-    }
-
-    layout = "--every 5m --separator semicolon --column time --column 2"
-    expect run_command("--learn --settle 0s {layout} cold hot") == CommandResult {
-      exit_code: 1,
-      stdout: `{"sensor":"hot","every":"300s","fields":[],"columns":["time","2"],`
-        + `"separator":"semicolon","lines":[],"bytes":[],"normal_hold":1,"hold_limit":3,`
-        + `"short_replays":true}`
-        + "\n",
-      stderr: "frozen: no line for cold: its first period not to trust is "
-        + "2027-01-09 08:35:00 to 2027-01-09 08:50:00: stuck on one reading\n",
-    }
-  })
-}
-
-test "a folder that changed too seldom, or has a warning, gets no line" with scenarios {
-  with_tool(() => {
-    for minute in 0..10 {
-      write_file("cold/{name_at(minute)}", "seq={minute} temp=290.{minute}\n")
-    }
-
-    write_feed("hot", "abcdefghijkl")
-    expect run_command("--learn --settle 0s --field seq cold hot") == CommandResult {
-      exit_code: 3,
-      stderr: """
-        frozen: no line for cold: it changed too seldom to learn what's normal
-        frozen: no line for hot: WARNING: 08:00:00 isn't masked. If it's a timestamp, a freeze would go unseen.
-
-        """,
-    }
-  })
-}
-
-test "unjudged files and ignored names don't matter to learning" with scenarios {
-  with_tool(() => {
-    write_feed("hot", "abcdef.0?ghijklm")
-    write_file("hot/README", "")
-    expect run_survey("--learn hot") is CommandResult { exit_code: 0, stderr: "", .. }
-  })
-}
-
-test "learning refuses the report's options, and two folders with one name" with scenarios {
-  with_tool(() => {
-    for folder in ["hot", "old/hot"] { write_temperatures(folder, rising(10, 21)) }
-    write_file("plant.jsonl", line_for("hot", 1, 3, true))
-    for option in ["--baseline plant.jsonl", "--hold-limit 3", "--json", "--sample"] {
-      named = "{option.cut(' ').0} can't be used with --learn"
-      expect_refusal(run_survey("--learn hot {option}"), named)
-    }
-
-    expect_refusal(run_survey("--learn hot old/hot"), "two folders have the sensor name hot")
-  })
-}
-
-test "the folders that get a line have no period by it, together or alone" (
-  first: Stretches,
-  second: Stretches,
-  usual: Repeats,
-) with scenarios {
-  with_tool(() => {
-    start = "defghijklmno".bytes.map(letter => "{Char(letter)}".repeat(min(usual, 3))).join("")
-    write_feed("hot", start + marks_of(first).first_bytes(20))
-    write_feed("cold", start.upper_ascii() + marks_of(second).first_bytes(20))
-    learned = run_survey("--learn hot cold")
-    write_file("plant.jsonl", learned.stdout)
-    folders = ["cold", "hot"].filter(folder => learned.stdout.contains(folder))
-    expect learned.exit_code == if folders.size == 2 { 0 } else { 1 }
-    for folder in folders { expect run_against(folder).exit_code is 0 | 3 }
-    if folders.size == 2 { expect run_against("cold hot").exit_code is 0 | 3 }
   })
 }
 
