@@ -1,6 +1,6 @@
 // The command line is tested here, and each of the command's other subjects has a file in command/.
 import server/scenarios { CommandResult, run_command, wait }
-import ./command/helpers { run_survey, write_feed }
+import ./command/helpers { expect_refusal, run_survey, write_feed }
 
 // Runs the real main on a simulated machine, whose clock starts on 2027-03-01 at 09:00.
 pub fn with_tool(scene: fn()) { scenarios.run(main, autostart: false, scene) }
@@ -19,6 +19,13 @@ test "a wrong command line or folder exits with 2" with scenarios {
     ] {
       expect run_survey(wrong) is CommandResult { exit_code: 2, stdout: "", .. }
     }
+  })
+}
+
+test "a folder that's named twice is refused" with scenarios {
+  with_tool(() => {
+    write_feed("hot", "ab")
+    expect_refusal(run_survey("hot ./hot"), "same folder")
   })
 }
 

@@ -1,7 +1,7 @@
 // The options that declare masks.
 import server/scenarios { CommandResult, run_command, write_file }
 import /src/main { with_tool }
-import ./helpers { csv_of, name_at }
+import ./helpers { csv_of, name_at, spell_time, time_at }
 
 test "each kind of mask can be declared" with scenarios {
   with_tool(() => {
@@ -15,6 +15,68 @@ test "each kind of mask can be declared" with scenarios {
     masks = "--bytes 0-0 --line At --separator semicolon --column n"
     expect run_command("feed --settle 0s {masks}").exit_code == 0
     expect run_command("feed --settle 0s {masks} --column 3").exit_code == 1
+  })
+}
+
+test "a sample shows where a range of bytes and the rest of a line were masked" with scenarios {
+  with_tool(() => {
+    for minute in 0..4 {
+      saved = spell_time("%-I:%M %p, %A", minute)
+      text = "{(98 + minute).zero_pad(4)}\nSaved at {saved}\ntemp=565.1\n"
+      write_file("hot/{name_at(minute)}", text)
+    }
+
+    expect run_command("--settle 0s --bytes 0-3 --line 'Saved at' --sample hot") == CommandResult {
+      exit_code: 1,
+      stdout: """
+        hot: 1 period not to trust
+          Judged 4 files between 2027-01-09 08:00:00 and 2027-01-09 08:03:00.
+          It changed too seldom to learn what's normal. More than 3 alike count as stuck.
+          What's compared of its first file:
+            | <masked>
+            | Saved at<masked>
+            | temp=565.1
+          DON'T TRUST 2027-01-09 08:00:00 to 2027-01-09 08:03:00
+            why:        stuck on one reading
+            files:      20270109_0800.txt to 20270109_0803.txt (4 files)
+            last fresh: none among the files surveyed
+            ends:       not yet, as of the last file that was judged
+
+        """,
+    }
+  })
+}
+
+test "one field is masked in JSON and in XML, and --hold-limit holds for both" with scenarios {
+  with_tool(() => {
+    for minute, degrees in "565.0 565.1 565.1 565.1 565.2".words().list() {
+      text = "\{\"time\": \"{time_at(minute)}\", \"temp\": {degrees}}\n"
+      write_file("hot/{name_at(minute)}", text)
+    }
+
+    for minute, degrees in "290.0 290.1 290.1 290.2".words().list() {
+      text = "<r><time>{time_at(minute)}</time><temp>{degrees}</temp></r>\n"
+      write_file("cold/{name_at(minute)}", text)
+    }
+
+    expect run_command("--settle 0s --field time --hold-limit 2 hot cold") == CommandResult {
+      exit_code: 1,
+      stdout: """
+        hot: 1 period not to trust
+          Judged 5 files between 2027-01-09 08:00:00 and 2027-01-09 08:04:00.
+          It changed too seldom to learn what's normal. More than 2 alike count as stuck.
+          DON'T TRUST 2027-01-09 08:02:00 to 2027-01-09 08:03:00
+            why:        stuck on one reading
+            files:      20270109_0802.txt to 20270109_0803.txt (2 files)
+            last fresh: 20270109_0801.txt at 2027-01-09 08:01:00
+            ends:       when the next file breaks the pattern
+
+        cold: no repetition in the files that were judged
+          Judged 4 files between 2027-01-09 08:00:00 and 2027-01-09 08:03:00.
+          It changed too seldom to learn what's normal. More than 2 alike count as stuck.
+
+        """,
+    }
   })
 }
 

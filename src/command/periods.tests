@@ -119,6 +119,26 @@ test "a replay is reported with its source" with scenarios {
   })
 }
 
+test "a loop that's longer than --longest-cycle can still be a replay" with scenarios {
+  with_tool(() => {
+    write_feed("hot", "stuvwxyzabcabcabcd")
+    expect run_survey("--longest-cycle 2 hot") == CommandResult {
+      exit_code: 1,
+      stdout: """
+        hot: 1 period not to trust
+          Judged 18 files between 2027-01-09 08:00:00 and 2027-01-09 08:17:00.
+          A reading normally lasts for up to 1 file. More than 3 alike count as stuck.
+          DON'T TRUST 2027-01-09 08:11:00 to 2027-01-09 08:16:00
+            why:        old contents again, from 20270109_0808.txt at 2027-01-09 08:08:00
+            files:      20270109_0811.txt to 20270109_0816.txt (6 files)
+            last fresh: 20270109_0810.txt at 2027-01-09 08:10:00
+            ends:       when the next file breaks the pattern
+
+        """,
+    }
+  })
+}
+
 test "forty readings that come back are a replay in any sensor, and 39 aren't" with scenarios {
   with_tool(() => {
     run = "{rising(10, 15)} {rising(15, 25)} {rising(25, 35)} {rising(35, 45)} {rising(45, 48)}"
@@ -196,6 +216,34 @@ test "a second copy is listed though it overlaps the first" with scenarios {
             ends:       when the next file breaks the pattern
 
         """,
+    }
+  })
+}
+
+test "of three folders with the same data, just those within --max-delay are twins" with scenarios {
+  with_tool(() => {
+    write_feed("a", "abcdef")
+    write_feed("b", "XYabcde")
+    write_feed("c", "ABCDEabcde")
+    expect run_survey("--json --max-delay 2m a b c") == CommandResult {
+      exit_code: 1,
+      stdout: `{"folder":"a","judged":6,"hold_limit":3,"notes":[],`
+        + `"periods":[{"cause":"twin","other_folder":"b",`
+        + `"same_as":{"name":"20270109_0802.txt","time":"2027-01-09 08:02:00"},`
+        + `"first":{"name":"20270109_0800.txt","time":"2027-01-09 08:00:00"},`
+        + `"last":{"name":"20270109_0804.txt","time":"2027-01-09 08:04:00"},"files":5,`
+        + `"ending":"changed"}],"not_judged":[]}`
+        + "\n"
+        + `{"folder":"b","judged":7,"hold_limit":3,"notes":[],`
+        + `"periods":[{"cause":"twin","other_folder":"a",`
+        + `"same_as":{"name":"20270109_0800.txt","time":"2027-01-09 08:00:00"},`
+        + `"first":{"name":"20270109_0802.txt","time":"2027-01-09 08:02:00"},`
+        + `"last":{"name":"20270109_0806.txt","time":"2027-01-09 08:06:00"},"files":5,`
+        + `"last_fresh":{"name":"20270109_0801.txt","time":"2027-01-09 08:01:00"},`
+        + `"ending":"ongoing"}],"not_judged":[]}`
+        + "\n"
+        + `{"folder":"c","judged":10,"hold_limit":3,"notes":[],"periods":[],"not_judged":[]}`
+        + "\n",
     }
   })
 }

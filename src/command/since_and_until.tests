@@ -165,6 +165,25 @@ test "files are missing before --until only if they were due by then, and the fe
   })
 }
 
+test "in JSON, a period before an outage at --until ends at a gap" with scenarios {
+  with_tool(() => {
+    write_feed("hot", "xababab...y")
+    write_file("hot/README", "Hot tank, top.\n")
+    expect run_survey("--json --until 2027-01-09T08:09 hot") == CommandResult {
+      exit_code: 1,
+      stdout: `{"folder":"hot","judged":7,"hold_limit":3,`
+        + `"notes":["Ignored 1 name with no time, such as README."],`
+        + `"periods":[{"cause":"cycle","cycle_length":2,`
+        + `"first":{"name":"20270109_0803.txt","time":"2027-01-09 08:03:00"},`
+        + `"last":{"name":"20270109_0806.txt","time":"2027-01-09 08:06:00"},"files":4,`
+        + `"last_fresh":{"name":"20270109_0802.txt","time":"2027-01-09 08:02:00"},`
+        + `"ending":"gap"}],`
+        + `"not_judged":[{"first":{"time":"2027-01-09 08:07:00"},"files":2,"reason":"missing"}]}`
+        + "\n",
+    }
+  })
+}
+
 // A slow model of the runs of missing files, each as its first minute and its number of files.
 fn expected_gaps(marks: Str, first_surveyed: Int, until: Int) -> List<(Int, Int)> {
   var gaps = List<(Int, Int)>(), start = 0

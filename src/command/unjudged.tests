@@ -48,6 +48,30 @@ test "the report gives each reason for leaving a file out" with scenarios {
   })
 }
 
+test "a missing file is listed between the others that aren't judged, with no name" with scenarios {
+  with_tool(() => {
+    write_feed("hot", "a0./.bcd")
+    write_file("hot/{name_at(2)}", "time=08:02:00 temp=a\n")
+    write_file("hot/20270109_080620.txt", "time=08:06:20 seq=11 temp=e\n")
+    write_file("hot/{name_at(8)}.part", "time=08:08:00 seq=13\n")
+    expect run_survey("hot") == CommandResult {
+      exit_code: 3,
+      stdout: """
+        hot: no repetition in the files that were judged
+          Judged 3 files between 2027-01-09 08:00:00 and 2027-01-09 08:07:00.
+          It changed too seldom to learn what's normal. More than 3 alike count as stuck.
+          Ignored 1 name of hidden or temporary files, such as 20270109_0808.txt.part.
+          NOT JUDGED 1 file from 2027-01-09 08:01:00 (20270109_0801.txt): empty, apart from any masked fields
+          NOT JUDGED 1 file from 2027-01-09 08:02:00 (20270109_0802.txt): has no field 'seq'
+          NOT JUDGED 1 file from 2027-01-09 08:03:00 (20270109_0803.txt): can't be read: it's a folder
+          NOT JUDGED 1 file from 2027-01-09 08:04:00: missing
+          NOT JUDGED 2 files from 2027-01-09 08:06:00 (20270109_0806.txt): less than half an interval from another file (see --every and --match)
+
+        """,
+    }
+  })
+}
+
 test "a failing disk never makes a frozen feed look healthy" with scenarios {
   with_tool(() => {
     write_feed("feed", "aaaa")

@@ -82,6 +82,14 @@ test "rows only have files from --since on, even with a baseline" with scenarios
   })
 }
 
+test "a freeze that --until cuts too short to report is usable" with scenarios {
+  with_tool(() => {
+    write_feed("hot", "abcccccc")
+    expect run_survey("--usable --until 2027-01-09T08:05 hot")
+      == CommandResult { exit_code: 0, stdout: csv_of([("hot", 0, 4, 5)]) }
+  })
+}
+
 test "a folder with a warning gets no row, and the others do" with scenarios {
   with_tool(() => {
     write_temperatures("hot", "565.1 ".repeat(5))
