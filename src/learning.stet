@@ -2,7 +2,7 @@
 import ./feeds { Feed }
 import ./normal { Baseline }
 import ./readings { Reading }
-import ./replays
+import ./short_replays
 import ./stuck
 import ./survey { Period, Rules }
 
@@ -16,13 +16,17 @@ pub type Lesson =
 fn baseline_of(series: [Reading?]) -> Baseline? {
   claim result?.normal_hold == stuck.normal_hold(series)
   claim if result is some(baseline) {
-    baseline.short_replays == (baseline.normal_hold == 1 and replays.seldom_recurs(series))
+    baseline.short_replays == (baseline.normal_hold == 1 and short_replays.seldom_recurs(series))
       and (baseline.normal_hold > 1 or baseline.hold_limit == 3)
   }
 
   normal_hold = try stuck.normal_hold(series)
   if normal_hold == 1 {
-    return Baseline { normal_hold, hold_limit: 3, short_replays: replays.is_chance_rare(series) }
+    return Baseline {
+      normal_hold,
+      hold_limit: 3,
+      short_replays: short_replays.is_chance_rare(series),
+    }
   }
 
   hold_limit = min(2 * stuck.holds_of(series).third_longest(), normal.highest_limit)

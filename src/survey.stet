@@ -9,6 +9,7 @@ import ./normal { Baseline }
 import ./periods
 import ./readings { Reading, Span }
 import ./replays { Replay }
+import ./short_replays
 import ./stuck
 import ./timeline { Interval, Reason, Slot }
 import ./twins { Explained, Track, Twin }
@@ -177,7 +178,7 @@ pub fn judge(feeds: [Feed], rules: Rules) -> List<Verdict> {
   claim every index, verdict in result {
     series = readings_in(feeds[index].slots)
     if seeks_short_replays(feeds[index], verdict.normal_hold) {
-      reports_replays(series, findings_in(verdict.periods))
+      reports_short_replays(series, findings_in(verdict.periods))
     }
   }
 
@@ -305,13 +306,13 @@ fn sensor_of(feed: Feed) -> Sensor {
   claim result.short_replays == seeks_short_replays(feed, result.normal_hold)
 
   track = Track { series: feed.series(), times: feed.slots.map(slot => slot.time) }
-  if feed.baseline is some(Baseline { normal_hold, hold_limit, short_replays }) {
-    return Sensor { track, normal_hold, limit: hold_limit, short_replays }
+  if feed.baseline is some(Baseline { normal_hold, hold_limit, short_replays: is_sought }) {
+    return Sensor { track, normal_hold, limit: hold_limit, short_replays: is_sought }
   }
 
   normal_hold = stuck.normal_hold(track.series)
-  short_replays = normal_hold == 1 and replays.is_chance_rare(track.series)
-  Sensor { track, normal_hold, limit: normal.limit(normal_hold else 1), short_replays }
+  is_sought = normal_hold == 1 and short_replays.is_chance_rare(track.series)
+  Sensor { track, normal_hold, limit: normal.limit(normal_hold else 1), short_replays: is_sought }
 }
 
 fn Sensor.hold(self) -> normal.Length { @normal_hold else 1 }
@@ -339,7 +340,7 @@ fn own_findings(feed: Feed, sensor: Sensor, rules: Rules) -> List<Finding> {
 
   claim reports_long_replays(own, result)
   claim if sensor.short_replays {
-    reports_replays(own, result)
+    reports_short_replays(own, result)
   } else {
     has_no_short_replay(own, result)
   }
@@ -348,7 +349,10 @@ fn own_findings(feed: Feed, sensor: Sensor, rules: Rules) -> List<Finding> {
   var findings =
     loops_in(series, sensor.hold_limit(rules), rules.longest_cycle, sensor.hold(), sensor.limit)
   findings.append(long_replays_in(feed.slots, series, findings))
-  if sensor.short_replays { findings.append(replays_in(feed.slots, series, findings)) }
+  if sensor.short_replays {
+    findings.append(short_replays_in(feed.slots, series, findings))
+  }
+
   findings
 }
 
@@ -401,16 +405,17 @@ fn long_replays_in(slots: [Slot], series: [Reading?], others: [Finding]) -> List
 }
 
 // The same for replays of any length, in a sensor that hardly ever repeats by chance.
-fn replays_in(slots: [Slot], series: [Reading?], others: [Finding]) -> List<Finding> {
+fn short_replays_in(slots: [Slot], series: [Reading?], others: [Finding]) -> List<Finding> {
   claim every finding in result {
     finding.cause is :replay(source)
       and is_file_of(slots, source)
       and is_own_repeat(series, finding)
   }
 
-  claim reports_replays(series, others + result)
+  claim reports_short_replays(series, others + result)
 
-  replays.find(series, coverage(series.size, others)).map(replay => replay_finding(slots, replay))
+  short_replays.find(series, coverage(series.size, others))
+    .map(replay => replay_finding(slots, replay))
 }
 
 fn replay_finding(slots: [Slot], replay: Replay) -> Finding {

@@ -218,9 +218,9 @@ spec fn reports_cycle(findings: [Finding], cycle: Cycle) -> Bool {
   }
 }
 
-spec fn reports_replays(series: [Reading?], findings: [Finding]) -> Bool {
+spec fn reports_short_replays(series: [Reading?], findings: [Finding]) -> Bool {
   every start in 0..series.size {
-    if replays.starts_replay(series, start) {
+    if short_replays.starts_replay(series, start) {
       every at in start..start + 3 { is_distrusted(findings, at) }
     }
   }
@@ -267,7 +267,7 @@ spec fn twin_limit_for(first: Int, second: Int) -> Int { min(first, second).clam
 
 spec fn seeks_short_replays(feed: Feed, normal_hold: normal.Length?) -> Bool {
   if feed.baseline is some(saved) { return saved.short_replays }
-  normal_hold == 1 and replays.seldom_recurs(readings_in(feed.slots))
+  normal_hold == 1 and short_replays.seldom_recurs(readings_in(feed.slots))
 }
 
 // The two feeds share at least this many readings, and come within the longest delay of each other.
