@@ -41,8 +41,13 @@ pub spec fn repeats_changes(series: [Reading?], cycle: Cycle, least: Int) -> Boo
 
 // Returns the cycles of up to `longest` files that repeat more changes than this sensor does by
 // chance, as when its last digit flickers. That's learned for each length, given its normal hold,
-// but a cycle never has to repeat more than `bound` changes, or 3 if that's more.
-pub fn find(series: [Reading?], longest: Int, hold: normal.Length, bound: Int) -> List<Cycle> {
+// but a cycle never has to repeat more than `hold_limit` changes, or 3 if that's more.
+pub fn find(
+  series: [Reading?],
+  longest: Int,
+  normal_hold: normal.Length,
+  hold_limit: Int,
+) -> List<Cycle> {
   claim every cycle in result {
     is_whole_cycle(series, cycle) and cycle.length <= longest and repeats_changes(series, cycle, 3)
   }
@@ -51,7 +56,11 @@ pub fn find(series: [Reading?], longest: Int, hold: normal.Length, bound: Int) -
   claim every cycle: Cycle {
     if is_whole_cycle(series, cycle)
         and cycle.length <= longest
-        and repeats_changes(series, cycle, limit_at(series, cycle.length, hold, bound)) {
+        and repeats_changes(
+          series,
+          cycle,
+          limit_at(series, cycle.length, normal_hold, hold_limit),
+        ) {
       result.has(cycle)
     }
   }
@@ -61,14 +70,18 @@ pub fn find(series: [Reading?], longest: Int, hold: normal.Length, bound: Int) -
     invariant every cycle: Cycle {
       if is_whole_cycle(series, cycle)
           and cycle.length < length
-          and repeats_changes(series, cycle, limit_at(series, cycle.length, hold, bound)) {
+          and repeats_changes(
+            series,
+            cycle,
+            limit_at(series, cycle.length, normal_hold, hold_limit),
+          ) {
         found.has(cycle)
       }
     }
 
     candidates = all_of_length(series, length)
     if candidates.is_empty() { continue }
-    limit = limit_at(series, length, hold, bound)
+    limit = limit_at(series, length, normal_hold, hold_limit)
     found.append(candidates.filter(cycle => repeated_changes(series, cycle) + 1 > limit))
   }
 
@@ -76,11 +89,19 @@ pub fn find(series: [Reading?], longest: Int, hold: normal.Length, bound: Int) -
 }
 
 // Returns how many changes a cycle of this length has to repeat to be reported.
-pub fn limit_at(series: [Reading?], length: Size, hold: normal.Length, bound: Int) -> Size {
+pub fn limit_at(
+  series: [Reading?],
+  length: Size,
+  normal_hold: normal.Length,
+  hold_limit: Int,
+) -> Size {
   require length >= 2
-  claim 3 <= result <= min(normal.limit(hold), max(bound, 3))
+  claim 3 <= result <= min(normal.limit(normal_hold), max(hold_limit, 3))
 
-  min(normal.limit(streaks_at(series, length).coincidence(hold)), max(bound, fewest_changes))
+  min(
+    normal.limit(streaks_at(series, length).coincidence(normal_hold)),
+    max(hold_limit, fewest_changes),
+  )
 }
 
 fn repeated_changes(series: [Reading?], cycle: Cycle) -> Size {

@@ -37,7 +37,7 @@ pub fn text(feed: Feed, verdict: Verdict) -> Text {
     folder: feed.folder,
     judged: verdict.judged,
     normal_hold: verdict.normal_hold,
-    hold_limit: verdict.hold_limit,
+    hold_limit: verdict.stuck_limit,
     notes: report.notes(feed),
     periods: verdict.periods.map(period => period_of(period)),
     not_judged: verdict.unjudged.map(run => {

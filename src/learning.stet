@@ -12,7 +12,8 @@ pub type Lesson =
   | warned(unmasked_time: Text)
   | changed_too_seldom
 
-// Returns none if the sensor changed too seldom.
+// Returns the baseline to save, or none if the sensor changed too seldom. It's the one that a
+// survey infers, but for the hold limit of a sensor that normally repeats.
 fn baseline_of(series: [Reading?]) -> Baseline? {
   claim result?.normal_hold == stuck.normal_hold(series)
   claim if result is some(baseline) {
@@ -20,17 +21,10 @@ fn baseline_of(series: [Reading?]) -> Baseline? {
       and (baseline.normal_hold > 1 or baseline.hold_limit == 3)
   }
 
-  normal_hold = try stuck.normal_hold(series)
-  if normal_hold == 1 {
-    return Baseline {
-      normal_hold,
-      hold_limit: 3,
-      short_replays: short_replays.is_chance_rare(series),
-    }
-  }
-
+  inferred = try survey.infer_baseline(series)
+  if inferred.normal_hold == 1 { return inferred }
   hold_limit = min(2 * stuck.holds_of(series).third_longest(), normal.highest_limit)
-  Baseline { normal_hold, hold_limit, short_replays: false }
+  Baseline { ..inferred, hold_limit }
 }
 
 // Gives each feed the baseline that its files suggest, and says whether that can be saved. The

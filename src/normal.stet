@@ -26,8 +26,14 @@ pub type Length = Int where 1 <= it <= ceiling
 pub const highest_limit = 1_439
 pub type HoldLimit = Int where 1 <= it <= highest_limit
 
-// What was learned of a sensor from other files than the ones being judged.
-pub data Baseline { normal_hold: Length, hold_limit: HoldLimit, short_replays: Bool }
+// What's normal for a sensor, and the limits that go with it. It's either saved by --learn, or
+// inferred from the files that are being judged.
+pub data Baseline {
+  normal_hold: Length,  // the most files for which a reading normally lasts
+  // The most files alike that pass. It also caps what a cycle or a twin has to repeat.
+  hold_limit: HoldLimit,
+  short_replays: Bool,  // whether they're sought
+}
 
 // Returns the longest streak that isn't reported.
 pub fn limit(normal: Length) -> Size {

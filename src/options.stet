@@ -119,5 +119,5 @@ pub fn Options.reported_since(self) -> Moment? {
 }
 
 pub fn Options.rules(self, interval: Interval) -> Rules {
-  Rules { hold_limit: @hold_limit, longest_cycle: @longest_cycle, interval, max_delay: @max_delay }
+  Rules { stuck_limit: @hold_limit, longest_cycle: @longest_cycle, interval, max_delay: @max_delay }
 }

@@ -10,7 +10,7 @@ pub fn judge_since(feeds: [Feed], rules: Rules, since: Moment?) -> List<Verdict>
   claim every index, feed in feeds {
     if since is some(time)
         and feed.baseline is some(saved)
-        and rules.hold_limit is none
+        and rules.stuck_limit is none
         and times_in(feed.slots).is_sorted() {
       reports_freezes_since(feed.slots, result[index].periods, saved.hold_limit, time)
     }
@@ -57,8 +57,8 @@ fn Verdict.since(self, time: Moment, slots: [Slot], interval: Interval) -> Verdi
   proved require every period in @periods { is_described(slots, period) }
   proved require lists_unjudged(slots, @unjudged)
   claim if times_in(slots).is_sorted()
-      and reports_freezes(readings_in(slots), findings_in(@periods), @hold_limit) {
-    reports_freezes_since(slots, result.periods, @hold_limit, time)
+      and reports_freezes(readings_in(slots), findings_in(@periods), @stuck_limit) {
+    reports_freezes_since(slots, result.periods, @stuck_limit, time)
   }
 
   claim if times_in(slots).is_sorted() { keeps_files_since(slots, self, result, time) }

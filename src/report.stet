@@ -48,7 +48,7 @@ fn variation(verdict: Verdict) -> Text {
     "It changed too seldom to learn what's normal."
   }
 
-  "{normal} More than {verdict.hold_limit.with_commas()} alike count as stuck."
+  "{normal} More than {verdict.stuck_limit.with_commas()} alike count as stuck."
 }
 
 pub fn notes(feed: Feed) -> List<Text> {

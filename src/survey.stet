@@ -15,8 +15,8 @@ import ./timeline { Interval, Reason, Slot }
 import ./twins { Explained, Track, Twin }
 
 pub data Rules {
-  // Replaces the limit that's learned for each sensor.
-  hold_limit: Int? = none,
+  // From --hold-limit. It replaces each sensor's hold limit in the search for stuck stretches.
+  stuck_limit: Int? = none,
   longest_cycle: Int = 1_440,
   interval: Interval = 1m,
   // How far one feed's copy may lag behind the other.
@@ -53,8 +53,8 @@ pub data Unjudged { reason: Reason, first: File, end: Size, count: Int, is_at_en
 pub data Verdict {
   start: Size = 0,  // the position of the first file that was asked about
   judged: Size,
-  normal_hold: normal.Length?,
-  hold_limit: Int,
+  normal_hold: normal.Length?,  // none if it changed too seldom to tell
+  stuck_limit: Int,
   periods: List<Period>,  // in order of their first files
   // The positions of all the odd files, even of one whose period was over before `start`.
   odd: List<Size>,
@@ -95,8 +95,15 @@ data Finding { cause: Cause, untrusted: Span }
 
 fn Finding.is_loop(self) -> Bool { @cause is :stuck | :cycle(_) }
 
-// A feed as the searches see it, with what's normal for it, whether that was saved or learned.
-data Sensor { track: Track, normal_hold: normal.Length?, limit: Int, short_replays: Bool }
+// A feed as the searches see it, with the baseline that it's judged by. If none was saved and the
+// feed changed too seldom to infer one, that's `assumed_baseline`.
+data Sensor { track: Track, baseline: Baseline, is_assumed: Bool }
+
+const assumed_baseline = Baseline {
+  normal_hold: 1,
+  hold_limit: normal.limit(1),
+  short_replays: false,
+}
 
 // Returns a verdict for each feed.
 pub fn judge(feeds: [Feed], rules: Rules) -> List<Verdict> {
@@ -142,10 +149,11 @@ pub fn judge(feeds: [Feed], rules: Rules) -> List<Verdict> {
     reports_freezes(
       readings_in(feeds[index].slots),
       findings_in(verdict.periods),
-      verdict.hold_limit,
+      verdict.stuck_limit,
     )
-      and verdict.hold_limit == (rules.hold_limit else limit_of(feeds[index], verdict.normal_hold))
-      and (rules.hold_limit is not none or verdict.hold_limit < 1_440)
+      and verdict.stuck_limit
+        == (rules.stuck_limit else hold_limit_of(feeds[index], verdict.normal_hold))
+      and (rules.stuck_limit is not none or verdict.stuck_limit < 1_440)
   }
 
   // Unless it was saved, a length is only taken to be normal if three separate holds were that
@@ -165,7 +173,7 @@ pub fn judge(feeds: [Feed], rules: Rules) -> List<Verdict> {
     series = readings_in(feeds[index].slots)
     every cycle: Cycle {
       if cycles.is_whole_cycle(series, cycle) and cycle.length <= rules.longest_cycle {
-        limit = limit_of(feeds[index], verdict.normal_hold)
+        limit = hold_limit_of(feeds[index], verdict.normal_hold)
         learned = cycles.limit_at(series, cycle.length, verdict.normal_hold else 1, limit)
         highest = max(bound_of(feeds[index], verdict.normal_hold), 3)
         if cycles.repeats_changes(series, cycle, min(learned, highest)) {
@@ -253,8 +261,8 @@ pub fn judge(feeds: [Feed], rules: Rules) -> List<Verdict> {
     series = sensors[index].track.series
     Verdict {
       judged: series.count(reading => reading is not none),
-      normal_hold: sensors[index].normal_hold,
-      hold_limit: sensors[index].hold_limit(rules),
+      normal_hold: sensors[index].known_hold(),
+      stuck_limit: sensors[index].stuck_limit(rules),
       periods: describe(feeds[index].slots, series, findings[index]),
       odd: periods.odd_files(series, loop_spans(findings[index])),
       unjudged: unjudged_runs(feeds[index].slots),
@@ -297,27 +305,37 @@ pub fn judge(feeds: [Feed], rules: Rules) -> List<Verdict> {
 fn sensor_of(feed: Feed) -> Sensor {
   claim is_sensor_of(feed, result)
   claim if feed.baseline is some(saved) {
-    result.normal_hold == saved.normal_hold
+    result.known_hold() == saved.normal_hold
   } else {
-    result.normal_hold == stuck.normal_hold(result.track.series)
+    result.known_hold() == stuck.normal_hold(result.track.series)
   }
 
-  claim result.limit == limit_of(feed, result.normal_hold)
-  claim result.short_replays == seeks_short_replays(feed, result.normal_hold)
+  claim result.baseline.normal_hold == (result.known_hold() else 1)
+  claim result.baseline.hold_limit == hold_limit_of(feed, result.known_hold())
+  claim result.baseline.short_replays == seeks_short_replays(feed, result.known_hold())
 
   track = Track { series: feed.series(), times: feed.slots.map(slot => slot.time) }
-  if feed.baseline is some(Baseline { normal_hold, hold_limit, short_replays: is_sought }) {
-    return Sensor { track, normal_hold, limit: hold_limit, short_replays: is_sought }
-  }
-
-  normal_hold = stuck.normal_hold(track.series)
-  is_sought = normal_hold == 1 and short_replays.is_chance_rare(track.series)
-  Sensor { track, normal_hold, limit: normal.limit(normal_hold else 1), short_replays: is_sought }
+  known = feed.baseline else infer_baseline(track.series)
+  Sensor { track, baseline: known else assumed_baseline, is_assumed: known is none }
 }
 
-fn Sensor.hold(self) -> normal.Length { @normal_hold else 1 }
+// Returns the baseline that a survey goes by if none was saved, or none if the sensor changed too
+// seldom.
+pub fn infer_baseline(series: [Reading?]) -> Baseline? {
+  normal_hold = try stuck.normal_hold(series)
+  Baseline {
+    normal_hold,
+    hold_limit: normal.limit(normal_hold),
+    short_replays: normal_hold == 1 and short_replays.is_chance_rare(series),
+  }
+}
 
-fn Sensor.hold_limit(self, rules: Rules) -> Int { rules.hold_limit else @limit }
+fn Sensor.known_hold(self) -> normal.Length? {
+  if @is_assumed { none } else { @baseline.normal_hold }
+}
+
+// More files alike than this are stuck. Cycles and twins go by the baseline's limit in any case.
+fn Sensor.stuck_limit(self, rules: Rules) -> Int { rules.stuck_limit else @baseline.hold_limit }
 
 // Returns the places where a feed repeats itself.
 fn own_findings(feed: Feed, sensor: Sensor, rules: Rules) -> List<Finding> {
@@ -328,10 +346,11 @@ fn own_findings(feed: Feed, sensor: Sensor, rules: Rules) -> List<Finding> {
       and starts_rightly(own, result, finding)
   }
 
-  claim reports_freezes(own, result, sensor.hold_limit(rules))
+  claim reports_freezes(own, result, sensor.stuck_limit(rules))
   claim every cycle: Cycle {
     if cycles.is_whole_cycle(own, cycle) and cycle.length <= rules.longest_cycle {
-      learned = cycles.limit_at(own, cycle.length, sensor.normal_hold else 1, sensor.limit)
+      learned =
+        cycles.limit_at(own, cycle.length, sensor.baseline.normal_hold, sensor.baseline.hold_limit)
       if cycles.repeats_changes(own, cycle, min(learned, max(sensor.bound(), 3))) {
         reports_cycle(result, cycle)
       }
@@ -339,17 +358,16 @@ fn own_findings(feed: Feed, sensor: Sensor, rules: Rules) -> List<Finding> {
   }
 
   claim reports_long_replays(own, result)
-  claim if sensor.short_replays {
+  claim if sensor.baseline.short_replays {
     reports_short_replays(own, result)
   } else {
     has_no_short_replay(own, result)
   }
 
   series = sensor.track.series
-  var findings =
-    loops_in(series, sensor.hold_limit(rules), rules.longest_cycle, sensor.hold(), sensor.limit)
+  var findings = loops_in(series, sensor.baseline, sensor.stuck_limit(rules), rules.longest_cycle)
   findings.append(long_replays_in(feed.slots, series, findings))
-  if sensor.short_replays {
+  if sensor.baseline.short_replays {
     findings.append(short_replays_in(feed.slots, series, findings))
   }
 
@@ -359,20 +377,23 @@ fn own_findings(feed: Feed, sensor: Sensor, rules: Rules) -> List<Finding> {
 // Returns the freezes and the cycles.
 fn loops_in(
   series: [Reading?],
-  limit: Int,
-  longest: Int,
-  hold: normal.Length,
-  bound: Int,
+  baseline: Baseline,
+  stuck_limit: Int,
+  longest_cycle: Int,
 ) -> List<Finding> {
   claim every finding in result {
     finding.is_loop() and is_own_repeat(series, finding) and starts_rightly(series, result, finding)
   }
 
-  claim reports_freezes(series, result, limit)
-  claim every cycle in cycles.find(series, longest, hold, bound) { reports_cycle(result, cycle) }
+  claim reports_freezes(series, result, stuck_limit)
+  claim every cycle in cycles.find(
+    series, longest_cycle, baseline.normal_hold, baseline.hold_limit,
+  ) {
+    reports_cycle(result, cycle)
+  }
 
-  freezes = stuck.find(series, limit)
-  found = cycles.find(series, longest, hold, bound)
+  freezes = stuck.find(series, stuck_limit)
+  found = cycles.find(series, longest_cycle, baseline.normal_hold, baseline.hold_limit)
   wholes = freezes + found.map(cycle => cycle.span)
   evidence = periods.without_odd(series, wholes)
   findings = freezes.map(freeze => {
@@ -540,17 +561,17 @@ fn twins_of(first: Sensor, second: Sensor, rules: Rules) -> List<Twin> {
   }
 
   // It has each twin that reaches the limit learned for it, given the shorter normal hold.
-  spec shorter = min(first.normal_hold else 1, second.normal_hold else 1)
-  spec lower = min(first.limit, second.limit)
+  spec shorter = min(first.baseline.normal_hold, second.baseline.normal_hold)
+  spec lower = min(first.baseline.hold_limit, second.baseline.hold_limit)
   claim every twin in twins.find(
     first.track, second.track, rules.interval, rules.max_delay, shorter, lower,
   ) {
     result.has(twin)
   }
 
-  hold = min(first.hold(), second.hold())
-  bound = min(first.limit, second.limit)
-  twins.find(first.track, second.track, rules.interval, rules.max_delay, hold, bound)
+  normal_hold = min(first.baseline.normal_hold, second.baseline.normal_hold)
+  hold_limit = min(first.baseline.hold_limit, second.baseline.hold_limit)
+  twins.find(first.track, second.track, rules.interval, rules.max_delay, normal_hold, hold_limit)
 }
 
 fn twin_finding(start: Size, size: Size, other: Feed, other_start: Size) -> Finding {

@@ -119,8 +119,9 @@ test "a long replay is reported once, and the search from three files finds the 
 }
 
 test "a declared limit replaces the learned one" {
-  expect verdicts_on(["xaay"], Rules { hold_limit: 1 })[0].summary() == "stuck 2-2 after 1, changed"
-  expect verdicts_on(["xaaaay"], Rules { hold_limit: 4 })[0].periods.is_empty()
+  expect verdicts_on(["xaay"], Rules { stuck_limit: 1 })[0].summary()
+    == "stuck 2-2 after 1, changed"
+  expect verdicts_on(["xaaaay"], Rules { stuck_limit: 4 })[0].periods.is_empty()
 }
 
 test "files that weren't judged are listed in runs" {
@@ -268,7 +269,7 @@ test "however single files interrupt a freeze or a loop, the rest of it is stale
   }
 
   // Without a declared limit, a freeze that's most of such a short feed would become its normal.
-  found = verdicts_on([letters], Rules { hold_limit: 3 })[0].periods
+  found = verdicts_on([letters], Rules { stuck_limit: 3 })[0].periods
   expect found.all(period => period.last_fresh?.position == turn + 1)
   for at in turn + 2..letters.size {
     if letters[at] is 'a'..='e' { expect found.any(period => period.covers(at)) }
@@ -363,7 +364,7 @@ test "a saved limit holds however often the feed freezes, and however seldom it 
   freezes = "abcdefghijklmnop".bytes.map(letter => "{Char(letter)}".repeat(5)).join("")
   expect periods_in(freezes) == ""
   [verdict] = verdicts_against([(freezes, saved(2, 4))]) else panic("there's one feed")
-  expect verdict.periods.size == 16 and verdict.normal_hold == 2 and verdict.hold_limit == 4
+  expect verdict.periods.size == 16 and verdict.normal_hold == 2 and verdict.stuck_limit == 4
   expect periods_against(saved(2, 5), "xaaaaay") == ""
 }
 

@@ -85,14 +85,14 @@ const highest_normal = 12
 
 // Returns the twins that share more changes than these two feeds do by chance, as two sensors on
 // one tank may. That's learned for each delay, given the shorter of their normal holds, but
-// a twin never has to share more than `bound` readings, or 5 if that's more.
+// a twin never has to share more than `hold_limit` readings, or 5 if that's more.
 pub fn find(
   first: Track,
   second: Track,
   interval: Interval,
   max_delay: Duration,
-  hold: normal.Length,
-  bound: Int,
+  normal_hold: normal.Length,
+  hold_limit: Int,
 ) -> List<Twin> {
   claim every twin in result {
     is_whole_twin(first.series, second.series, twin) and shares_readings(first.series, twin, 5)
@@ -105,8 +105,8 @@ pub fn find(
         and is_whole_twin(first.series, second.series, twin)
         and comes_in_reach(first.times, second.times, twin, max_delay + interval / 2) {
       delay = rounded_delay(twin, first, second, interval)
-      limit = max(limit_at(first, second, delay, interval, hold), 5)
-      highest = min(normal.limit(hold), bound).clamp(5, 58)
+      limit = max(limit_at(first, second, delay, interval, normal_hold), 5)
+      highest = min(normal.limit(normal_hold), hold_limit).clamp(5, 58)
       if shares_readings(first.series, twin, min(limit, highest)) { result.has(twin) }
     }
   }
@@ -115,18 +115,19 @@ pub fn find(
   all = candidates(first, second, max_delay + interval / 2)
   for index, twin in all {
     invariant every delay, limit in limits {
-      limit == limit_at(first, second, delay, interval, hold)
+      limit == limit_at(first, second, delay, interval, normal_hold)
     }
 
     invariant every done in all[..index] {
       delay = rounded_delay(done, first, second, interval)
-      limit = limit_at(first, second, delay, interval, hold)
-      if shares_readings(first.series, done, min(limit, bound)) { found.has(done) }
+      limit = limit_at(first, second, delay, interval, normal_hold)
+      if shares_readings(first.series, done, min(limit, hold_limit)) { found.has(done) }
     }
 
     delay = rounded_delay(twin, first, second, interval)
-    limit = limits.get_or_insert_by(delay, () => limit_at(first, second, delay, interval, hold))
-    if shared_readings(first, twin) + 1 > min(limit, bound) { found.push(twin) }
+    limit =
+      limits.get_or_insert_by(delay, () => limit_at(first, second, delay, interval, normal_hold))
+    if shared_readings(first, twin) + 1 > min(limit, hold_limit) { found.push(twin) }
   }
 
   // The likeliest explanation of a shared stretch is the longest, and then the promptest.
@@ -140,11 +141,11 @@ fn limit_at(
   second: Track,
   delay: Duration,
   interval: Interval,
-  hold: normal.Length,
+  normal_hold: normal.Length,
 ) -> Size {
-  claim result <= min(normal.limit(hold), 58)
+  claim result <= min(normal.limit(normal_hold), 58)
 
-  learned = streaks_at(first, second, delay, interval).coincidence(hold)
+  learned = streaks_at(first, second, delay, interval).coincidence(normal_hold)
   normal.limit(min(learned, highest_normal))
 }
 

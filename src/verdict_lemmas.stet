@@ -88,7 +88,7 @@ spec fn is_sensor_of(feed: Feed, sensor: Sensor) -> Bool {
   sensor.track.series == readings_in(feed.slots) and sensor.track.times == times_in(feed.slots)
 }
 
-spec fn Sensor.bound(self) -> Int { bound_for(@normal_hold, @limit) }
+spec fn Sensor.bound(self) -> Int { bound_for(@baseline.normal_hold, @baseline.hold_limit) }
 
 proof fn runs_tell_if_all_judged(slots: [Slot], verdict: Verdict, unsettled: Int) {
   about says_all_judged(verdict, unsettled), is_all_judged(slots, unsettled)

@@ -245,21 +245,21 @@ spec fn has_no_short_replay(series: [Reading?], findings: [Finding]) -> Bool {
   }
 }
 
-// The limit for a sensor with this normal hold, as NOTES.md gives it.
-spec fn limit_for(normal_hold: normal.Length?) -> Int { 3 + 5 * ((normal_hold else 1) - 1) }
+// The hold limit for a sensor with this normal hold, as NOTES.md gives it.
+spec fn hold_limit_for(normal_hold: normal.Length?) -> Int { 3 + 5 * ((normal_hold else 1) - 1) }
 
 // A saved limit replaces that.
-spec fn limit_of(feed: Feed, normal_hold: normal.Length?) -> Int {
-  if feed.baseline is some(saved) { saved.hold_limit } else { limit_for(normal_hold) }
+spec fn hold_limit_of(feed: Feed, normal_hold: normal.Length?) -> Int {
+  if feed.baseline is some(saved) { saved.hold_limit } else { hold_limit_for(normal_hold) }
 }
 
-// The normal hold and the limit are both bounds on what a cycle or a twin has to repeat.
-spec fn bound_for(normal_hold: normal.Length?, limit: Int) -> Int {
-  min(limit_for(normal_hold), limit)
+// The normal hold and the hold limit are both bounds on what a cycle or a twin has to repeat.
+spec fn bound_for(normal_hold: normal.Length?, hold_limit: Int) -> Int {
+  min(hold_limit_for(normal_hold), hold_limit)
 }
 
 spec fn bound_of(feed: Feed, normal_hold: normal.Length?) -> Int {
-  bound_for(normal_hold, limit_of(feed, normal_hold))
+  bound_for(normal_hold, hold_limit_of(feed, normal_hold))
 }
 
 // The livelier sensor's bound sets it, between 5 and 58 readings.
