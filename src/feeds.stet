@@ -78,14 +78,14 @@ const chunk_size = 64
 const batch_size = 64 * chunk_size
 
 pub fn read(folder: io.Folder, label: Str, plan: Plan, edit catalog: Catalog) -> Feed {
-  claim if succeeds { timeline.marks_every_gap(result.slots, plan.interval) }
+  claim if succeeds { timeline.marks_all_missing(result.slots, plan.interval) }
   claim if succeeds { result.slots.map(slot => slot.time).is_sorted() }
   claim if succeeds { result.baseline == plan.baseline }
 
   // Each file that's listed gets a slot.
   claim if succeeds {
     last list(_, _, _) returned listing
-      and result.slots.count(slot => not slot.is_gap()) == listing.files.size
+      and result.slots.count(slot => not slot.is_missing()) == listing.files.size
   }
 
   // Files are missing at the end just if they were due before `until`, and the feed went on.
@@ -116,7 +116,10 @@ pub fn read(folder: io.Folder, label: Str, plan: Plan, edit catalog: Catalog) ->
   }
 
   feed.slots = timeline.lay_out(files, plan.interval)
-  if cutoff is some(end) { timeline.add_last_gap(edit feed.slots, end, plan.interval) }
+  if cutoff is some(end) {
+    timeline.add_missing_at_end(edit feed.slots, end, plan.interval)
+  }
+
   feed
 }
 

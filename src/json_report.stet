@@ -42,7 +42,7 @@ pub fn text(feed: Feed, verdict: Verdict) -> Text {
     periods: verdict.periods.map(period => period_of(period)),
     not_judged: verdict.unjudged.map(run => {
       Unjudged {
-        first: file_of(run.first),
+        first: File { name: run.first_name(), time: times.format(run.first.time) },
         files: run.count,
         reason: report.reason_text(run.reason),
       }
@@ -50,12 +50,7 @@ pub fn text(feed: Feed, verdict: Verdict) -> Text {
   }) + "\n"
 }
 
-fn file_of(file: survey.File) -> File {
-  File {
-    name: if file.name.is_empty() { none } else { some(file.name) },
-    time: times.format(file.time),
-  }
-}
+fn file_of(file: survey.File) -> File { File { name: file.name, time: times.format(file.time) } }
 
 fn period_of(period: survey.Period) -> Period {
   stuck = Period {

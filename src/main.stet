@@ -55,7 +55,7 @@ fn read_feeds(options: Options, plans: [Plan]) -> List<Feed> {
   require plans.size == options.folders.size
   claim if succeeds {
     result.size == options.folders.size and every index, feed in result {
-      timeline.marks_every_gap(feed.slots, plans[index].interval)
+      timeline.marks_all_missing(feed.slots, plans[index].interval)
         and feed.baseline == plans[index].baseline
         and feed.slots.map(slot => slot.time).is_sorted()
     }

@@ -1,5 +1,5 @@
 // What the searches work on. A series is a list with a `Reading?` for each file, in order of time.
-// A none stands for anything that can't be judged, such as a missing or unreadable file.
+// A none is a *gap*, which is any file that wasn't judged, such as a missing or unreadable one.
 
 // Stands for a file's contents outside the masked fields.
 pub type Reading = distinct Int

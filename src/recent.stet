@@ -77,7 +77,7 @@ fn Verdict.since(self, time: Moment, slots: [Slot], interval: Interval) -> Verdi
 
   kept = Verdict {
     ..self,
-    start: slots.find_where(slot => slot.time >= time and not slot.is_gap()) else slots.size,
+    start: slots.find_where(slot => slot.time >= time and not slot.is_missing()) else slots.size,
     judged: slots.count(slot => slot.time >= time and slot.outcome is :judged(_)),
     periods: @periods.filter(period => period.last.time >= time),
     unjudged: @unjudged.filter(run => slots[run.end - 1].last_time(interval) >= time),

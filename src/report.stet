@@ -10,7 +10,7 @@ pub fn text(feed: Feed, verdict: Verdict, shows_sample: Bool) -> Text {
   var lines: List<Text> = ["{feed.folder}: {headline(verdict)}"]
   if verdict.judged > 0 {
     first = times.format(feed.slots[verdict.start].time)
-    last_file = feed.slots.last_where(slot => not slot.is_gap()) else panic("a file was judged")
+    last_file = feed.slots.last_where(slot => not slot.is_missing()) else panic("a file was judged")
     last = times.format(last_file.time)
     lines.push("  Judged {files(verdict.judged)} between {first} and {last}.")
     lines.push("  {if feed.baseline is none { "" } else { "Baseline: " }}{variation(verdict)}")
@@ -133,7 +133,7 @@ table ending_text(ending: Ending) -> Str {
 }
 
 fn unjudged_line(run: Unjudged) -> Text {
-  name = if run.first.name.is_empty() { "" } else { " ({run.first.name})" }
+  name = if run.first_name() is some(first) { " ({first})" } else { "" }
   "NOT JUDGED {files(run.count)} from {times.format(run.first.time)}{name}: {reason_text(run.reason)}"
 }
 

@@ -50,6 +50,11 @@ pub data Period {
 // Files in a row that weren't judged, all for one reason. `end` is the position after them.
 pub data Unjudged { reason: Reason, first: File, end: Size, count: Int, is_at_end: Bool = false }
 
+// Returns the name of the first file, or none if the files are missing.
+pub fn Unjudged.first_name(self) -> Str? {
+  if @reason is :missing(_) { none } else { some(@first.name) }
+}
+
 pub data Verdict {
   start: Size = 0,  // the position of the first file that was asked about
   judged: Size,
@@ -644,7 +649,7 @@ fn file_at(slots: [Slot], position: Size) -> File {
 fn ending_before(rest: [Slot]) -> Ending {
   match rest.find_where(slot => slot.outcome is :judged(_)) {
     // Missing files only come last if the feed went on after the survey's end.
-    none => if rest.last() is some(last) and last.is_gap() { :gap } else { :ongoing }
+    none => if rest.last() is some(last) and last.is_missing() { :gap } else { :ongoing }
     some(0) => :changed
     some(_) => :gap
   }

@@ -23,7 +23,7 @@ pub fn Slot.reading(self) -> Reading? {
   if @outcome is :judged(reading) { reading } else { none }
 }
 
-pub fn Slot.is_gap(self) -> Bool { @outcome is :left_out(:missing(_)) }
+pub fn Slot.is_missing(self) -> Bool { @outcome is :left_out(:missing(_)) }
 
 // Returns the number of files that the slot stands for.
 pub fn Slot.count(self) -> Int {
@@ -69,16 +69,17 @@ spec fn are_kept(files: [Slot], kept: [Slot], interval: Interval) -> Bool {
 }
 
 // No file was due between two that are side by side.
-pub spec fn marks_every_gap(slots: [Slot], interval: Interval) -> Bool {
+pub spec fn marks_all_missing(slots: [Slot], interval: Interval) -> Bool {
   every at in 1..slots.size {
-    slots[at - 1].is_gap()
-      or slots[at].is_gap()
+    slots[at - 1].is_missing()
+      or slots[at].is_missing()
       or not are_far_apart(slots[at - 1].time, slots[at].time, interval)
   }
 }
 
-// Each gap lies between two slots, and has the number of files that were due between them.
-spec fn has_only_real_gaps(slots: [Slot], interval: Interval) -> Bool {
+// Each run of missing files lies between two slots, and has the number of files that were due
+// between them.
+spec fn counts_missing_rightly(slots: [Slot], interval: Interval) -> Bool {
   every at, slot in slots {
     if slot.outcome is :left_out(:missing(count)) {
       0 < at < slots.size - 1
@@ -90,8 +91,8 @@ spec fn has_only_real_gaps(slots: [Slot], interval: Interval) -> Bool {
 
 // Of the files that were due between `last` and the next one, `added` has just those that were due
 // before the survey's end.
-spec fn is_last_gap(added: [Slot], last: Moment, cutoff: Cutoff, interval: Interval) -> Bool {
-  listed = if added is [gap] and gap.outcome is :left_out(:missing(count)) { count } else { 0 }
+spec fn is_missing_at_end(added: [Slot], last: Moment, cutoff: Cutoff, interval: Interval) -> Bool {
+  listed = if added is [run] and run.outcome is :left_out(:missing(count)) { count } else { 0 }
   (added.is_empty() or (listed > 0 and added[0].time.micros() == last.micros() + interval.micros()))
     and every nth: Int {
       due = last.micros() + nth * interval.micros()
@@ -103,12 +104,12 @@ spec fn is_last_gap(added: [Slot], last: Moment, cutoff: Cutoff, interval: Inter
     }
 }
 
-// After the last file, there's just that gap, or nothing if the feed stopped.
+// After the last file, there's just that run, or nothing if the feed stopped.
 pub spec fn ends_rightly(slots: [Slot], cutoff: Cutoff?, interval: Interval) -> Bool {
   slots.is_empty() or any at, last in slots {
-    not last.is_gap()
+    not last.is_missing()
       and if cutoff is some(end) {
-        is_last_gap(slots[at + 1..], last.time, end, interval)
+        is_missing_at_end(slots[at + 1..], last.time, end, interval)
       } else {
         at == slots.size - 1
       }
@@ -134,17 +135,17 @@ fn are_crowded(earlier: Moment, later: Moment, interval: Interval) -> Bool {
 
 // Takes the files in order of time. Returns them with a slot for each run of missing files.
 pub fn lay_out(take files: List<Slot>, interval: Interval) -> List<Slot> {
-  require not files.any(file => file.is_gap())
-  claim are_kept(old files, result.filter(slot => not slot.is_gap()), interval)
-  claim marks_every_gap(result, interval)
-  claim has_only_real_gaps(result, interval)
+  require not files.any(file => file.is_missing())
+  claim are_kept(old files, result.filter(slot => not slot.is_missing()), interval)
+  claim marks_all_missing(result, interval)
+  claim counts_missing_rightly(result, interval)
   claim if is_in_order(old files) { is_in_order(result) }
 
   var slots = List<Slot>()
   for index, file in take files {
-    invariant are_kept((old files)[..index], slots.filter(slot => not slot.is_gap()), interval)
+    invariant are_kept((old files)[..index], slots.filter(slot => not slot.is_missing()), interval)
     invariant if slots.last() is some(last) {
-      not last.is_gap() and last.time == (old files)[index - 1].time
+      not last.is_missing() and last.time == (old files)[index - 1].time
     }
 
     var is_crowded = false
@@ -152,7 +153,7 @@ pub fn lay_out(take files: List<Slot>, interval: Interval) -> List<Slot> {
       is_crowded = are_crowded(previous.time, file.time, interval)
       if is_crowded { previous.leave_out_as_crowded() }
       count = missing_between(previous.time, file.time, interval)
-      if count > 0 { slots.push(gap_after(previous.time, count, interval)) }
+      if count > 0 { slots.push(missing_after(previous.time, count, interval)) }
     }
 
     var slot = file
@@ -164,10 +165,10 @@ pub fn lay_out(take files: List<Slot>, interval: Interval) -> List<Slot> {
 }
 
 // Adds the files that are missing after the last slot, if they were due before the survey's end.
-pub fn add_last_gap(edit slots: List<Slot>, cutoff: Cutoff, interval: Interval) {
+pub fn add_missing_at_end(edit slots: List<Slot>, cutoff: Cutoff, interval: Interval) {
   claim (old slots).is_prefix_of(slots)
   claim if (old slots).last() is some(last) {
-    is_last_gap(slots[(old slots).size..], last.time, cutoff, interval)
+    is_missing_at_end(slots[(old slots).size..], last.time, cutoff, interval)
   } else {
     slots.is_empty()
   }
@@ -175,10 +176,10 @@ pub fn add_last_gap(edit slots: List<Slot>, cutoff: Cutoff, interval: Interval) 
   last = slots.last()?.time else return
   due_before_end = (cutoff.until - last).micros().ceil_div(interval.micros()) - 1
   count = min(missing_between(last, cutoff.next_file, interval), due_before_end)
-  if count > 0 { slots.push(gap_after(last, count, interval)) }
+  if count > 0 { slots.push(missing_after(last, count, interval)) }
 }
 
-fn gap_after(time: Moment, count: Int, interval: Interval) -> Slot {
+fn missing_after(time: Moment, count: Int, interval: Interval) -> Slot {
   Slot { time: time + interval, name: "", outcome: :left_out(:missing(count)) }
 }
 

@@ -29,7 +29,7 @@ test "a clock that drifts or jitters loses no files" {
   expect layout(seconds) == List.filled(500, "f").join(" ")
 }
 
-test "a gap has the time when its first file was due" {
+test "a run of missing files has the time when its first was due" {
   expect lay_out([file_at(0), file_at(600)], 1m)[1].time == Moment.from_seconds(60)
 }
 
@@ -42,7 +42,7 @@ test "a file that's being written stays so beside a crowded one" {
 fn missing_at_end(until: Int, next_file: Int) -> Int {
   var slots: List<Slot> = [file_at(0)]
   cutoff = Cutoff { until: Moment.from_seconds(until), next_file: Moment.from_seconds(next_file) }
-  add_last_gap(edit slots, cutoff, 1m)
+  add_missing_at_end(edit slots, cutoff, 1m)
   slots[1..].sum(slot => slot.count())
 }
 

@@ -120,7 +120,7 @@ spec fn is_described(slots: [Slot], period: Period) -> Bool {
     and period.last.position == end - 1
     and (period.ending is :changed) == (slots.get(end) is some(next) and next.outcome is :judged(_))
     and (period.ending is :ongoing) == every at in end..slots.size {
-      slots[at].outcome is :left_out(_) and not (at == slots.size - 1 and slots[at].is_gap())
+      slots[at].outcome is :left_out(_) and not (at == slots.size - 1 and slots[at].is_missing())
     }
 }
 

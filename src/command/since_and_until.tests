@@ -72,7 +72,7 @@ test "one file from --since on is enough to show a freeze over the highest limit
   })
 }
 
-test "a gap across --since is listed whole, and one that ends there isn't" with scenarios {
+test "an outage across --since is listed whole, and one that ends there isn't" with scenarios {
   with_tool(() => {
     write_file("plant.jsonl", line_for("hot", 1, 3, true))
     write_feed("hot", "ab...cd")
@@ -185,18 +185,18 @@ test "in JSON, a period before an outage at --until ends at a gap" with scenario
 }
 
 // A slow model of the runs of missing files, each as its first minute and its number of files.
-fn expected_gaps(marks: Str, first_surveyed: Int, until: Int) -> List<(Int, Int)> {
-  var gaps = List<(Int, Int)>(), start = 0
+fn expected_outages(marks: Str, first_surveyed: Int, until: Int) -> List<(Int, Int)> {
+  var outages = List<(Int, Int)>(), start = 0
   for run in marks.bytes.chunks_by(mark => mark == '.') {
     end = start + run.size
     if run[0] == '.' and first_surveyed < start < until and end < marks.size {
-      gaps.push((start, min(end, until) - start))
+      outages.push((start, min(end, until) - start))
     }
 
     start = end
   }
 
-  gaps
+  outages
 }
 
 test "each missing file is listed if it was due before --until, and the feed went on" (
@@ -206,26 +206,26 @@ test "each missing file is listed if it was due before --until, and the feed wen
 ) with scenarios {
   with_tool(() => {
     // An outage comes before each file, so that most times are in one.
-    outages = arrivals.first_items(7).map(((next, lost)) => ".".repeat(lost) + next.mark)
-    marks = "x{outages.join("")}".replace("+", "a")
+    stretches = arrivals.first_items(7).map(((next, lost)) => ".".repeat(lost) + next.mark)
+    marks = "x{stretches.join("")}".replace("+", "a")
     write_feed("hot", marks)
     write_file("plant.jsonl", line_for("hot", 1, 3, true))
     (start, until) = (since % marks.size, since % marks.size + length)
     times = "--since {option_at(start)} --until {option_at(until)}"
-    for (result, gaps) in [
-      (run_survey("--json {times} hot"), expected_gaps(marks, start, until)),
+    for (result, outages) in [
+      (run_survey("--json {times} hot"), expected_outages(marks, start, until)),
       (
         run_against("--json {times} hot"),
-        expected_gaps(marks, 0, until).filter(((first, files)) => first + files > start),
+        expected_outages(marks, 0, until).filter(((first, files)) => first + files > start),
       ),
     ] {
       report = json.parse(result.stdout)
-      expect gaps == report.at("not_judged").items().filter_map(run => {
+      expect outages == report.at("not_judged").items().filter_map(run => {
         if run.at("reason").text() != "missing" { return none }
         some((minute_of(run.at("first")), run.at("files").int()))
       })
 
-      expect gaps.is_empty() or result.exit_code == 3
+      expect outages.is_empty() or result.exit_code == 3
     }
   })
 }
