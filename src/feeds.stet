@@ -115,11 +115,7 @@ pub fn read(folder: io.Folder, label: Str, plan: Plan, edit catalog: Catalog) ->
     }
   }
 
-  feed.slots = timeline.lay_out(files, plan.interval)
-  if cutoff is some(end) {
-    timeline.add_missing_at_end(edit feed.slots, end, plan.interval)
-  }
-
+  feed.slots = timeline.lay_out(files, cutoff, plan.interval)
   feed
 }
 

@@ -10,8 +10,7 @@ pub fn text(feed: Feed, verdict: Verdict, shows_sample: Bool) -> Text {
   var lines: List<Text> = ["{feed.folder}: {headline(verdict)}"]
   if verdict.judged > 0 {
     first = times.format(feed.slots[verdict.start].time)
-    last_file = feed.slots.last_where(slot => not slot.is_missing()) else panic("a file was judged")
-    last = times.format(last_file.time)
+    last = times.format(feed.slots[verdict.end - 1].time)
     lines.push("  Judged {files(verdict.judged)} between {first} and {last}.")
     lines.push("  {if feed.baseline is none { "" } else { "Baseline: " }}{variation(verdict)}")
   }

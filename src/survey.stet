@@ -57,6 +57,7 @@ pub fn Unjudged.first_name(self) -> Str? {
 
 pub data Verdict {
   start: Size = 0,  // the position of the first file that was asked about
+  end: Size,        // the position after the last file that exists
   judged: Size,
   normal_hold: normal.Length?,  // none if it changed too seldom to tell
   stuck_limit: Int,
@@ -265,6 +266,7 @@ pub fn judge(feeds: [Feed], rules: Rules) -> List<Verdict> {
   verdicts = parallel.filled_by(feeds.size, index => {
     series = sensors[index].track.series
     Verdict {
+      end: timeline.end_of_files(feeds[index].slots),
       judged: series.count(reading => reading is not none),
       normal_hold: sensors[index].known_hold(),
       stuck_limit: sensors[index].stuck_limit(rules),
@@ -647,12 +649,8 @@ fn file_at(slots: [Slot], position: Size) -> File {
 }
 
 fn ending_before(rest: [Slot]) -> Ending {
-  match rest.find_where(slot => slot.outcome is :judged(_)) {
-    // Missing files only come last if the feed went on after the survey's end.
-    none => if rest.last() is some(last) and last.is_missing() { :gap } else { :ongoing }
-    some(0) => :changed
-    some(_) => :gap
-  }
+  if not timeline.shows_feed_going_on(rest) { return :ongoing }
+  if rest[0].outcome is :judged(_) { :changed } else { :gap }
 }
 
 fn unjudged_runs(slots: [Slot]) -> List<Unjudged> {

@@ -77,14 +77,16 @@ pub spec fn marks_all_missing(slots: [Slot], interval: Interval) -> Bool {
   }
 }
 
-// Each run of missing files lies between two slots, and has the number of files that were due
-// between them.
+// Each run of missing files follows a slot, and has the number of files that were due before the
+// next. If it comes last, `ends_rightly` gives its number.
 spec fn counts_missing_rightly(slots: [Slot], interval: Interval) -> Bool {
   every at, slot in slots {
     if slot.outcome is :left_out(:missing(count)) {
-      0 < at < slots.size - 1
+      at > 0
         and count > 0
-        and are_due_between(count, slots[at - 1].time, slots[at + 1].time, interval)
+        and if at < slots.size - 1 {
+          are_due_between(count, slots[at - 1].time, slots[at + 1].time, interval)
+        }
     }
   }
 }
@@ -129,16 +131,24 @@ fn missing_between(earlier: Moment, later: Moment, interval: Interval) -> Int {
   max(steps - 1, 0)
 }
 
+// The same up to the file after the survey's end, but only of those that were due before that end.
+fn missing_until(last: Moment, cutoff: Cutoff, interval: Interval) -> Int {
+  due_before_end = (cutoff.until - last).micros().ceil_div(interval.micros()) - 1
+  min(missing_between(last, cutoff.next_file, interval), due_before_end)
+}
+
 fn are_crowded(earlier: Moment, later: Moment, interval: Interval) -> Bool {
   (later - earlier) * 2 < interval
 }
 
-// Takes the files in order of time. Returns them with a slot for each run of missing files.
-pub fn lay_out(take files: List<Slot>, interval: Interval) -> List<Slot> {
+// Takes the files in order of time. Returns them with a slot for each run of missing files, which
+// lies between two files, or between the last and the cutoff.
+pub fn lay_out(take files: List<Slot>, cutoff: Cutoff?, interval: Interval) -> List<Slot> {
   require not files.any(file => file.is_missing())
   claim are_kept(old files, result.filter(slot => not slot.is_missing()), interval)
   claim marks_all_missing(result, interval)
   claim counts_missing_rightly(result, interval)
+  claim ends_rightly(result, cutoff, interval)
   claim if is_in_order(old files) { is_in_order(result) }
 
   var slots = List<Slot>()
@@ -161,22 +171,27 @@ pub fn lay_out(take files: List<Slot>, interval: Interval) -> List<Slot> {
     slots.push(slot)
   }
 
+  if cutoff is some(end) and slots.last()?.time is some(last) {
+    count = missing_until(last, end, interval)
+    if count > 0 { slots.push(missing_after(last, count, interval)) }
+  }
+
   slots
 }
 
-// Adds the files that are missing after the last slot, if they were due before the survey's end.
-pub fn add_missing_at_end(edit slots: List<Slot>, cutoff: Cutoff, interval: Interval) {
-  claim (old slots).is_prefix_of(slots)
-  claim if (old slots).last() is some(last) {
-    is_missing_at_end(slots[(old slots).size..], last.time, cutoff, interval)
-  } else {
-    slots.is_empty()
-  }
+// Returns the position after the last file that exists.
+pub fn end_of_files(slots: [Slot]) -> Size {
+  claim result <= slots.size and every at in result..slots.size { slots[at].is_missing() }
+  claim result == 0 or not slots[result - 1].is_missing()
 
-  last = slots.last()?.time else return
-  due_before_end = (cutoff.until - last).micros().ceil_div(interval.micros()) - 1
-  count = min(missing_between(last, cutoff.next_file, interval), due_before_end)
-  if count > 0 { slots.push(missing_after(last, count, interval)) }
+  last = slots.find_last_where(slot => not slot.is_missing()) else return 0
+  last + 1
+}
+
+// Returns whether the end of a timeline shows that the feed went on. A judged file does, and so do
+// missing ones that come last, since they're only there if a file follows the survey's end.
+pub fn shows_feed_going_on(rest: [Slot]) -> Bool {
+  rest.any(slot => slot.outcome is :judged(_)) or end_of_files(rest) < rest.size
 }
 
 fn missing_after(time: Moment, count: Int, interval: Interval) -> Slot {

@@ -4,7 +4,7 @@ fn file_at(seconds: Int) -> Slot {
 
 // Shows a judged file as f, a crowded one as c, and missing ones by their number.
 fn layout(seconds: [Int]) -> Text {
-  marks = lay_out(seconds.map(second => file_at(second)), 1m).map(slot => match slot.outcome {
+  marks = lay_out(seconds.map(second => file_at(second)), none, 1m).map(slot => match slot.outcome {
     :judged(_) => "f"
     :left_out(:crowded) => "c"
     :left_out(_) => "{slot.count()}"
@@ -30,20 +30,18 @@ test "a clock that drifts or jitters loses no files" {
 }
 
 test "a run of missing files has the time when its first was due" {
-  expect lay_out([file_at(0), file_at(600)], 1m)[1].time == Moment.from_seconds(60)
+  expect lay_out([file_at(0), file_at(600)], none, 1m)[1].time == Moment.from_seconds(60)
 }
 
 test "a file that's being written stays so beside a crowded one" {
-  slots = lay_out([Slot { ..file_at(0), outcome: :left_out(:being_written) }, file_at(0)], 1m)
+  slots = lay_out([Slot { ..file_at(0), outcome: :left_out(:being_written) }, file_at(0)], none, 1m)
   expect slots.map(slot => slot.outcome) == [:left_out(:being_written), :left_out(:crowded)]
 }
 
 // Returns how many files are missing after one at 0 s, in a survey that's cut off.
 fn missing_at_end(until: Int, next_file: Int) -> Int {
-  var slots: List<Slot> = [file_at(0)]
   cutoff = Cutoff { until: Moment.from_seconds(until), next_file: Moment.from_seconds(next_file) }
-  add_missing_at_end(edit slots, cutoff, 1m)
-  slots[1..].sum(slot => slot.count())
+  lay_out([file_at(0)], cutoff, 1m)[1..].sum(slot => slot.count())
 }
 
 test missing_at_end {
