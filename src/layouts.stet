@@ -1,7 +1,8 @@
 // How a sensor saves its files, as the command line or a baseline declares it.
 import cli
-import ./masks { Column, ColumnNumber, Mask, Name, Separator }
+import ./masks { Column, ColumnNumber, Mask, Name }
 import ./readings { Span }
+import ./tables { Separator }
 import ./timeline { Interval }
 
 pub data Layout {

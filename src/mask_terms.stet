@@ -115,49 +115,6 @@ spec fn are_spaces(file: [u8], start: Int, end: Int) -> Bool {
   every at in start..end { file.get(at) == ' ' }
 }
 
-// It's one cell of a row, but this doesn't say which.
-spec fn is_cell(separator: Separator, file: [u8], span: Span) -> Bool {
-  follows_one = file.get(span.start - 1) == separator.byte
-  precedes_one = file.get(span.end) == separator.byte
-  is_in_one_line(file, span.start, span.end)
-    and (follows_one or starts_line(file, span.start))
-    and (precedes_one or ends_line(file, span.end))
-    and (follows_one or precedes_one)
-    and has_one_cell(separator, file, span.start, span.end)
-}
-
-// Any separator here is one of the leading spaces, or has a quote before it and after it.
-spec fn has_one_cell(separator: Separator, file: [u8], start: Int, end: Int) -> Bool {
-  every at in start..end {
-    if file.get(at) == separator.byte {
-      (every space in start..at + 1 { file.get(space) == ' ' })
-        or (any opening in start..at { file.get(opening) == '"' })
-          and any closing in at + 1..end { file.get(closing) == '"' }
-    }
-  }
-}
-
-spec fn is_line(file: [u8], start: Int, end: Int) -> Bool {
-  0 <= start <= end <= file.size
-    and starts_line(file, start)
-    and is_in_one_line(file, start, end)
-    and ends_line(file, end)
-}
-
-spec fn starts_line(file: [u8], at: Int) -> Bool {
-  at == 0
-    or file.get(at - 1) is some('\r' | '\n')
-    or (at == 3 and file.starts_with([0xef, 0xbb, 0xbf]))
-}
-
-spec fn ends_line(file: [u8], at: Int) -> Bool {
-  at == file.size or file.get(at) is some('\r' | '\n')
-}
-
-spec fn is_in_one_line(file: [u8], start: Int, end: Int) -> Bool {
-  every at in start..end { file.get(at) is not some('\r' | '\n') }
-}
-
 spec fn is_hidden(hidden: [Span], at: Int) -> Bool {
   any span in hidden { span.start <= at < span.end }
 }

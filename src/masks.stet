@@ -4,22 +4,15 @@
 // that might belong to something else.
 part mask_terms
 
-import unicode
+import ./lines { endings, is_in_one_line, is_line, lines_of }
 import ./readings { Span }
+import ./tables { Separator, Shifted, is_cell }
 
 pub type Name = Text where not it.is_blank(), "can't be blank"
 
 // A heading, or a number that counts from 1.
 pub type Column = named(Name) | numbered(ColumnNumber)
 pub type ColumnNumber = Int where it >= 1
-
-pub table Separator | byte: u8 {
-  comma             | ','
-  semicolon         | ';'
-  tab               | '\t'
-  pipe              | '|'
-  space             | ' '
-}
 
 pub type Mask =
   | field(Name)  // the value in name=value, name: value, "name": value or <name>value</name>
@@ -35,8 +28,6 @@ pub data Contents { kept: List<u8>, cuts: List<Size> }
 // field's name was mistyped, or judge a file that was cut short.
 pub data Lacks { field: Text }
 
-const endings = ascii_set("\r\n")
-const around_heading = ascii_set(" \t\"")
 const padding = ascii_set(" \t")
 const name_bytes = ascii_set_where(c => c is 'a'..='z' | 'A'..='Z' | '0'..='9' | '_' | '-' | '.')
 const digits = ascii_set("0123456789")
@@ -239,22 +230,6 @@ fn starts_with_time_of_day(text: [u8]) -> Bool {
   after_minutes is not some('0'..='9')
 }
 
-// Returns each line without its ending, which is LF, CR LF or CR, and without a byte-order mark.
-fn lines_of(file: [u8]) -> List<Span> {
-  claim every line in result { is_line(file, line.start, line.end) }
-
-  var lines = List<Span>(), start = if file.starts_with([0xef, 0xbb, 0xbf]) { 3 } else { 0 }
-  while start < file.size {
-    invariant start >= file.size or starts_line(file, start)
-
-    end = start + (file[start..].find_in(endings) else file.size - start)
-    lines.push(Span { start, end })
-    start = file.skip(end, endings)
-  }
-
-  lines
-}
-
 fn find_lines(file: [u8], prefix: Str, edit hidden: List<Span>) {
   claim (old hidden).is_prefix_of(hidden)
   claim every span in hidden[(old hidden).size..] {
@@ -268,116 +243,25 @@ fn find_lines(file: [u8], prefix: Str, edit hidden: List<Span>) {
   }
 }
 
-// A named column begins below the first line that has its heading. A line with just one cell isn't
-// a row, or naming the wrong separator would hide whole lines.
 fn find_column(file: [u8], column: Column, separator: Separator, edit hidden: List<Span>) {
   claim (old hidden).is_prefix_of(hidden)
   claim every span in hidden[(old hidden).size..] {
     span.end <= file.size and is_padded_cell(separator, file, span)
   }
 
-  var indexes: List<Int> = if column is :numbered(number) { [number - 1] } else { [] }
-  var width: Size? = none
-  for line in lines_of(file) {
-    cells = cells_of(file[..line.end], line.start, separator)
-    if cells.size < 2 { continue }
-    if column is :named(heading) {
-      headed = cells_with(heading, file, cells)
-      is_above_rows = indexes.is_empty()
-      if is_above_rows { (indexes, width) = (headed, cells.size) }
-
-      // The heading may have been a word above the real table. And with spaces, a blank cell, one
-      // of two words or a mark before the headings shifts the rest. Either way, the reading could
-      // be masked in place of the field.
-      is_shifted = separator is :space
-        and (cells.size != width
-          or (not headed.is_empty() and is_mark(file[cells[0].start..cells[0].end])))
-      if is_shifted or headed.any(index => not indexes.has(index)) {
-        fail Lacks { field: "column that lines up with the heading '{heading}'" }
-      }
-
-      if is_above_rows { continue }
-    }
-
-    for index in indexes {
-      if cells.get(index) is some(cell) { hidden.push(with_spaces(file, cell)) }
+  cells = match column {
+    :numbered(number) => tables.column_at(file, number - 1, separator)
+    :named(heading) => tables.column_under(file, heading, separator) catch Shifted(_) {
+      fail Lacks { field: "column that lines up with the heading '{heading}'" }
     }
   }
+
+  for cell in cells { hidden.push(with_spaces(file, cell)) }
 }
 
 // Returns a cell with the spaces on both sides, whose number may go by the width of its value.
 fn with_spaces(file: [u8], cell: Span) -> Span {
   Span { start: file[..cell.start].trim_end_chars(" ").size, end: file.skip(cell.end, " ") }
-}
-
-// Returns whether a cell has no letter or digit, like the # that begins a comment.
-fn is_mark(cell: [u8]) -> Bool {
-  not cell.utf8_lossy().chars.any(char => unicode.is_letter(char) or unicode.is_digit(char))
-}
-
-// Returns the positions of the cells that hold this heading.
-fn cells_with(heading: Str, file: [u8], cells: [Span]) -> List<Int> {
-  var indexes = List<Int>()
-  for index, cell in cells {
-    if file[cell.start..cell.end].trim_chars(around_heading) == heading.bytes {
-      indexes.push(index)
-    }
-  }
-
-  indexes
-}
-
-// Splits the line that runs from `start` to the end of `text`. A quoted cell may hold the
-// separator, and a run of spaces is one separator.
-fn cells_of(text: [u8], start: Size, separator: Separator) -> List<Span> {
-  claim every index, cell in result {
-    start <= cell.start
-      and cell.end <= text.size
-      and (if index == 0 {
-        cell.start == start
-      } else {
-        text.get(cell.start - 1) == separator.byte
-      })
-      and (text.get(cell.end) == separator.byte
-        or (cell.end == text.size and index == result.size - 1))
-      and has_one_cell(separator, text, cell.start, cell.end)
-  }
-
-  var cells = List<Span>(), at = start
-  loop {
-    invariant start <= at
-      and if cells.is_empty() { at == start } else { text.get(at - 1) == separator.byte }
-
-    content = text.skip(at, " ")
-    if separator is :space and content == text.size { return cells }
-    end = end_of_cell(text, content, separator)
-    prove has_one_cell(separator, text, at, end)
-    cells.push(Span { start: at, end })
-    if end == text.size { return cells }
-    at = end + 1
-  }
-}
-
-fn end_of_cell(text: [u8], start: Size, separator: Separator) -> Size {
-  claim start <= result <= text.size
-  claim result == text.size or text[result] == separator.byte
-  claim every at in start..result {
-    if text[at] == separator.byte {
-      text[start] == '"' and any closing in at + 1..result { text[closing] == '"' }
-    }
-  }
-
-  var at = start
-
-  // Inside a quoted cell, "" is a quote, which reads here as one quoted part after another.
-  while text.get(at) == '"' and text[at + 1..].find('"') is some(size) {
-    invariant at == start
-      or (start < at <= text.size and text[start] == '"' and text[at - 1] == '"')
-
-    at += size + 2
-  }
-
-  at + text[at..].find_or_end(separator.byte)
 }
 
 // Returns what's kept before, between and after the masked fields.

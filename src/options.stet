@@ -2,9 +2,10 @@
 import cli
 import ./feeds { Plan, TimeSource }
 import ./layouts { ByteRange, Every, Layout }
-import ./masks { Name, Separator }
+import ./masks { Name }
 import ./normal { Baseline }
 import ./survey { Rules }
+import ./tables { Separator }
 import ./timeline { Interval }
 import ./times
 
