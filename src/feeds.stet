@@ -9,6 +9,7 @@ import ./normal { Baseline }
 import ./readings { Reading }
 import ./timeline { Cutoff, Interval, Outcome, Reason, Slot }
 import ./times
+import ./warnings { Specimen, Warning }
 
 // Where a file's time comes from.
 pub type TimeSource = name | modified
@@ -50,24 +51,13 @@ pub data Feed {
   untimed: List<Text> = [],
   // The number of files that were read though the system couldn't say whether they had a writer.
   writer_unknown: Int = 0,
-  // What was compared of the first two files that were read, to check the masks by.
-  samples: List<Contents> = [],
-  // What may be a timestamp's fraction of a second, and was compared, in the first of those.
-  unmasked_fraction: Text? = none,
+  // What was compared of the first file that was read, for --sample to show.
+  sample: Contents? = none,
+  // With any of these, the exit code isn't 0.
+  warnings: List<Warning> = [],
 }
 
 pub fn Feed.series(self) -> List<Reading?> { @slots.map(slot => slot.reading()) }
-
-// Returns what's compared though it may be part of a timestamp. Each of them draws a warning.
-pub fn Feed.unmasked_times(self) -> List<Text> {
-  var unmasked = List<Text>()
-  if @samples is [first, second] and first.unmasked_time(second) is some(time) {
-    unmasked.push(time)
-  }
-
-  if @unmasked_fraction is some(fraction) { unmasked.push(fraction) }
-  unmasked
-}
 
 data Listed { time: Moment, name: Text }
 data Listing { files: List<Listed>, cutoff: Cutoff? }
@@ -102,6 +92,7 @@ pub fn read(folder: io.Folder, label: Str, plan: Plan, edit catalog: Catalog) ->
   }
 
   var feed = Feed { folder: label, slots: [], baseline: plan.baseline }, files = List<Slot>()
+  var specimens = List<Specimen>()
   Listing { files: listed, cutoff } = list(folder, plan, edit feed)
   settled_by = plan.settled_by(Clock.now())
   for start in 0..listed.size by batch_size {
@@ -110,12 +101,14 @@ pub fn read(folder: io.Folder, label: Str, plan: Plan, edit catalog: Catalog) ->
 
     batch = listed[start..].first_items(batch_size)
     for at, result in take load_all(folder, batch, plan, settled_by) {
-      outcome = feed.admit(result, plan.masks, edit catalog)
+      outcome = feed.admit(result, edit specimens, edit catalog)
       files.push(Slot { time: batch[at].time, name: batch[at].name, outcome })
     }
   }
 
   feed.slots = timeline.lay_out(files, cutoff, plan.interval)
+  feed.sample = specimens.first()?.contents
+  feed.warnings = warnings.find(plan.masks, specimens)
   feed
 }
 
@@ -129,8 +122,13 @@ fn load_all(folder: io.Folder, batch: [Listed], plan: Plan, settled_by: Moment?)
   loaded.flatten()
 }
 
-// Numbers a file's contents, and notes what the report should say about it.
-fn Feed.admit(edit self, take loaded: Loaded, declared: [Mask], edit catalog: Catalog) -> Outcome {
+// Numbers a file's contents, and keeps it in `specimens` if it's one of the first.
+fn Feed.admit(
+  edit self,
+  take loaded: Loaded,
+  edit specimens: List<Specimen>,
+  edit catalog: Catalog,
+) -> Outcome {
   claim match old loaded {
     :contents(contents, _) =>
       result is :judged(reading) and catalog.readings.get(contents) == reading
@@ -140,11 +138,10 @@ fn Feed.admit(edit self, take loaded: Loaded, declared: [Mask], edit catalog: Ca
   match take loaded {
     :contents(contents, file) => {
       if not file.was_writer_ruled_out { @writer_unknown += 1 }
-      if @samples.is_empty() {
-        @unmasked_fraction = masks.unmasked_fraction(declared, file.bytes)
+      if specimens.size < warnings.files_checked {
+        specimens.push(Specimen { bytes: file.bytes, contents })
       }
 
-      if @samples.size < 2 { @samples.push(contents) }
       :judged(catalog.reading_of(contents))
     }
     :left_out(reason) => :left_out(reason)

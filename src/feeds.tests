@@ -13,6 +13,8 @@ fn read_feed(plan: Plan) -> Feed {
 
 fn outcomes(feed: Feed) -> List<Outcome> { feed.slots.map(slot => slot.outcome) }
 
+fn unmasked_in(feed: Feed) -> List<Text> { feed.warnings.map(warning => warning.unmasked) }
+
 test "files are compared without their masked fields, in order of time" {
   save("z_20270109_0800", "n=1 t=5")
   save("y_20270109_0801", "n=2 t=6")
@@ -76,11 +78,11 @@ test "a fraction is looked for in the first file that's read, and beside another
   save("20270109_0800", "")
   save("20270109_0801", "time=08:01:00,123 sent=08:01:05")
   plan = Plan { masks: [:field("time")] }
-  expect read_feed(plan).unmasked_times() == [",123"]
+  expect unmasked_in(read_feed(plan)) == [",123"]
   save("20270109_0802", "time=08:02:00,456 sent=08:02:05")
-  expect read_feed(plan).unmasked_times() == ["08:01:05", ",123"]
+  expect unmasked_in(read_feed(plan)) == ["08:01:05", ",123"]
   save("20270109_0800", "time=08:00:00,565.1")
-  expect read_feed(plan).unmasked_times() == ["08:01:05"]
+  expect unmasked_in(read_feed(plan)) == ["08:01:05"]
 }
 
 test "files can be ordered by when they were modified" {
@@ -145,7 +147,7 @@ test "the earliest file after the survey's end counts, and is never read" {
   save("20270109_0800", "5")
   feed = read_feed(Plan { until: times.parse("2027-01-09 08:01:05") })
   expect outcomes(feed) == [:judged(Reading(0))]
-  expect FileInfo.has_writer_in.calls.size == 1 and feed.samples.size == 1
+  expect FileInfo.has_writer_in.calls.size == 1 and feed.sample == masks.apply([], "5")
 }
 
 test "a file after the survey's end doesn't crowd the last one" {

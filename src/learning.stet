@@ -5,11 +5,12 @@ import ./readings { Reading }
 import ./short_replays
 import ./stuck
 import ./survey { Period, Rules }
+import ./warnings { Warning }
 
 pub type Lesson =
   | learned(Baseline)
   | repeats(first: Period)
-  | warned(unmasked_time: Text)
+  | warned(first: Warning)
   | changed_too_seldom
 
 // Returns the baseline to save, or none if the sensor changed too seldom. It's the one that a
@@ -42,9 +43,9 @@ pub fn learn(edit feeds: List<Feed>, rules: Rules) -> List<Lesson> {
     has_period = not verdict.periods.is_empty() or not mirrored.periods.is_empty()
     (result[index] is :repeats(_)) == has_period
       and if result[index] is :learned(baseline) {
-        feed.baseline == baseline and feed.unmasked_times().is_empty()
+        feed.baseline == baseline and feed.warnings.is_empty()
       } else {
-        has_period or feed.baseline is none or not feed.unmasked_times().is_empty()
+        has_period or feed.baseline is none or not feed.warnings.is_empty()
       }
   }
 
@@ -68,7 +69,7 @@ pub fn learn(edit feeds: List<Feed>, rules: Rules) -> List<Lesson> {
 
 fn lesson_of(feed: Feed, first_period: Period?) -> Lesson {
   if first_period is some(period) { return :repeats(period) }
-  if feed.unmasked_times().first() is some(time) { return :warned(time) }
+  if feed.warnings.first() is some(warning) { return :warned(warning) }
   :learned(feed.baseline else return :changed_too_seldom)
 }
 

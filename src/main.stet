@@ -89,8 +89,9 @@ fn render(surveyed: [Feed], verdicts: [Verdict], options: Options, interval: Int
 // The rows have no place for a warning, so it goes to standard error.
 fn log_warnings(surveyed: [Feed]) {
   for feed in surveyed {
-    for time in feed.unmasked_times() {
-      Log.line("frozen: {system.unquoted_line("no row for {feed.folder}: {report.warning(time)}")}")
+    for warning in feed.warnings {
+      refusal = "no row for {feed.folder}: {report.warning_text(warning)}"
+      Log.line("frozen: {system.unquoted_line(refusal)}")
     }
   }
 }
@@ -149,7 +150,7 @@ fn main() -> u8 {
             interval,
           )
             and feed.untimed.is_empty()
-            and feed.unmasked_times().is_empty()
+            and feed.warnings.is_empty()
         } {
           0
         } else {

@@ -30,8 +30,7 @@ pub data Lacks { field: Text }
 
 const padding = ascii_set(" \t")
 const name_bytes = ascii_set_where(c => c is 'a'..='z' | 'A'..='Z' | '0'..='9' | '_' | '-' | '.')
-const digits = ascii_set("0123456789")
-const clock_bytes = ascii_set("0123456789:.")
+pub const clock_bytes = ascii_set("0123456789:.")
 
 const value_bytes =
   ascii_set_where(c => c is 'a'..='z' | 'A'..='Z' | '0'..='9' | '_' | '-' | '.' | ':' | '+' | '/')
@@ -58,7 +57,7 @@ pub fn apply(masks: [Mask], file: [u8]) -> Contents {
 }
 
 // Returns where the declared fields are, in order of their starts.
-fn locate(masks: [Mask], file: [u8]) -> List<Span> {
+pub fn locate(masks: [Mask], file: [u8]) -> List<Span> {
   claim if succeeds {
     every mask in masks {
       any span in result { is_field_of(mask, file, span) }
@@ -141,7 +140,7 @@ fn cut_out(file: [u8], hidden: [Span]) -> Contents {
   Contents { kept, cuts }
 }
 
-fn find_fields(file: [u8], name: Str, edit hidden: List<Span>) {
+pub fn find_fields(file: [u8], name: Str, edit hidden: List<Span>) {
   claim (old hidden).is_prefix_of(hidden)
   claim every span in hidden[(old hidden).size..] {
     span.end <= file.size and is_value_of(name, file, span)
@@ -220,7 +219,7 @@ fn end_of_quoted(file: [u8], start: Size) -> Size? {
 }
 
 // With a third digit after the colon, as in 1:565.00, it's a channel and its reading.
-fn starts_with_time_of_day(text: [u8]) -> Bool {
+pub fn starts_with_time_of_day(text: [u8]) -> Bool {
   after_minutes = match text {
     ['0'..='9', ':', '0'..='5', '0'..='9', ..] => text.get(4)
     ['0'..='2', '0'..='9', ':', '0'..='5', '0'..='9', ..] => text.get(5)
@@ -265,7 +264,7 @@ fn with_spaces(file: [u8], cell: Span) -> Span {
 }
 
 // Returns what's kept before, between and after the masked fields.
-fn Contents.pieces(self) -> List<[u8]> {
+pub fn Contents.pieces(self) -> List<[u8]> {
   var pieces = List<[u8]>(), at = 0
   for cut in @cuts {
     pieces.push(@kept[at..cut])
@@ -278,66 +277,3 @@ fn Contents.pieces(self) -> List<[u8]> {
 
 // Returns the contents with a mark in place of each masked field.
 pub fn Contents.marked(self, mark: Str) -> List<u8> { @pieces().join(mark.bytes) }
-
-// Returns the first time of day that isn't the same in both contents, or the other's if these have
-// none in its place. It's probably a timestamp that nobody declared, which would make a frozen feed
-// look fresh.
-pub fn Contents.unmasked_time(self, other: Contents) -> Text? {
-  (own, others) = (@times_of_day(), other.times_of_day())
-  at = own.common_prefix(others).size
-  own.get(at) else others.get(at)
-}
-
-// Each piece is searched alone, or the cells on both sides of a masked one would run together.
-fn Contents.times_of_day(self) -> List<Text> { @pieces().flat_map(piece => times_in(piece)) }
-
-fn times_in(text: [u8]) -> List<Text> {
-  var times = List<Text>(), at = 0
-  while at < text.size {
-    if starts_with_time_of_day(text[at..]) {
-      end = text.skip(at, clock_bytes)
-      times.push(text[at..end].utf8_lossy())
-      at = end
-    } else {
-      at += 1
-    }
-  }
-
-  times
-}
-
-// Returns the first comma and digits that are compared, and directly follow a field's time of day,
-// as in 08:00:00,123. They may be its milliseconds, which would make a frozen feed look fresh.
-pub fn unmasked_fraction(masks: [Mask], file: [u8]) -> Text? {
-  // Nothing is compared of a file that lacks a field.
-  hidden = locate(masks, file) catch Lacks(_) { return none }
-  var is_kept = List.filled(file.size, true), values = List<Span>()
-  for span in hidden { is_kept[span.start..span.end].fill(false) }
-  for mask in masks {
-    if mask is :field(name) { find_fields(file, name, edit values) }
-  }
-
-  values.sort_by(value => value.start)
-  for value in values {
-    if file.get(value.end) != ',' or not ends_with_time_of_day(file[value.start..value.end]) {
-      continue
-    }
-
-    end = file.skip(value.end + 1, digits)
-    are_digits_kept = is_kept[value.end + 1..end]
-    if are_digits_kept.size >= 3 and are_digits_kept.has(true) and file.get(end) != '.' {
-      return file[value.end..end].utf8_lossy()
-    }
-  }
-
-  none
-}
-
-// It's the first time of day that counts, since a later one is a zone's offset, as in +01:00.
-fn ends_with_time_of_day(value: [u8]) -> Bool {
-  for at in 0..value.size {
-    if starts_with_time_of_day(value[at..]) { return value.skip(at, clock_bytes) == value.size }
-  }
-
-  false
-}

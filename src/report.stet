@@ -5,6 +5,7 @@ import ./learning { Lesson }
 import ./survey { Ending, Period, Unjudged, Verdict }
 import ./timeline { Reason }
 import ./times
+import ./warnings { Warning }
 
 pub fn text(feed: Feed, verdict: Verdict, shows_sample: Bool) -> Text {
   var lines: List<Text> = ["{feed.folder}: {headline(verdict)}"]
@@ -16,7 +17,7 @@ pub fn text(feed: Feed, verdict: Verdict, shows_sample: Bool) -> Text {
   }
 
   for note in notes(feed) { lines.push("  {note}") }
-  if shows_sample and feed.samples.first() is some(sample) {
+  if shows_sample and feed.sample is some(sample) {
     lines.push("  What's compared of its first file:")
     for line in sample.marked("<masked>").utf8_lossy().lines() {
       lines.push("    | {line.replace("\t", " ")}")
@@ -51,13 +52,13 @@ fn variation(verdict: Verdict) -> Text {
 }
 
 pub fn notes(feed: Feed) -> List<Text> {
-  // The exit code goes by the unmasked times, so no other note may be a warning.
-  claim if feed.unmasked_times().is_empty() {
+  // The exit code goes by the feed's warnings, so no other note may look like one.
+  claim if feed.warnings.is_empty() {
     every note in result { not note.starts_with("WARNING") }
   }
 
   var notes = List<Text>()
-  for time in feed.unmasked_times() { notes.push(warning(time)) }
+  for warning in feed.warnings { notes.push(warning_text(warning)) }
   if feed.untimed.first() is some(name) {
     notes.push("Ignored {names(feed.untimed.size)} with no time, such as {name}.")
   }
@@ -73,8 +74,8 @@ pub fn notes(feed: Feed) -> List<Text> {
   notes
 }
 
-pub fn warning(unmasked_time: Str) -> Text {
-  "WARNING: {unmasked_time} isn't masked. If it's a timestamp, a freeze would go unseen."
+pub fn warning_text(warning: Warning) -> Text {
+  "WARNING: {warning.unmasked} isn't masked. If it's a timestamp, a freeze would go unseen."
 }
 
 // Returns why a folder gets no line in a baseline, or none if it gets one.
@@ -85,7 +86,7 @@ pub fn refusal(feed: Feed, lesson: Lesson) -> Text? {
       (first, last) = (times.format(period.first.time), times.format(period.last.time))
       "its first period not to trust is {first} to {last}: {explanation(period)}"
     }
-    :warned(time) => warning(time)
+    :warned(warning) => warning_text(warning)
     :changed_too_seldom => "it changed too seldom to learn what's normal"
   }
 

@@ -81,10 +81,10 @@ pub fn status(feeds: [Feed], verdicts: [Verdict], unsettled: Int) -> Status {
   claim (result is :healthy)
     == ((every verdict in verdicts {
       verdict.periods.is_empty() and says_all_judged(verdict, unsettled)
-    }) and every feed in feeds { feed.untimed.is_empty() and feed.unmasked_times().is_empty() })
+    }) and every feed in feeds { feed.untimed.is_empty() and feed.warnings.is_empty() })
 
   if verdicts.any(verdict => not verdict.periods.is_empty()) { return :repeating }
-  if feeds.any(feed => not feed.untimed.is_empty() or not feed.unmasked_times().is_empty()) {
+  if feeds.any(feed => not feed.untimed.is_empty() or not feed.warnings.is_empty()) {
     return :incomplete
   }
 

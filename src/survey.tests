@@ -1,5 +1,6 @@
 import random
 import ./helpers { Instrument, Letter, feed_of, series_of, span, spell }
+import ./warnings { Warning }
 
 fn verdicts_on(feeds: [Str], rules: Rules = Rules {}) -> List<Verdict> {
   judge(feeds.map(letters => feed_of(series_of(letters))), rules)
@@ -481,6 +482,6 @@ test "only files from the time on are usable, and an odd one there isn't" {
 }
 
 test "a feed with a warning has no usable files" {
-  feed = Feed { ..feed_of(series_of("abc")), unmasked_fraction: ",123" }
+  feed = Feed { ..feed_of(series_of("abc")), warnings: [Warning { unmasked: ",123" }] }
   expect usable_spans(feed, judge([feed], Rules {})[0]).is_empty()
 }

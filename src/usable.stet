@@ -17,12 +17,11 @@ spec fn are_apart(spans: [Span]) -> Bool {
 pub fn usable_spans(feed: Feed, verdict: Verdict) -> List<Span> {
   claim are_apart(result)
   claim every at: Size {
-    is_in_any(result, at)
-      == (feed.unmasked_times().is_empty() and is_usable(feed.slots, verdict, at))
+    is_in_any(result, at) == (feed.warnings.is_empty() and is_usable(feed.slots, verdict, at))
   }
 
   // Behind a timestamp that isn't masked, any of the files may be frozen.
-  if not feed.unmasked_times().is_empty() { return [] }
+  if not feed.warnings.is_empty() { return [] }
 
   is_in_period = periods.coverage(feed.slots.size, verdict.periods.map(period => period.span))
   odd = Set.of(verdict.odd)
@@ -60,7 +59,7 @@ pub proof fn usable_files_are_trusted(feeds: [Feed], rules: Rules, since: Moment
       if usable_spans(feeds[index], kept[index]) returns rows {
         every at, slot in feeds[index].slots {
           is_in_any(rows, at)
-            == (feeds[index].unmasked_times().is_empty()
+            == (feeds[index].warnings.is_empty()
               and (if since is some(time) { slot.time >= time })
               and is_trusted(feeds[index].slots, whole[index].periods, at))
         }
