@@ -3,6 +3,7 @@ import ./feeds { Feed }
 import ./normal { Baseline }
 import ./readings { Reading }
 import ./short_replays
+import ./statuses { Status }
 import ./stuck
 import ./survey { Period, Rules }
 import ./warnings { Warning }
@@ -73,7 +74,7 @@ fn lesson_of(feed: Feed, first_period: Period?) -> Lesson {
   :learned(feed.baseline else return :changed_too_seldom)
 }
 
-pub fn status(lessons: [Lesson]) -> survey.Status {
+pub fn status(lessons: [Lesson]) -> Status {
   if lessons.any(lesson => lesson is :repeats(_)) { return :repeating }
   if lessons.all(lesson => lesson is :learned(_)) { :healthy } else { :incomplete }
 }

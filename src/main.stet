@@ -11,6 +11,7 @@ import ./json_report
 import ./learning
 import ./options { Options }
 import ./report
+import ./statuses { Status }
 import ./survey { Rules, Verdict }
 import ./timeline { Interval }
 
@@ -97,7 +98,7 @@ fn log_warnings(surveyed: [Feed]) {
 }
 
 // Prints a line for each folder that gets one, and says why each of the others doesn't.
-fn print_baseline(take good: List<Feed>, options: Options, rules: Rules) -> u8 {
+fn print_baseline(take surveyed: List<Feed>, options: Options, rules: Rules) -> u8 {
   claim every learning.learn(_, _) returned lessons {
     result
       == if io.write_stdout failed _ {
@@ -111,9 +112,9 @@ fn print_baseline(take good: List<Feed>, options: Options, rules: Rules) -> u8 {
       }
   }
 
-  lessons = learning.learn(edit good, rules)
+  lessons = learning.learn(edit surveyed, rules)
   var output = ""
-  for index, feed in good {
+  for index, feed in surveyed {
     if lessons[index] is :learned(baseline) {
       sensor = baselines.sensor_name(feed.folder)
       output.add(Line { sensor, layout: options.layout(), baseline }.text())
@@ -125,7 +126,7 @@ fn print_baseline(take good: List<Feed>, options: Options, rules: Rules) -> u8 {
   }
 
   io.write_stdout(output) catch e {
-    return io.report(4, "frozen: the baseline is incomplete: {e}")
+    return io.report(Status.output_lost.exit_code, "frozen: the baseline is incomplete: {e}")
   }
 
   learning.status(lessons).exit_code
@@ -162,8 +163,14 @@ fn main() -> u8 {
   claim if plans_for failed _ or read_feeds failed _ { result == 2 }
 
   options = cli.read<Options>("frozen") catch e { return cli.report(e) }
-  plans = plans_for(options) catch e { return io.report(2, "frozen: {e}") }
-  surveyed = read_feeds(options, plans) catch e { return io.report(2, "frozen: {e}") }
+  plans = plans_for(options) catch e {
+    return io.report(Status.wrong_input.exit_code, "frozen: {e}")
+  }
+
+  surveyed = read_feeds(options, plans) catch e {
+    return io.report(Status.wrong_input.exit_code, "frozen: {e}")
+  }
+
   interval = plans[0].interval
   if options.learn {
     return print_baseline(surveyed, options, options.rules(interval))
@@ -172,7 +179,7 @@ fn main() -> u8 {
   verdicts = survey.judge_since(surveyed, options.rules(interval), options.reported_since())
   if options.usable { log_warnings(surveyed) }
   io.write_stdout(render(surveyed, verdicts, options, interval)) catch e {
-    return io.report(4, "frozen: the report is incomplete: {e}")
+    return io.report(Status.output_lost.exit_code, "frozen: the report is incomplete: {e}")
   }
 
   survey.status(surveyed, verdicts, options.unsettled_files(interval)).exit_code

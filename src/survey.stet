@@ -10,6 +10,7 @@ import ./periods
 import ./readings { Reading, Span }
 import ./replays { Replay }
 import ./short_replays
+import ./statuses { Status }
 import ./stuck
 import ./timeline { Interval, Reason, Slot }
 import ./twins { Explained, Track, Twin }
@@ -67,12 +68,6 @@ pub data Verdict {
   unjudged: List<Unjudged>,
 }
 
-pub table Status | exit_code: u8 {
-  healthy        | 0
-  repeating      | 1
-  incomplete     | 3
-}
-
 // A live feed always has some files being written, so up to `unsettled` of them at its end don't
 // make a survey incomplete. More than that suggests a wrong clock, or a writer that closes nothing.
 // A freeze could also hide behind a timestamp that isn't masked, or in names that have no time.
@@ -82,6 +77,8 @@ pub fn status(feeds: [Feed], verdicts: [Verdict], unsettled: Int) -> Status {
     == ((every verdict in verdicts {
       verdict.periods.is_empty() and says_all_judged(verdict, unsettled)
     }) and every feed in feeds { feed.untimed.is_empty() and feed.warnings.is_empty() })
+
+  claim result is :healthy | :repeating | :incomplete
 
   if verdicts.any(verdict => not verdict.periods.is_empty()) { return :repeating }
   if feeds.any(feed => not feed.untimed.is_empty() or not feed.warnings.is_empty()) {
