@@ -9,7 +9,7 @@ import ./csv_report
 import ./feeds { Feed, Plan }
 import ./json_report
 import ./learning
-import ./options { Options }
+import ./options { Format, Options }
 import ./report
 import ./statuses { Status }
 import ./survey { Rules, Verdict }
@@ -46,7 +46,10 @@ fn plans_for(options: Options) -> List<Plan> {
   }
 
   sensors = options.folders.map(folder => baselines.sensor_name(folder.text()))
-  if options.learn or options.baseline is not none { baselines.check_names(sensors) }
+  if options.output() is :baseline or options.baseline is not none {
+    baselines.check_names(sensors)
+  }
+
   file = options.baseline else return options.folders.map(_ => options.plan(options.layout(), none))
   saved = io.read(file.path()) catch e { fail baselines.Problem.unreadable(e) }
   baselines.lines_for(sensors, saved).map(line => options.plan(line.layout, line.baseline))
@@ -72,19 +75,23 @@ fn read_feeds(options: Options, plans: [Plan]) -> List<Feed> {
   read
 }
 
-fn render(surveyed: [Feed], verdicts: [Verdict], options: Options, interval: Interval) -> List<u8> {
-  if options.usable { return csv_report.bytes(surveyed, verdicts, interval) }
-  var output = ""
-  for index, feed in surveyed {
-    if options.json {
-      output.add(json_report.text(feed, verdicts[index]))
-    } else {
-      if index > 0 { output.add("\n") }
-      output.add(report.text(feed, verdicts[index], options.sample))
+fn print_verdicts(surveyed: [Feed], verdicts: [Verdict], format: Format, interval: Interval) {
+  output = match format {
+    :report(shows_sample) => List
+      .filled_by(surveyed.size, at => report.text(surveyed[at], verdicts[at], shows_sample))
+      .join("\n")
+      .into_bytes()
+    :json => List
+      .filled_by(surveyed.size, at => json_report.text(surveyed[at], verdicts[at]))
+      .join("")
+      .into_bytes()
+    :usable_times => {
+      log_warnings(surveyed)
+      csv_report.bytes(surveyed, verdicts, interval)
     }
   }
 
-  output.into_bytes()
+  io.write_stdout(output)
 }
 
 // The rows have no place for a warning, so it goes to standard error.
@@ -172,15 +179,16 @@ fn main() -> u8 {
   }
 
   interval = plans[0].interval
-  if options.learn {
-    return print_baseline(surveyed, options, options.rules(interval))
-  }
+  rules = options.rules(interval)
+  match options.output() {
+    :baseline => print_baseline(surveyed, options, rules)
+    :verdicts(format) => {
+      verdicts = survey.judge_since(surveyed, rules, options.reported_since())
+      print_verdicts(surveyed, verdicts, format, interval) catch e {
+        return io.report(Status.output_lost.exit_code, "frozen: the report is incomplete: {e}")
+      }
 
-  verdicts = survey.judge_since(surveyed, options.rules(interval), options.reported_since())
-  if options.usable { log_warnings(surveyed) }
-  io.write_stdout(render(surveyed, verdicts, options, interval)) catch e {
-    return io.report(Status.output_lost.exit_code, "frozen: the report is incomplete: {e}")
+      survey.status(surveyed, verdicts, options.unsettled_files(interval)).exit_code
+    }
   }
-
-  survey.status(surveyed, verdicts, options.unsettled_files(interval)).exit_code
 }

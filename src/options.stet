@@ -76,6 +76,16 @@ pub Time is Shown, FromText {
   fn read(text: Str) -> Time? { Time { moment: try times.parse(text) } }
 }
 
+// What's printed: a baseline, or the verdicts in some format.
+pub type Output = baseline | verdicts(Format)
+pub type Format = report(shows_sample: Bool) | json | usable_times
+
+// The `where` on Options lets at most one of these four flags be given.
+pub fn Options.output(self) -> Output {
+  if @learn { return :baseline }
+  :verdicts(if @usable { :usable_times } else if @json { :json } else { :report(@sample) })
+}
+
 fn Options.settling_time(self, interval: Interval) -> Duration { @settle else interval }
 
 // Returns the most files that a healthy feed has being written at once.
