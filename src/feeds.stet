@@ -16,15 +16,15 @@ pub type TimeSource = name | modified
 
 // How a folder is read.
 pub data Plan {
-  masks: List<Mask> = [],
-  pattern: Text = "*",
-  time_source: TimeSource = :name,
-  interval: Interval = 1m,
+  masks: List<Mask>,
+  pattern: Text,
+  time_source: TimeSource,
+  interval: Interval,
   // A file that was modified less than this long ago counts as being written.
-  settling_time: Duration = 0s,
-  since: Moment? = none,
-  until: Moment? = none,
-  baseline: Baseline? = none,
+  settling_time: Duration,
+  since: Moment?,
+  until: Moment?,
+  baseline: Baseline?,
 }
 
 // With a baseline, this many files before `since` are surveyed too. That's more than any saved

@@ -1,9 +1,28 @@
-// Short ways to write a series in a test, and simulated sensors.
+// The default options, short ways to write a series in a test, and simulated sensors.
+import cli
 import math { tau }
 import random
-import ./feeds { Feed }
+import system { FakeEnv }
+import ./feeds { Feed, Plan }
+import ./options { Options }
 import ./readings { Reading, Span }
+import ./survey { Rules }
 import ./timeline { Slot }
+
+// These come from a real command line, so the tests follow its defaults. But a test's files are all
+// new, so they aren't left to settle.
+fn default_options() -> Options {
+  with Env = FakeEnv { arguments: ["--settle", "0s", "feed"], trusts_arguments: true } {
+    cli.given<Options>()
+  }
+}
+
+pub fn default_plan() -> Plan {
+  given = default_options()
+  given.plan(given.layout(), none)
+}
+
+pub fn default_rules() -> Rules { default_options().rules(default_plan().interval) }
 
 // Each letter is a reading, and a dot is a file that wasn't judged.
 pub fn series_of(letters: Str) -> List<Reading?> {

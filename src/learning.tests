@@ -1,4 +1,4 @@
-import ./helpers { Instrument, feed_of, series_of }
+import ./helpers { Instrument, default_rules, feed_of, series_of }
 
 // Returns a series in which each reading is new, and lasts this many files. A 0 is a gap.
 fn series_with(holds: [Size]) -> List<Reading?> {
@@ -12,7 +12,7 @@ fn series_with(holds: [Size]) -> List<Reading?> {
 
 fn lessons_of(all_series: [List<Reading?>]) -> List<Lesson> {
   var feeds = all_series.map(series => feed_of(series))
-  learn(edit feeds, Rules {})
+  learn(edit feeds, default_rules())
 }
 
 // Returns the limit for a sensor that holds ten readings for two files each, and then does this.
@@ -63,7 +63,7 @@ test "two freezes in the good files are refused, and three may pass as normal" {
 
 test "files are judged by the limit that would be saved, and not by a survey's own" {
   series = series_with([5] + List.filled(40, Size(2)))
-  expect survey.judge([feed_of(series)], Rules {})[0].periods.is_empty()
+  expect survey.judge([feed_of(series)], default_rules())[0].periods.is_empty()
   expect lessons_of([series]) is [:repeats(_)]
 }
 
@@ -78,7 +78,7 @@ test "a healthy sensor's week is learned, and its next day is healthy by that" {
   instrument = each(Instrument.all)
   [:learned(baseline)] = lessons_of([instrument.run(10_080, 1)]) else panic("it's healthy")
   next_day = Feed { ..feed_of(instrument.run(1_440, 2)), baseline }
-  expect survey.judge([next_day], Rules {})[0].periods.is_empty()
+  expect survey.judge([next_day], default_rules())[0].periods.is_empty()
 }
 
 // A delay that's halfway between two intervals is rounded up, so one order finds this twin.
@@ -86,5 +86,5 @@ test "a twin is refused whichever order of its folders would show it" {
   series = series_of("abcdefghijkl")
   var feeds: List<Feed> = [feed_of(series), feed_of(series, Moment.epoch() + 10m + 30s)]
   if each(false, true) { feeds.reverse() }
-  expect learn(edit feeds, Rules {}) is [:repeats(_), :repeats(_)]
+  expect learn(edit feeds, default_rules()) is [:repeats(_), :repeats(_)]
 }

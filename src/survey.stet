@@ -17,11 +17,11 @@ import ./twins { Explained, Track, Twin }
 
 pub data Rules {
   // From --hold-limit. It replaces each sensor's hold limit in the search for stuck stretches.
-  stuck_limit: Int? = none,
-  longest_cycle: Int = 1_440,
-  interval: Interval = 1m,
+  stuck_limit: Int?,
+  longest_cycle: Int,
+  interval: Interval,
   // How far one feed's copy may lag behind the other.
-  max_delay: Duration = 10m,
+  max_delay: Duration,
 }
 
 pub type Cause =

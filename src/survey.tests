@@ -1,9 +1,9 @@
 import random
-import ./helpers { Instrument, Letter, feed_of, series_of, span, spell }
+import ./helpers { Instrument, Letter, default_rules, feed_of, series_of, span, spell }
 import ./warnings { Warning }
 
-fn verdicts_on(feeds: [Str], rules: Rules = Rules {}) -> List<Verdict> {
-  judge(feeds.map(letters => feed_of(series_of(letters))), rules)
+fn verdicts_on(feeds: [Str], rules: Rules? = none) -> List<Verdict> {
+  judge(feeds.map(letters => feed_of(series_of(letters))), rules else default_rules())
 }
 
 fn Verdict.summary(self) -> Text {
@@ -37,7 +37,7 @@ test periods_in {
 test "a period isn't ongoing if the survey ends in missing files" {
   var feed = feed_of(series_of(each("xaaaa.", "xaaaa..")))
   feed.slots[feed.slots.size - 1].outcome = :left_out(:missing(2))
-  expect judge([feed], Rules {})[0].summary() == "stuck 2-4 after 1, gap"
+  expect judge([feed], default_rules())[0].summary() == "stuck 2-4 after 1, gap"
 }
 
 test "a feed that freezes on old contents was last fresh before it went back to them" {
@@ -86,7 +86,8 @@ test "an hour that a precise sensor sends twice is reported" {
   var series = Instrument.precise.run(1_440, 1)
   hour = copy series[100..160]
   series[900..960].copy_from(hour)
-  expect judge([feed_of(series)], Rules {})[0].summary() == "replay(100) 900-959 after 899, changed"
+  expect judge([feed_of(series)], default_rules())[0].summary()
+    == "replay(100) 900-959 after 899, changed"
 }
 
 test "nine hours of yesterday's files are reported, unless they have under forty readings" {
@@ -94,7 +95,7 @@ test "nine hours of yesterday's files are reported, unless they have under forty
   var series = instrument.run(2_880, 1)
   resent = copy series[100..640]
   series[2_000..2_540].copy_from(resent)
-  found = judge([feed_of(series)], Rules {})[0].periods
+  found = judge([feed_of(series)], default_rules())[0].periods
   if instrument is :steady {
     expect resent.chunks_by(file => file).size < 40 and found.is_empty()
     return
@@ -120,9 +121,9 @@ test "a long replay is reported once, and the search from three files finds the 
 }
 
 test "a declared limit replaces the learned one" {
-  expect verdicts_on(["xaay"], Rules { stuck_limit: 1 })[0].summary()
+  expect verdicts_on(["xaay"], Rules { ..default_rules(), stuck_limit: 1 })[0].summary()
     == "stuck 2-2 after 1, changed"
-  expect verdicts_on(["xaaaay"], Rules { stuck_limit: 4 })[0].periods.is_empty()
+  expect verdicts_on(["xaaaay"], Rules { ..default_rules(), stuck_limit: 4 })[0].periods.is_empty()
 }
 
 test "files that weren't judged are listed in runs" {
@@ -135,20 +136,21 @@ test "a run of unjudged files has one reason, and counts each missing file" {
   var feed = feed_of(series_of("a....."))
   feed.slots[2].outcome = :left_out(:missing(7))
   for edit slot in feed.slots[3..] { slot.outcome = :left_out(:being_written) }
-  expect judge([feed], Rules {})[0].unjudged.map(run => (run.reason, run.count, run.is_at_end))
+  expect judge([feed], default_rules())[0].unjudged
+      .map(run => (run.reason, run.count, run.is_at_end))
     == [(Reason.empty, 1, false), (:missing(7), 7, false), (:being_written, 3, true)]
 }
 
 test "a healthy sensor has no periods" {
   series = each(Instrument.all).run(each(1_440, 20_000), 1)
-  expect judge([feed_of(series)], Rules {})[0].summary() == ""
+  expect judge([feed_of(series)], default_rules())[0].summary() == ""
 }
 
 test "any sensor that falls into a loop for two hours is reported" {
   var series = each(Instrument.all).run(1_440, 1)
   length = each(2, 7, 60)
   for at in 600..720 + length { series[at] = Reading(-1 - at % length) }
-  expect judge([feed_of(series)], Rules {})[0].summary()
+  expect judge([feed_of(series)], default_rules())[0].summary()
     == "cycle({length}) {600 + length}-{719 + length} after {599 + length}, changed"
 }
 
@@ -172,14 +174,14 @@ test "five readings from a precise sensor are a twin, even in a coarse one's fol
   precise = Instrument.precise.run(1_440, 1)
   var coarse = Instrument.coarse.run(1_440, 2)
   coarse[700..705].copy_from(precise[700..705])
-  expect judge([feed_of(precise), feed_of(coarse)], Rules {})[1]
+  expect judge([feed_of(precise), feed_of(coarse)], default_rules())[1]
     .summary()
     .starts_with("twin(700) 700-704 ")
 }
 
 test "two healthy sensors on one tank aren't twins" {
   (instrument, minutes) = (each(Instrument.all), each(1_440, 10_000))
-  verdicts = judge([1, 2].map(seed => feed_of(instrument.run(minutes, u64(seed)))), Rules {})
+  verdicts = judge([1, 2].map(seed => feed_of(instrument.run(minutes, u64(seed)))), default_rules())
   expect verdicts.map(verdict => verdict.summary()) == ["", ""]
 }
 
@@ -188,7 +190,7 @@ test "any sensor that's copied to another folder for a day is reported" {
   (original, delay) = (instrument.run(6_000, 1), each(0, 3))
   var copied = instrument.run(6_000, 2)
   copied[2_000..][..1_440].copy_from(original[2_000 - delay..][..1_440])
-  [period] = judge([feed_of(original), feed_of(copied)], Rules {})[1].periods
+  [period] = judge([feed_of(original), feed_of(copied)], default_rules())[1].periods
     else panic("expected one period")
   expect period.first.time <= Moment.epoch() + 2_000 * 1m
   expect period.last.time >= Moment.epoch() + 3_439 * 1m
@@ -205,7 +207,7 @@ test "a precise sensor's loop or copy is reported though it's often interrupted"
     }
   }
 
-  expect not judge([feed_of(original), feed_of(faulty)], Rules {})[1].periods.is_empty()
+  expect not judge([feed_of(original), feed_of(faulty)], default_rules())[1].periods.is_empty()
 }
 
 type Fault = freeze | cycle(length: Size) | copied
@@ -224,7 +226,7 @@ test "a fault that ended days ago has no say in a freeze's last fresh file" {
   }
 
   for at in 7_500..9_000 { series[at] = series[at - 1] }
-  [.., freeze] = judge([feed_of(series), feed_of(other)], Rules {})[0].periods
+  [.., freeze] = judge([feed_of(series), feed_of(other)], default_rules())[0].periods
     else panic("the freeze is reported")
   expect freeze.cause is :stuck and freeze.last.position == 8_999
   expect freeze.last_fresh?.position == freeze.first.position - 1
@@ -270,7 +272,7 @@ test "however single files interrupt a freeze or a loop, the rest of it is stale
   }
 
   // Without a declared limit, a freeze that's most of such a short feed would become its normal.
-  found = verdicts_on([letters], Rules { stuck_limit: 3 })[0].periods
+  found = verdicts_on([letters], Rules { ..default_rules(), stuck_limit: 3 })[0].periods
   expect found.all(period => period.last_fresh?.position == turn + 1)
   for at in turn + 2..letters.size {
     if letters[at] is 'a'..='e' { expect found.any(period => period.covers(at)) }
@@ -303,7 +305,7 @@ test "each file of a copy is distrusted in both feeds, however the copies overla
 
   var feeds: List<Feed> = [feed_of(original), feed_of(copied)]
   if is_swapped { feeds.reverse() }
-  var verdicts = judge(feeds, Rules {})
+  var verdicts = judge(feeds, default_rules())
   if is_swapped { verdicts.reverse() }
   for (from, to) in spans {
     // A later copy's first reading may have been put in this one's original, and have spoiled it.
@@ -328,7 +330,8 @@ test "a day's freeze is reported, whatever the feed did before" (holds: Holds) {
     letters.add((if index % 2 == 0 { "a" } else { "b" }).repeat(hold))
   }
 
-  verdict = verdicts_on([letters + "z".repeat(1_440)], Rules { longest_cycle: 2 })[0]
+  verdict =
+    verdicts_on([letters + "z".repeat(1_440)], Rules { ..default_rules(), longest_cycle: 2 })[0]
   expect verdict.periods.any(
     period => period.covers(letters.size + 1) and period.covers(letters.size + 1_439)
   )
@@ -337,7 +340,7 @@ test "a day's freeze is reported, whatever the feed did before" (holds: Holds) {
 test "a loop of a day's files is the longest cycle, and a longer one is a replay" {
   length = each(1_440, 1_441)
   series = Instrument.precise.run(length, 1)
-  causes = judge([feed_of(series + series)], Rules {})[0].periods.map(period => period.cause)
+  causes = judge([feed_of(series + series)], default_rules())[0].periods.map(period => period.cause)
   expect causes.any(cause => cause == :cycle(length)) == (length == 1_440)
   expect not causes.is_empty()
 }
@@ -353,7 +356,7 @@ fn saved(
 fn verdicts_against(feeds: [(Str, Baseline)]) -> List<Verdict> {
   judge(
     feeds.map(((letters, baseline)) => Feed { ..feed_of(series_of(letters)), baseline }),
-    Rules {},
+    default_rules(),
   )
 }
 
@@ -409,7 +412,7 @@ test "short replays are sought just when the baseline says so" {
 }
 
 fn verdicts_since(minute: Int, feeds: [Feed]) -> List<Verdict> {
-  judge_since(feeds, Rules {}, Moment.epoch() + minute * 1m)
+  judge_since(feeds, default_rules(), Moment.epoch() + minute * 1m)
 }
 
 fn periods_since(minute: Int, letters: Str) -> Text {
@@ -483,5 +486,5 @@ test "only files from the time on are usable, and an odd one there isn't" {
 
 test "a feed with a warning has no usable files" {
   feed = Feed { ..feed_of(series_of("abc")), warnings: [Warning { unmasked: ",123" }] }
-  expect usable_spans(feed, judge([feed], Rules {})[0]).is_empty()
+  expect usable_spans(feed, judge([feed], default_rules())[0]).is_empty()
 }
