@@ -248,14 +248,18 @@ fn find_column(file: [u8], column: Column, separator: Separator, edit hidden: Li
     span.end <= file.size and is_padded_cell(separator, file, span)
   }
 
-  cells = match column {
-    :numbered(number) => tables.column_at(file, number - 1, separator)
-    :named(heading) => tables.column_under(file, heading, separator) catch Shifted(_) {
+  match column {
+    :numbered(number) =>
+      tables.each_cell_at(file, number - 1, separator, cell => hidden.push(with_spaces(file, cell)))
+    :named(heading) => tables.each_cell_under(
+      file,
+      heading,
+      separator,
+      cell => hidden.push(with_spaces(file, cell)),
+    ) catch Shifted(_) {
       fail Lacks { field: "column that lines up with the heading '{heading}'" }
     }
   }
-
-  for cell in cells { hidden.push(with_spaces(file, cell)) }
 }
 
 // Returns a cell with the spaces on both sides, whose number may go by the width of its value.

@@ -38,39 +38,28 @@ spec fn has_one_cell(separator: Separator, file: [u8], start: Int, end: Int) -> 
   }
 }
 
-// Returns the cell at this index of each row that has one.
-pub fn column_at(file: [u8], index: Int, separator: Separator) -> List<Span> {
-  claim every cell in result { cell.end <= file.size and is_cell(separator, file, cell) }
-
-  var column = List<Span>()
+// Visits the cell at this index of each row that has one.
+pub fn each_cell_at(file: [u8], index: Int, separator: Separator, visit: fn(Span)) {
   for line in lines_of(file) {
     row = row_of(file, line, separator) else continue
-    if row.get(index) is some(cell) { column.push(cell) }
+    if row.get(index) is some(cell) { visit(cell) }
   }
-
-  column
 }
 
-// Returns the cells of each column with this heading, below the first row that has it.
-pub fn column_under(file: [u8], heading: Str, separator: Separator) -> List<Span> {
-  claim if succeeds {
-    every cell in result { cell.end <= file.size and is_cell(separator, file, cell) }
-  }
-
-  var column = List<Span>(), headings: Headings? = none
+// Visits the cells of each column with this heading, below the first row that has it.
+pub fn each_cell_under(file: [u8], heading: Str, separator: Separator, visit: fn(Span)) {
+  var headings: Headings? = none
   for line in lines_of(file) {
     row = row_of(file, line, separator) else continue
     if headings is some(above) {
       if not above.lines_up_with(file, row) { fail Shifted {} }
       for index in above.indexes {
-        if row.get(index) is some(cell) { column.push(cell) }
+        if row.get(index) is some(cell) { visit(cell) }
       }
     } else {
       headings = headings_in(file, row, heading, separator)
     }
   }
-
-  column
 }
 
 // A table's row of headings, which has `width` cells, and `heading` in those at `indexes`.
