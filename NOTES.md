@@ -24,7 +24,8 @@
     missing, unless a baseline's `--since` leaves its run out.
 
 With a baseline and `--since`, rules 4, 6, 8 and 9 are about the files from that time on. With `--until`,
-rules 4, 6, 8, 9 and 11 are about the files before that time.
+rules 4, 6, 8, 9 and 11 are about the files before that time. All the rules go by what the masks find, and
+README.md's limits say where that's more or less than was meant.
 
 ## Other rules that a user would notice
 These are the ones that neither SPEC.md nor README.md gives.
@@ -36,10 +37,11 @@ These are the ones that neither SPEC.md nor README.md gives.
   name with no time.
 - Naming one folder twice, even through a link, is an error and not a twin.
 - Times in names are taken and printed as written, with no zone, so a change to summer time looks like
-  an hour of missing files. With `--time modified`, times are in UTC.
+  an hour of missing files.
 - A number after a name's minutes is its seconds only if it's under 60, and is separated as they are from
   the hour. After a separator, it has to have two digits. A number of 13 digits is never read as a date.
-- A Unix time only goes with a date if just one separator is between them. Its date is taken in UTC, and it's printed so.
+- A Unix time only goes with a date if just one separator is between them. Its date is taken in UTC, and it's
+  printed so.
 
 ### Files that aren't judged
 - A file is missing if its neighbors are one and a half intervals apart or more, and has the time when it was due. The
@@ -51,15 +53,13 @@ These are the ones that neither SPEC.md nor README.md gives.
   the file's age and a change during the read decide, and the report says so.
 
 ### Masks and warnings
-- Spaces may pad a value, so in `seq= 565.1` the next word is masked, even if it's the reading. Only a blank
-  field with no word after it is noticed.
+- Spaces may pad a field's value, so a blank field is only noticed if no word follows it.
 - A quoted value has to close on its own line, and `<name>` has to be followed by its value and
   `</name>`, with no other tag between. Otherwise it isn't that field.
 - `--column NAME` masks each column with that heading, below the first line that has it and to the end of the
   file. A file isn't judged if a later line has the heading in another column or, with spaces as the
   separator, another number of cells. With spaces, it isn't judged either if a line that has the heading
   begins with a cell that has no letter or digit, of any script.
-- The line with a named column's heading is compared, spaces and all. If those vary, give the column's number.
 - A time of day that draws a WARNING never runs across a masked field.
 - A fraction draws a WARNING if a time of day that `--field` masks is directly followed by a comma and three or more
   digits with no point after them, unless another mask hides those digits.
@@ -69,8 +69,6 @@ These are the ones that neither SPEC.md nor README.md gives.
 - A sensor's normal hold is the length that all but 1 in 500 of its unreported holds stay within, and
   at least all but 3. It's never below the upper quartile of its holds, unless that's over 288 files,
   the most that's ever normal. It takes 10 changes to learn, and with fewer it's taken to be 1.
-- Without a baseline, a freeze that makes up over a quarter of a feed's holds, time after time, becomes its
-  normal. The report's line on how long a reading normally lasts shows that.
 - The hold limit for a normal hold of n files is 3 + 5 × (n − 1). A baseline's normal hold and hold limit replace the
   learned ones.
 - The limits for cycles and twins use the same formula, on the changes that match by chance at that length or delay in
@@ -78,13 +76,13 @@ These are the ones that neither SPEC.md nor README.md gives.
   twin, that's the lower of the two sensors'. A cycle always needs 3 changes, and a twin from 5 to 58 readings.
 
 ### Periods
-- A replay of any sensor is a run of judged files that equals, file for file, a run that began earlier, and has at
+- In any sensor, a replay is a run of judged files that equals, file for file, a run that began earlier, and has at
   least 40 readings, where a held one counts once. Neither run may cross a gap. Its files that aren't in a stuck or
   cycle period are reported, with the file that the first of them repeats in the earlier run, or in the latest if there
   are several. Replays may overlap: each is followed as far as it matches and gets its own period and source, unless
   it's inside another. A run whose parts each have a later copy may be listed as those parts. Short replays, where
   they're sought, only add files that are in no stuck, cycle or 40-reading period. Three frozen files after a gap
-  count as one, whatever `--hold-limit` says.
+  then count as a short replay, whatever `--hold-limit` says.
 - A twin is found if any two of its matching files are at most `--max-delay` apart, to the nearest interval. It's then
   reported whole, however the delay drifts, and in both folders, since the files can't say which is the copy.
 - Periods may overlap, as when two folders share one cycle. A twin that only echoes a longer one at

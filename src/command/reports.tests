@@ -34,7 +34,8 @@ test "a name can't add a line to the report" with scenarios {
   })
 }
 
-// Checks rules 1, 2, 4, 5 and 6 on one line of a report, against the marks that were written.
+// Checks NOTES.md's rules 1, 2, 4, 5 and 6 on one line of a report, against the marks that were
+// written.
 fn check_report(line: Str, marks: Str, other_marks: Str) {
   report = json.parse(line)
   var is_distrusted = List.filled(marks.size, false), fresh = List<Int>()
