@@ -268,7 +268,7 @@ pub fn judge(feeds: [Feed], rules: Rules) -> List<Verdict> {
       normal_hold: sensors[index].known_hold(),
       stuck_limit: sensors[index].stuck_limit(rules),
       periods: describe(feeds[index].slots, series, findings[index]),
-      odd: periods.odd_files(series, loop_spans(findings[index])),
+      odd: odd_files_among(series, findings[index]),
       unjudged: unjudged_runs(feeds[index].slots),
     }
   })
@@ -625,6 +625,12 @@ fn describe(slots: [Slot], series: [Reading?], take findings: List<Finding>) -> 
   }
 
   described
+}
+
+fn odd_files_among(series: [Reading?], findings: [Finding]) -> List<Size> {
+  claim every at: Size { result.has(at) == is_odd(series, findings, at) }
+
+  periods.odd_files(series, loop_spans(findings))
 }
 
 fn loop_spans(findings: [Finding]) -> List<Span> {
